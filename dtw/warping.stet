@@ -1,0 +1,29 @@
+// Dynamic time warping: fills the table, and then follows the cheapest path back through it.
+import ./alignment { Alignment, Pair, covers, is_step, max_samples }
+import ./diagonals { Step }
+
+pub fn align(best: [i16], stroke: [i16], warp_penalty: u16) -> Alignment {
+  require 1 <= best.size <= max_samples, 1 <= stroke.size <= max_samples
+  claim covers(result.path, best.size, stroke.size)
+
+  filled = diagonals.fill(best, stroke, warp_penalty)
+  var path = List<Pair>(), i = best.size - 1, j = stroke.size - 1
+  path.reserve(best.size + stroke.size - 1)
+  path.push(Pair { best: i, stroke: j })
+  while i > 0 or j > 0 {
+    invariant i >= 0 and j >= 0 and path.size > 0
+    invariant path[0].best == best.size - 1 and path[0].stroke == stroke.size - 1
+    invariant path[path.size - 1].best == i and path[path.size - 1].stroke == j
+    invariant every at in 1..path.size { is_step(path[at], path[at - 1]) }
+    decreases i + j
+
+    // On an edge of the table there's only one way back.
+    step: Step = if i == 0 { :stroke } else if j == 0 { :best } else { filled.step_into(i, j) }
+    if step is not :stroke { i -= 1 }
+    if step is not :best { j -= 1 }
+    path.push(Pair { best: i, stroke: j })
+  }
+
+  path.reverse()
+  Alignment { cost: filled.cost, path }
+}
