@@ -1,0 +1,58 @@
+// Runs the package at full size, checks it against the plain version, and prints the times.
+import random
+import rowing
+import ../demo/made_up
+import ../tests/plain
+
+type Wrong { what: Text }
+
+Wrong is Shown {
+  fn text(self) -> Text { @what }
+}
+
+fn check(is_right: Bool, what: Str) {
+  if not is_right { fail Wrong { what } }
+}
+
+fn time_alignments(best: [i16], strokes: [List<i16>]) {
+  start = Clock.monotonic()
+  fast = strokes.map(stroke => rowing.align(best, stroke, 100))
+  middle = Clock.monotonic()
+  slow = strokes.map(stroke => plain.align(best, stroke, 100))
+  end = Clock.monotonic()
+  Console.print("{strokes.size} alignments: {middle - start}, and {end - middle} row by row")
+  check(fast == slow, "a session's alignments differ from the plain ones")
+}
+
+// The plain version would need 2 GB here, so these curves have an answer that's known.
+fn align_the_longest() {
+  size = rowing.max_samples
+  start = Clock.monotonic()
+  alignment = rowing.align(List.filled(size, i16(32_767)), List.filled(size, i16(-32_768)), 65_535)
+  Console.print("two curves of {size} samples: {Clock.monotonic() - start}")
+  check(alignment.cost == size * 65_535, "the longest curves have the wrong cost")
+  check(alignment.path.all(pair => pair.best == pair.stroke), "the longest curves were warped")
+}
+
+// Few levels of force make many ties, and all 65,536 make the largest differences.
+fn align_every_small_size(levels: Int, edit rng: random.Rng) {
+  for best_size in 1..=70 {
+    for stroke_size in 1..=70 {
+      best = List.filled_by(best_size, _ => i16(rng.below(levels) - levels / 2))
+      stroke = List.filled_by(stroke_size, _ => i16(rng.below(levels) - levels / 2))
+      penalty = u16(rng.below(levels))
+      is_same = rowing.align(best, stroke, penalty) == plain.align(best, stroke, penalty)
+      check(is_same, "{best} and {stroke} with penalty {penalty} differ from the plain version")
+    }
+  }
+}
+
+fn main() {
+  var rng = random.new(1)
+  for levels in [3, 65_536] { align_every_small_size(levels, edit rng) }
+
+  best = made_up.noisy_curve(made_up.Style {}, edit rng)
+  strokes = made_up.session(5000, edit rng)
+  time_alignments(best, strokes)
+  align_the_longest()
+}
