@@ -5,11 +5,21 @@
 
 pub module
 
+import ./drive/comparison
+import ./drive/zones
 import ./dtw/alignment { covers }
 import ./dtw/curve
 import ./dtw/warping
 
+pub type Percent = comparison.Percent
+
 pub const max_samples = alignment.max_samples
+
+// Start with `best = Best(samples)`, and then call `best.compare(stroke)`.
+pub type Best = comparison.Best
+pub type Options = comparison.Options
+pub type Comparison = comparison.Comparison
+pub type Zone = zones.Zone
 
 pub type Alignment = alignment.Alignment
 pub type Pair = alignment.Pair

@@ -1,13 +1,14 @@
 // Checks the curves that come from callers.
 import ./alignment { max_samples }
 
-pub type CurveError = empty | too_long(Int)
+pub type CurveError = empty | too_long(Int) | no_force
 
 CurveError is Shown {
   fn text(self) -> Text {
     match self {
       :empty => "the curve has no samples"
       :too_long(size) => "the curve has {size} samples, and the limit is {max_samples}"
+      :no_force => "the best stroke has no force above zero"
     }
   }
 }

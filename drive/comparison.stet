@@ -1,0 +1,77 @@
+// Compares a stroke with the rower's best one.
+import ../dtw/alignment { Pair, covers }
+import ../dtw/curve { CurveError }
+import ../dtw/warping
+import ./grid
+import ./zones { Zone, zone_count }
+
+// What a curve's peak is scaled to before it's aligned.
+const shape_peak = 10_000
+
+pub type Percent = Int where 0 <= it <= 100
+
+pub data Options {
+  // What a step of warping costs, in percent of the peak. With less, more of a difference is put
+  // down to timing, and with more, to force. At 0, warping hides most dips in the curve.
+  warp_penalty: Percent = 15,
+}
+
+pub data Comparison {
+  // Which samples of the two curves are the same moment of the drive.
+  path: List<Pair>,
+  // The alignment's cost for each point, in percent of the peak. It's 0 for the same shape at any
+  // strength and speed, so it ranks strokes by technique.
+  shape_distance: F64,
+  // How much longer the drive took than the best one, in percent. Negative is quicker.
+  extra_time: F64,
+  // The drive from catch to finish, 5% at a time.
+  zones: [Zone; zone_count],
+}
+
+// The stroke that the rower wants to repeat.
+pub type Best { pub readonly samples: List<i16>, pub readonly peak: i16, options: Options }
+  where 1 <= samples.size <= alignment.max_samples and peak > 0
+
+pub fn Best.new(samples: [i16], options: Options = Options {}) -> Best fails CurveError {
+  claim succeeds == (samples.size <= 16_384 and samples.any(force => force > 0))
+  claim if succeeds { result.samples == samples }
+
+  curve.check_size(samples)
+  peak = samples.max() else panic("the size was just checked")
+
+  // Differences in force are measured against the peak.
+  if peak <= 0 { fail :no_force }
+  Best { samples, peak, options }
+}
+
+// The stroke has to have the same unit of force and the same sample rate as the best one.
+pub fn Best.compare(self, stroke: [i16]) -> Comparison fails CurveError {
+  claim succeeds == (1 <= stroke.size <= 16_384)
+  claim if succeeds { covers(result.path, @samples.size, stroke.size) }
+
+  curve.check_size(stroke)
+  points = grid.point_count(@samples.size, stroke.size)
+  best_forces = grid.stretch(@samples, points)
+  stroke_forces = grid.stretch(stroke, points)
+  penalty = u16(@options.warp_penalty * shape_peak / 100)
+  aligned = warping.align(shape(best_forces), shape(stroke_forces), penalty)
+  Comparison {
+    path: grid.sample_path(aligned.path, points, @samples.size, stroke.size),
+    shape_distance: 100.0 * F64(aligned.cost) / F64(points * shape_peak),
+    extra_time: 100.0 * F64(stroke.size - @samples.size) / F64(@samples.size),
+    zones: zones.measure(best_forces, stroke_forces, aligned.path, F64(@peak)),
+  }
+}
+
+// Scales a curve to a standard height. Aligning the forces themselves would match a strong stroke's
+// slopes with the best one's at equal force, and report its strength as bad timing.
+fn shape(forces: [F64]) -> List<i16> {
+  claim result.size == forces.size
+
+  var height = 0.0
+  for force in forces { height = max(height, force.abs()) }
+  if height == 0.0 { return List.filled(forces.size, i16(0)) }
+
+  scale = F64(shape_peak) / height
+  forces.map(force => i16((force * scale).round().to_int() else panic("forces are finite")))
+}

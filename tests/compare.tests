@@ -1,0 +1,62 @@
+import rowing { Best, Options, Pair, Zone }
+import ../demo/made_up { Style }
+
+type Curve = List<i16> where it.size >= 1
+
+test "a stroke compared with itself differs nowhere" (rest: List<i16>, options: Options) {
+  curve = rest + [i16(1)]
+  comparison = Best(curve, options).compare(curve)
+  expect comparison.zones == [Zone { force: 0.0, drift: 0.0 }; 20]
+  expect comparison.shape_distance == 0.0 and comparison.extra_time == 0.0
+  expect comparison.path == List.filled_by(curve.size, i => Pair { best: i, stroke: i })
+}
+
+test "any two curves give finite numbers" (rest: List<i16>, stroke: Curve, options: Options) {
+  comparison = Best(rest + [i16(1)], options).compare(stroke)
+  expect comparison.zones.all(zone => zone.force.is_finite() and zone.drift.abs() <= 100.0)
+  expect comparison.shape_distance.is_finite()
+}
+
+test "force is in percent of the best's peak, and time in percent of its duration" {
+  comparison = Best(List.filled(40, i16(200))).compare(List.filled(50, i16(150)))
+  expect comparison.zones == [Zone { force: -25.0, drift: 0.0 }; 20]
+  expect comparison.extra_time == 25.0 and comparison.shape_distance == 0.0
+}
+
+test "drift is in percent of the drive, and is placed by the best stroke" {
+  block = List.filled(40, i16(500))
+  best = List.filled(20, i16(0)) + block + List.filled(41, i16(0))
+  later = List.filled(30, i16(0)) + block + List.filled(31, i16(0))
+  comparison = Best(best).compare(later)
+  expect comparison.zones[4..11].all(zone => zone == Zone { force: 0.0, drift: 10.0 })
+  expect comparison.zones[19].drift == 0.0
+  expect comparison.shape_distance == 20.0 * 15.0 / 101.0
+  expect Best(later).compare(best).zones[6..13].all(zone => zone.drift == -10.0)
+}
+
+test "pulling harder or softer isn't drift, at any speed" {
+  style = Style { peak: each(400.0, 700.0, 900.0, 1600.0), samples: each(140, 200, 290) }
+  zones = Best(made_up.curve()).compare(made_up.curve(style)).zones
+  expect zones.all(zone => zone.drift == 0.0)
+  expect (zones[8].force - (style.peak - 800.0) / 8.0).abs() < 1.0
+}
+
+test "a slower or quicker stroke doesn't differ in force" {
+  (best_size, stroke_size) = each((200, 100), (200, 201), (200, 400), (30, 24), (30, 37))
+  best = Best(made_up.curve(Style { samples: best_size }))
+  zones = best.compare(made_up.curve(Style { samples: stroke_size })).zones
+  expect zones.all(zone => zone.force.abs() < 1.0 and zone.drift == 0.0)
+}
+
+test "a stroke with no force can be compared, but can't be the best" {
+  expect Best([100]).compare([0, 0]).zones == [Zone { force: -100.0, drift: 0.0 }; 20]
+  expect Best([0, -3, 0]) fails :no_force
+}
+
+test "a curve that's empty or too long is refused" {
+  long = List.filled(16_385, i16(1))
+  expect Best([]) fails :empty
+  expect Best(long) fails :too_long(16_385)
+  expect Best([1]).compare([]) fails :empty
+  expect Best([1]).compare(long) fails :too_long(16_385)
+}
