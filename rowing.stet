@@ -6,6 +6,8 @@
 pub module
 
 import ./drive/comparison
+import ./drive/departures
+import ./drive/session
 import ./drive/zones
 import ./dtw/alignment { covers }
 import ./dtw/curve
@@ -20,6 +22,16 @@ pub type Best = comparison.Best
 pub type Options = comparison.Options
 pub type Comparison = comparison.Comparison
 pub type Zone = zones.Zone
+pub type Departure = departures.Departure
+pub type Difference = departures.Difference
+pub type Phase = departures.Phase
+pub type Fault = departures.Fault
+pub type Tolerances = departures.Tolerances
+pub type Tolerance = departures.Tolerance
+
+// `Session(best)` compares strokes in the same way with `add`, and `recurring` says what recurs.
+pub type Session = session.Session
+pub type Habit = session.Habit
 
 pub type Alignment = alignment.Alignment
 pub type Pair = alignment.Pair

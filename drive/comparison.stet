@@ -2,6 +2,7 @@
 import ../dtw/alignment { Pair, covers }
 import ../dtw/curve { CurveError }
 import ../dtw/warping
+import ./departures { Departure, Tolerances }
 import ./grid
 import ./zones { Zone, zone_count }
 
@@ -11,12 +12,15 @@ const shape_peak = 10_000
 pub type Percent = Int where 0 <= it <= 100
 
 pub data Options {
+  tolerances: Tolerances = Tolerances {},
   // What a step of warping costs, in percent of the peak. With less, more of a difference is put
   // down to timing, and with more, to force. At 0, warping hides most dips in the curve.
-  warp_penalty: Percent = 15,
+  warp_penalty: Percent = 25,
 }
 
 pub data Comparison {
+  // Where the stroke is outside the tolerances, in the order of the drive.
+  departures: List<Departure>,
   // Which samples of the two curves are the same moment of the drive.
   path: List<Pair>,
   // The alignment's cost for each point, in percent of the peak. It's 0 for the same shape at any
@@ -55,11 +59,14 @@ pub fn Best.compare(self, stroke: [i16]) -> Comparison fails CurveError {
   stroke_forces = grid.stretch(stroke, points)
   penalty = u16(@options.warp_penalty * shape_peak / 100)
   aligned = warping.align(shape(best_forces), shape(stroke_forces), penalty)
+  measured = zones.measure(best_forces, stroke_forces, aligned.path, F64(@peak))
+  extra_time = 100.0 * F64(stroke.size - @samples.size) / F64(@samples.size)
   Comparison {
+    departures: departures.find(measured, extra_time, @options.tolerances),
     path: grid.sample_path(aligned.path, points, @samples.size, stroke.size),
     shape_distance: 100.0 * F64(aligned.cost) / F64(points * shape_peak),
-    extra_time: 100.0 * F64(stroke.size - @samples.size) / F64(@samples.size),
-    zones: zones.measure(best_forces, stroke_forces, aligned.path, F64(@peak)),
+    extra_time,
+    zones: measured,
   }
 }
 

@@ -1,4 +1,5 @@
-import rowing { Best, Options, Pair, Zone }
+import random
+import rowing { Best, Difference, Options, Pair, Tolerances, Zone }
 import ../demo/made_up { Style }
 
 type Curve = List<i16> where it.size >= 1
@@ -6,6 +7,7 @@ type Curve = List<i16> where it.size >= 1
 test "a stroke compared with itself differs nowhere" (rest: List<i16>, options: Options) {
   curve = rest + [i16(1)]
   comparison = Best(curve, options).compare(curve)
+  expect comparison.departures == []
   expect comparison.zones == [Zone { force: 0.0, drift: 0.0 }; 20]
   expect comparison.shape_distance == 0.0 and comparison.extra_time == 0.0
   expect comparison.path == List.filled_by(curve.size, i => Pair { best: i, stroke: i })
@@ -30,7 +32,7 @@ test "drift is in percent of the drive, and is placed by the best stroke" {
   comparison = Best(best).compare(later)
   expect comparison.zones[4..11].all(zone => zone == Zone { force: 0.0, drift: 10.0 })
   expect comparison.zones[19].drift == 0.0
-  expect comparison.shape_distance == 20.0 * 15.0 / 101.0
+  expect comparison.shape_distance == 20.0 * 25.0 / 101.0
   expect Best(later).compare(best).zones[6..13].all(zone => zone.drift == -10.0)
 }
 
@@ -46,6 +48,42 @@ test "a slower or quicker stroke doesn't differ in force" {
   best = Best(made_up.curve(Style { samples: best_size }))
   zones = best.compare(made_up.curve(Style { samples: stroke_size })).zones
   expect zones.all(zone => zone.force.abs() < 1.0 and zone.drift == 0.0)
+}
+
+fn differences(style: Style, options: Options = Options {}) -> List<Difference> {
+  var rng = random.new(7)
+  best = Best(made_up.noisy_curve(Style {}, edit rng), options)
+  best.compare(made_up.noisy_curve(style, edit rng)).departures.map(found => found.difference)
+}
+
+test "a sensor's noise isn't a departure" {
+  expect differences(Style { samples: each(190..=210) }) == []
+}
+
+test "a change of speed is reported as just that" {
+  expect differences(Style { samples: 250 }) == [:slower]
+  expect differences(Style { samples: 160 }) == [:quicker]
+}
+
+test "a dip is low force in its own phase, at any speed" {
+  samples = each(160, 200, 250)
+  (dip_at, phase) =
+    each((0.3, rowing.Phase.legs), (0.62, rowing.Phase.body), (0.85, rowing.Phase.finish))
+  found = differences(Style { samples, dip: 0.15, dip_at })
+  expect found.filter(difference => difference is :during(_, _)) == [:during(phase, :force_low)]
+}
+
+test "a peak that comes late or early is drift, and not force" {
+  (lag, fault) = each((0.07, rowing.Fault.late), (-0.07, rowing.Fault.early))
+  found = differences(Style { samples: each(192, 200, 208), lag })
+  expect found.has(:during(:legs, fault)) and found.has(:during(:body, fault))
+  expect found.all(difference => difference is :during(_, other) and other == fault)
+}
+
+test "the options change what's reported" {
+  dipped = Style { dip: 0.15, dip_at: 0.62 }
+  expect differences(dipped, Options { tolerances: Tolerances { force: 20.0 } }) == []
+  expect differences(dipped, Options { warp_penalty: 0 }) == [:during(:body, :early)]
 }
 
 test "a stroke with no force can be compared, but can't be the best" {
