@@ -24,12 +24,31 @@ fn time_alignments(best: [i16], strokes: [List<i16>]) {
   check(fast == slow, "a session's alignments differ from the plain ones")
 }
 
+fn time_session(best: [i16], strokes: [List<i16>]) {
+  start = Clock.monotonic()
+  var session = rowing.Session(rowing.Best(best))
+  for stroke in strokes { _ = session.add(stroke) }
+  habits = session.recurring().map(habit => habit.difference)
+  Console.print("a session of {strokes.size} strokes: {Clock.monotonic() - start}")
+  check(habits == [:during(:body, :force_low), :slower], "the session's habits were {habits}")
+}
+
+fn compare_the_longest() {
+  longest = made_up.curve(made_up.Style { samples: rowing.max_samples })
+  best = rowing.Best(longest)
+  start = Clock.monotonic()
+  check(best.compare(longest).departures == [], "the longest stroke departs from itself")
+  Console.print("comparing strokes of {longest.size} samples: {Clock.monotonic() - start}")
+  found = best.compare(made_up.curve()).departures.map(departure => departure.difference)
+  check(found == [:quicker], "a short stroke differs from the longest by {found}")
+}
+
 // The plain version would need 2 GB here, so these curves have an answer that's known.
 fn align_the_longest() {
   size = rowing.max_samples
   start = Clock.monotonic()
   alignment = rowing.align(List.filled(size, i16(32_767)), List.filled(size, i16(-32_768)), 65_535)
-  Console.print("two curves of {size} samples: {Clock.monotonic() - start}")
+  Console.print("aligning curves of {size} samples: {Clock.monotonic() - start}")
   check(alignment.cost == size * 65_535, "the longest curves have the wrong cost")
   check(alignment.path.all(pair => pair.best == pair.stroke), "the longest curves were warped")
 }
@@ -54,5 +73,7 @@ fn main() {
   best = made_up.noisy_curve(made_up.Style {}, edit rng)
   strokes = made_up.session(5000, edit rng)
   time_alignments(best, strokes)
+  time_session(best, strokes)
   align_the_longest()
+  compare_the_longest()
 }
