@@ -1,4 +1,93 @@
 # rowing
 
-A Stet package that aligns each rowing stroke's force curve with the rower's best one, and shows
-where in the drive they differ.
+A Stet package for training software. It aligns each rowing stroke's force curve with the rower's
+best one by dynamic time warping, and says where force ran high or low, where timing drifted, and
+which differences recur over a session.
+
+Add it with `stet add PATH/TO/THIS/FOLDER crew/rowing`, and then:
+
+```stet
+import crew/rowing { Best, Session }
+
+fn main() {
+  var session = Session(Best([0, 300, 600, 780, 800, 720, 580, 400, 200, 0]))
+  for _ in 0..3 {
+    comparison = session.add([0, 300, 600, 780, 800, 720, 480, 400, 200, 0])
+    for found in comparison.departures {
+      Console.print("{found.difference}, from {found.from}% to {found.to}% of the drive")
+    }
+  }
+
+  for habit in session.recurring() { Console.print("{habit.difference}: {habit.strokes} strokes") }
+}
+```
+
+It ends by printing `force low in the body swing: 3 strokes`. For a longer demo that draws a stroke,
+run `stet build demo/main.stet -o tmp/demo && tmp/demo`.
+
+## The interface
+A curve is the force during one drive, cut from the catch to the finish: 1 to 16,384 evenly spaced
+`i16` samples. Use any unit and sample rate, but the same ones for every stroke. A curve that's
+`:empty` or `:too_long`, or a best stroke with `:no_force`, fails with a `CurveError`.
+
+| Call | What it does |
+|-|-|
+| `Best(samples, options)` | Keeps the stroke to compare others with. The options can be left out. |
+| `best.compare(stroke)` | Returns a `Comparison`. |
+| `Session(best)`, `session.add(stroke)` | Does the same, and counts the stroke's differences. |
+| `session.recurring(min_percent)` | Lists the differences that were in at least two strokes and that share of them all (25% by default), the most frequent first. |
+| `session.strokes_with(difference)` | Counts the strokes that had a difference. |
+| `align(best, stroke, warp_penalty)` | Plain dynamic time warping of the samples as they are. Returns the cost and the path. |
+
+| A `Comparison` has | Which is |
+|-|-|
+| `departures` | Each stretch that's outside a tolerance, with its `difference`, `from`, `to` and `amount`. A difference is `:slower`, `:quicker`, or one such as `:during(:legs, :late)`. |
+| `zones` | `force` and `drift` for each 5% of the drive, for a chart. |
+| `extra_time` | How much longer the drive took, in percent. |
+| `shape_distance` | One number for how unlike the shapes are, whatever the strength and speed. |
+| `path` | The pairs of sample indexes that were matched. |
+
+The phases are `:catch` (the first 15% of the best stroke's time), `:legs` (to 50%), `:body` (to
+75%) and `:finish`. The faults are `:force_high`, `:force_low`, `:early` and `:late`. By default a
+departure is more than 5% of the best's peak in force, 3% of the drive in drift, or 5% in duration.
+To change one, pass `Options { tolerances: Tolerances { force: 8.0 } }`.
+
+## How strokes are compared
+Left to itself, warping explains nearly everything as timing. So `compare` stretches both curves to
+the same length and scales them to the same peak before it aligns them, and then reads the real
+forces along that path. A stronger stroke then shows as force alone, and a slower one as duration
+alone. Warping isn't limited to a band, but each step of it costs `Options.warp_penalty`, 25% of the
+peak by default. On a slope, weak and late can be the very same curve, and the penalty decides which
+it's called. The defaults were chosen on made-up strokes, so try them on your own.
+
+## Speed
+The table is filled an anti-diagonal at a time, 16 cells together, in exact integers. On one core of
+a recent Xeon, 5,000 strokes of about 200 samples take:
+
+| | AVX-512 | AVX2 | Row by row |
+|-|-|-|-|
+| `align` | 0.08 s | 0.13 s | 0.6 s |
+| A whole `Session` | 0.10 s | 0.15 s | |
+
+Two curves of the greatest length take 0.2 s and 135 MB. To time your own machine, run
+`stet build bench/main.stet -o tmp/bench && tmp/bench`.
+
+## What's proved, and what's tested
+Proved, for every call that returns or fails:
+- The path from `align` or `compare` starts at both first samples, ends at both last ones, and never
+  skips a sample or steps backward.
+- Curves are refused in just the cases above, and a refused stroke leaves a session as it was.
+- Given the measured zones and duration, there's a departure exactly when one of them is outside its
+  tolerance. Measuring them, and each departure's name, place and amount, are only tested.
+- A session counts a stroke once for each difference among its departures. A difference is listed
+  as recurring exactly when its count is high enough. The order and mean amounts are only tested.
+
+Only tested:
+- `align` gives exactly the cost and path of the row-by-row version in tests/plain.stet, ties
+  included. That's tried on generated curves, and in optimized builds with and without AVX-512 on
+  every pair of sizes up to 70 and on 5,000 strokes. The plain version is itself tested against
+  trying every path.
+- A stroke compared with itself shows no departure.
+- Strength isn't reported as timing, nor speed as force, and a dip is found in its own phase.
+- Nothing panics. Indexes and sums that aren't proved safe are checked at run time, apart from the
+  vector sums of costs, which the limit on length keeps in range.
