@@ -38,7 +38,9 @@ pub type Best { pub readonly samples: List<i16>, pub readonly peak: i16, options
 
 pub fn Best.new(samples: [i16], options: Options = Options {}) -> Best fails CurveError {
   claim succeeds == (samples.size <= 16_384 and samples.any(force => force > 0))
-  claim if succeeds { result.samples == samples }
+  claim if succeeds {
+    result.samples == samples and identical(result.options, options)
+  }
 
   curve.check_size(samples)
   peak = samples.max() else panic("the size was just checked")
@@ -52,6 +54,12 @@ pub fn Best.new(samples: [i16], options: Options = Options {}) -> Best fails Cur
 pub fn Best.compare(self, stroke: [i16]) -> Comparison fails CurveError {
   claim succeeds == (1 <= stroke.size <= 16_384)
   claim if succeeds { covers(result.path, @samples.size, stroke.size) }
+  claim if succeeds {
+    identical(
+      result.departures,
+      departures.find(result.zones, result.extra_time, @options.tolerances),
+    )
+  }
 
   curve.check_size(stroke)
   points = grid.point_count(@samples.size, stroke.size)
