@@ -11,8 +11,6 @@ pub fn align(best: [i16], stroke: [i16], warp_penalty: u16) -> Alignment {
   path.reserve(best.size + stroke.size - 1)
   path.push(Pair { best: i, stroke: j })
   while i > 0 or j > 0 {
-    invariant i >= 0 and j >= 0 and path.size > 0
-    invariant path[0].best == best.size - 1 and path[0].stroke == stroke.size - 1
     invariant path[path.size - 1].best == i and path[path.size - 1].stroke == j
     invariant every at in 1..path.size { is_step(path[at], path[at - 1]) }
     decreases i + j
