@@ -1,5 +1,3 @@
-import arrays
-
 const quiet = [Zone { force: 0.0, drift: 0.0 }; zone_count]
 
 test "neighboring zones join, but not across a gap, a change of sign or the end of a phase" {
@@ -33,7 +31,8 @@ test "each zone is in one departure for each fault that it has" (
   force: u8,
   drift: u8,
 ) {
-  measured = arrays.map(values, ((a, b)) => Zone { force: F64(a), drift: F64(b) })
+  var measured = quiet
+  for at, (a, b) in values { measured[at] = Zone { force: F64(a), drift: F64(b) } }
   found = find(measured, 0.0, Tolerances { force: F64(force), drift: F64(drift) })
   for at, (a, b) in values {
     phase: Phase = if at < 3 {

@@ -1,5 +1,4 @@
 // Measures how a stroke differs from the best one in each twentieth of the drive.
-import arrays
 import ../dtw/alignment { Pair }
 
 pub const zone_count = 20
@@ -27,8 +26,13 @@ pub fn measure(best: [F64], stroke: [F64], path: [Pair], best_peak: F64) -> [Zon
     total.drift += pair.stroke - pair.best
   }
 
-  arrays.map(totals, total => Zone {
-    force: 100.0 * total.force / (F64(total.pairs) * best_peak),
-    drift: 100.0 * F64(total.drift) / F64(total.pairs * (best.size - 1)),
-  })
+  var zones = [Zone { force: 0.0, drift: 0.0 }; zone_count]
+  for at, total in totals {
+    zones[at] = Zone {
+      force: 100.0 * total.force / (F64(total.pairs) * best_peak),
+      drift: 100.0 * F64(total.drift) / F64(total.pairs * (best.size - 1)),
+    }
+  }
+
+  zones
 }
