@@ -1,6 +1,8 @@
 // Whether a difference is reported as force or as timing.
 import math { pi }
-import rowing { Best, Habit, Session }
+import random
+import rowing { Best, Fault, Habit, Session }
+import ../demo/made_up { Style }
 
 fn rounded(force: F64) -> i16 { i16(force.round().to_int() else panic("forces are finite")) }
 
@@ -94,4 +96,137 @@ test "a harder leg drive becomes one habit" {
   for _ in 0..10 { _ = session.add(harder_legs()) }
   expect session.recurring()
     == [Habit { difference: :during(:legs, :force_high), strokes: 10, mean_amount: 20.0 }]
+}
+
+// A triangle or a smooth arch, whose peak of 800 comes at a fraction of the drive.
+fn peaked(peak_at: F64, is_smooth: Bool) -> List<i16> {
+  List.filled_by(200, i => {
+    time = F64(i) / 199.0
+    height = min(time / peak_at, (1.0 - time) / (1.0 - peak_at))
+    rounded(800.0 * if is_smooth { (height * pi / 2.0).sin() } else { height })
+  })
+}
+
+fn any_best(edit rng: random.Rng) -> List<i16> {
+  match rng.below(3) {
+    0 => made_up.noisy_curve(Style {}, edit rng)
+    1 => trapezoid(8 + rng.below(20), 8 + rng.below(20))
+    else => peaked(0.2 + 0.5 * rng.float(), rng.below(2) == 0)
+  }
+}
+
+// Pulls harder or softer anywhere in the drive, for up to `widest` samples and by up to `most` of
+// the peak. The change is a step, a smooth bump or a share of the force.
+fn with_any_stretch(
+  take curve: List<i16>,
+  widest: Int,
+  most: F64,
+  edit rng: random.Rng,
+) -> List<i16> {
+  width = 1 + rng.below(widest)
+  from = rng.below(curve.size - width + 1)
+  share = most * (2.0 * rng.float() - 1.0)
+  form = rng.below(3)
+  for i in 0..width {
+    bump = (pi * F64(i + 1) / F64(width + 1)).sin()
+    base = [800.0, 800.0 * bump, F64(curve[from + i]).abs()][form]
+    curve[from + i] += rounded(share * base)
+  }
+
+  curve
+}
+
+// The mean difference in a twentieth of the drive, sample for sample, in percent of the best's
+// peak.
+fn plain_force(best: [i16], stroke: [i16], zone: Int) -> F64 {
+  size = max(best.size, stroke.size)
+  (a, b) = (resampled(best, size), resampled(stroke, size))
+  here = List.filled_by(size, i => i).filter(i => i * 20 / size == zone)
+  peak = best.max() else panic("the best has samples")
+  100.0 * F64(here.sum(i => Int(b[i]) - a[i])) / F64(here.size * peak)
+}
+
+// Expects no bad timing, and the force that the samples show with no alignment at all.
+fn expect_force_alone(best: [i16], stroke: [i16]) {
+  found = Best(best).compare(stroke).departures
+  expect found.filter(d => d.difference is :during(_, :early | :late)) == []
+
+  // `resampled` rounds to whole units and the package doesn't, so a zone this close can go either
+  // way.
+  rounding = 50.0 / F64(best.max() else panic("the best has samples"))
+  for zone in 0..20 {
+    force = plain_force(best, stroke, zone)
+    here = found.filter(d => d.difference is :during(_, _) and d.from <= 5 * zone < d.to)
+    if force.abs() < 5.0 - rounding { expect here == [] }
+    if force.abs() > 5.0 + rounding {
+      fault: Fault = if force > 0.0 { :force_high } else { :force_low }
+      expect here.size == 1 and here[0].difference is :during(_, other) and other == fault
+      expect here[0].amount >= force.abs() - rounding
+    }
+  }
+}
+
+test "any harder or softer stretch is force there, in any unit and at any speed" (seed: u32) {
+  var rng = random.new(seed)
+  best = any_best(edit rng)
+  stroke = with_any_stretch(best, 96, 1.0, edit rng)
+  unit = [0.1, 1.0, 15.0][rng.below(3)]
+  for size in [200, 140 + rng.below(160)] {
+    expect_force_alone(times(best, unit), resampled(times(stroke, unit), size))
+  }
+}
+
+test "a short stretch is force in a stroke that's also evenly harder or softer" (seed: u32) {
+  var rng = random.new(seed)
+  best = any_best(edit rng)
+  stroke = with_any_stretch(best, 10, 0.25, edit rng)
+  expect_force_alone(best, times(stroke, 0.5 + 1.5 * rng.float()))
+}
+
+test "a changed top is force in a stroke that's also evenly harder or softer" {
+  stroke = each(
+    harder_legs(),
+    trapezoid().map(force => min(force, 640)),
+    with_added(trapezoid(), 85, 86, 200),
+  )
+  expect_force_alone(trapezoid(), times(stroke, each(0.5, 0.8, 0.9, 1.1, 1.25, 2.0)))
+}
+
+test "one wild sample changes only its own zone" (seed: u32, wild: i16) {
+  var rng = random.new(seed)
+  best = any_best(edit rng)
+  var stroke = copy best
+  stroke[rng.below(200)] = wild
+  expect_force_alone(best, stroke)
+  expect_force_alone(stroke, best)
+}
+
+fn faults(best: [i16], stroke: [i16]) -> Set<Fault> {
+  var found = Set<Fault>()
+  for departure in Best(best).compare(stroke).departures {
+    if departure.difference is :during(_, fault) { found.add(fault) }
+  }
+
+  found
+}
+
+// The longer side of such a stroke is a multiple of the best's, which mustn't pass for strength.
+test "a peak that has moved is timing, at any strength and speed" {
+  (peak_at, is_smooth) = (each(0.3, 0.45, 0.6), each(false, true))
+  (shift, fault) = each((0.12, Fault.late), (-0.12, Fault.early))
+  best = peaked(peak_at, is_smooth)
+  stroke = resampled(peaked(peak_at + shift, is_smooth), each(160, 200, 250))
+  expect faults(best, stroke).has(fault)
+  for strength in [0.6, 0.9, 1.1, 1.5] { expect faults(best, times(stroke, strength)).has(fault) }
+}
+
+test "a late stroke with a changed top has bad force only there" {
+  (from, to, extra) = each((105, 106, i16(200)), (95, 125, i16(160)))
+  comparison = Best(trapezoid()).compare(with_added(trapezoid(8, 10), from, to, extra))
+  expect comparison.departures.any(d => d.difference == :during(:legs, :late))
+  expect comparison.departures.any(d => d.difference == :during(:body, :late))
+  for d in comparison.departures {
+    expect d.difference is :during(_, :late)
+      or (d.difference is :during(_, :force_high) and d.from >= 35 and d.to <= 55)
+  }
 }
