@@ -1,13 +1,10 @@
 // Compares a stroke with the rower's best one.
 import ../dtw/alignment { Pair, covers }
 import ../dtw/curve { CurveError }
-import ../dtw/warping
 import ./departures { Departure, Tolerances }
 import ./grid
+import ./matching
 import ./zones { Zone, zone_count }
-
-// What a curve's peak is scaled to before it's aligned.
-const shape_peak = 10_000
 
 pub type Percent = Int where 0 <= it <= 100
 
@@ -65,28 +62,14 @@ pub fn Best.compare(self, stroke: [i16]) -> Comparison fails CurveError {
   points = grid.point_count(@samples.size, stroke.size)
   best_forces = grid.stretch(@samples, points)
   stroke_forces = grid.stretch(stroke, points)
-  penalty = u16(@options.warp_penalty * shape_peak / 100)
-  aligned = warping.align(shape(best_forces), shape(stroke_forces), penalty)
-  measured = zones.measure(best_forces, stroke_forces, aligned.path, F64(@peak))
+  matched = matching.find(best_forces, stroke_forces, F64(@peak), @options.warp_penalty)
+  measured = zones.measure(best_forces, stroke_forces, matched.path, F64(@peak))
   extra_time = 100.0 * F64(stroke.size - @samples.size) / F64(@samples.size)
   Comparison {
     departures: departures.find(measured, extra_time, @options.tolerances),
-    path: grid.sample_path(aligned.path, points, @samples.size, stroke.size),
-    shape_distance: 100.0 * F64(aligned.cost) / F64(points * shape_peak),
+    path: grid.sample_path(matched.path, points, @samples.size, stroke.size),
+    shape_distance: matched.distance,
     extra_time,
     zones: measured,
   }
-}
-
-// Scales a curve to a standard height. Aligning the forces themselves would match a strong stroke's
-// slopes with the best one's at equal force, and report its strength as bad timing.
-fn shape(forces: [F64]) -> List<i16> {
-  claim result.size == forces.size
-
-  var height = 0.0
-  for force in forces { height = max(height, force.abs()) }
-  if height == 0.0 { return List.filled(forces.size, i16(0)) }
-
-  scale = F64(shape_peak) / height
-  forces.map(force => i16((force * scale).round().to_int() else panic("forces are finite")))
 }
