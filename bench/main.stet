@@ -41,6 +41,11 @@ fn compare_the_longest() {
   Console.print("comparing strokes of {longest.size} samples: {Clock.monotonic() - start}")
   found = best.compare(made_up.curve()).departures.map(departure => departure.difference)
   check(found == [:quicker], "a short stroke differs from the longest by {found}")
+
+  var harder = copy longest
+  for at in longest.size * 35 / 100..longest.size / 2 { harder[at] += 160 }
+  faults = best.compare(harder).departures.map(departure => departure.difference)
+  check(faults == [:during(:legs, :force_high)], "the longest harder leg drive differs by {faults}")
 }
 
 // The plain version would need 2 GB here, so these curves have an answer that's known.

@@ -230,3 +230,22 @@ test "a late stroke with a changed top has bad force only there" {
       or (d.difference is :during(_, :force_high) and d.from >= 35 and d.to <= 55)
   }
 }
+
+test "a change along a slope is force for up to half of the drive, and then timing" {
+  (extra, force, timing) =
+    each((i16(100), Fault.force_high, Fault.early), (i16(-100), Fault.force_low, Fault.late))
+  best = peaked(0.7, false)
+  expect faults(best, with_added(best, 20, 119, extra)) == Set.of([force])
+  expect faults(best, with_added(best, 20, 120, extra)).has(timing)
+}
+
+test "a slow rise that rejoins the best is low force" {
+  expect faults(trapezoid(14, 8), trapezoid(10, 8)) == Set.of([Fault.force_low])
+}
+
+test "a sensor's noise doesn't turn a long harder stretch into timing" {
+  var rng = random.new(u64(each(0..20)))
+  best = made_up.noisy_curve(Style {}, edit rng)
+  stroke = with_added(made_up.noisy_curve(Style {}, edit rng), 120, 185, 160)
+  expect faults(best, stroke) == Set.of([Fault.force_high])
+}
