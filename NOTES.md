@@ -1,19 +1,18 @@
 # Notes
 
 ## Open questions
-- The spec gives no longest curve. Is 16,384 samples enough? That's 16 seconds of drive at 1,000
-  samples a second, and it lets every cost fit a 32-bit vector lane exactly. Longer curves are
-  refused.
-- The phases are fixed shares of the best stroke's time, since force alone doesn't show when the legs
-  or the body stop. Would callers with seat or handle positions want to set their own?
+None.
 
 ## Rules that must always hold
 1. I get exactly the cost and the alignment that a plain row-by-row version gives, ties included.
 2. An alignment covers both curves from start to finish, and never skips a sample or steps backward.
 3. A stroke compared with itself shows no departure.
-4. Pulling harder isn't reported as bad timing, and a slower stroke isn't reported as bad force.
-5. A difference is only called recurring if enough strokes really had it, each counted once.
-6. A curve that can't be compared is refused with a reason, and leaves my session as it was.
+4. Pulling harder or softer in one stretch isn't reported as bad timing, or as bad force where the
+   strokes agree. README.md gives the limit, where the curves can't tell force from timing.
+5. A stroke that's evenly harder shows force alone, one that's evenly slower isn't reported as bad
+   force, and a peak that really comes early or late shows as timing.
+6. A difference is only called recurring if enough strokes really had it, each counted once.
+7. A curve that can't be compared is refused with a reason, and leaves my session as it was.
 
 ## Other rules
 - Negative forces are accepted, since a sensor can read below zero near the catch.

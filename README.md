@@ -44,7 +44,7 @@ A curve is the force during one drive, cut from the catch to the finish: 1 to 16
 | `departures` | Each stretch that's outside a tolerance, with its `difference`, `from`, `to` and `amount`. A difference is `:slower`, `:quicker`, or one such as `:during(:legs, :late)`. |
 | `zones` | `force` and `drift` for each 5% of the drive, for a chart. |
 | `extra_time` | How much longer the drive took, in percent. |
-| `shape_distance` | One number for how unlike the shapes are, whatever the strength and speed. |
+| `shape_distance` | One number for how unlike the shapes are. It's 0 for the same shape at any strength and speed. |
 | `path` | The pairs of sample indexes that were matched. |
 
 The phases are `:catch` (the first 15% of the best stroke's time), `:legs` (to 50%), `:body` (to
@@ -54,11 +54,27 @@ To change one, pass `Options { tolerances: Tolerances { force: 8.0 } }`.
 
 ## How strokes are compared
 Left to itself, warping explains nearly everything as timing. So `compare` stretches both curves to
-the same length and scales them to the same peak before it aligns them, and then reads the real
+the same length and scales them to the same strength before it aligns them, and then reads the real
 forces along that path. A stronger stroke then shows as force alone, and a slower one as duration
-alone. Warping isn't limited to a band, but each step of it costs `Options.warp_penalty`, 25% of the
-peak by default. On a slope, weak and late can be the very same curve, and the penalty decides which
-it's called. The defaults were chosen on made-up strokes, so try them on your own.
+alone. A stroke is only taken to be stronger or weaker as far as its peak and its total force both
+say so. Warping isn't limited to a band, but each step of it costs `Options.warp_penalty`, 25% of the
+peak by default. It's only used if it fits better than the unwarped stroke, scaled by its median
+ratio to the best. The defaults were chosen on made-up strokes, so try them on your own.
+
+On a slope, weak and late can be the very same curve, and one rule settles it. **If a stroke agrees
+with the best over more than half of the drive, and is only harder or only softer in the rest, that's
+force.** Agreeing means being within 3% of the best's peak, at the same share of the drive. Harder or
+softer means that the mean over some twentieth of the drive is off by more than 2% of that peak.
+
+The rule has its limits:
+- Real timing that only ever lowers the force, or only raises it, is reported as force. A rise that's
+  late, but has caught up before half of the drive is over, shows as force low.
+- If a stroke differs over half of the drive or more, or is harder in one place and softer in
+  another, the penalty decides, and a long change of force on a slope may show as timing. That
+  includes a stroke that's also evenly harder or softer, and a sensor whose noise is near those
+  percentages. Samples are joined by straight lines, so a stretch reaches to the unchanged sample on
+  each side, which matters on a coarse curve.
+- A `warp_penalty` of 0 asks for free warping, and turns the rule off.
 
 ## Speed
 The table is filled an anti-diagonal at a time, 16 cells together, in exact integers. On one core of
@@ -89,5 +105,8 @@ Only tested:
   trying every path.
 - A stroke compared with itself shows no departure.
 - Strength isn't reported as timing, nor speed as force, and a dip is found in its own phase.
+- One harder or softer stretch shows no timing, and just the force that a sample-for-sample mean
+  gives. That's tried on generated shapes, stretches, units and speeds.
+- A peak that has moved shows as timing.
 - Nothing panics. Indexes and sums that aren't proved safe are checked at run time, apart from the
   vector sums of costs, which the limit on length keeps in range.
