@@ -2,7 +2,9 @@
 import random
 import rowing
 import ../demo/made_up
+import ../tests/odd_curves
 import ../tests/plain
+import ../tests/plain_compare
 
 type Wrong { what: Text }
 
@@ -71,9 +73,29 @@ fn align_every_small_size(levels: Int, edit rng: random.Rng) {
   }
 }
 
+fn check_comparison(best: [i16], stroke: [i16], options: rowing.Options) {
+  fast = rowing.Best(best, options).compare(stroke)
+  if not plain_compare.is_identical(fast, plain_compare.compare(best, stroke, options)) {
+    fail Wrong { what: "{best} and {stroke} with {options} differ from the plain version" }
+  }
+}
+
+fn compare_like_the_plain_version(rounds: Int, edit rng: random.Rng) {
+  for round in 0..rounds {
+    outing = made_up.outing(50, [0.0, 0.4, 1.0, 2.5][round % 4], edit rng)
+    for stroke in outing.strokes { check_comparison(outing.best, stroke, rowing.Options {}) }
+    for at in 0..100 {
+      odd = odd_curves.any_case(if at == 0 { 1500 } else { 300 }, edit rng)
+      check_comparison(odd.best, odd.stroke, odd.options)
+    }
+  }
+}
+
+// An argument asks for that many rounds of comparisons with the plain version.
 fn main() {
   var rng = random.new(1)
   for levels in [3, 65_536] { align_every_small_size(levels, edit rng) }
+  compare_like_the_plain_version(Env.args().first()?.to_int() else 200, edit rng)
 
   best = made_up.noisy_curve(made_up.Style {}, edit rng)
   strokes = made_up.session(5000, edit rng)

@@ -1,0 +1,62 @@
+// Times a squad's season, as training software would run it, and then some unusual strokes.
+//
+// Usage: season [SESSIONS [REPEATS]]
+import random
+import rowing { Best, Comparison, Session }
+import ../demo/made_up { Outing, Style }
+
+const strokes_per_session = 1500
+
+// Adds up what a caller would look at, so that two builds can be seen to agree.
+fn digest(comparison: Comparison) -> F64 {
+  comparison.shape_distance
+    + comparison.extra_time
+    + F64(comparison.path.size + comparison.path[comparison.path.size / 2].stroke)
+    + comparison.departures.sum(found => found.amount + F64(found.to - found.from))
+    + comparison.zones.sum(zone => zone.force + zone.drift)
+}
+
+fn review(outing: Outing) -> F64 {
+  var session = Session(Best(outing.best)), total = 0.0
+  for stroke in outing.strokes { total += digest(session.add(stroke)) }
+  total + session.recurring().sum(habit => habit.mean_amount + F64(habit.strokes))
+}
+
+fn time(title: Str, outings: [Outing], repeats: Int) {
+  start = Clock.monotonic()
+  var total = 0.0
+  for _ in 0..repeats {
+    for outing in outings { total += review(outing) }
+  }
+
+  elapsed = Clock.monotonic() - start
+  strokes = repeats * outings.sum(outing => outing.strokes.size)
+  micros = (1e6 * elapsed.float_seconds() / F64(strokes)).to_fixed(2)
+  Console.print("{title}: {strokes} strokes in {elapsed}, {micros} us each (digest {total})")
+}
+
+fn season(sessions: Int, roughness: F64, edit rng: random.Rng) -> List<Outing> {
+  List.filled_by(sessions, _ => made_up.outing(strokes_per_session, roughness, edit rng))
+}
+
+fn outing_of(strokes: Int, curve: fn() -> List<i16>) -> Outing {
+  Outing { best: curve(), strokes: List.filled_by(strokes, _ => curve()) }
+}
+
+fn late_or_early(samples: Int, edit rng: random.Rng) -> List<i16> {
+  made_up.noisy_curve(Style { samples, lag: 0.02 * rng.normal() }, edit rng)
+}
+
+fn main() {
+  numbers = Env.args().map(arg => arg.to_int() else panic("usage: season [SESSIONS [REPEATS]]"))
+  sessions = numbers.get(0) else 200
+  repeats = numbers.get(1) else 5
+  var rng = random.new(1)
+  time("the season", season(sessions, 1.0, edit rng), repeats)
+  time("steady rowers", season(10, 0.4, edit rng), repeats)
+  time("rough rowers", season(10, 2.5, edit rng), repeats)
+  time("5 samples", [outing_of(5000, () => late_or_early(5, edit rng))], repeats)
+  time("2,000 samples", [outing_of(50, () => late_or_early(2000, edit rng))], repeats)
+  static = outing_of(5000, () => List.filled_by(200, _ => i16(rng.between(-32_768, 32_767))))
+  time("pure noise", [static], repeats)
+}

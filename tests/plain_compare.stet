@@ -1,0 +1,167 @@
+// Comparing a stroke with the best one, a point at a time and with no shortcuts. The package has to
+// give exactly these answers, to the last bit, so this must share no code with it.
+import rowing { Comparison, Departure, Difference, Fault, Options, Pair, Phase, Tolerances, Zone }
+import ./plain
+
+pub fn compare(best: [i16], stroke: [i16], options: Options) -> Comparison {
+  peak = F64(best.max() else panic("the best stroke has samples"))
+  points = max(100, max(best.size, stroke.size))
+  (best_forces, stroke_forces) = (stretch(best, points), stretch(stroke, points))
+  (path, shape_distance) = matching(best_forces, stroke_forces, peak, options.warp_penalty)
+  zones = measure(best_forces, stroke_forces, path, peak)
+  extra_time = 100.0 * F64(stroke.size - best.size) / F64(best.size)
+  Comparison {
+    departures: departures(zones, extra_time, options.tolerances),
+    path: sample_path(path, points, best.size, stroke.size),
+    shape_distance,
+    extra_time,
+    zones,
+  }
+}
+
+// `==` alone would let -0.0 pass for 0.0.
+pub fn is_identical(a: Comparison, b: Comparison) -> Bool { a == b and bits(a) == bits(b) }
+
+fn bits(comparison: Comparison) -> List<(u64, u64)> {
+  comparison.zones.map(zone => (zone.force.bits(), zone.drift.bits()))
+    + [(comparison.shape_distance.bits(), comparison.extra_time.bits())]
+}
+
+pub fn stretch(samples: [i16], points: Int) -> List<F64> {
+  intervals = points - 1
+  List.filled_by(points, point => {
+    position = point * (samples.size - 1)
+    (before, past) = (position / intervals, position % intervals)
+    rise = if past == 0 { 0 } else { Int(samples[before + 1]) - samples[before] }
+    F64(samples[before]) + F64(rise * past) / F64(intervals)
+  })
+}
+
+pub fn sample_path(path: [Pair], points: Int, best_size: Int, stroke_size: Int) -> List<Pair> {
+  intervals = points - 1
+  var samples = path.map(pair => Pair {
+    best: (pair.best * (best_size - 1) + intervals / 2) / intervals,
+    stroke: (pair.stroke * (stroke_size - 1) + intervals / 2) / intervals,
+  })
+
+  samples.dedup()
+  samples
+}
+
+// Returns the path and its distance.
+fn matching(best: [F64], stroke: [F64], peak: F64, warp_penalty: Int) -> (List<Pair>, F64) {
+  strength = overall_strength(best, stroke)
+  even_path = List.filled_by(best.size, point => Pair { best: point, stroke: point })
+  even = min(
+    even_distance(best, stroke, strength),
+    even_distance(best, stroke, median_ratio(best, stroke, peak) else strength),
+  )
+
+  if warp_penalty > 0 and is_only_harder_or_softer(best, stroke, even_path, peak) {
+    return (even_path, even)
+  }
+
+  scaled_height = 10_000.0 / max(1.0, height(stroke) / height(best) / strength)
+  scale = scaled_height / height(best)
+  penalty = u16(rounded(F64(warp_penalty) * scaled_height / 100.0))
+  aligned = plain.align(scaled(best, scale), scaled(stroke, scale / strength), penalty)
+  warped = 100.0 * F64(aligned.cost) / (F64(best.size) * scaled_height)
+  if warped < even { (aligned.path, warped) } else { (even_path, even) }
+}
+
+fn is_only_harder_or_softer(best: [F64], stroke: [F64], even_path: [Pair], peak: F64) -> Bool {
+  agreeing =
+    even_path.count(pair => 100.0 * (stroke[pair.stroke] - best[pair.best]).abs() <= 3.0 * peak)
+  zones = measure(best, stroke, even_path, peak)
+  2 * agreeing > best.size
+    and zones.any(zone => zone.force > 2.0) != zones.any(zone => zone.force < -2.0)
+}
+
+fn overall_strength(best: [F64], stroke: [F64]) -> F64 {
+  by_peak = height(stroke) / height(best)
+  by_total = stroke.sum(force => force.abs()) / best.sum(force => force.abs())
+  if by_peak == 0.0 { 1.0 } else { by_peak.clamp(min(1.0, by_total), max(1.0, by_total)) }
+}
+
+pub fn median_ratio(best: [F64], stroke: [F64], peak: F64) -> F64? {
+  var ratios = List<F64>()
+  for point, force in best {
+    if force > 0.1 * peak and stroke[point] > 0.0 { ratios.push(stroke[point] / force) }
+  }
+
+  if ratios.is_empty() { return none }
+  ratios.sort()
+  ratios[ratios.size / 2]
+}
+
+pub fn even_distance(best: [F64], stroke: [F64], strength: F64) -> F64 {
+  var total = 0.0
+  for point, force in best { total += (stroke[point] - strength * force).abs() }
+  100.0 * total / (F64(best.size) * strength * height(best))
+}
+
+fn height(forces: [F64]) -> F64 {
+  var tallest = 0.0
+  for force in forces { tallest = max(tallest, force.abs()) }
+  tallest
+}
+
+fn scaled(forces: [F64], scale: F64) -> List<i16> {
+  forces.map(force => i16(rounded(force * scale)))
+}
+
+fn rounded(value: F64) -> Int { value.round().to_int() else panic("forces are finite") }
+
+fn measure(best: [F64], stroke: [F64], path: [Pair], peak: F64) -> [Zone; 20] {
+  var pairs = [0; 20], forces = [0.0; 20], drifts = [0; 20]
+  for pair in path {
+    zone = pair.best * 20 / best.size
+    pairs[zone] += 1
+    forces[zone] += stroke[pair.stroke] - best[pair.best]
+    drifts[zone] += pair.stroke - pair.best
+  }
+
+  var zones = [Zone { force: 0.0, drift: 0.0 }; 20]
+  for at in 0..20 {
+    zones[at] = Zone {
+      force: 100.0 * forces[at] / (F64(pairs[at]) * peak),
+      drift: 100.0 * F64(drifts[at]) / F64(pairs[at] * (best.size - 1)),
+    }
+  }
+
+  zones
+}
+
+pub fn departures(zones: [Zone], extra_time: F64, tolerances: Tolerances) -> List<Departure> {
+  var found = List<Departure>()
+  if extra_time.abs() > tolerances.time {
+    difference: Difference = if extra_time > 0.0 { :slower } else { :quicker }
+    found.push(Departure { difference, from: 0, to: 100, amount: extra_time.abs() })
+  }
+
+  for at, zone in zones {
+    if zone.force.abs() > tolerances.force {
+      fault: Fault = if zone.force > 0.0 { :force_high } else { :force_low }
+      add_zone(edit found, 5 * at, fault, zone.force.abs())
+    }
+
+    if zone.drift.abs() > tolerances.drift {
+      fault: Fault = if zone.drift > 0.0 { :late } else { :early }
+      add_zone(edit found, 5 * at, fault, zone.drift.abs())
+    }
+  }
+
+  found
+}
+
+fn add_zone(edit found: List<Departure>, from: Int, fault: Fault, amount: F64) {
+  phase = Phase.all.first_where(part => from < part.to) else panic("the last phase ends at 100")
+  difference = Difference.during(phase, fault)
+  if edit found.last_where(other => other.difference == difference and other.to == from)
+      is some(open) {
+    open.to = from + 5
+    open.amount = max(open.amount, amount)
+  } else {
+    found.push(Departure { difference, from, to: from + 5, amount })
+  }
+}

@@ -1,0 +1,60 @@
+import random
+import rowing { Best, Habit, Session }
+import ../demo/made_up
+import ./odd_curves
+
+fn expect_the_plain_answer(best: [i16], stroke: [i16], options: Options) {
+  (fast, slow) = (Best(best, options).compare(stroke), compare(best, stroke, options))
+  expect fast == slow
+  expect is_identical(fast, slow)
+}
+
+type Curve = List<i16> where it.size >= 1
+
+test "any two curves compare as in the plain version" (
+  rest: List<i16>,
+  stroke: Curve,
+  options: Options,
+) {
+  expect_the_plain_answer(rest + [i16(1)], stroke, options)
+}
+
+test "odd curves compare as in the plain version" (seed: u32) {
+  var rng = random.new(seed)
+  odd = odd_curves.any_case(200, edit rng)
+  expect_the_plain_answer(odd.best, odd.stroke, odd.options)
+}
+
+test "a rower's strokes compare as in the plain version" (seed: u32) {
+  var rng = random.new(seed)
+  outing = made_up.outing(1, 3.0 * rng.float(), edit rng)
+  expect_the_plain_answer(outing.best, outing.strokes[0], Options {})
+}
+
+// Each difference in the order that it was first seen, with each stroke's worst amount of it.
+fn worst_amounts(comparisons: [Comparison]) -> Map<Difference, List<F64>> {
+  var amounts = Map<Difference, List<F64>>()
+  for comparison in comparisons {
+    for difference, found in comparison.departures.group_by(one => one.difference) {
+      worst = found.map(one => one.amount).max() else panic("a group isn't empty")
+      amounts.get_or_insert(difference, []).push(worst)
+    }
+  }
+
+  amounts
+}
+
+test "a session's habits are those of its comparisons" (seed: u32, min_percent: rowing.Percent) {
+  var rng = random.new(seed)
+  outing = made_up.outing(rng.below(12), 3.0 * rng.float(), edit rng)
+  var session = Session(Best(outing.best)), habits = List<Habit>()
+  for difference, amounts in worst_amounts(outing.strokes.map(stroke => session.add(stroke))) {
+    expect session.strokes_with(difference) == amounts.size
+    if amounts.size >= 2 and 100 * amounts.size >= min_percent * outing.strokes.size {
+      mean_amount = amounts.sum() / F64(amounts.size)
+      habits.push(Habit { difference, strokes: amounts.size, mean_amount })
+    }
+  }
+
+  expect session.recurring(min_percent) == habits.sorted_by(habit => -habit.strokes)
+}
