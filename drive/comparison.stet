@@ -50,7 +50,7 @@ pub fn Best.new(samples: [i16], options: Options = Options {}) -> Best fails Cur
 // The stroke has to have the same unit of force and the same sample rate as the best one.
 pub fn Best.compare(self, stroke: [i16]) -> Comparison fails CurveError {
   claim succeeds == (1 <= stroke.size <= 16_384)
-  claim if succeeds { covers(result.path, @samples.size, stroke.size) }
+  tested claim if succeeds { covers(result.path, @samples.size, stroke.size) }
   claim if succeeds {
     identical(
       result.departures,
@@ -62,8 +62,8 @@ pub fn Best.compare(self, stroke: [i16]) -> Comparison fails CurveError {
   points = grid.point_count(@samples.size, stroke.size)
   best_forces = grid.stretch(@samples, points)
   stroke_forces = grid.stretch(stroke, points)
-  matched = matching.find(best_forces, stroke_forces, F64(@peak), @options.warp_penalty)
-  measured = zones.measure(best_forces, stroke_forces, matched.path, F64(@peak))
+  matched = matching.find(best_forces, stroke_forces, points, F64(@peak), @options.warp_penalty)
+  measured = zones.measure(best_forces, stroke_forces, points, matched.path, F64(@peak))
   extra_time = 100.0 * F64(stroke.size - @samples.size) / F64(@samples.size)
   Comparison {
     departures: departures.find(measured, extra_time, @options.tolerances),

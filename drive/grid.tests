@@ -1,16 +1,23 @@
 test "stretching keeps the samples, and joins them with straight lines" {
-  expect stretch([7], 100) == List.filled(100, 7.0)
-  expect stretch([0, 50, -50], 101)
+  expect stretch([7], 100)[..100] == List.filled(100, 7.0)
+  expect stretch([0, 50, -50], 101)[..101]
     == List.filled_by(101, point => F64(if point <= 50 { point } else { 150 - 2 * point }))
 }
 
 test "a curve that already has enough samples isn't changed" {
   samples = List.filled_by(137, i => i16(i * i % 1000))
-  expect stretch(samples, point_count(137, 20)) == samples.map(force => F64(force))
+  expect stretch(samples, point_count(137, 20))[..137] == samples.map(force => F64(force))
 }
 
 test "each point of a path goes to its nearest sample" {
-  even = List.filled_by(101, point => Pair { best: point, stroke: point })
-  expect sample_path(even, 101, 3, 5).map(pair => (pair.best, pair.stroke))
+  expect sample_path(runs.unwarped(101), 101, 3, 5).map(pair => (pair.best, pair.stroke))
     == [(0, 0), (0, 1), (1, 1), (1, 2), (1, 3), (2, 3), (2, 4)]
+}
+
+test "the nearest sample is the one that division gives" (size: SampleCount, points: PointCount) {
+  (samples, intervals) = (min(size, points), points - 1)
+  spacing = Spacing(samples, points)
+  for point in 0..points {
+    expect spacing.position(point) >> 32 == (point * (samples - 1) + intervals / 2) / intervals
+  }
 }

@@ -1,9 +1,11 @@
 // Decides which points of two strokes are the same moment of the drive, and so how much of their
 // difference is timing and how much is force. The curves are on the same grid.
 import sorted
-import ../dtw/alignment { Pair, covers, max_samples }
+import ../dtw/alignment { max_samples }
+import ../dtw/runs { Run }
 import ../dtw/warping
-import ./zones { zone_count }
+import ./grid { PointCount }
+import ./zones
 
 // What the taller curve's peak is scaled to before it's aligned.
 const shape_peak = 10_000.0
@@ -15,16 +17,20 @@ const zone_noise = 2.0
 
 // `distance` is the path's cost for each point, in percent of the best's peak, once the stroke has
 // been scaled to the best's strength.
-pub data Matching { path: List<Pair>, distance: F64 }
+pub data Matching { path: List<Run>, distance: F64 }
 
 // warp_penalty is in percent of the best's peak.
-pub fn find(best: [F64], stroke: [F64], best_peak: F64, warp_penalty: Int) -> Matching {
-  require zone_count <= best.size <= max_samples, stroke.size == best.size
-  claim covers(result.path, best.size, best.size)
-
+pub fn find(
+  padded_best: [F64],
+  padded_stroke: [F64],
+  points: PointCount,
+  best_peak: F64,
+  warp_penalty: Int,
+) -> Matching {
+  (best, stroke) = (padded_best[..points], padded_stroke[..points])
   strength = overall_strength(best, stroke)
   even = Matching {
-    path: List.filled_by(best.size, point => Pair { best: point, stroke: point }),
+    path: runs.unwarped(points),
     distance: min(
       even_distance(best, stroke, strength),
       even_distance(best, stroke, median_ratio(best, stroke, best_peak) else strength),
@@ -33,7 +39,8 @@ pub fn find(best: [F64], stroke: [F64], best_peak: F64, warp_penalty: Int) -> Ma
 
   // On a slope, harder and earlier can be the very same curve, and this calls it force. A caller
   // who makes warping free has asked for it to be called timing.
-  if warp_penalty > 0 and is_only_harder_or_softer(best, stroke, even.path, best_peak) {
+  if warp_penalty > 0
+      and is_only_harder_or_softer(padded_best, padded_stroke, points, even.path, best_peak) {
     return even
   }
 
@@ -43,13 +50,21 @@ pub fn find(best: [F64], stroke: [F64], best_peak: F64, warp_penalty: Int) -> Ma
 
 // Whether the stroke agrees with the best over most of the drive, and differs in just one direction
 // in the rest. A peak that has moved is softer on one side and harder on the other.
-fn is_only_harder_or_softer(best: [F64], stroke: [F64], even_path: [Pair], best_peak: F64) -> Bool {
-  agreeing = even_path.count(
-    pair => 100.0 * (stroke[pair.stroke] - best[pair.best]).abs() <= point_noise * best_peak
-  )
-  if 2 * agreeing <= best.size { return false }
+fn is_only_harder_or_softer(
+  best: [F64],
+  stroke: [F64],
+  points: PointCount,
+  even_path: [Run],
+  best_peak: F64,
+) -> Bool {
+  var agreeing = 0
+  for at in 0..points {
+    agreeing += Int(100.0 * (stroke[at] - best[at]).abs() <= point_noise * best_peak)
+  }
 
-  measured = zones.measure(best, stroke, even_path, best_peak)
+  if 2 * agreeing <= points { return false }
+
+  measured = zones.measure(best, stroke, points, even_path, best_peak)
   measured.any(zone => zone.force > zone_noise) != measured.any(zone => zone.force < -zone_noise)
 }
 
@@ -90,7 +105,6 @@ fn even_distance(best: [F64], stroke: [F64], strength: F64) -> F64 {
 // slopes with the best one's at equal force, and report its strength as bad timing.
 fn warp(best: [F64], stroke: [F64], strength: F64, warp_penalty: Int) -> Matching {
   require 1 <= best.size <= max_samples, stroke.size == best.size
-  claim covers(result.path, best.size, best.size)
 
   best_height = height(best)
   scaled_height = shape_peak / max(1.0, height(stroke) / best_height / strength)
@@ -99,7 +113,7 @@ fn warp(best: [F64], stroke: [F64], strength: F64, warp_penalty: Int) -> Matchin
   aligned = warping.align(scaled(best, scale), scaled(stroke, scale / strength), penalty)
   Matching {
     distance: 100.0 * F64(aligned.cost) / (F64(best.size) * scaled_height),
-    path: aligned.path,
+    path: runs.of_pairs(aligned.path),
   }
 }
 

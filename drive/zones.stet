@@ -1,5 +1,6 @@
 // Measures how a stroke differs from the best one in each twentieth of the drive.
-import ../dtw/alignment { Pair }
+import ../dtw/runs { Run, longest_run }
+import ./grid { PointCount }
 
 pub const zone_count = 20
 
@@ -12,27 +13,90 @@ pub data Zone {
   drift: F64,
 }
 
-type Totals { pairs: Int = 0, force: F64 = 0.0, drift: Int = 0 }
+// A lane for each zone's start and for the last one's end, rounded up to whole vectors.
+const edge_lanes = 24
 
 // The curves are on the same grid, and the path covers them, so no zone is empty.
-pub fn measure(best: [F64], stroke: [F64], path: [Pair], best_peak: F64) -> [Zone; zone_count] {
-  require best.size >= zone_count, stroke.size == best.size
+pub simd fn measure(
+  best: [F64],
+  stroke: [F64],
+  points: PointCount,
+  path: [Run],
+  best_peak: F64,
+) -> [Zone; zone_count] {
+  var edges = [0.0; edge_lanes]
+  for k in 0..edge_lanes { edges[k] = F64((k * points + zone_count - 1) / zone_count) }
 
-  var totals = [Totals {}; zone_count]
-  for pair in path {
-    edit total = totals[pair.best * zone_count / best.size]
-    total.pairs += 1
-    total.force += stroke[pair.stroke] - best[pair.best]
-    total.drift += pair.stroke - pair.best
+  // The pairs before each edge, and their total drift. They're whole numbers, so they're exact.
+  var pairs_before = [0.0; edge_lanes], drift_before = [0.0; edge_lanes]
+  var excess = List.filled(runs.pair_count(path) + longest_run, 0.0), count = 0
+  for run in path {
+    best_forces = best[run.best..run.best + longest_run]
+    stroke_forces = stroke[run.stroke..run.stroke + longest_run]
+    edit next = excess[count..count + longest_run]
+    for k in 0..longest_run { next[k] = stroke_forces[k] - best_forces[k] }
+    count += run.size
+
+    (from, size, drift) = (F64(run.best), F64(run.size), F64(run.stroke - run.best))
+    for k in 0..edge_lanes {
+      reach = edges[k] - from
+      started = if reach > 0.0 { reach } else { 0.0 }
+      pairs = if started < size { started } else { size }
+      pairs_before[k] += pairs
+      drift_before[k] += pairs * drift
+    }
   }
 
+  var starts = [0; edge_lanes]
+  for k in 0..edge_lanes {
+    starts[k] = pairs_before[k].to_int() else panic("counts are finite")
+  }
+
+  forces = add_up(excess, starts, points / zone_count)
+
   var zones = [Zone { force: 0.0, drift: 0.0 }; zone_count]
-  for at, total in totals {
+  for at in 0..zone_count {
+    pairs = pairs_before[at + 1] - pairs_before[at]
     zones[at] = Zone {
-      force: 100.0 * total.force / (F64(total.pairs) * best_peak),
-      drift: 100.0 * F64(total.drift) / F64(total.pairs * (best.size - 1)),
+      force: 100.0 * forces[at] / (pairs * best_peak),
+      drift: 100.0 * (drift_before[at + 1] - drift_before[at]) / (pairs * F64(points - 1)),
     }
   }
 
   zones
+}
+
+const group = 5
+
+// Adds up each zone's values in order. Each addition waits for the last, so several zones are done
+// side by side, as far as the length that they all have.
+inline fn add_up(values: [F64], starts: [Int; edge_lanes], shortest: Size) -> [F64; zone_count] {
+  var totals = [0.0; zone_count]
+  for first in 0..zone_count by group {
+    a = values[starts[first]..][..shortest]
+    b = values[starts[first + 1]..][..shortest]
+    c = values[starts[first + 2]..][..shortest]
+    d = values[starts[first + 3]..][..shortest]
+    e = values[starts[first + 4]..][..shortest]
+    var sa = 0.0, sb = 0.0, sc = 0.0, sd = 0.0, se = 0.0
+    for at in 0..shortest {
+      sa += a[at]
+      sb += b[at]
+      sc += c[at]
+      sd += d[at]
+      se += e[at]
+    }
+
+    totals[first] = sa
+    totals[first + 1] = sb
+    totals[first + 2] = sc
+    totals[first + 3] = sd
+    totals[first + 4] = se
+  }
+
+  for zone in 0..zone_count {
+    for value in values[starts[zone] + shortest..starts[zone + 1]] { totals[zone] += value }
+  }
+
+  totals
 }
