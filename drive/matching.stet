@@ -2,6 +2,7 @@
 // difference is timing and how much is force. The curves are on the same grid.
 import sorted
 import ../dtw/alignment { max_samples }
+import ../dtw/band { Level, margin }
 import ../dtw/runs { Run }
 import ../dtw/warping
 import ./grid { PointCount }
@@ -110,10 +111,11 @@ fn warp(best: [F64], stroke: [F64], strength: F64, warp_penalty: Int) -> Matchin
   scaled_height = shape_peak / max(1.0, height(stroke) / best_height / strength)
   scale = scaled_height / best_height
   penalty = u16(rounded(F64(warp_penalty) * scaled_height / 100.0))
-  aligned = warping.align(scaled(best, scale), scaled(stroke, scale / strength), penalty)
+  aligned =
+    warping.align_levels(scaled(best, scale), scaled(stroke, scale / strength), best.size, penalty)
   Matching {
     distance: 100.0 * F64(aligned.cost) / (F64(best.size) * scaled_height),
-    path: runs.of_pairs(aligned.path),
+    path: aligned.path,
   }
 }
 
@@ -123,10 +125,10 @@ fn height(forces: [F64]) -> F64 {
   tallest
 }
 
-fn scaled(forces: [F64], scale: F64) -> List<i16> {
-  claim result.size == forces.size
-
-  forces.map(force => i16(rounded(force * scale)))
+fn scaled(forces: [F64], scale: F64) -> List<Level> {
+  var levels = List.filled(forces.size + 2 * margin, Level(0))
+  for at, force in forces { levels[margin + at] = Level(rounded(force * scale)) }
+  levels
 }
 
 fn rounded(value: F64) -> Int { value.round().to_int() else panic("forces are finite") }

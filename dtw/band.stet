@@ -1,0 +1,176 @@
+// Aligns two curves of one size by filling only the middle of the table, in registers.
+//
+// As in diagonals.stet, the cells of an anti-diagonal are computed together. Here that's just the
+// 32 cells nearest to the unwarped path, whose 16-bit costs fit one vector. The answer is only
+// given when it's sure to be the whole table's, ties included, which takes two checks:
+// - A path that leaves the band has to warp 64 times. The path that was found must cost less than
+//   those penalties alone.
+// - A cost that outgrows 16 bits stops at the largest value, so the band can understate a cost, but
+//   never overstates one. The path's real cost must be what the band gave. Then each of its cells
+//   was exact, and each way in that it turned down really is no better.
+import masks
+import ./alignment { max_samples }
+import ./runs { Run, Warp, longest_run }
+
+const lanes = 32
+const middle = lanes / 2
+
+// The warps that it takes to leave the band and come back.
+const warps_to_leave = 2 * lanes
+
+// These limits let a difference and a penalty share a lane.
+pub const max_level = 10_000
+pub type Level = i16 where -max_level <= it <= max_level
+pub type Penalty = u16 where it <= max_level
+
+// A curve has this many spare levels at each end, for the lanes that are outside the table.
+pub const margin = 32
+
+type SampleCount = Int where 1 <= it <= max_samples
+
+// Cell (i, j) is in row (i + j) / 2 and lane (j - i + 32) / 2. So a row has two diagonals, an even
+// one and an odd one, and a step that advances both curves stays in its lane. Each diagonal keeps
+// two masks, with a bit for each lane, and there's a plane for each of those four kinds of mask.
+type Band { cost: Int, plane_size: Int, choices: List<u32> }
+
+// Returns none if the cheapest path may be outside the band.
+pub simd fn align(best: [Level], stroke: [Level], size: SampleCount, penalty: Penalty) -> Warp? {
+  require best.size >= size + 2 * margin, stroke.size >= size + 2 * margin
+
+  band = fill(best, stroke, size, penalty)
+  if band.cost >= warps_to_leave * Int(penalty) { return none }
+  path = try band.trace(size)
+  if cost_of(path, best, stroke, size, penalty) != band.cost { return none }
+  Warp { cost: band.cost, path }
+}
+
+// Costs are lowered by the least of them once in this many rows, to keep them small.
+const rows_per_rebase = 32
+
+inline fn fill(best: [Level], stroke: [Level], size: SampleCount, penalty: Penalty) -> Band {
+  require best.size >= size + 2 * margin, stroke.size >= size + 2 * margin
+
+  // Across the lanes j rises and i falls, so the best stroke is reversed to read both forward.
+  backward = List.filled_by(size + lanes, at => best[margin + middle + size - 1 - at])
+  forward = stroke[margin - middle..]
+  plane_size = longest_run + size
+  var choices = List.filled(4 * plane_size, u32(0))
+
+  // A lane holds its cell's cost plus the penalty, less `base`. The start is in the row before 0.
+  var even = [u16.max_value(); lanes], odd = [u16.max_value(); lanes], base = 0
+  even[middle] = penalty
+  for first_row in 0..size by rows_per_rebase {
+    var least = u16.max_value()
+    for k in 0..lanes { least = min(least, min(even[k], odd[k])) }
+    drop = least - penalty
+    base += drop
+    for k in 0..lanes { even[k] -%= drop }
+    for k in 0..lanes { odd[k] -%= drop }
+
+    for row in first_row..min(size, first_row + rows_per_rebase) {
+      var here = [Level(0); lanes], on_even = [Level(0); lanes], on_odd = [Level(0); lanes]
+      for k in 0..lanes { here[k] = backward[size - 1 - row + k] }
+      for k in 0..lanes { on_even[k] = forward[row + k] }
+      for k in 0..lanes { on_odd[k] = forward[row + k + 1] }
+
+      // Rotating joins the band's two edges, but a path needs warps_to_leave to go that way round.
+      var rotated = [u16(0); lanes]
+      for k in 0..lanes { rotated[k] = odd[(k + lanes - 1) % lanes] }
+      (even_both, even_best) = advance(edit even, odd, rotated, true, here, on_even, penalty)
+      for k in 0..lanes { rotated[k] = even[(k + 1) % lanes] }
+      (odd_both, odd_best) = advance(edit odd, even, rotated, false, here, on_odd, penalty)
+
+      at = longest_run + row
+      choices[at] = even_both
+      choices[at + plane_size] = odd_both
+      choices[at + 2 * plane_size] = even_best
+      choices[at + 3 * plane_size] = odd_best
+    }
+  }
+
+  // No step leads into the first cell.
+  choices[longest_run] = 0
+  Band { cost: base + even[middle] - penalty, plane_size, choices }
+}
+
+// Replaces a diagonal's costs with those of the next row, from the diagonal that's between them.
+// Returns the lanes that prefer to advance both curves, and those that would rather advance the
+// best stroke than the other. Those two comparisons are the rule for ties.
+inline fn advance(
+  edit costs: [u16; lanes],
+  between: [u16; lanes],
+  rotated: [u16; lanes],
+  is_even: Bool,
+  best: [Level; lanes],
+  stroke: [Level; lanes],
+  penalty: Penalty,
+) -> (u32, u32) {
+  var by_both = [u16(0); lanes], least = [u16(0); lanes]
+  for k in 0..lanes { by_both[k] = costs[k] -% penalty }
+  for k in 0..lanes { least[k] = min(min(by_both[k], between[k]), rotated[k]) }
+  for k in 0..lanes {
+    costs[k] = least[k].saturating_add((best[k] - stroke[k]).abs() + penalty)
+  }
+
+  (by_best, by_stroke) = if is_even { (between, rotated) } else { (rotated, between) }
+  (
+    masks.bitmask_x32(k => least[k] == by_both[k]),
+    masks.bitmask_x32(k => by_best[k] <= by_stroke[k]),
+  )
+}
+
+// Follows the choices back from the finish, a run at a time.
+inline fn Band.trace(self, size: SampleCount) -> List<Run>? {
+  var path = List<Run>(), row = size - 1, column = lanes
+  path.reserve(size / longest_run + 32)
+  loop {
+    decreases 2 * row + (column & 1)
+
+    // A column is a lane of the even or the odd diagonals, and is j - i + 32.
+    if not (0 <= column < 2 * lanes) or row < 0 { return none }
+    lane = u32(1) << (column >> 1)
+    from = (column & 1) * @plane_size + row + 1
+    both = @choices[from..from + longest_run]
+    best = @choices[from + 2 * @plane_size..][..longest_run]
+    warps = masks.bitmask_x16(k => (both[k] & lane) == 0)
+    by_best = masks.bitmask_x16(k => (best[k] & lane) != 0)
+
+    // The run goes back to the latest warp, or else for its whole length.
+    steps = (warps | 1).leading_zeros()
+    first = row - steps
+    (i, j) = (first + middle - (column >> 1), first - middle + ((column + 1) >> 1))
+    if i < 0 or j < 0 { return none }
+    path.push(Run { best: i, stroke: j, size: steps + 1 })
+    if (i | j) == 0 { break }
+
+    is_warp = Int(warps != 0)
+    is_best = Int((by_best >> (longest_run - 1 - steps)) & 1)
+    row = first - 1 + (is_warp & column)
+    column += is_warp * (2 * is_best - 1)
+  }
+
+  path.reverse()
+  path
+}
+
+inline fn cost_of(
+  path: [Run],
+  best: [Level],
+  stroke: [Level],
+  size: SampleCount,
+  penalty: Penalty,
+) -> Int {
+  var totals = [u32(0); longest_run], pairs = 0
+  for run in path {
+    (a, b) =
+      (best[margin + run.best..][..longest_run], stroke[margin + run.stroke..][..longest_run])
+    for k in 0..longest_run {
+      totals[k] += if k < run.size { u32((a[k] - b[k]).abs()) } else { 0 }
+    }
+
+    pairs += run.size
+  }
+
+  // Two warps, one of each curve, add one pair to the path.
+  totals.sum() + 2 * (pairs - size) * penalty
+}
