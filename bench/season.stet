@@ -22,17 +22,21 @@ fn review(outing: Outing) -> F64 {
   total + session.recurring().sum(habit => habit.mean_amount + F64(habit.strokes))
 }
 
+// The quickest repeat is the one that other programs disturbed least.
 fn time(title: Str, outings: [Outing], repeats: Int) {
-  start = Clock.monotonic()
   var total = 0.0
-  for _ in 0..repeats {
+  seconds = List.filled_by(repeats, _ => {
+    start = Clock.monotonic()
     for outing in outings { total += review(outing) }
-  }
+    (Clock.monotonic() - start).float_seconds()
+  })
 
-  elapsed = Clock.monotonic() - start
-  strokes = repeats * outings.sum(outing => outing.strokes.size)
-  micros = (1e6 * elapsed.float_seconds() / F64(strokes)).to_fixed(2)
-  Console.print("{title}: {strokes} strokes in {elapsed}, {micros} us each (digest {total})")
+  strokes = outings.sum(outing => outing.strokes.size)
+  quickest = seconds.min() else panic("there has to be a repeat")
+  Console.print(
+    "{title}: {repeats} x {strokes} strokes in {seconds.sum().to_fixed(2)} s, "
+      + "at best {(1e6 * quickest / F64(strokes)).to_fixed(2)} us each (digest {total})"
+  )
 }
 
 fn season(sessions: Int, roughness: F64, edit rng: random.Rng) -> List<Outing> {

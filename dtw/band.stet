@@ -56,16 +56,16 @@ inline fn fill(best: [Level], stroke: [Level], size: SampleCount, penalty: Penal
   plane_size = longest_run + size
   var choices = List.filled(4 * plane_size, u32(0))
 
-  // A lane holds its cell's cost plus the penalty, less `base`. The start is in the row before 0.
-  var even = [u16.max_value(); lanes], odd = [u16.max_value(); lanes], base = 0
-  even[middle] = penalty
+  // The path starts from a cell of no cost in the row before the first.
+  var even = Diagonal.unreachable(penalty), odd = Diagonal.unreachable(penalty), base = 0
+  even.costs[middle] = 0
+  even.warped[middle] = penalty
   for first_row in 0..size by rows_per_rebase {
     var least = u16.max_value()
-    for k in 0..lanes { least = min(least, min(even[k], odd[k])) }
-    drop = least - penalty
-    base += drop
-    for k in 0..lanes { even[k] -%= drop }
-    for k in 0..lanes { odd[k] -%= drop }
+    for k in 0..lanes { least = min(least, min(even.costs[k], odd.costs[k])) }
+    base += least
+    even.lower(least)
+    odd.lower(least)
 
     for row in first_row..min(size, first_row + rows_per_rebase) {
       var here = [Level(0); lanes], on_even = [Level(0); lanes], on_odd = [Level(0); lanes]
@@ -75,10 +75,10 @@ inline fn fill(best: [Level], stroke: [Level], size: SampleCount, penalty: Penal
 
       // Rotating joins the band's two edges, but a path needs warps_to_leave to go that way round.
       var rotated = [u16(0); lanes]
-      for k in 0..lanes { rotated[k] = odd[(k + lanes - 1) % lanes] }
-      (even_both, even_best) = advance(edit even, odd, rotated, true, here, on_even, penalty)
-      for k in 0..lanes { rotated[k] = even[(k + 1) % lanes] }
-      (odd_both, odd_best) = advance(edit odd, even, rotated, false, here, on_odd, penalty)
+      for k in 0..lanes { rotated[k] = odd.warped[(k + lanes - 1) % lanes] }
+      (even_both, even_best) = even.advance(odd.warped, rotated, true, here, on_even, penalty)
+      for k in 0..lanes { rotated[k] = even.warped[(k + 1) % lanes] }
+      (odd_both, odd_best) = odd.advance(even.warped, rotated, false, here, on_odd, penalty)
 
       at = longest_run + row
       choices[at] = even_both
@@ -90,14 +90,26 @@ inline fn fill(best: [Level], stroke: [Level], size: SampleCount, penalty: Penal
 
   // No step leads into the first cell.
   choices[longest_run] = 0
-  Band { cost: base + even[middle] - penalty, plane_size, choices }
+  Band { cost: base + even.costs[middle], plane_size, choices }
+}
+
+// Each cell's cost less the base, and the same with the penalty for warping out of that cell.
+type Diagonal { costs: [u16; lanes], warped: [u16; lanes] }
+
+inline fn Diagonal.unreachable(penalty: Penalty) -> Diagonal {
+  Diagonal { costs: [u16.max_value() - penalty; lanes], warped: [u16.max_value(); lanes] }
+}
+
+inline fn Diagonal.lower(edit self, amount: u16) {
+  for k in 0..lanes { @costs[k] -= amount }
+  for k in 0..lanes { @warped[k] -= amount }
 }
 
 // Replaces a diagonal's costs with those of the next row, from the diagonal that's between them.
 // Returns the lanes that prefer to advance both curves, and those that would rather advance the
 // best stroke than the other. Those two comparisons are the rule for ties.
-inline fn advance(
-  edit costs: [u16; lanes],
+inline fn Diagonal.advance(
+  edit self,
   between: [u16; lanes],
   rotated: [u16; lanes],
   is_even: Bool,
@@ -105,18 +117,16 @@ inline fn advance(
   stroke: [Level; lanes],
   penalty: Penalty,
 ) -> (u32, u32) {
-  var by_both = [u16(0); lanes], least = [u16(0); lanes]
-  for k in 0..lanes { by_both[k] = costs[k] -% penalty }
-  for k in 0..lanes { least[k] = min(min(by_both[k], between[k]), rotated[k]) }
+  var least = [u16(0); lanes]
+  for k in 0..lanes { least[k] = min(min(@costs[k], between[k]), rotated[k]) }
+  prefers_both = masks.bitmask_x32(k => least[k] == @costs[k])
   for k in 0..lanes {
-    costs[k] = least[k].saturating_add((best[k] - stroke[k]).abs() + penalty)
+    warped = least[k].saturating_add((best[k] - stroke[k]).abs() + penalty)
+    (@costs[k], @warped[k]) = (warped - penalty, warped)
   }
 
   (by_best, by_stroke) = if is_even { (between, rotated) } else { (rotated, between) }
-  (
-    masks.bitmask_x32(k => least[k] == by_both[k]),
-    masks.bitmask_x32(k => by_best[k] <= by_stroke[k]),
-  )
+  (prefers_both, masks.bitmask_x32(k => by_best[k] <= by_stroke[k]))
 }
 
 // Follows the choices back from the finish, a run at a time.
@@ -164,8 +174,10 @@ inline fn cost_of(
   for run in path {
     (a, b) =
       (best[margin + run.best..][..longest_run], stroke[margin + run.stroke..][..longest_run])
+    var gaps = [u16(0); longest_run]
+    for k in 0..longest_run { gaps[k] = (a[k] - b[k]).abs() }
     for k in 0..longest_run {
-      totals[k] += if k < run.size { u32((a[k] - b[k]).abs()) } else { 0 }
+      totals[k] += if u16(k) < u16(run.size) { gaps[k] } else { 0 }
     }
 
     pairs += run.size
