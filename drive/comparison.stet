@@ -2,7 +2,7 @@
 import ../dtw/alignment { Pair, covers }
 import ../dtw/curve { CurveError }
 import ./departures { Departure, Tolerances }
-import ./grid
+import ./grid { Grid }
 import ./matching
 import ./zones { Zone, zone_count }
 
@@ -59,15 +59,13 @@ pub fn Best.compare(self, stroke: [i16]) -> Comparison fails CurveError {
   }
 
   curve.check_size(stroke)
-  points = grid.point_count(@samples.size, stroke.size)
-  best_forces = grid.stretch(@samples, points)
-  stroke_forces = grid.stretch(stroke, points)
-  matched = matching.find(best_forces, stroke_forces, points, F64(@peak), @options.warp_penalty)
-  measured = zones.measure(best_forces, stroke_forces, points, matched.path, F64(@peak))
+  forces = Grid(@samples, stroke)
+  matched = matching.find(forces, F64(@peak), @options.warp_penalty)
+  measured = zones.measure(forces, matched.path, F64(@peak))
   extra_time = 100.0 * F64(stroke.size - @samples.size) / F64(@samples.size)
   Comparison {
     departures: departures.find(measured, extra_time, @options.tolerances),
-    path: grid.sample_path(matched.path, points, @samples.size, stroke.size),
+    path: grid.sample_path(matched.path, forces.points, @samples.size, stroke.size),
     shape_distance: matched.distance,
     extra_time,
     zones: measured,

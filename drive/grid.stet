@@ -12,42 +12,112 @@ const min_points = 100
 pub type PointCount = Int where min_points <= it <= max_samples
 type SampleCount = Int where 1 <= it <= max_samples
 
-pub fn point_count(best_size: Size, stroke_size: Size) -> PointCount {
-  require best_size <= max_samples, stroke_size <= max_samples
-  claim result >= best_size and result >= stroke_size
+// Zeros follow a curve's points, so that vector code can run this far past the last one.
+pub const padding = 32
 
-  max(min_points, max(best_size, stroke_size))
+// Two curves' forces at the same points.
+pub data Grid { points: PointCount, best: List<F64>, stroke: List<F64> }
+  where best.size == points + padding and stroke.size == points + padding
+
+pub fn Grid.new(best: [i16], stroke: [i16]) -> Grid {
+  require 1 <= best.size <= max_samples, 1 <= stroke.size <= max_samples
+  claim result.points >= best.size and result.points >= stroke.size
+
+  points = max(min_points, max(best.size, stroke.size))
+  Grid { points, best: stretch(best, points), stroke: stretch(stroke, points) }
 }
 
-// Joins the samples with straight lines, and reads the force at evenly spaced points. Zeros follow,
-// for the spare lanes of vectors.
-pub fn stretch(samples: [i16], points: PointCount) -> List<F64> {
-  require 1 <= samples.size <= points
+const lanes = 16
 
-  intervals = points - 1
-  var forces = List.filled(points + longest_run, 0.0)
-  for point in 0..points {
-    position = point * (samples.size - 1)
-    (before, past) = (position / intervals, position % intervals)
-    rise = if past == 0 { 0 } else { Int(samples[before + 1]) - samples[before] }
-    forces[point] = F64(samples[before]) + F64(rise * past) / F64(intervals)
+// Joins the samples with straight lines, and reads the force at evenly spaced points.
+simd fn stretch(samples: [i16], points: PointCount) -> List<F64> {
+  require 1 <= samples.size <= points
+  claim result.size == points + padding
+
+  var forces = List.filled(points + padding, 0.0)
+  if samples.size == points {
+    for block in 0..points by lanes {
+      at = min(block, points - lanes)  // The last block overlaps the one before.
+      var row = [i32(0); lanes]
+      for k in 0..lanes { row[k] = samples[at + k] }
+      for k in 0..lanes { forces[at + k] = F64(row[k]) }
+    }
+  } else if samples.size > lanes {
+    interpolate(samples, samples.size, points, edit forces)
+  } else {
+    var longer = [i16(0); lanes + 1]
+    longer[..samples.size].copy_from(samples)
+    interpolate(longer, samples.size, points, edit forces)
   }
 
   forces
 }
 
-// Finds the sample that's nearest to a point, by multiplying in fixed point instead of dividing.
-// Rounding the two fractions up adds less than 2^-18 to the quotient, which is too little to carry
-// it past a whole number, since it's a multiple of 1 / intervals.
-type Spacing { step: Fraction, half: Fraction }
+// A position among a block of samples, in units of 2^-24, and rounded up as a Fraction is.
+type Place = u32 where it < lanes << 24
+
+// A point that's `past` of the grid's intervals beyond a sample has that sample's force, and
+// rise * past / intervals more. A block of points lies among one block of samples and the next one.
+inline fn interpolate(samples: [i16], size: SampleCount, points: PointCount, edit forces: [F64]) {
+  require size < points, size <= samples.size, lanes < samples.size, points <= forces.size
+
+  intervals = points - 1
+  step = fraction(size - 1, intervals)
+
+  // These two add up to 1 / intervals with twice a float's precision, which is enough for a product
+  // to round just as the quotient would.
+  inverse = 1.0 / F64(intervals)
+  inverse_rest = (-inverse).mul_add(F64(intervals), 1.0) * inverse
+
+  // How far each lane is from its block's start, in fixed point and in the grid's intervals.
+  var lane_places = [Place(0); lanes], lane_offsets = [0.0; lanes]
+  for k in 0..lanes { lane_places[k] = Place(u32(k) * u32((step >> 8) + 1)) }
+  for k in 0..lanes { lane_offsets[k] = F64(k) * F64(size - 1) }
+
+  for block in 0..intervals by lanes {
+    at = min(block, intervals - lanes)  // The last block overlaps the one before.
+    first = min((at * step) >> 32, samples.size - 1 - lanes)
+    window = samples[first..first + lanes + 1]
+    var lows = [i32(0); lanes], rises = [i32(0); lanes]
+    for k in 0..lanes { lows[k] = window[k] }
+    for k in 0..lanes { rises[k] = i32(window[k + 1]) - window[k] }
+
+    place = Place(((at * step) >> 8) + 1 - (first << 24))
+    var before = [i32(0); lanes], low = [i32(0); lanes], rise = [i32(0); lanes]
+    for k in 0..lanes { before[k] = i32((place + lane_places[k]) >> 24) }
+    for k in 0..lanes { low[k] = lows[Int(before[k])] }
+    for k in 0..lanes { rise[k] = rises[Int(before[k])] }
+
+    offset = F64(at * (size - 1) - first * intervals)
+    for k in 0..lanes {
+      past = F64(before[k]).mul_add(-F64(intervals), offset + lane_offsets[k])
+      part = F64(rise[k]) * past
+      forces[at + k] = F64(low[k]) + part.mul_add(inverse, part * inverse_rest)
+    }
+  }
+
+  forces[intervals] = F64(samples[size - 1])
+}
+
+// A fraction of at most 1, in units of 2^-32. It's rounded up, so that a multiple of it is never
+// short of a whole number that it should reach. The excess stays under 2^-17, which is too little
+// to reach one that it shouldn't, since the exact multiple is at least 1 / intervals short of that.
 type Fraction = Int where 0 <= it <= 1 << 32
 
+fn fraction(count: Int, intervals: Int) -> Fraction {
+  require 0 <= count <= intervals, 0 < intervals < max_samples
+
+  (count << 32).ceil_div(intervals)
+}
+
+// Finds the sample that's nearest to a point, by multiplying instead of dividing.
+type Spacing { step: Fraction, half: Fraction }
+
 fn Spacing.new(size: SampleCount, points: PointCount) -> Spacing {
+  require size <= points
+
   intervals = points - 1
-  Spacing {
-    step: ((size - 1) << 32).ceil_div(intervals),
-    half: ((intervals / 2) << 32).ceil_div(intervals),
-  }
+  Spacing { step: fraction(size - 1, intervals), half: fraction(intervals / 2, intervals) }
 }
 
 inline fn Spacing.position(self, point: Point) -> Int { point * @step + @half }

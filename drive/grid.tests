@@ -1,3 +1,6 @@
+import random
+import ../tests/plain_compare
+
 test "stretching keeps the samples, and joins them with straight lines" {
   expect stretch([7], 100)[..100] == List.filled(100, 7.0)
   expect stretch([0, 50, -50], 101)[..101]
@@ -6,7 +9,14 @@ test "stretching keeps the samples, and joins them with straight lines" {
 
 test "a curve that already has enough samples isn't changed" {
   samples = List.filled_by(137, i => i16(i * i % 1000))
-  expect stretch(samples, point_count(137, 20))[..137] == samples.map(force => F64(force))
+  expect Grid(samples, samples[..20]).best[..137] == samples.map(force => F64(force))
+}
+
+test "stretching rounds just as division does" (size: SampleCount, points: PointCount, seed: u32) {
+  var rng = random.new(seed)
+  samples = List.filled_by(min(size, points), _ => i16(rng.between(-32_768, 32_767)))
+  expect stretch(samples, points)
+    == plain_compare.stretch(samples, points) + List.filled(padding, 0.0)
 }
 
 test "each point of a path goes to its nearest sample" {

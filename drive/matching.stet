@@ -5,7 +5,7 @@ import ../dtw/alignment { max_samples }
 import ../dtw/band { Level, margin }
 import ../dtw/runs { Run }
 import ../dtw/warping
-import ./grid { PointCount }
+import ./grid { Grid }
 import ./zones
 
 // What the taller curve's peak is scaled to before it's aligned.
@@ -21,14 +21,9 @@ const zone_noise = 2.0
 pub data Matching { path: List<Run>, distance: F64 }
 
 // warp_penalty is in percent of the best's peak.
-pub fn find(
-  padded_best: [F64],
-  padded_stroke: [F64],
-  points: PointCount,
-  best_peak: F64,
-  warp_penalty: Int,
-) -> Matching {
-  (best, stroke) = (padded_best[..points], padded_stroke[..points])
+pub fn find(forces: Grid, best_peak: F64, warp_penalty: Int) -> Matching {
+  points = forces.points
+  (best, stroke) = (forces.best[..points], forces.stroke[..points])
   strength = overall_strength(best, stroke)
   even = Matching {
     path: runs.unwarped(points),
@@ -40,10 +35,7 @@ pub fn find(
 
   // On a slope, harder and earlier can be the very same curve, and this calls it force. A caller
   // who makes warping free has asked for it to be called timing.
-  if warp_penalty > 0
-      and is_only_harder_or_softer(padded_best, padded_stroke, points, even.path, best_peak) {
-    return even
-  }
+  if warp_penalty > 0 and is_only_harder_or_softer(forces, even.path, best_peak) { return even }
 
   warped = warp(best, stroke, strength, warp_penalty)
   if warped.distance < even.distance { warped } else { even }
@@ -51,21 +43,16 @@ pub fn find(
 
 // Whether the stroke agrees with the best over most of the drive, and differs in just one direction
 // in the rest. A peak that has moved is softer on one side and harder on the other.
-fn is_only_harder_or_softer(
-  best: [F64],
-  stroke: [F64],
-  points: PointCount,
-  even_path: [Run],
-  best_peak: F64,
-) -> Bool {
+fn is_only_harder_or_softer(forces: Grid, even_path: [Run], best_peak: F64) -> Bool {
+  points = forces.points
   var agreeing = 0
   for at in 0..points {
-    agreeing += Int(100.0 * (stroke[at] - best[at]).abs() <= point_noise * best_peak)
+    agreeing += Int(100.0 * (forces.stroke[at] - forces.best[at]).abs() <= point_noise * best_peak)
   }
 
   if 2 * agreeing <= points { return false }
 
-  measured = zones.measure(best, stroke, points, even_path, best_peak)
+  measured = zones.measure(forces, even_path, best_peak)
   measured.any(zone => zone.force > zone_noise) != measured.any(zone => zone.force < -zone_noise)
 }
 

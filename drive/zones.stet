@@ -1,6 +1,6 @@
 // Measures how a stroke differs from the best one in each twentieth of the drive.
 import ../dtw/runs { Run, longest_run }
-import ./grid { PointCount }
+import ./grid { Grid }
 
 pub const zone_count = 20
 
@@ -17,13 +17,8 @@ pub data Zone {
 const edge_lanes = 24
 
 // The curves are on the same grid, and the path covers them, so no zone is empty.
-pub simd fn measure(
-  best: [F64],
-  stroke: [F64],
-  points: PointCount,
-  path: [Run],
-  best_peak: F64,
-) -> [Zone; zone_count] {
+pub simd fn measure(forces: Grid, path: [Run], best_peak: F64) -> [Zone; zone_count] {
+  points = forces.points
   var edges = [0.0; edge_lanes]
   for k in 0..edge_lanes { edges[k] = F64((k * points + zone_count - 1) / zone_count) }
 
@@ -31,8 +26,8 @@ pub simd fn measure(
   var pairs_before = [0.0; edge_lanes], drift_before = [0.0; edge_lanes]
   var excess = List.filled(runs.pair_count(path) + longest_run, 0.0), count = 0
   for run in path {
-    best_forces = best[run.best..run.best + longest_run]
-    stroke_forces = stroke[run.stroke..run.stroke + longest_run]
+    best_forces = forces.best[run.best..run.best + longest_run]
+    stroke_forces = forces.stroke[run.stroke..run.stroke + longest_run]
     edit next = excess[count..count + longest_run]
     for k in 0..longest_run { next[k] = stroke_forces[k] - best_forces[k] }
     count += run.size
@@ -52,13 +47,13 @@ pub simd fn measure(
     starts[k] = pairs_before[k].to_int() else panic("counts are finite")
   }
 
-  forces = add_up(excess, starts, points / zone_count)
+  totals = add_up(excess, starts, points / zone_count)
 
   var zones = [Zone { force: 0.0, drift: 0.0 }; zone_count]
   for at in 0..zone_count {
     pairs = pairs_before[at + 1] - pairs_before[at]
     zones[at] = Zone {
-      force: 100.0 * forces[at] / (pairs * best_peak),
+      force: 100.0 * totals[at] / (pairs * best_peak),
       drift: 100.0 * (drift_before[at + 1] - drift_before[at]) / (pairs * F64(points - 1)),
     }
   }
