@@ -59,13 +59,13 @@ pub fn Best.compare(self, stroke: [i16]) -> Comparison fails CurveError {
   }
 
   curve.check_size(stroke)
-  forces = Grid(@samples, stroke)
-  matched = matching.find(forces, F64(@peak), @options.warp_penalty)
-  measured = zones.measure(forces, matched.path, F64(@peak))
+  curves = Grid(@samples, stroke)
+  matched = matching.find(curves, F64(@peak), @options.warp_penalty)
+  measured = zones.measure(curves, matched.path, F64(@peak))
   extra_time = 100.0 * F64(stroke.size - @samples.size) / F64(@samples.size)
   Comparison {
     departures: departures.find(measured, extra_time, @options.tolerances),
-    path: grid.sample_path(matched.path, forces.points, @samples.size, stroke.size),
+    path: grid.sample_path(matched.path, curves.points, @samples.size, stroke.size),
     shape_distance: matched.distance,
     extra_time,
     zones: measured,

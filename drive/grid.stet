@@ -15,9 +15,27 @@ type SampleCount = Int where 1 <= it <= max_samples
 // Zeros follow a curve's points, so that vector code can run this far past the last one.
 pub const padding = 32
 
+pub data Curve {
+  forces: List<F64>,
+  // The largest force, either way.
+  height: F64,
+  // The total force, either way, added up in the order that suits vectors.
+  rough_total: F64,
+  // Whether the forces are the samples themselves, whose total is the same in any order.
+  is_whole: Bool,
+}
+
+// Far more than the share by which rounding can move a ratio of two rough totals.
+pub const rough_error = 1e-9
+
+// The total force, either way, added up from the catch to the finish.
+pub fn Curve.total(self) -> F64 {
+  if @is_whole { @rough_total } else { @forces[..@forces.size - padding].sum(force => force.abs()) }
+}
+
 // Two curves' forces at the same points.
-pub data Grid { points: PointCount, best: List<F64>, stroke: List<F64> }
-  where best.size == points + padding and stroke.size == points + padding
+pub data Grid { points: PointCount, best: Curve, stroke: Curve }
+  where best.forces.size == points + padding and stroke.forces.size == points + padding
 
 pub fn Grid.new(best: [i16], stroke: [i16]) -> Grid {
   require 1 <= best.size <= max_samples, 1 <= stroke.size <= max_samples
@@ -30,9 +48,9 @@ pub fn Grid.new(best: [i16], stroke: [i16]) -> Grid {
 const lanes = 16
 
 // Joins the samples with straight lines, and reads the force at evenly spaced points.
-simd fn stretch(samples: [i16], points: PointCount) -> List<F64> {
+simd fn stretch(samples: [i16], points: PointCount) -> Curve {
   require 1 <= samples.size <= points
-  claim result.size == points + padding
+  claim result.forces.size == points + padding
 
   var forces = List.filled(points + padding, 0.0)
   if samples.size == points {
@@ -50,7 +68,29 @@ simd fn stretch(samples: [i16], points: PointCount) -> List<F64> {
     interpolate(longer, samples.size, points, edit forces)
   }
 
-  forces
+  var heights = [0.0; lanes], totals = [0.0; lanes]
+  for at in 0..points by lanes {
+    for k in 0..lanes {
+      size = forces[at + k].abs()
+      heights[k] = if size > heights[k] { size } else { heights[k] }
+      totals[k] += size
+    }
+  }
+
+  Curve {
+    forces,
+    height: combine(heights, (a, b) => if a > b { a } else { b }),
+    rough_total: combine(totals, (a, b) => a + b),
+    is_whole: samples.size == points,
+  }
+}
+
+// Combines a vector's lanes by halves, so that few steps wait for each other.
+inline fn combine(row: [F64; lanes], join: fn(F64, F64) -> F64) -> F64 {
+  var eight = [0.0; 8], four = [0.0; 4]
+  for k in 0..8 { eight[k] = join(row[k], row[k + 8]) }
+  for k in 0..4 { four[k] = join(eight[k], eight[k + 4]) }
+  join(join(four[0], four[2]), join(four[1], four[3]))
 }
 
 // A position among a block of samples, in units of 2^-24, and rounded up as a Fraction is.

@@ -17,8 +17,8 @@ pub data Zone {
 const edge_lanes = 24
 
 // The curves are on the same grid, and the path covers them, so no zone is empty.
-pub simd fn measure(forces: Grid, path: [Run], best_peak: F64) -> [Zone; zone_count] {
-  points = forces.points
+pub simd fn measure(curves: Grid, path: [Run], best_peak: F64) -> [Zone; zone_count] {
+  points = curves.points
   var edges = [0.0; edge_lanes]
   for k in 0..edge_lanes { edges[k] = F64((k * points + zone_count - 1) / zone_count) }
 
@@ -26,8 +26,8 @@ pub simd fn measure(forces: Grid, path: [Run], best_peak: F64) -> [Zone; zone_co
   var pairs_before = [0.0; edge_lanes], drift_before = [0.0; edge_lanes]
   var excess = List.filled(runs.pair_count(path) + longest_run, 0.0), count = 0
   for run in path {
-    best_forces = forces.best[run.best..run.best + longest_run]
-    stroke_forces = forces.stroke[run.stroke..run.stroke + longest_run]
+    best_forces = curves.best.forces[run.best..run.best + longest_run]
+    stroke_forces = curves.stroke.forces[run.stroke..run.stroke + longest_run]
     edit next = excess[count..count + longest_run]
     for k in 0..longest_run { next[k] = stroke_forces[k] - best_forces[k] }
     count += run.size
