@@ -86,7 +86,7 @@ simd fn stretch(samples: [i16], points: PointCount) -> Curve {
 }
 
 // Combines a vector's lanes by halves, so that few steps wait for each other.
-inline fn combine(row: [F64; lanes], join: fn(F64, F64) -> F64) -> F64 {
+pub inline fn combine(row: [F64; lanes], join: fn(F64, F64) -> F64) -> F64 {
   var eight = [0.0; 8], four = [0.0; 4]
   for k in 0..8 { eight[k] = join(row[k], row[k + 8]) }
   for k in 0..4 { four[k] = join(eight[k], eight[k + 4]) }

@@ -25,25 +25,41 @@ pub data Matching { path: List<Run>, distance: F64 }
 // warp_penalty is in percent of the best's peak.
 pub fn find(curves: Grid, best_peak: F64, warp_penalty: Int) -> Matching {
   overall = strength.overall(curves)
-  even = Matching {
-    path: runs.unwarped(curves.points),
-    distance: even_distance(curves, overall, strength.median_ratio(curves, best_peak) else overall),
-  }
 
   // On a slope, harder and earlier can be the very same curve, and this calls it force. A caller
   // who makes warping free has asked for it to be called timing.
-  if warp_penalty > 0 and is_only_harder_or_softer(curves, even.path, best_peak) { return even }
+  if warp_penalty > 0 and is_only_harder_or_softer(curves, best_peak) {
+    distance = even_distance(curves, overall, best_peak)
+    return Matching { path: runs.unwarped(curves.points), distance }
+  }
 
-  warped = warp(curves, overall, warp_penalty)
-  if warped.distance < even.distance { warped } else { even }
+  // Aligning the forces themselves would match a strong stroke's slopes with the best one's at
+  // equal force, and report its strength as bad timing. So the curves are scaled to one strength.
+  scaled_height = shape_peak / max(1.0, curves.stroke.height / curves.best.height / overall)
+  scale = scaled_height / curves.best.height
+  best = scaled(curves.best, curves.points, scale)
+  stroke = scaled(curves.stroke, curves.points, scale / overall)
+  penalty =
+    (F64(warp_penalty) * scaled_height / 100.0).round().to_int() else panic("forces are finite")
+  aligned = warping.align_levels(best, stroke, curves.points, Penalty(penalty))
+  warped = Matching {
+    distance: 100.0 * F64(aligned.cost) / (F64(curves.points) * scaled_height),
+    path: aligned.path,
+  }
+
+  // The warped path is only used if it fits better. That's often clear without finding the median.
+  if F64(aligned.cost) < even_cost_bound(best, stroke, curves.points) { return warped }
+  distance = even_distance(curves, overall, best_peak)
+  if warped.distance < distance { return warped }
+  Matching { path: runs.unwarped(curves.points), distance }
 }
 
 // Whether the stroke agrees with the best over most of the drive, and differs in just one direction
 // in the rest. A peak that has moved is softer on one side and harder on the other.
-fn is_only_harder_or_softer(curves: Grid, even_path: [Run], best_peak: F64) -> Bool {
+fn is_only_harder_or_softer(curves: Grid, best_peak: F64) -> Bool {
   if 2 * points_apart(curves, point_noise * best_peak) >= curves.points { return false }
 
-  measured = zones.measure(curves, even_path, best_peak)
+  measured = zones.measure(curves, runs.unwarped(curves.points), best_peak)
   measured.any(zone => zone.force > zone_noise) != measured.any(zone => zone.force < -zone_noise)
 }
 
@@ -61,37 +77,57 @@ simd fn points_apart(curves: Grid, limit: F64) -> Int {
 }
 
 // The distance with no warping, at whichever of two strengths fits better.
-fn even_distance(curves: Grid, one: F64, other: F64) -> F64 {
-  var by_one = 0.0, by_other = 0.0
+fn even_distance(curves: Grid, overall: F64, best_peak: F64) -> F64 {
+  median = strength.median_ratio(curves, best_peak) else overall
+  var by_overall = 0.0, by_median = 0.0
   for point in 0..curves.points {
     (best, stroke) = (curves.best.forces[point], curves.stroke.forces[point])
-    by_one += (stroke - one * best).abs()
-    by_other += (stroke - other * best).abs()
+    by_overall += (stroke - overall * best).abs()
+    by_median += (stroke - median * best).abs()
   }
 
   min(
-    100.0 * by_one / (F64(curves.points) * one * curves.best.height),
-    100.0 * by_other / (F64(curves.points) * other * curves.best.height),
+    100.0 * by_overall / (F64(curves.points) * overall * curves.best.height),
+    100.0 * by_median / (F64(curves.points) * median * curves.best.height),
   )
 }
 
-// Aligns the curves at one strength. Aligning the forces themselves would match a strong stroke's
-// slopes with the best one's at equal force, and report its strength as bad timing.
-fn warp(curves: Grid, overall: F64, warp_penalty: Int) -> Matching {
-  scaled_height = shape_peak / max(1.0, curves.stroke.height / curves.best.height / overall)
-  scale = scaled_height / curves.best.height
-  penalty = F64(warp_penalty) * scaled_height / 100.0
-  aligned = warping.align_levels(
-    scaled(curves.best, curves.points, scale),
-    scaled(curves.stroke, curves.points, scale / overall),
-    curves.points,
-    Penalty(penalty.round().to_int() else panic("forces are finite")),
-  )
+// Returns less than the unwarped path could cost, whatever the stroke is multiplied by.
+//
+// For any weights from -1 to 1, that cost is at least the weighted sum of stroke - best. If the
+// stroke's own weighted sum isn't negative, leaving it out only lowers that, and what's left
+// doesn't depend on the multiplier. So points where the stroke is higher count for it, the others
+// against it, and the heavier side is weighted down until they balance. Rounding to levels moved
+// each sum by at most points / 2, and twice that is allowed for.
+simd fn even_cost_bound(best: [Level], stroke: [Level], points: PointCount) -> F64 {
+  require best.size == points + 2 * margin, stroke.size == best.size
 
-  Matching {
-    distance: 100.0 * F64(aligned.cost) / (F64(curves.points) * scaled_height),
-    path: aligned.path,
+  // A lane's total stays below 2^24, so these floats are exact.
+  var best_all = [F32(0); lanes], stroke_all = [F32(0); lanes]
+  var best_high = [F32(0); lanes], stroke_high = [F32(0); lanes]
+  for at in 0..points by lanes {
+    for k in 0..lanes {
+      (a, b) = (F32(best[margin + at + k]), F32(stroke[margin + at + k]))
+      best_all[k] += a
+      stroke_all[k] += b
+      best_high[k] += if b > a { a } else { 0.0 }
+      stroke_high[k] += if b > a { b } else { 0.0 }
+    }
   }
+
+  (best_for, stroke_for) = (total(best_high), total(stroke_high))
+  (best_against, stroke_against) = (total(best_all) - best_for, total(stroke_all) - stroke_for)
+  slack = F64(points)
+  if stroke_for <= slack or stroke_against <= 0.0 { return 0.0 }
+  weight_for = min(1.0, (stroke_against + slack) / stroke_for)
+  weight_against = min(1.0, (stroke_for - slack) / stroke_against)
+  weight_against * best_against - weight_for * best_for - slack
+}
+
+inline fn total(row: [F32; lanes]) -> F64 {
+  var wide = [0.0; lanes]
+  for k in 0..lanes { wide[k] = F64(row[k]) }
+  grid.combine(wide, (a, b) => a + b)
 }
 
 // Multiplies each force by the scale, and rounds a half away from zero.

@@ -1,3 +1,6 @@
+import random
+import ../tests/odd_curves
+
 test "scaling rounds as `round` does" {
   forces = [0.0, 0.49999999999999994, 0.5, 1.5, 2.4999999999999996, 2.5, 9999.5, 10_000.4].map(
     force => force * each(1.0, -1.0)
@@ -11,4 +14,26 @@ test "scaling rounds as `round` does" {
 
   expect scaled(curve, 100, 1.0)[margin..margin + forces.size].map(level => F64(level))
     == forces.map(force => force.round())
+}
+
+test "no strength makes the unwarped path cheaper than its bound" (seed: u32) {
+  var rng = random.new(seed)
+  odd = odd_curves.any_case(150, edit rng)
+  curves = Grid(odd.best, odd.stroke)
+  best_scale = shape_peak / curves.best.height
+  stroke_scale = shape_peak / max(1.0, curves.stroke.height)
+  bound = even_cost_bound(
+    scaled(curves.best, curves.points, best_scale),
+    scaled(curves.stroke, curves.points, stroke_scale),
+    curves.points,
+  )
+
+  // The cost is least at a multiplier of 0, or at one that makes the curves meet at some point.
+  (best, stroke) = (curves.best.forces, curves.stroke.forces)
+  for at in 0..=curves.points {
+    multiplier = if stroke[at] * best[at] > 0.0 { best[at] / stroke[at] } else { 0.0 }
+    var cost = 0.0
+    for point in 0..curves.points { cost += (multiplier * stroke[point] - best[point]).abs() }
+    expect bound <= best_scale * cost
+  }
 }
