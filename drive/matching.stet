@@ -77,13 +77,21 @@ simd fn points_apart(curves: Grid, limit: F64) -> Int {
 }
 
 // The distance with no warping, at whichever of two strengths fits better.
-fn even_distance(curves: Grid, overall: F64, best_peak: F64) -> F64 {
-  median = strength.median_ratio(curves, best_peak) else overall
+simd fn even_distance(curves: Grid, overall: F64, best_peak: F64) -> F64 {
+  median = strength.median_ratio(curves, best_peak, overall) else overall
   var by_overall = 0.0, by_median = 0.0
-  for point in 0..curves.points {
-    (best, stroke) = (curves.best.forces[point], curves.stroke.forces[point])
-    by_overall += (stroke - overall * best).abs()
-    by_median += (stroke - median * best).abs()
+  for at in 0..curves.points by 4 {
+    var from_overall = [0.0; 4], from_median = [0.0; 4]
+    for k in 0..4 {
+      (best, stroke) = (curves.best.forces[at + k], curves.stroke.forces[at + k])
+      from_overall[k] = (stroke - overall * best).abs()
+      from_median[k] = (stroke - median * best).abs()
+    }
+
+    for k in 0..4 {
+      by_overall += from_overall[k]
+      by_median += from_median[k]
+    }
   }
 
   min(

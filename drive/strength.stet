@@ -1,6 +1,7 @@
 // Estimates how many times as strong as the best a stroke is.
+import masks
 import sorted
-import ./grid { Curve, Grid }
+import ./grid { Grid, padding }
 
 // How many times as strong as the best the stroke is, whatever its timing. A change to the top
 // misleads the peaks, and a change of rhythm the totals, so it's only as far from 1 as both say.
@@ -20,17 +21,88 @@ pub fn overall(curves: Grid) -> F64 {
 fn between_one_and(limit: F64, value: F64) -> F64 { value.clamp(min(1.0, limit), max(1.0, limit)) }
 
 // The strength of a stroke that has the best's rhythm, which a short stretch doesn't affect. Forces
-// near zero are left out, since their ratio is mostly noise.
-pub fn median_ratio(curves: Grid, best_peak: F64) -> F64? {
-  var ratios = List<F64>()
-  ratios.reserve(curves.points)
-  for point, force in curves.best.forces {
-    other = curves.stroke.forces[point]
-    if force > 0.1 * best_peak and other > 0.0 { ratios.push(other / force) }
+// near zero are left out, since their ratio is mostly noise. The answer is exact whatever the
+// guess, but is only quick to find within a quarter of it.
+pub simd fn median_ratio(curves: Grid, best_peak: F64, guess: F64) -> F64? {
+  (best, stroke) = (curves.best.forces[..], curves.stroke.forces[..])
+  least_force = 0.1 * best_peak
+  keys_per_ratio = F32(2.0 * F64(key_count) / guess)
+  var keys = List.filled(curves.points.round_up(lanes), no_key)
+  for at in 0..curves.points by lanes {
+    var row = [no_key; lanes]
+    for k in 0..lanes {
+      place = (F32(stroke[at + k]) / F32(best[at + k])) * keys_per_ratio - 1.5 * F32(key_count)
+      row[k] = i16(place.to_int_clamped(0, key_count - 1))
+    }
+
+    counted = masks.bitmask_x32(k => (best[at + k] > least_force) & (stroke[at + k] > 0.0))
+    for k in 0..lanes {
+      keys[at + k] = if (counted & (u32(1) << k)) != 0 { row[k] } else { no_key }
+    }
   }
 
-  if ratios.is_empty() { return none }
-  middle = ratios.size / 2
-  sorted.select_nth(edit ratios, middle, (a, b) => a < b)
-  ratios[middle]
+  count = count_below(keys, no_key)
+  if count == 0 { return none }
+  middle = count / 2
+  key = nth_key(keys, middle)
+
+  // Rounding can have swapped ratios whose keys are neighbors, so those are ranked exactly.
+  var near = List<F64>(), rank = middle
+  for at in 0..keys.size by lanes {
+    below = masks.bitmask_x32(k => keys[at + k] < key - 1)
+    var found = u64(masks.bitmask_x32(k => keys[at + k] <= key + 1) ^ below)
+    rank -= below.count_ones()
+    while found != 0 {
+      point = at + masks.first_set_bit(found)
+      near.push(stroke[point] / best[point])
+      found = masks.clear_first_set_bit(found)
+    }
+  }
+
+  if near.size > 1 { sorted.select_nth(edit near, rank, (a, b) => a < b) }
+  near[rank]
+}
+
+const lanes = padding
+
+// A key is a rough ratio in 14 bits, for ranking many ratios at once. Those that are too small or
+// too large share the first key or the last. A point that's left out comes after them all.
+const key_bits = 14
+const key_count = 1 << key_bits
+const no_key = i16.max_value()
+
+type Key = i16 where 0 <= it < key_count
+
+// Returns the key that a sort would put at a position, by finding two of its bits at a time.
+inline fn nth_key(keys: [i16], position: Int) -> Key {
+  require keys.size % lanes == 0
+
+  var key: Key = 0
+  for shift in reverse 0..key_bits / 2 {
+    step = i16(1 << (2 * shift))
+    (first, second, third) = (key + step, key + 2 * step, key + 3 * step)
+    var below_first = 0, below_second = 0, below_third = 0
+    for at in 0..keys.size by lanes {
+      below_first += masks.bitmask_x32(k => keys[at + k] < first).count_ones()
+      below_second += masks.bitmask_x32(k => keys[at + k] < second).count_ones()
+      below_third += masks.bitmask_x32(k => keys[at + k] < third).count_ones()
+    }
+
+    passed =
+      Int(below_first <= position) + Int(below_second <= position) + Int(below_third <= position)
+    key += i16(passed * step)
+  }
+
+  key
+}
+
+inline fn count_below(keys: [i16], limit: i16) -> Int {
+  require keys.size % lanes == 0
+
+  var count = 0
+  for at in 0..keys.size by lanes {
+    count += masks.bitmask_x32(k => keys[at + k] < limit).count_ones()
+  }
+
+  count
 }
