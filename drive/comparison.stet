@@ -42,7 +42,7 @@ pub fn Best.new(samples: [i16], options: Options = Options {}) -> Best fails Cur
   curve.check_size(samples)
   peak = samples.max() else panic("the size was just checked")
 
-  // Differences in force are measured against the peak.
+  // Differences in force are matched.zones against the peak.
   if peak <= 0 { fail :no_force }
   Best { samples, peak, options }
 }
@@ -61,13 +61,12 @@ pub fn Best.compare(self, stroke: [i16]) -> Comparison fails CurveError {
   curve.check_size(stroke)
   curves = Grid(@samples, stroke)
   matched = matching.find(curves, F64(@peak), @options.warp_penalty)
-  measured = zones.measure(curves, matched.path, F64(@peak))
   extra_time = 100.0 * F64(stroke.size - @samples.size) / F64(@samples.size)
   Comparison {
-    departures: departures.find(measured, extra_time, @options.tolerances),
+    departures: departures.find(matched.zones, extra_time, @options.tolerances),
     path: grid.sample_path(matched.path, curves.points, @samples.size, stroke.size),
     shape_distance: matched.distance,
     extra_time,
-    zones: measured,
+    zones: matched.zones,
   }
 }

@@ -6,7 +6,7 @@ import ../dtw/runs { Run }
 import ../dtw/warping
 import ./grid { Curve, Grid, PointCount, padding }
 import ./strength
-import ./zones
+import ./zones { Zone, zone_count }
 
 // What the taller curve's peak is scaled to before it's aligned.
 const shape_peak = F64(max_level)
@@ -20,17 +20,24 @@ const lanes = 16
 
 // `distance` is the path's cost for each point, in percent of the best's peak, once the stroke has
 // been scaled to the best's strength.
-pub data Matching { path: List<Run>, distance: F64 }
+pub data Matching { path: List<Run>, distance: F64, zones: [Zone; zone_count] }
 
 // warp_penalty is in percent of the best's peak.
 pub fn find(curves: Grid, best_peak: F64, warp_penalty: Int) -> Matching {
   overall = strength.overall(curves)
 
-  // On a slope, harder and earlier can be the very same curve, and this calls it force. A caller
-  // who makes warping free has asked for it to be called timing.
-  if warp_penalty > 0 and is_only_harder_or_softer(curves, best_peak) {
-    distance = even_distance(curves, overall, best_peak)
-    return Matching { path: runs.unwarped(curves.points), distance }
+  // On a slope, harder and earlier can be the very same curve. This calls it force if the stroke
+  // agrees with the best over most of the drive, and differs in just one direction in the rest. A
+  // caller who makes warping free has asked for it to be called timing.
+  var unwarped: [Zone; zone_count]? = none
+  if warp_penalty > 0 and 2 * points_apart(curves, point_noise * best_peak) < curves.points {
+    measured = zones.measure_unwarped(curves, best_peak)
+    if is_only_harder_or_softer(measured) {
+      distance = even_distance(curves, overall, best_peak)
+      return Matching { path: runs.unwarped(curves.points), distance, zones: measured }
+    }
+
+    unwarped = measured
   }
 
   // Aligning the forces themselves would match a strong stroke's slopes with the best one's at
@@ -42,25 +49,30 @@ pub fn find(curves: Grid, best_peak: F64, warp_penalty: Int) -> Matching {
   penalty =
     (F64(warp_penalty) * scaled_height / 100.0).round().to_int() else panic("forces are finite")
   aligned = warping.align_levels(best, stroke, curves.points, Penalty(penalty))
-  warped = Matching {
-    distance: 100.0 * F64(aligned.cost) / (F64(curves.points) * scaled_height),
-    path: aligned.path,
-  }
+  warped_distance = 100.0 * F64(aligned.cost) / (F64(curves.points) * scaled_height)
 
   // The warped path is only used if it fits better. That's often clear without finding the median.
-  if F64(aligned.cost) < even_cost_bound(best, stroke, curves.points) { return warped }
-  distance = even_distance(curves, overall, best_peak)
-  if warped.distance < distance { return warped }
-  Matching { path: runs.unwarped(curves.points), distance }
+  if F64(aligned.cost) >= even_cost_bound(best, stroke, curves.points) {
+    distance = even_distance(curves, overall, best_peak)
+    if distance <= warped_distance {
+      measured = unwarped else zones.measure_unwarped(curves, best_peak)
+      return Matching { path: runs.unwarped(curves.points), distance, zones: measured }
+    }
+  }
+
+  measured = zones.measure(curves, aligned.path, best_peak)
+  Matching { path: aligned.path, distance: warped_distance, zones: measured }
 }
 
-// Whether the stroke agrees with the best over most of the drive, and differs in just one direction
-// in the rest. A peak that has moved is softer on one side and harder on the other.
-fn is_only_harder_or_softer(curves: Grid, best_peak: F64) -> Bool {
-  if 2 * points_apart(curves, point_noise * best_peak) >= curves.points { return false }
+// A peak that has moved is softer on one side and harder on the other.
+fn is_only_harder_or_softer(measured: [Zone; zone_count]) -> Bool {
+  var is_harder = false, is_softer = false
+  for zone in measured {
+    is_harder |= zone.force > zone_noise
+    is_softer |= zone.force < -zone_noise
+  }
 
-  measured = zones.measure(curves, runs.unwarped(curves.points), best_peak)
-  measured.any(zone => zone.force > zone_noise) != measured.any(zone => zone.force < -zone_noise)
+  is_harder != is_softer
 }
 
 // Counts the points where 100 times the difference in force is over a limit. The padding isn't.

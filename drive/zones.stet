@@ -1,6 +1,7 @@
 // Measures how a stroke differs from the best one in each twentieth of the drive.
+import ../dtw/alignment { max_samples }
 import ../dtw/runs { Run, longest_run }
-import ./grid { Grid }
+import ./grid { Grid, PointCount }
 
 pub const zone_count = 20
 
@@ -13,85 +14,150 @@ pub data Zone {
   drift: F64,
 }
 
-// A lane for each zone's start and for the last one's end, rounded up to whole vectors.
-const edge_lanes = 24
+// A lane for each zone, in whole vectors. What the lanes after the last zone find isn't used.
+const lanes = 8
+const groups = 3
+const zone_lanes = groups * lanes
+
+type Count = Int where 0 <= it <= 2 * max_samples
 
 // The curves are on the same grid, and the path covers them, so no zone is empty.
 pub simd fn measure(curves: Grid, path: [Run], best_peak: F64) -> [Zone; zone_count] {
-  points = curves.points
-  var edges = [0.0; edge_lanes]
-  for k in 0..edge_lanes { edges[k] = F64((k * points + zone_count - 1) / zone_count) }
+  edges = first_points(curves.points)
 
-  // The pairs before each edge, and their total drift. They're whole numbers, so they're exact.
-  var pairs_before = [0.0; edge_lanes], drift_before = [0.0; edge_lanes]
+  // The pairs before each zone, and their total drift. They're whole numbers, so they're exact.
+  var pairs_before = [0.0; zone_lanes], drift_before = [0.0; zone_lanes]
   var excess = List.filled(runs.pair_count(path) + longest_run, 0.0), count = 0
   for run in path {
-    best_forces = curves.best.forces[run.best..run.best + longest_run]
-    stroke_forces = curves.stroke.forces[run.stroke..run.stroke + longest_run]
+    best = curves.best.forces[run.best..run.best + longest_run]
+    stroke = curves.stroke.forces[run.stroke..run.stroke + longest_run]
     edit next = excess[count..count + longest_run]
-    for k in 0..longest_run { next[k] = stroke_forces[k] - best_forces[k] }
+    for k in 0..longest_run { next[k] = stroke[k] - best[k] }
     count += run.size
 
     (from, size, drift) = (F64(run.best), F64(run.size), F64(run.stroke - run.best))
-    for k in 0..edge_lanes {
+    for k in 0..zone_lanes {
       reach = edges[k] - from
       started = if reach > 0.0 { reach } else { 0.0 }
       pairs = if started < size { started } else { size }
       pairs_before[k] += pairs
-      drift_before[k] += pairs * drift
+      drift_before[k] = pairs.mul_add(drift, drift_before[k])
     }
   }
 
-  var starts = [0; edge_lanes]
-  for k in 0..edge_lanes {
-    starts[k] = pairs_before[k].to_int() else panic("counts are finite")
+  pairs = gaps(pairs_before)
+  drifts = gaps(drift_before)
+  forces = add_up(pairs_before, pairs, count, at => {
+    var row = [0.0; lanes]
+    for k in 0..lanes { row[k] = excess[at + k] }
+    row
+  })
+
+  var mean_drifts = [0.0; zone_lanes]
+  for k in 0..zone_lanes {
+    mean_drifts[k] = 100.0 * drifts[k] / (pairs[k] * F64(curves.points - 1))
   }
 
-  totals = add_up(excess, starts, points / zone_count)
+  as_zones(forces, pairs, best_peak, mean_drifts)
+}
+
+// What `measure` gives for the path that pairs each point with the same point of the other curve.
+pub simd fn measure_unwarped(curves: Grid, best_peak: F64) -> [Zone; zone_count] {
+  edges = first_points(curves.points)
+  pairs = gaps(edges)
+  forces = add_up(edges, pairs, curves.points, at => {
+    var row = [0.0; lanes]
+    for k in 0..lanes {
+      row[k] = curves.stroke.forces[at + k] - curves.best.forces[at + k]
+    }
+
+    row
+  })
+
+  as_zones(forces, pairs, best_peak, [0.0; zone_lanes])
+}
+
+inline fn first_points(points: PointCount) -> [F64; zone_lanes] {
+  var edges = [0.0; zone_lanes]
+  for k in 0..zone_lanes {
+    edges[k] = F64((u32(k) * u32(points) + zone_count - 1) / zone_count)
+  }
+
+  edges
+}
+
+// Turns the total before each zone into the total within it.
+inline fn gaps(before: [F64; zone_lanes]) -> [F64; zone_lanes] {
+  var next = [0.0; zone_lanes], within = [0.0; zone_lanes]
+  for k in 0..zone_lanes { next[k] = before[min(k + 1, zone_lanes - 1)] }
+  for k in 0..zone_lanes { within[k] = next[k] - before[k] }
+  within
+}
+
+// Adds up each zone's values in order, since another order would round differently. A square of
+// values is turned so that each zone has a lane, and then eight zones are added up side by side.
+inline fn add_up(
+  starts: [F64; zone_lanes],
+  sizes: [F64; zone_lanes],
+  count: Size,
+  values_from: fn(Size) -> [F64; lanes],
+) -> [F64; zone_lanes] {
+  var firsts = [Count(0); zone_lanes], longest = 0
+  for k in 0..zone_lanes {
+    firsts[k] = starts[k].to_int(0, 2 * max_samples) else panic("a path isn't that long")
+  }
+
+  for k in 0..zone_count { longest = max(longest, firsts[k + 1] - firsts[k]) }
+
+  var totals = [[0.0; lanes]; groups], left = [[0.0; lanes]; groups]
+  for group in 0..groups {
+    for k in 0..lanes { left[group][k] = sizes[group * lanes + k] }
+  }
+
+  for done in 0..longest by lanes {
+    for group in 0..groups {
+      var rows = [[0.0; lanes]; lanes]
+      for zone in 0..lanes {
+        rows[zone] = values_from(min(firsts[group * lanes + zone] + done, count))
+      }
+
+      for step in 0..lanes {
+        var column = [0.0; lanes]
+        for k in 0..lanes { column[k] = rows[k][step] }
+        for k in 0..lanes {
+          totals[group][k] = if left[group][k] > F64(step) {
+            totals[group][k] + column[k]
+          } else {
+            totals[group][k]
+          }
+        }
+      }
+
+      for k in 0..lanes { left[group][k] -= F64(lanes) }
+    }
+  }
+
+  var all = [0.0; zone_lanes]
+  for group in 0..groups {
+    for k in 0..lanes { all[group * lanes + k] = totals[group][k] }
+  }
+
+  all
+}
+
+inline fn as_zones(
+  forces: [F64; zone_lanes],
+  pairs: [F64; zone_lanes],
+  best_peak: F64,
+  mean_drifts: [F64; zone_lanes],
+) -> [Zone; zone_count] {
+  var mean_forces = [0.0; zone_lanes]
+  for k in 0..zone_lanes { mean_forces[k] = 100.0 * forces[k] / (pairs[k] * best_peak) }
 
   var zones = [Zone { force: 0.0, drift: 0.0 }; zone_count]
-  for at in 0..zone_count {
-    pairs = pairs_before[at + 1] - pairs_before[at]
-    zones[at] = Zone {
-      force: 100.0 * totals[at] / (pairs * best_peak),
-      drift: 100.0 * (drift_before[at + 1] - drift_before[at]) / (pairs * F64(points - 1)),
-    }
+  for k in 0..zone_count {
+    zones[k] = Zone { force: mean_forces[k], drift: mean_drifts[k] }
   }
 
   zones
-}
-
-const group = 5
-
-// Adds up each zone's values in order. Each addition waits for the last, so several zones are done
-// side by side, as far as the length that they all have.
-inline fn add_up(values: [F64], starts: [Int; edge_lanes], shortest: Size) -> [F64; zone_count] {
-  var totals = [0.0; zone_count]
-  for first in 0..zone_count by group {
-    a = values[starts[first]..][..shortest]
-    b = values[starts[first + 1]..][..shortest]
-    c = values[starts[first + 2]..][..shortest]
-    d = values[starts[first + 3]..][..shortest]
-    e = values[starts[first + 4]..][..shortest]
-    var sa = 0.0, sb = 0.0, sc = 0.0, sd = 0.0, se = 0.0
-    for at in 0..shortest {
-      sa += a[at]
-      sb += b[at]
-      sc += c[at]
-      sd += d[at]
-      se += e[at]
-    }
-
-    totals[first] = sa
-    totals[first + 1] = sb
-    totals[first + 2] = sc
-    totals[first + 3] = sd
-    totals[first + 4] = se
-  }
-
-  for zone in 0..zone_count {
-    for value in values[starts[zone] + shortest..starts[zone + 1]] { totals[zone] += value }
-  }
-
-  totals
 }
