@@ -2,8 +2,7 @@
 import ../dtw/alignment { Pair, covers }
 import ../dtw/curve { CurveError }
 import ./departures { Departure, Tolerances }
-import ./grid { Grid }
-import ./matching
+import ./matching { Workspace }
 import ./zones { Zone, zone_count }
 
 pub type Percent = Int where 0 <= it <= 100
@@ -59,12 +58,22 @@ pub fn Best.compare(self, stroke: [i16]) -> Comparison fails CurveError {
   }
 
   curve.check_size(stroke)
-  curves = Grid(@samples, stroke)
-  matched = matching.find(curves, F64(@peak), @options.warp_penalty)
+  var workspace = Workspace {}
+  @compare_in(edit workspace, stroke)
+}
+
+internal fn Best.compare_in(self, edit workspace: Workspace, stroke: [i16]) -> Comparison {
+  require 1 <= stroke.size <= alignment.max_samples
+  claim identical(
+    result.departures,
+    departures.find(result.zones, result.extra_time, @options.tolerances),
+  )
+
+  matched = workspace.find(@samples, stroke, F64(@peak), @options.warp_penalty)
   extra_time = 100.0 * F64(stroke.size - @samples.size) / F64(@samples.size)
   Comparison {
     departures: departures.find(matched.zones, extra_time, @options.tolerances),
-    path: grid.sample_path(matched.path, curves.points, @samples.size, stroke.size),
+    path: matched.path,
     shape_distance: matched.distance,
     extra_time,
     zones: matched.zones,

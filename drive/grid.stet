@@ -16,43 +16,55 @@ type SampleCount = Int where 1 <= it <= max_samples
 pub const padding = 32
 
 pub data Curve {
-  forces: List<F64>,
+  // What's after the padding is left over from longer curves.
+  forces: List<F64> = [],
   // The largest force, either way.
-  height: F64,
+  height: F64 = 0.0,
   // The total force, either way, added up in the order that suits vectors.
-  rough_total: F64,
+  rough_total: F64 = 0.0,
   // Whether the forces are the samples themselves, whose total is the same in any order.
-  is_whole: Bool,
+  is_whole: Bool = true,
 }
 
 // Far more than the share by which rounding can move a ratio of two rough totals.
 pub const rough_error = 1e-9
 
 // The total force, either way, added up from the catch to the finish.
-pub fn Curve.total(self) -> F64 {
-  if @is_whole { @rough_total } else { @forces[..@forces.size - padding].sum(force => force.abs()) }
+pub fn Curve.total(self, points: PointCount) -> F64 {
+  if @is_whole { @rough_total } else { @forces[..points].sum(force => force.abs()) }
 }
 
-// Two curves' forces at the same points.
-pub data Grid { points: PointCount, best: Curve, stroke: Curve }
-  where best.forces.size == points + padding and stroke.forces.size == points + padding
+// Two curves' forces at the same points. It's filled again for each stroke.
+pub data Grid { points: PointCount = min_points, best: Curve = Curve {}, stroke: Curve = Curve {} }
 
-pub fn Grid.new(best: [i16], stroke: [i16]) -> Grid {
+pub fn Grid.fill(edit self, best: [i16], stroke: [i16]) {
   require 1 <= best.size <= max_samples, 1 <= stroke.size <= max_samples
-  claim result.points >= best.size and result.points >= stroke.size
+  claim @points >= best.size and @points >= stroke.size
 
-  points = max(min_points, max(best.size, stroke.size))
-  Grid { points, best: stretch(best, points), stroke: stretch(stroke, points) }
+  // A new stroke is seldom in the cache, so its start is fetched while the best one is stretched.
+  for at in 0..min(stroke.size + 31, 512) by 32 { stroke.prefetch(at) }
+
+  @points = max(min_points, max(best.size, stroke.size))
+  @best.stretch(best, @points)
+  @stroke.stretch(stroke, @points)
+}
+
+// The best's forces and the stroke's, each with its padding.
+pub inline fn Grid.forces(self) -> ([F64], [F64]) {
+  claim result.0.size == @points + padding and result.1.size == @points + padding
+
+  (@best.forces[..@points + padding], @stroke.forces[..@points + padding])
 }
 
 const lanes = 16
 
 // Joins the samples with straight lines, and reads the force at evenly spaced points.
-simd fn stretch(samples: [i16], points: PointCount) -> Curve {
+simd fn Curve.stretch(edit self, samples: [i16], points: PointCount) {
   require 1 <= samples.size <= points
-  claim result.forces.size == points + padding
 
-  var forces = List.filled(points + padding, 0.0)
+  @forces.grow_to(points + padding, 0.0)
+  edit forces = @forces[..points + padding]
+  for k in 0..padding { forces[points + k] = 0.0 }
   if samples.size == points {
     for block in 0..points by lanes {
       at = min(block, points - lanes)  // The last block overlaps the one before.
@@ -77,12 +89,9 @@ simd fn stretch(samples: [i16], points: PointCount) -> Curve {
     }
   }
 
-  Curve {
-    forces,
-    height: combine(heights, (a, b) => if a > b { a } else { b }),
-    rough_total: combine(totals, (a, b) => a + b),
-    is_whole: samples.size == points,
-  }
+  @height = combine(heights, (a, b) => if a > b { a } else { b })
+  @rough_total = combine(totals, (a, b) => a + b)
+  @is_whole = samples.size == points
 }
 
 // Combines a vector's lanes by halves, so that few steps wait for each other.

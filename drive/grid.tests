@@ -1,21 +1,29 @@
 import random
 import ../tests/plain_compare
 
+fn stretched(samples: [i16], points: PointCount) -> List<F64> {
+  var curve = Curve {}
+  curve.stretch(samples, points)
+  curve.forces
+}
+
 test "stretching keeps the samples, and joins them with straight lines" {
-  expect stretch([7], 100).forces[..100] == List.filled(100, 7.0)
-  expect stretch([0, 50, -50], 101).forces[..101]
+  expect stretched([7], 100)[..100] == List.filled(100, 7.0)
+  expect stretched([0, 50, -50], 101)[..101]
     == List.filled_by(101, point => F64(if point <= 50 { point } else { 150 - 2 * point }))
 }
 
 test "a curve that already has enough samples isn't changed" {
   samples = List.filled_by(137, i => i16(i * i % 1000))
-  expect Grid(samples, samples[..20]).best.forces[..137] == samples.map(force => F64(force))
+  var curves = Grid {}
+  curves.fill(samples, samples[..20])
+  expect curves.best.forces[..137] == samples.map(force => F64(force))
 }
 
 test "stretching rounds just as division does" (size: SampleCount, points: PointCount, seed: u32) {
   var rng = random.new(seed)
   samples = List.filled_by(min(size, points), _ => i16(rng.between(-32_768, 32_767)))
-  expect stretch(samples, points).forces
+  expect stretched(samples, points)
     == plain_compare.stretch(samples, points) + List.filled(padding, 0.0)
 }
 

@@ -1,8 +1,9 @@
 // Decides which points of two strokes are the same moment of the drive, and so how much of their
 // difference is timing and how much is force. The curves are on the same grid.
 import masks
-import ../dtw/band { Level, Penalty, margin, max_level }
-import ../dtw/runs { Run }
+import ../dtw/alignment { Pair, max_samples }
+import ../dtw/band { Band, Level, Penalty, margin, max_level }
+import ../dtw/runs
 import ../dtw/warping
 import ./grid { Curve, Grid, PointCount, padding }
 import ./strength
@@ -19,22 +20,47 @@ const zone_noise = 2.0
 const lanes = 16
 
 // `distance` is the path's cost for each point, in percent of the best's peak, once the stroke has
-// been scaled to the best's strength.
-pub data Matching { path: List<Run>, distance: F64, zones: [Zone; zone_count] }
+// been scaled to the best's strength. `path` is in the samples of the two strokes.
+pub data Matching { path: List<Pair>, distance: F64, zones: [Zone; zone_count] }
+
+// The lists that matching needs along the way. A session keeps them, to save making and clearing
+// them for each stroke. No answer depends on what an earlier stroke left in them.
+pub data Workspace {
+  curves: Grid = Grid {},
+  best_levels: List<Level> = [],
+  stroke_levels: List<Level> = [],
+  band: Band = Band {},
+  keys: List<i16> = [],
+  excess: List<F64> = [],
+}
 
 // warp_penalty is in percent of the best's peak.
-pub fn find(curves: Grid, best_peak: F64, warp_penalty: Int) -> Matching {
-  overall = strength.overall(curves)
+pub fn Workspace.find(
+  edit self,
+  best: [i16],
+  stroke: [i16],
+  best_peak: F64,
+  warp_penalty: Int,
+) -> Matching {
+  require 1 <= best.size <= max_samples, 1 <= stroke.size <= max_samples
+
+  @curves.fill(best, stroke)
+  points = @curves.points
+  overall = strength.overall(@curves)
 
   // On a slope, harder and earlier can be the very same curve. This calls it force if the stroke
   // agrees with the best over most of the drive, and differs in just one direction in the rest. A
   // caller who makes warping free has asked for it to be called timing.
   var unwarped: [Zone; zone_count]? = none
-  if warp_penalty > 0 and 2 * points_apart(curves, point_noise * best_peak) < curves.points {
-    measured = zones.measure_unwarped(curves, best_peak)
+  if warp_penalty > 0 and 2 * points_apart(@curves, point_noise * best_peak) < points {
+    measured = zones.measure_unwarped(@curves, best_peak)
     if is_only_harder_or_softer(measured) {
-      distance = even_distance(curves, overall, best_peak)
-      return Matching { path: runs.unwarped(curves.points), distance, zones: measured }
+      distance = even_distance(@curves, overall, best_peak, edit @keys)
+      return Matching {
+        path: grid.sample_path(runs.unwarped(points), points, best.size, stroke.size),
+        distance,
+        zones: measured,
+      }
     }
 
     unwarped = measured
@@ -42,26 +68,34 @@ pub fn find(curves: Grid, best_peak: F64, warp_penalty: Int) -> Matching {
 
   // Aligning the forces themselves would match a strong stroke's slopes with the best one's at
   // equal force, and report its strength as bad timing. So the curves are scaled to one strength.
-  scaled_height = shape_peak / max(1.0, curves.stroke.height / curves.best.height / overall)
-  scale = scaled_height / curves.best.height
-  best = scaled(curves.best, curves.points, scale)
-  stroke = scaled(curves.stroke, curves.points, scale / overall)
+  scaled_height = shape_peak / max(1.0, @curves.stroke.height / @curves.best.height / overall)
+  scale = scaled_height / @curves.best.height
+  scale_into(edit @best_levels, @curves.best, points, scale)
+  scale_into(edit @stroke_levels, @curves.stroke, points, scale / overall)
   penalty =
     (F64(warp_penalty) * scaled_height / 100.0).round().to_int() else panic("forces are finite")
-  aligned = warping.align_levels(best, stroke, curves.points, Penalty(penalty))
-  warped_distance = 100.0 * F64(aligned.cost) / (F64(curves.points) * scaled_height)
+  cost = warping.align_levels(@best_levels, @stroke_levels, points, Penalty(penalty), edit @band)
+  warped_distance = 100.0 * F64(cost) / (F64(points) * scaled_height)
 
   // The warped path is only used if it fits better. That's often clear without finding the median.
-  if F64(aligned.cost) >= even_cost_bound(best, stroke, curves.points) {
-    distance = even_distance(curves, overall, best_peak)
+  if F64(cost) >= even_cost_bound(@best_levels, @stroke_levels, points) {
+    distance = even_distance(@curves, overall, best_peak, edit @keys)
     if distance <= warped_distance {
-      measured = unwarped else zones.measure_unwarped(curves, best_peak)
-      return Matching { path: runs.unwarped(curves.points), distance, zones: measured }
+      measured = unwarped else zones.measure_unwarped(@curves, best_peak)
+      return Matching {
+        path: grid.sample_path(runs.unwarped(points), points, best.size, stroke.size),
+        distance,
+        zones: measured,
+      }
     }
   }
 
-  measured = zones.measure(curves, aligned.path, best_peak)
-  Matching { path: aligned.path, distance: warped_distance, zones: measured }
+  measured = zones.measure(@curves, @band.path, best_peak, edit @excess)
+  Matching {
+    path: grid.sample_path(@band.path, points, best.size, stroke.size),
+    distance: warped_distance,
+    zones: measured,
+  }
 }
 
 // A peak that has moved is softer on one side and harder on the other.
@@ -77,7 +111,7 @@ fn is_only_harder_or_softer(measured: [Zone; zone_count]) -> Bool {
 
 // Counts the points where 100 times the difference in force is over a limit. The padding isn't.
 simd fn points_apart(curves: Grid, limit: F64) -> Int {
-  (best, stroke) = (curves.best.forces[..], curves.stroke.forces[..])
+  (best, stroke) = curves.forces()
   var count = 0
   for at in 0..curves.points by lanes {
     count += masks
@@ -89,15 +123,15 @@ simd fn points_apart(curves: Grid, limit: F64) -> Int {
 }
 
 // The distance with no warping, at whichever of two strengths fits better.
-simd fn even_distance(curves: Grid, overall: F64, best_peak: F64) -> F64 {
-  median = strength.median_ratio(curves, best_peak, overall) else overall
+simd fn even_distance(curves: Grid, overall: F64, best_peak: F64, edit keys: List<i16>) -> F64 {
+  median = strength.median_ratio(curves, best_peak, overall, edit keys) else overall
+  (best, stroke) = curves.forces()
   var by_overall = 0.0, by_median = 0.0
   for at in 0..curves.points by 4 {
     var from_overall = [0.0; 4], from_median = [0.0; 4]
     for k in 0..4 {
-      (best, stroke) = (curves.best.forces[at + k], curves.stroke.forces[at + k])
-      from_overall[k] = (stroke - overall * best).abs()
-      from_median[k] = (stroke - median * best).abs()
+      from_overall[k] = (stroke[at + k] - overall * best[at + k]).abs()
+      from_median[k] = (stroke[at + k] - median * best[at + k]).abs()
     }
 
     for k in 0..4 {
@@ -120,7 +154,7 @@ simd fn even_distance(curves: Grid, overall: F64, best_peak: F64) -> F64 {
 // against it, and the heavier side is weighted down until they balance. Rounding to levels moved
 // each sum by at most points / 2, and twice that is allowed for.
 simd fn even_cost_bound(best: [Level], stroke: [Level], points: PointCount) -> F64 {
-  require best.size == points + 2 * margin, stroke.size == best.size
+  require best.size >= points + 2 * margin, stroke.size >= points + 2 * margin
 
   // A lane's total stays below 2^24, so these floats are exact.
   var best_all = [F32(0); lanes], stroke_all = [F32(0); lanes]
@@ -151,13 +185,13 @@ inline fn total(row: [F32; lanes]) -> F64 {
 }
 
 // Multiplies each force by the scale, and rounds a half away from zero.
-simd fn scaled(curve: Curve, points: PointCount, scale: F64) -> List<Level> {
-  require curve.forces.size == points + padding
+simd fn scale_into(edit levels: List<Level>, curve: Curve, points: PointCount, scale: F64) {
+  require curve.forces.size >= points + padding
 
   // This checks every force at once, so the conversion below has nothing to clamp.
   require scale >= 0.0, curve.height * scale < shape_peak + 0.5
 
-  var levels = List.filled(points + 2 * margin, Level(0))
+  levels.grow_to(points + 2 * margin, 0)
   for at in 0..points by padding {
     // Counting whole halves first leaves the rounding to narrow lanes.
     var halves = [Halves(0); padding]
@@ -170,8 +204,6 @@ simd fn scaled(curve: Curve, points: PointCount, scale: F64) -> List<Level> {
       levels[margin + at + k] = (halves[k] + 1 + (halves[k] >> 15)) >> 1
     }
   }
-
-  levels
 }
 
 type Halves = i16 where -2 * max_level <= it <= 2 * max_level

@@ -2,20 +2,26 @@
 import ../dtw/curve { CurveError }
 import ./comparison { Best, Comparison, Percent }
 import ./departures { Departure, Difference }
+import ./matching { Workspace }
 
 // A difference that recurs. `mean_amount` is over the strokes that had it, each at its worst.
 pub data Habit { difference: Difference, strokes: Int, mean_amount: F64 }
 
 type Tally { strokes: Size = 0, total_amount: F64 = 0.0 }
 
-// It keeps only totals, so its memory doesn't grow with the number of strokes.
-pub type Session { best: Best, pub readonly strokes: Size, tallies: Map<Difference, Tally> }
+// It keeps only totals and room to work in, so its memory doesn't grow with the number of strokes.
+pub type Session {
+  best: Best,
+  pub readonly strokes: Size,
+  tallies: Map<Difference, Tally>,
+  workspace: Workspace,
+}
 
 pub fn Session.new(take best: Best) -> Session {
   claim result.strokes == 0
   claim every difference: Difference { result.strokes_with(difference) == 0 }
 
-  Session { best, strokes: 0, tallies: Map() }
+  Session { best, strokes: 0, tallies: Map(), workspace: Workspace {} }
 }
 
 // Compares a stroke with the best one, and counts it.
@@ -30,7 +36,8 @@ pub fn Session.add(edit self, stroke: [i16]) -> Comparison fails CurveError {
     }
   }
 
-  compared = @best.compare(stroke)
+  curve.check_size(stroke)
+  compared = @best.compare_in(edit @workspace, stroke)
   @strokes += 1
   for difference, amount in worst_amounts(compared.departures) {
     edit tally = @tallies.get_or_insert(difference, Tally {})

@@ -15,7 +15,7 @@ pub fn overall(curves: Grid) -> F64 {
   rough = curves.stroke.rough_total / curves.best.rough_total
   low = between_one_and(rough * (1.0 - grid.rough_error), by_peak)
   if low == between_one_and(rough * (1.0 + grid.rough_error), by_peak) { return low }
-  between_one_and(curves.stroke.total() / curves.best.total(), by_peak)
+  between_one_and(curves.stroke.total(curves.points) / curves.best.total(curves.points), by_peak)
 }
 
 fn between_one_and(limit: F64, value: F64) -> F64 { value.clamp(min(1.0, limit), max(1.0, limit)) }
@@ -23,11 +23,17 @@ fn between_one_and(limit: F64, value: F64) -> F64 { value.clamp(min(1.0, limit),
 // The strength of a stroke that has the best's rhythm, which a short stretch doesn't affect. Forces
 // near zero are left out, since their ratio is mostly noise. The answer is exact whatever the
 // guess, but is only quick to find within a quarter of it.
-pub simd fn median_ratio(curves: Grid, best_peak: F64, guess: F64) -> F64? {
-  (best, stroke) = (curves.best.forces[..], curves.stroke.forces[..])
+pub simd fn median_ratio(
+  curves: Grid,
+  best_peak: F64,
+  guess: F64,
+  edit scratch: List<i16>,
+) -> F64? {
+  (best, stroke) = curves.forces()
   least_force = 0.1 * best_peak
   keys_per_ratio = F32(2.0 * F64(key_count) / guess)
-  var keys = List.filled(curves.points.round_up(lanes), no_key)
+  scratch.grow_to(curves.points + lanes, 0)
+  edit keys = scratch[..curves.points.round_up(lanes)]
   for at in 0..curves.points by lanes {
     var row = [no_key; lanes]
     for k in 0..lanes {

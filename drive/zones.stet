@@ -22,15 +22,23 @@ const zone_lanes = groups * lanes
 type Count = Int where 0 <= it <= 2 * max_samples
 
 // The curves are on the same grid, and the path covers them, so no zone is empty.
-pub simd fn measure(curves: Grid, path: [Run], best_peak: F64) -> [Zone; zone_count] {
+pub simd fn measure(
+  curves: Grid,
+  path: [Run],
+  best_peak: F64,
+  edit scratch: List<F64>,
+) -> [Zone; zone_count] {
   edges = first_points(curves.points)
+  (best_forces, stroke_forces) = curves.forces()
+  scratch.grow_to(runs.pair_count(path) + longest_run, 0.0)
+  edit excess = scratch[..]
 
   // The pairs before each zone, and their total drift. They're whole numbers, so they're exact.
   var pairs_before = [0.0; zone_lanes], drift_before = [0.0; zone_lanes]
-  var excess = List.filled(runs.pair_count(path) + longest_run, 0.0), count = 0
+  var count = 0
   for run in path {
-    best = curves.best.forces[run.best..run.best + longest_run]
-    stroke = curves.stroke.forces[run.stroke..run.stroke + longest_run]
+    best = best_forces[run.best..run.best + longest_run]
+    stroke = stroke_forces[run.stroke..run.stroke + longest_run]
     edit next = excess[count..count + longest_run]
     for k in 0..longest_run { next[k] = stroke[k] - best[k] }
     count += run.size
@@ -65,11 +73,10 @@ pub simd fn measure(curves: Grid, path: [Run], best_peak: F64) -> [Zone; zone_co
 pub simd fn measure_unwarped(curves: Grid, best_peak: F64) -> [Zone; zone_count] {
   edges = first_points(curves.points)
   pairs = gaps(edges)
+  (best, stroke) = curves.forces()
   forces = add_up(edges, pairs, curves.points, at => {
     var row = [0.0; lanes]
-    for k in 0..lanes {
-      row[k] = curves.stroke.forces[at + k] - curves.best.forces[at + k]
-    }
+    for k in 0..lanes { row[k] = stroke[at + k] - best[at + k] }
 
     row
   })

@@ -10,7 +10,7 @@
 //   was exact, and each way in that it turned down really is no better.
 import masks
 import ./alignment { max_samples }
-import ./runs { Run, Warp, longest_run }
+import ./runs { Run, longest_run }
 
 const lanes = 32
 const middle = lanes / 2
@@ -31,30 +31,55 @@ type SampleCount = Int where 1 <= it <= max_samples
 // Cell (i, j) is in row (i + j) / 2 and lane (j - i + 32) / 2. So a row has two diagonals, an even
 // one and an odd one, and a step that advances both curves stays in its lane. Each diagonal keeps
 // two masks, with a bit for each lane, and there's a plane for each of those four kinds of mask.
-type Band { cost: Int, plane_size: Int, choices: List<u32> }
+pub data Band {
+  choices: List<u32> = [],
+  // Across the lanes j rises and i falls, so the best stroke is reversed to read both forward.
+  backward: List<Level> = [],
+  path: List<Run> = [],
+}
 
-// Returns none if the cheapest path may be outside the band.
-pub simd fn align(best: [Level], stroke: [Level], size: SampleCount, penalty: Penalty) -> Warp? {
+// Finds the path and returns its cost, or none if the cheapest path may be outside the band.
+pub simd fn Band.align(
+  edit self,
+  best: [Level],
+  stroke: [Level],
+  size: SampleCount,
+  penalty: Penalty,
+) -> Int? {
   require best.size >= size + 2 * margin, stroke.size >= size + 2 * margin
 
-  band = fill(best, stroke, size, penalty)
-  if band.cost >= warps_to_leave * Int(penalty) { return none }
-  path = try band.trace(size)
-  if cost_of(path, best, stroke, size, penalty) != band.cost { return none }
-  Warp { cost: band.cost, path }
+  @backward.grow_to(size + 2 * lanes, 0)
+  for at in 0..size + middle by lanes {
+    var row = [Level(0); lanes]
+    for k in 0..lanes { row[k] = best[margin + middle + size - 1 - at - k] }
+    for k in 0..lanes { @backward[at + k] = row[k] }
+  }
+
+  plane_size = longest_run + size
+  @choices.grow_to(4 * plane_size, 0)
+  edit choices = @choices[..4 * plane_size]
+  cost = fill(@backward, stroke[margin - middle..], size, penalty, edit choices)
+  if cost >= warps_to_leave * Int(penalty) { return none }
+  if not trace_back(choices, size, edit @path) { return none }
+  if cost_of(@path, best, stroke, size, penalty) != cost { return none }
+  cost
 }
 
 // Costs are lowered by the least of them once in this many rows, to keep them small.
 const rows_per_rebase = 32
 
-inline fn fill(best: [Level], stroke: [Level], size: SampleCount, penalty: Penalty) -> Band {
-  require best.size >= size + 2 * margin, stroke.size >= size + 2 * margin
+// Returns the last cell's cost.
+inline fn fill(
+  backward: [Level],
+  forward: [Level],
+  size: SampleCount,
+  penalty: Penalty,
+  edit choices: [u32],
+) -> Int {
+  require backward.size >= size + lanes, forward.size >= size + lanes
+  require choices.size == 4 * (longest_run + size)
 
-  // Across the lanes j rises and i falls, so the best stroke is reversed to read both forward.
-  backward = List.filled_by(size + lanes, at => best[margin + middle + size - 1 - at])
-  forward = stroke[margin - middle..]
   plane_size = longest_run + size
-  var choices = List.filled(4 * plane_size, u32(0))
 
   // The path starts from a cell of no cost in the row before the first.
   var even = Diagonal.unreachable(penalty), odd = Diagonal.unreachable(penalty), base = 0
@@ -90,7 +115,7 @@ inline fn fill(best: [Level], stroke: [Level], size: SampleCount, penalty: Penal
 
   // No step leads into the first cell.
   choices[longest_run] = 0
-  Band { cost: base + even.costs[middle], plane_size, choices }
+  base + even.costs[middle]
 }
 
 // Each cell's cost less the base, and the same with the penalty for warping out of that cell.
@@ -129,19 +154,23 @@ inline fn Diagonal.advance(
   (prefers_both, masks.bitmask_x32(k => by_best[k] <= by_stroke[k]))
 }
 
-// Follows the choices back from the finish, a run at a time.
-inline fn Band.trace(self, size: SampleCount) -> List<Run>? {
-  var path = List<Run>(), row = size - 1, column = lanes
-  path.reserve(size / longest_run + 32)
+// Follows the choices back from the finish, a run at a time. Returns false if they lead out of the
+// table.
+inline fn trace_back(choices: [u32], size: SampleCount, edit path: List<Run>) -> Bool {
+  require choices.size == 4 * (longest_run + size)
+
+  plane_size = longest_run + size
+  var row = size - 1, column = lanes
+  path.clear()
   loop {
     decreases 2 * row + (column & 1)
 
     // A column is a lane of the even or the odd diagonals, and is j - i + 32.
-    if not (0 <= column < 2 * lanes) or row < 0 { return none }
+    if not (0 <= column < 2 * lanes) or row < 0 { return false }
     lane = u32(1) << (column >> 1)
-    from = (column & 1) * @plane_size + row + 1
-    both = @choices[from..from + longest_run]
-    best = @choices[from + 2 * @plane_size..][..longest_run]
+    from = (column & 1) * plane_size + row + 1
+    both = choices[from..from + longest_run]
+    best = choices[from + 2 * plane_size..][..longest_run]
     warps = masks.bitmask_x16(k => (both[k] & lane) == 0)
     by_best = masks.bitmask_x16(k => (best[k] & lane) != 0)
 
@@ -149,7 +178,7 @@ inline fn Band.trace(self, size: SampleCount) -> List<Run>? {
     steps = (warps | 1).leading_zeros()
     first = row - steps
     (i, j) = (first + middle - (column >> 1), first - middle + ((column + 1) >> 1))
-    if i < 0 or j < 0 { return none }
+    if i < 0 or j < 0 { return false }
     path.push(Run { best: i, stroke: j, size: steps + 1 })
     if (i | j) == 0 { break }
 
@@ -160,7 +189,7 @@ inline fn Band.trace(self, size: SampleCount) -> List<Run>? {
   }
 
   path.reverse()
-  path
+  true
 }
 
 inline fn cost_of(

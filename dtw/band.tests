@@ -2,14 +2,19 @@ import random
 import ../demo/made_up { Style }
 import ../tests/plain
 
+type Warp { cost: Int, path: List<Run> }
+
 fn in_band(best: [i16], stroke: [i16], penalty: Penalty) -> Warp? {
+  var band = Band {}
   spare = List.filled(margin, Level(0))
-  align(
+  cost = try band.align(
     spare + best.map(force => Level(force)) + spare,
     spare + stroke.map(force => Level(force)) + spare,
     best.size,
     penalty,
   )
+
+  Warp { cost, path: band.path }
 }
 
 // Returns whether the band gave an answer.

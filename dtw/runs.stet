@@ -11,8 +11,6 @@ pub type RunSize = Int where 1 <= it <= longest_run
 // The pairs from (best, stroke) onward, with both curves advancing at each step.
 pub data Run { best: Point, stroke: Point, size: RunSize }
 
-pub data Warp { cost: Int, path: List<Run> }
-
 // The path that pairs each point with the same point of the other curve.
 pub fn unwarped(points: Size) -> List<Run> {
   List.filled_by(points.ceil_div(longest_run), number => {

@@ -1,8 +1,8 @@
 // Dynamic time warping: fills the table, and then follows the cheapest path back through it.
 import ./alignment { Alignment, Pair, covers, is_step, max_samples }
-import ./band { Level, Penalty, margin }
+import ./band { Band, Level, Penalty, margin }
 import ./diagonals { Step }
-import ./runs { Warp }
+import ./runs
 
 pub fn align(best: [i16], stroke: [i16], warp_penalty: u16) -> Alignment {
   require 1 <= best.size <= max_samples, 1 <= stroke.size <= max_samples
@@ -28,12 +28,20 @@ pub fn align(best: [i16], stroke: [i16], warp_penalty: u16) -> Alignment {
   Alignment { cost: filled.cost, path }
 }
 
-// Gives the same alignment for two curves of one size that are laid out for band.stet. The whole
-// table is only filled if the band isn't enough.
-pub fn align_levels(best: [Level], stroke: [Level], size: Size, warp_penalty: Penalty) -> Warp {
-  require 1 <= size <= max_samples, best.size >= size + 2 * margin, stroke.size == best.size
+// Gives the same alignment for two curves of one size that are laid out for band.stet. It returns
+// the cost, and leaves the path in the band. The whole table is only filled if the band isn't
+// enough.
+pub fn align_levels(
+  best: [Level],
+  stroke: [Level],
+  size: Size,
+  warp_penalty: Penalty,
+  edit middle: Band,
+) -> Int {
+  require 1 <= size <= max_samples, best.size >= size + 2 * margin, stroke.size >= size + 2 * margin
 
-  if band.align(best, stroke, size, warp_penalty) is some(found) { return found }
+  if middle.align(best, stroke, size, warp_penalty) is some(cost) { return cost }
   whole = align(best[margin..margin + size], stroke[margin..margin + size], warp_penalty)
-  Warp { cost: whole.cost, path: runs.of_pairs(whole.path) }
+  middle.path = runs.of_pairs(whole.path)
+  whole.cost
 }

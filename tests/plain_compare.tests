@@ -58,3 +58,15 @@ test "a session's habits are those of its comparisons" (seed: u32, min_percent: 
 
   expect session.recurring(min_percent) == habits.sorted_by(habit => -habit.strokes)
 }
+
+test "no earlier stroke affects a session's comparison" (seed: u32) {
+  var rng = random.new(seed)
+  first = odd_curves.any_case(300, edit rng)
+  best = Best(first.best, first.options)
+  var session = Session(best)
+  for _ in 0..3 {
+    for stroke in [odd_curves.any_case(300, edit rng).stroke, first.stroke] {
+      expect is_identical(session.add(stroke), best.compare(stroke))
+    }
+  }
+}
