@@ -1,4 +1,5 @@
 // Decides which differences are worth telling the rower about, and names them in a rower's words.
+import masks
 import ./zones { Zone, zone_count }
 
 const zone_percent = 100 / zone_count
@@ -44,54 +45,75 @@ pub data Tolerances {
 }
 
 // Returns the departures in the order that they begin.
-pub fn find(
+pub simd fn find(
   measured: [Zone; zone_count],
   extra_time: F64,
   tolerances: Tolerances,
 ) -> List<Departure> {
-  claim result.is_empty()
+  tested claim result.is_empty()
     == not (extra_time.abs() > tolerances.time or any zone in measured {
       zone.force.abs() > tolerances.force or zone.drift.abs() > tolerances.drift
     })
 
+  // Each zone has two places: its force's, and then its drift's.
+  var values = [0.0; 64], limits = [0.0; 64]
+  for at in 0..zone_count {
+    (values[2 * at], values[2 * at + 1]) = (measured[at].force, measured[at].drift)
+  }
+
+  for k in 0..64 {
+    limits[k] = if k % 2 == 0 { tolerances.force } else { tolerances.drift }
+  }
+
+  outside = masks.bitmask_x64(k => values[k].abs() > limits[k])
+  high = masks.bitmask_x64(k => values[k] > 0.0)
+
+  // A departure goes on from the zone before if that has the same fault and the same phase.
+  goes_on = outside & (outside <<% 2) & ~(high ^ (high <<% 2)) & ~phase_starts
+  var starts = outside & ~goes_on
+
   var found = List<Departure>()
-  if extra_time.abs() > tolerances.time {
+  is_off_time = extra_time.abs() > tolerances.time
+  found.reserve_exact(Int(is_off_time) + starts.count_ones())
+  if is_off_time {
     difference: Difference = if extra_time > 0.0 { :slower } else { :quicker }
     found.push(Departure { difference, from: 0, to: 100, amount: extra_time.abs() })
   }
 
-  for at, zone in measured {
-    if zone.force.abs() > tolerances.force {
-      add_zone(
-        edit found,
-        at,
-        if zone.force > 0.0 { :force_high } else { :force_low },
-        zone.force.abs(),
-      )
+  while starts != 0 {
+    place = masks.first_set_bit(starts)
+    starts = masks.clear_first_set_bit(starts)
+    further = masks.first_set_bit(~(goes_on >> (place + 2)) & every_zone)
+
+    // A fixed number of steps is quicker than a loop whose end can't be predicted.
+    var amount = 0.0
+    for step in 0..longest_phase {
+      size = values[place + min(2 * step, further)].abs()
+      amount = if size > amount { size } else { amount }
     }
 
-    if zone.drift.abs() > tolerances.drift {
-      add_zone(edit found, at, if zone.drift > 0.0 { :late } else { :early }, zone.drift.abs())
-    }
+    fault = faults[place % 2][Int((high >> place) & 1)]
+    found.push(Departure {
+      difference: :during(phases[place / 2], fault),
+      from: place / 2 * zone_percent,
+      to: ((place + further) / 2 + 1) * zone_percent,
+      amount,
+    })
   }
 
   found
 }
 
-// Extends the departure that ends where this zone begins, or else starts one.
-fn add_zone(edit found: List<Departure>, zone: Int, fault: Fault, amount: F64) {
-  claim not found.is_empty()
+// The faults of force and of drift, for a negative value and for a positive one.
+const faults: [[Fault; 2]; 2] = [[:force_low, :force_high], [:early, :late]]
 
-  (from, to) = (zone * zone_percent, (zone + 1) * zone_percent)
-  difference = Difference.during(phase_at(from), fault)
-  if edit found.last_where(other => other.difference == difference and other.to == from)
-      is some(open) {
-    open.to = to
-    open.amount = max(open.amount, amount)
-  } else {
-    found.push(Departure { difference, from, to, amount })
-  }
-}
+// Each zone's phase, and the most zones that a phase has.
+const phases = List.filled_by(zone_count, zone => phase_at(zone * zone_percent))
+const longest_phase = Phase.all.map(phase => (phase.to - phase.from) / zone_percent).max() else 0
+
+// Masks of the first place of each zone, and of both places of each phase's first zone.
+const every_zone: u64 = 0x5555_5555_5555_5555
+const phase_starts = u64(Phase.all.sum(phase => 3 << (2 * phase.from / zone_percent)))
 
 fn phase_at(percent: Int) -> Phase {
   require 0 <= percent < 100

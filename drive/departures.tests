@@ -1,3 +1,5 @@
+import ../tests/plain_compare
+
 const quiet = [Zone { force: 0.0, drift: 0.0 }; zone_count]
 
 test "neighboring zones join, but not across a gap, a change of sign or the end of a phase" {
@@ -53,4 +55,12 @@ test "each zone is in one departure for each fault that it has" (
     here = found.filter(d => d.from <= 5 * at < d.to).map(d => d.difference)
     expect here.size == expected.size and expected.all(difference => here.has(difference))
   }
+}
+
+test "the departures are the plain version's" (values: [(i8, i8); 20], time: i8, limit: u8) {
+  var measured = quiet
+  for at, (a, b) in values { measured[at] = Zone { force: F64(a), drift: F64(b) } }
+  tolerances = Tolerances { force: F64(limit % 32), drift: F64(limit / 32) }
+  expect find(measured, F64(time), tolerances)
+    == plain_compare.departures(measured, F64(time), tolerances)
 }

@@ -1,19 +1,42 @@
 // Finds the differences that recur over a session.
 import ../dtw/curve { CurveError }
 import ./comparison { Best, Comparison, Percent }
-import ./departures { Departure, Difference }
+import ./departures { Departure, Difference, Fault, Phase }
 import ./matching { Workspace }
 
 // A difference that recurs. `mean_amount` is over the strokes that had it, each at its worst.
 pub data Habit { difference: Difference, strokes: Int, mean_amount: F64 }
 
-type Tally { strokes: Size = 0, total_amount: F64 = 0.0 }
+// Each difference has a slot, where a session keeps its totals.
+const slot_count = 18
+type Slot = Int where 0 <= it < slot_count
+
+fn slot_of(difference: Difference) -> Slot {
+  match difference {
+    :during(phase, fault) => 4 * Int(phase) + Int(fault)
+    :slower => 16
+    :quicker => 17
+  }
+}
+
+fn difference_in(slot: Slot) -> Difference {
+  claim slot_of(result) == slot
+
+  match slot {
+    16 => :slower
+    17 => :quicker
+    else => :during(Phase.all[slot / 4], Fault.all[slot % 4])
+  }
+}
+
+// `first_seen` is the number of a stroke, and a position among that stroke's departures.
+type Tally { strokes: Size = 0, total_amount: F64 = 0.0, first_seen: (Size, Size) = (0, 0) }
 
 // It keeps only totals and room to work in, so its memory doesn't grow with the number of strokes.
 pub type Session {
   best: Best,
   pub readonly strokes: Size,
-  tallies: Map<Difference, Tally>,
+  tallies: [Tally; slot_count],
   workspace: Workspace,
 }
 
@@ -21,14 +44,14 @@ pub fn Session.new(take best: Best) -> Session {
   claim result.strokes == 0
   claim every difference: Difference { result.strokes_with(difference) == 0 }
 
-  Session { best, strokes: 0, tallies: Map(), workspace: Workspace {} }
+  Session { best, strokes: 0, tallies: [Tally {}; slot_count], workspace: Workspace {} }
 }
 
 // Compares a stroke with the best one, and counts it.
 pub fn Session.add(edit self, stroke: [i16]) -> Comparison fails CurveError {
   claim succeeds == (1 <= stroke.size <= 16_384)
   claim if succeeds { @strokes == old @strokes + 1 } else { identical(self, old self) }
-  claim if succeeds {
+  tested claim if succeeds {
     every difference: Difference {
       @strokes_with(difference)
         == (old self).strokes_with(difference)
@@ -39,33 +62,33 @@ pub fn Session.add(edit self, stroke: [i16]) -> Comparison fails CurveError {
   curve.check_size(stroke)
   compared = @best.compare_in(edit @workspace, stroke)
   @strokes += 1
-  for difference, amount in worst_amounts(compared.departures) {
-    edit tally = @tallies.get_or_insert(difference, Tally {})
-    tally.strokes += 1
-    tally.total_amount += amount
-  }
-
+  @count(compared.departures)
   compared
 }
 
-// A stroke may have the same difference in two places, such as two dips in one phase.
-fn worst_amounts(found: [Departure]) -> Map<Difference, F64> {
-  claim every difference: Difference {
-    result.has(difference) == found.any(departure => departure.difference == difference)
-  }
-
-  var worst = Map<Difference, F64>()
+// A stroke may have the same difference in two places, such as two dips in one phase. That counts
+// once, at its worst.
+fn Session.count(edit self, found: [Departure]) {
+  var worst = [0.0; slot_count], is_counted = [false; slot_count]
   for departure in found {
-    edit amount = worst.get_or_insert(departure.difference, departure.amount)
-    amount = max(amount, departure.amount)
+    slot = slot_of(departure.difference)
+    worst[slot] = if departure.amount > worst[slot] { departure.amount } else { worst[slot] }
   }
 
-  worst
+  for at, departure in found {
+    slot = slot_of(departure.difference)
+    if is_counted[slot] { continue }
+    is_counted[slot] = true
+    edit tally = @tallies[slot]
+    if tally.strokes == 0 { tally.first_seen = (@strokes, at) }
+    tally.strokes += 1
+    tally.total_amount += worst[slot]
+  }
 }
 
 // How many of the session's strokes had this difference.
 pub fn Session.strokes_with(self, difference: Difference) -> Int {
-  @tallies.get(difference)?.strokes else 0
+  @tallies[slot_of(difference)].strokes
 }
 
 // Returns the differences that were in at least two strokes, and in at least min_percent of them
@@ -77,7 +100,7 @@ pub fn Session.recurring(self, min_percent: Percent = 25) -> List<Habit> {
       and habit.strokes * 100 >= min_percent * @strokes
   }
 
-  claim every difference: Difference {
+  tested claim every difference: Difference {
     if @strokes_with(difference) >= 2
         and @strokes_with(difference) * 100 >= min_percent * @strokes {
       result.any(habit => habit.difference == difference)
@@ -85,21 +108,13 @@ pub fn Session.recurring(self, min_percent: Percent = 25) -> List<Habit> {
   }
 
   var habits = List<Habit>()
-  for difference, tally in @tallies {
-    invariant every other, counted in @tallies {
-      if not _rest.has(other)
-          and counted.strokes >= 2
-          and counted.strokes * 100 >= min_percent * @strokes {
-        habits.any(habit => habit.difference == other)
-      }
-    }
-
+  for slot, tally in @tallies {
     if tally.strokes >= 2 and tally.strokes * 100 >= min_percent * @strokes {
       mean_amount = tally.total_amount / F64(tally.strokes)
-      habits.push(Habit { difference, strokes: tally.strokes, mean_amount })
+      habits.push(Habit { difference: difference_in(slot), strokes: tally.strokes, mean_amount })
     }
   }
 
-  habits.sort_by(habit => -habit.strokes)
+  habits.sort_by(habit => (-habit.strokes, @tallies[slot_of(habit.difference)].first_seen))
   habits
 }
