@@ -4,7 +4,7 @@
 // steps on hiding differences in force. Then the same fault would be reported differently in a slow
 // stroke and in a quick one. On a common grid, no warping at all means "the same rhythm".
 import ../dtw/alignment { Pair, max_samples }
-import ../dtw/runs { Point, Run, longest_run }
+import ../dtw/runs { Path, Point, longest_run }
 
 // Even a coarse curve gets enough points to measure its timing to about 1% of the drive.
 const min_points = 100
@@ -173,7 +173,7 @@ inline fn Spacing.position(self, point: Point) -> Int { point * @step + @half }
 
 // Turns a path over the grid's points into one over the curves' own samples.
 pub simd fn sample_path(
-  path: [Run],
+  path: Path,
   points: PointCount,
   best_size: SampleCount,
   stroke_size: SampleCount,
@@ -181,37 +181,72 @@ pub simd fn sample_path(
   require best_size <= points, stroke_size <= points
 
   (best, stroke) = (Spacing(best_size, points), Spacing(stroke_size, points))
-  var best_steps = [0; longest_run], stroke_steps = [0; longest_run]
-  for k in 0..longest_run { best_steps[k] = k * best.step }
-  for k in 0..longest_run { stroke_steps[k] = k * stroke.step }
-
-  var pairs = List.filled(runs.pair_count(path) + longest_run, Pair { best: 0, stroke: 0 })
+  steps = Steps(best, stroke)
+  var pairs = List.filled(path.pairs + longest_run, Pair { best: 0, stroke: 0 })
   var count = 0, last_best = -1, last_stroke = -1
-  for run in path {
+  for run in reverse path.runs {
     (best_from, stroke_from) = (best.position(run.best), stroke.position(run.stroke))
 
     // A step of the shorter curve alone may not reach another of its samples.
     count -= Int(((best_from >> 32) == last_best) & ((stroke_from >> 32) == last_stroke))
-    edit next = pairs[count..count + longest_run]
-    for k in 0..longest_run {
-      next[k] = Pair {
-        best: (best_from + best_steps[k]) >> 32,
-        stroke: (stroke_from + stroke_steps[k]) >> 32,
-      }
-    }
-
+    steps.write(best_from, stroke_from, edit pairs[count..count + longest_run])
     count += run.size
     last_best = (best_from + (run.size - 1) * best.step) >> 32
     last_stroke = (stroke_from + (run.size - 1) * stroke.step) >> 32
   }
 
   pairs.truncate(count)
+  if max(best_size, stroke_size) < points { drop_repeats(edit pairs) }
+  pairs
+}
 
-  // If both curves are coarser than the grid, pairs repeat inside a run as well.
-  if max(best_size, stroke_size) < points {
-    pairs.dedup()
-    pairs.shrink_to_fit()
+// What `sample_path` gives for the path that pairs each point with the same one of the other curve.
+pub simd fn unwarped_sample_path(
+  points: PointCount,
+  best_size: SampleCount,
+  stroke_size: SampleCount,
+) -> List<Pair> {
+  require best_size <= points, stroke_size <= points
+
+  (best, stroke) = (Spacing(best_size, points), Spacing(stroke_size, points))
+  steps = Steps(best, stroke)
+  var pairs = List.filled(points.round_up(longest_run), Pair { best: 0, stroke: 0 })
+  for from in 0..points by longest_run {
+    steps.write(best.position(from), stroke.position(from), edit pairs[from..from + longest_run])
   }
 
+  pairs.truncate(points)
+  if max(best_size, stroke_size) < points { drop_repeats(edit pairs) }
   pairs
+}
+
+// How far the best's position and the stroke's move in each step of a run, in turns, as in a Pair.
+type Steps { moves: [Int; 2 * longest_run] }
+
+inline fn Steps.new(best: Spacing, stroke: Spacing) -> Steps {
+  var moves = [0; 2 * longest_run]
+  for k in 0..2 * longest_run {
+    moves[k] = k / 2 * if k % 2 == 0 { best.step } else { stroke.step }
+  }
+
+  Steps { moves }
+}
+
+inline fn Steps.write(self, best_from: Int, stroke_from: Int, edit pairs: [Pair]) {
+  require pairs.size == longest_run, 0 <= best_from < 1 << 47, 0 <= stroke_from < 1 << 47
+
+  var samples = [0; 2 * longest_run]
+  for k in 0..2 * longest_run {
+    samples[k] = (@moves[k] + if k % 2 == 0 { best_from } else { stroke_from }) >> 32
+  }
+
+  for k in 0..longest_run {
+    pairs[k] = Pair { best: samples[2 * k], stroke: samples[2 * k + 1] }
+  }
+}
+
+// If both curves are coarser than the grid, pairs repeat inside a run.
+fn drop_repeats(edit pairs: List<Pair>) {
+  pairs.dedup()
+  pairs.shrink_to_fit()
 }

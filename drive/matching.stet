@@ -3,7 +3,6 @@
 import masks
 import ../dtw/alignment { Pair, max_samples }
 import ../dtw/band { Band, Level, Penalty, margin, max_level }
-import ../dtw/runs
 import ../dtw/warping
 import ./grid { Curve, Grid, PointCount, padding }
 import ./strength
@@ -57,7 +56,7 @@ pub fn Workspace.find(
     if is_only_harder_or_softer(measured) {
       distance = even_distance(@curves, overall, best_peak, edit @keys)
       return Matching {
-        path: grid.sample_path(runs.unwarped(points), points, best.size, stroke.size),
+        path: grid.unwarped_sample_path(points, best.size, stroke.size),
         distance,
         zones: measured,
       }
@@ -83,7 +82,7 @@ pub fn Workspace.find(
     if distance <= warped_distance {
       measured = unwarped else zones.measure_unwarped(@curves, best_peak)
       return Matching {
-        path: grid.sample_path(runs.unwarped(points), points, best.size, stroke.size),
+        path: grid.unwarped_sample_path(points, best.size, stroke.size),
         distance,
         zones: measured,
       }

@@ -1,6 +1,6 @@
 // Measures how a stroke differs from the best one in each twentieth of the drive.
 import ../dtw/alignment { max_samples }
-import ../dtw/runs { Run, longest_run }
+import ../dtw/runs { Path, longest_run }
 import ./grid { Grid, PointCount }
 
 pub const zone_count = 20
@@ -24,19 +24,19 @@ type Count = Int where 0 <= it <= 2 * max_samples
 // The curves are on the same grid, and the path covers them, so no zone is empty.
 pub simd fn measure(
   curves: Grid,
-  path: [Run],
+  path: Path,
   best_peak: F64,
   edit scratch: List<F64>,
 ) -> [Zone; zone_count] {
   edges = first_points(curves.points)
   (best_forces, stroke_forces) = curves.forces()
-  scratch.grow_to(runs.pair_count(path) + longest_run, 0.0)
+  scratch.grow_to(path.pairs + longest_run, 0.0)
   edit excess = scratch[..]
 
   // The pairs before each zone, and their total drift. They're whole numbers, so they're exact.
   var pairs_before = [0.0; zone_lanes], drift_before = [0.0; zone_lanes]
   var count = 0
-  for run in path {
+  for run in reverse path.runs {
     best = best_forces[run.best..run.best + longest_run]
     stroke = stroke_forces[run.stroke..run.stroke + longest_run]
     edit next = excess[count..count + longest_run]

@@ -10,7 +10,7 @@
 //   was exact, and each way in that it turned down really is no better.
 import masks
 import ./alignment { max_samples }
-import ./runs { Run, longest_run }
+import ./runs { Path, Run, longest_run }
 
 const lanes = 32
 const middle = lanes / 2
@@ -35,7 +35,7 @@ pub data Band {
   choices: List<u32> = [],
   // Across the lanes j rises and i falls, so the best stroke is reversed to read both forward.
   backward: List<Level> = [],
-  path: List<Run> = [],
+  path: Path = Path {},
 }
 
 // Finds the path and returns its cost, or none if the cheapest path may be outside the band.
@@ -60,8 +60,7 @@ pub simd fn Band.align(
   edit choices = @choices[..4 * plane_size]
   cost = fill(@backward, stroke[margin - middle..], size, penalty, edit choices)
   if cost >= warps_to_leave * Int(penalty) { return none }
-  if not trace_back(choices, size, edit @path) { return none }
-  if cost_of(@path, best, stroke, size, penalty) != cost { return none }
+  if trace_back(choices, best, stroke, size, penalty, edit @path) != cost { return none }
   cost
 }
 
@@ -154,64 +153,61 @@ inline fn Diagonal.advance(
   (prefers_both, masks.bitmask_x32(k => by_best[k] <= by_stroke[k]))
 }
 
-// Follows the choices back from the finish, a run at a time. Returns false if they lead out of the
-// table.
-inline fn trace_back(choices: [u32], size: SampleCount, edit path: List<Run>) -> Bool {
+// Follows the choices back from the finish, a run at a time. Returns the path's real cost, or none
+// if it leads out of the table.
+inline fn trace_back(
+  choices: [u32],
+  best: [Level],
+  stroke: [Level],
+  size: SampleCount,
+  penalty: Penalty,
+  edit path: Path,
+) -> Int? {
   require choices.size == 4 * (longest_run + size)
+  require best.size >= size + 2 * margin, stroke.size >= size + 2 * margin
 
   plane_size = longest_run + size
-  var row = size - 1, column = lanes
-  path.clear()
+  var row = size - 1, column = lanes, pairs = 0, totals = [u32(0); 16]
+  path.runs.clear()
   loop {
     decreases 2 * row + (column & 1)
 
     // A column is a lane of the even or the odd diagonals, and is j - i + 32.
-    if not (0 <= column < 2 * lanes) or row < 0 { return false }
+    if not (0 <= column < 2 * lanes) or row < 0 { return none }
     lane = u32(1) << (column >> 1)
-    from = (column & 1) * plane_size + row + 1
-    both = choices[from..from + longest_run]
-    best = choices[from + 2 * plane_size..][..longest_run]
-    warps = masks.bitmask_x16(k => (both[k] & lane) == 0)
-    by_best = masks.bitmask_x16(k => (best[k] & lane) != 0)
+    from = (-(column & 1) & plane_size) + row + 1
+    by_both = choices[from..from + longest_run]
+    by_best = choices[from + 2 * plane_size..][..longest_run]
+    warps = masks.bitmask_x32(k => (by_both[k] & lane) == 0)
+    best_warps = warps & masks.bitmask_x32(k => (by_best[k] & lane) != 0)
 
     // The run goes back to the latest warp, or else for its whole length.
     steps = (warps | 1).leading_zeros()
     first = row - steps
     (i, j) = (first + middle - (column >> 1), first - middle + ((column + 1) >> 1))
-    if i < 0 or j < 0 { return false }
-    path.push(Run { best: i, stroke: j, size: steps + 1 })
-    if (i | j) == 0 { break }
+    if not (0 <= i < size and 0 <= j < size) { return none }
+    path.runs.push(Run { best: i, stroke: j, size: steps + 1 })
+    pairs += steps + 1
 
-    is_warp = Int(warps != 0)
-    is_best = Int((by_best >> (longest_run - 1 - steps)) & 1)
-    row = first - 1 + (is_warp & column)
-    column += is_warp * (2 * is_best - 1)
-  }
-
-  path.reverse()
-  true
-}
-
-inline fn cost_of(
-  path: [Run],
-  best: [Level],
-  stroke: [Level],
-  size: SampleCount,
-  penalty: Penalty,
-) -> Int {
-  var totals = [u32(0); longest_run], pairs = 0
-  for run in path {
-    (a, b) =
-      (best[margin + run.best..][..longest_run], stroke[margin + run.stroke..][..longest_run])
     var gaps = [u16(0); longest_run]
-    for k in 0..longest_run { gaps[k] = (a[k] - b[k]).abs() }
     for k in 0..longest_run {
-      totals[k] += if u16(k) < u16(run.size) { gaps[k] } else { 0 }
+      gaps[k] = (best[margin + i + k] - stroke[margin + j + k]).abs()
     }
 
-    pairs += run.size
+    for k in 0..longest_run {
+      gaps[k] = if u16(k) <= u16(steps) { gaps[k] } else { 0 }
+    }
+
+    for k in 0..16 { totals[k] += gaps[k] + gaps[k + 16] }
+    if (i | j) == 0 { break }
+
+    // Whichever kind of warp has the highest bit is the latest.
+    stroke_warps = warps ^ best_warps
+    row = first - 1 + (Int(warps != 0) & column)
+    column += Int(best_warps > stroke_warps) - Int(best_warps < stroke_warps)
   }
 
   // Two warps, one of each curve, add one pair to the path.
+  path.pairs = pairs
   totals.sum() + 2 * (pairs - size) * penalty
 }

@@ -14,7 +14,7 @@ fn in_band(best: [i16], stroke: [i16], penalty: Penalty) -> Warp? {
     penalty,
   )
 
-  Warp { cost, path: band.path }
+  Warp { cost, path: band.path.runs.reversed() }
 }
 
 // Returns whether the band gave an answer.

@@ -3,7 +3,7 @@ import ./alignment { Pair, max_samples }
 
 // Longer stretches are split, so that a fixed number of vectors covers any run. Code that works on
 // a run does this many pairs whatever its size, and the next run overwrites those that were spare.
-pub const longest_run = 16
+pub const longest_run = 32
 
 pub type Point = Int where 0 <= it < max_samples
 pub type RunSize = Int where 1 <= it <= longest_run
@@ -11,27 +11,20 @@ pub type RunSize = Int where 1 <= it <= longest_run
 // The pairs from (best, stroke) onward, with both curves advancing at each step.
 pub data Run { best: Point, stroke: Point, size: RunSize }
 
-// The path that pairs each point with the same point of the other curve.
-pub fn unwarped(points: Size) -> List<Run> {
-  List.filled_by(points.ceil_div(longest_run), number => {
-    from = number * longest_run
-    Run { best: from, stroke: from, size: min(longest_run, points - from) }
-  })
-}
+// The runs are in the order that they're traced, from the finish back to the start.
+pub data Path { runs: List<Run> = [], pairs: Size = 0 }
 
-pub fn of_pairs(path: [Pair]) -> List<Run> {
-  var found = List<Run>()
-  for pair in path {
-    if edit found.last() is some(run)
+pub fn Path.of(pairs: [Pair]) -> Path {
+  var runs = List<Run>()
+  for pair in reverse pairs {
+    if edit runs.last() is some(run)
         and run.size < longest_run
-        and pair == Pair { best: run.best + run.size, stroke: run.stroke + run.size } {
-      run.size += 1
+        and pair == Pair { best: run.best - 1, stroke: run.stroke - 1 } {
+      run = Run { best: pair.best, stroke: pair.stroke, size: run.size + 1 }
     } else {
-      found.push(Run { best: pair.best, stroke: pair.stroke, size: 1 })
+      runs.push(Run { best: pair.best, stroke: pair.stroke, size: 1 })
     }
   }
 
-  found
+  Path { runs, pairs: pairs.size }
 }
-
-pub fn pair_count(path: [Run]) -> Int { path.sum(run => run.size) }

@@ -42,6 +42,6 @@ pub fn align_levels(
 
   if middle.align(best, stroke, size, warp_penalty) is some(cost) { return cost }
   whole = align(best[margin..margin + size], stroke[margin..margin + size], warp_penalty)
-  middle.path = runs.of_pairs(whole.path)
+  middle.path = runs.Path.of(whole.path)
   whole.cost
 }
