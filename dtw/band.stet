@@ -1,10 +1,10 @@
 // Aligns two curves of one size by filling only the middle of the table, in registers.
 //
 // As in diagonals.stet, the cells of an anti-diagonal are computed together. Here that's just the
-// 32 cells nearest to the unwarped path, whose 16-bit costs fit one vector. The answer is only
-// given when it's sure to be the whole table's, ties included, which takes two checks:
-// - A path that leaves the band has to warp 64 times. The path that was found must cost less than
-//   those penalties alone.
+// cells nearest to the unwarped path, with a 16-bit lane for each. The answer is only given when
+// it's sure to be the whole table's, ties included, which takes two checks:
+// - A path that leaves the band and comes back has to warp twice for each lane. The path that was
+//   found must cost less than those penalties alone.
 // - A cost that outgrows 16 bits stops at the largest value, so the band can understate a cost, but
 //   never overstates one. The path's real cost must be what the band gave. Then each of its cells
 //   was exact, and each way in that it turned down really is no better.
@@ -12,11 +12,9 @@ import masks
 import ./alignment { max_samples }
 import ./runs { Path, Run, longest_run }
 
-const lanes = 32
-const middle = lanes / 2
-
-// The warps that it takes to leave the band and come back.
-const warps_to_leave = 2 * lanes
+// A band has one of these numbers of lanes.
+pub const narrow = 32
+pub const wide = 64
 
 // These limits let a difference and a penalty share a lane.
 pub const max_level = 10_000
@@ -24,13 +22,15 @@ pub type Level = i16 where -max_level <= it <= max_level
 pub type Penalty = u16 where it <= max_level
 
 // A curve has this many spare levels at each end, for the lanes that are outside the table.
-pub const margin = 32
+pub const margin = wide
 
 type SampleCount = Int where 1 <= it <= max_samples
 
-// Cell (i, j) is in row (i + j) / 2 and lane (j - i + 32) / 2. So a row has two diagonals, an even
-// one and an odd one, and a step that advances both curves stays in its lane. Each diagonal keeps
-// two masks, with a bit for each lane, and there's a plane for each of those four kinds of mask.
+// Cell (i, j) is in row (i + j) / 2 and column j - i + lanes, and two columns share a lane. So a
+// row has two diagonals, an even one and an odd one, and a step that advances both curves stays in
+// its column. Each 32 lanes of a diagonal keep two masks for each row, and those are in planes:
+// lanes that prefer to advance both curves, on even and odd diagonals, and then likewise for the
+// best.
 pub data Band {
   choices: List<u32> = [],
   // Across the lanes j rises and i falls, so the best stroke is reversed to read both forward.
@@ -39,7 +39,7 @@ pub data Band {
 }
 
 // Finds the path and returns its cost, or none if the cheapest path may be outside the band.
-pub simd fn Band.align(
+pub simd fn Band.align<lanes>(
   edit self,
   best: [Level],
   stroke: [Level],
@@ -48,6 +48,7 @@ pub simd fn Band.align(
 ) -> Int? {
   require best.size >= size + 2 * margin, stroke.size >= size + 2 * margin
 
+  middle = lanes / 2
   @backward.grow_to(size + 2 * lanes, 0)
   for at in 0..size + middle by lanes {
     var row = [Level(0); lanes]
@@ -56,11 +57,11 @@ pub simd fn Band.align(
   }
 
   plane_size = longest_run + size
-  @choices.grow_to(4 * plane_size, 0)
-  edit choices = @choices[..4 * plane_size]
-  cost = fill(@backward, stroke[margin - middle..], size, penalty, edit choices)
-  if cost >= warps_to_leave * Int(penalty) { return none }
-  if trace_back(choices, best, stroke, size, penalty, edit @path) != cost { return none }
+  @choices.grow_to(lanes / 8 * plane_size, 0)
+  edit choices = @choices[..lanes / 8 * plane_size]
+  cost = fill<lanes>(@backward, stroke[margin - middle..], size, penalty, edit choices)
+  if cost >= 2 * lanes * Int(penalty) { return none }
+  if trace_back<lanes>(choices, best, stroke, size, penalty, edit @path) != cost { return none }
   cost
 }
 
@@ -68,7 +69,7 @@ pub simd fn Band.align(
 const rows_per_rebase = 32
 
 // Returns the last cell's cost.
-inline fn fill(
+inline fn fill<lanes>(
   backward: [Level],
   forward: [Level],
   size: SampleCount,
@@ -76,14 +77,16 @@ inline fn fill(
   edit choices: [u32],
 ) -> Int {
   require backward.size >= size + lanes, forward.size >= size + lanes
-  require choices.size == 4 * (longest_run + size)
+  require choices.size == lanes / 8 * (longest_run + size)
 
   plane_size = longest_run + size
 
   // The path starts from a cell of no cost in the row before the first.
-  var even = Diagonal.unreachable(penalty), odd = Diagonal.unreachable(penalty), base = 0
-  even.costs[middle] = 0
-  even.warped[middle] = penalty
+  var even = Diagonal<lanes>.unreachable(penalty)
+  var odd = Diagonal<lanes>.unreachable(penalty)
+  var base = 0
+  even.costs[lanes / 2] = 0
+  even.warped[lanes / 2] = penalty
   for first_row in 0..size by rows_per_rebase {
     var least = u16.max_value()
     for k in 0..lanes { least = min(least, min(even.costs[k], odd.costs[k])) }
@@ -97,30 +100,32 @@ inline fn fill(
       for k in 0..lanes { on_even[k] = forward[row + k] }
       for k in 0..lanes { on_odd[k] = forward[row + k + 1] }
 
-      // Rotating joins the band's two edges, but a path needs warps_to_leave to go that way round.
+      // Rotating joins the band's two edges, but going that way round costs as much as leaving it.
       var rotated = [u16(0); lanes]
       for k in 0..lanes { rotated[k] = odd.warped[(k + lanes - 1) % lanes] }
       (even_both, even_best) = even.advance(odd.warped, rotated, true, here, on_even, penalty)
       for k in 0..lanes { rotated[k] = even.warped[(k + 1) % lanes] }
       (odd_both, odd_best) = odd.advance(even.warped, rotated, false, here, on_odd, penalty)
 
-      at = longest_run + row
-      choices[at] = even_both
-      choices[at + plane_size] = odd_both
-      choices[at + 2 * plane_size] = even_best
-      choices[at + 3 * plane_size] = odd_best
+      for word in 0..lanes / 32 {
+        at = 4 * word * plane_size + longest_run + row
+        choices[at] = even_both[word]
+        choices[at + plane_size] = odd_both[word]
+        choices[at + 2 * plane_size] = even_best[word]
+        choices[at + 3 * plane_size] = odd_best[word]
+      }
     }
   }
 
   // No step leads into the first cell.
-  choices[longest_run] = 0
-  base + even.costs[middle]
+  choices[4 * (lanes / 64) * plane_size + longest_run] = 0
+  base + even.costs[lanes / 2]
 }
 
 // Each cell's cost less the base, and the same with the penalty for warping out of that cell.
-type Diagonal { costs: [u16; lanes], warped: [u16; lanes] }
+type Diagonal<lanes> { costs: [u16; lanes], warped: [u16; lanes] }
 
-inline fn Diagonal.unreachable(penalty: Penalty) -> Diagonal {
+inline fn Diagonal.unreachable(penalty: Penalty) -> Diagonal<lanes> {
   Diagonal { costs: [u16.max_value() - penalty; lanes], warped: [u16.max_value(); lanes] }
 }
 
@@ -140,22 +145,27 @@ inline fn Diagonal.advance(
   best: [Level; lanes],
   stroke: [Level; lanes],
   penalty: Penalty,
-) -> (u32, u32) {
+) -> ([u32; 2], [u32; 2]) {
   var least = [u16(0); lanes]
   for k in 0..lanes { least[k] = min(min(@costs[k], between[k]), rotated[k]) }
-  prefers_both = masks.bitmask_x32(k => least[k] == @costs[k])
+  (by_best, by_stroke) = if is_even { (between, rotated) } else { (rotated, between) }
+  var prefers_both = [u32(0); 2], prefers_best = [u32(0); 2]
+  for word in 0..lanes / 32 {
+    prefers_both[word] = masks.bitmask_x32(k => least[32 * word + k] == @costs[32 * word + k])
+    prefers_best[word] = masks.bitmask_x32(k => by_best[32 * word + k] <= by_stroke[32 * word + k])
+  }
+
   for k in 0..lanes {
     warped = least[k].saturating_add((best[k] - stroke[k]).abs() + penalty)
     (@costs[k], @warped[k]) = (warped - penalty, warped)
   }
 
-  (by_best, by_stroke) = if is_even { (between, rotated) } else { (rotated, between) }
-  (prefers_both, masks.bitmask_x32(k => by_best[k] <= by_stroke[k]))
+  (prefers_both, prefers_best)
 }
 
 // Follows the choices back from the finish, a run at a time. Returns the path's real cost, or none
 // if it leads out of the table.
-inline fn trace_back(
+inline fn trace_back<lanes>(
   choices: [u32],
   best: [Level],
   stroke: [Level],
@@ -163,7 +173,7 @@ inline fn trace_back(
   penalty: Penalty,
   edit path: Path,
 ) -> Int? {
-  require choices.size == 4 * (longest_run + size)
+  require choices.size == lanes / 8 * (longest_run + size)
   require best.size >= size + 2 * margin, stroke.size >= size + 2 * margin
 
   plane_size = longest_run + size
@@ -172,10 +182,9 @@ inline fn trace_back(
   loop {
     decreases 2 * row + (column & 1)
 
-    // A column is a lane of the even or the odd diagonals, and is j - i + 32.
     if not (0 <= column < 2 * lanes) or row < 0 { return none }
-    lane = u32(1) << (column >> 1)
-    from = (-(column & 1) & plane_size) + row + 1
+    lane = u32(1) << ((column >> 1) & 31)
+    from = 4 * (column >> 6) * plane_size + (-(column & 1) & plane_size) + row + 1
     by_both = choices[from..from + longest_run]
     by_best = choices[from + 2 * plane_size..][..longest_run]
     warps = masks.bitmask_x32(k => (by_both[k] & lane) == 0)
@@ -184,7 +193,7 @@ inline fn trace_back(
     // The run goes back to the latest warp, or else for its whole length.
     steps = (warps | 1).leading_zeros()
     first = row - steps
-    (i, j) = (first + middle - (column >> 1), first - middle + ((column + 1) >> 1))
+    (i, j) = (first + lanes / 2 - (column >> 1), first - lanes / 2 + ((column + 1) >> 1))
     if not (0 <= i < size and 0 <= j < size) { return none }
     path.runs.push(Run { best: i, stroke: j, size: steps + 1 })
     pairs += steps + 1

@@ -29,7 +29,7 @@ pub fn align(best: [i16], stroke: [i16], warp_penalty: u16) -> Alignment {
 }
 
 // Gives the same alignment for two curves of one size that are laid out for band.stet. It returns
-// the cost, and leaves the path in the band. The whole table is only filled if the band isn't
+// the cost, and leaves the path in the band. The whole table is only filled if neither width is
 // enough.
 pub fn align_levels(
   best: [Level],
@@ -40,7 +40,12 @@ pub fn align_levels(
 ) -> Int {
   require 1 <= size <= max_samples, best.size >= size + 2 * margin, stroke.size >= size + 2 * margin
 
-  if middle.align(best, stroke, size, warp_penalty) is some(cost) { return cost }
+  // With free warping, nothing keeps a path in a band.
+  if warp_penalty > 0 {
+    if middle.align<band.narrow>(best, stroke, size, warp_penalty) is some(cost) { return cost }
+    if middle.align<band.wide>(best, stroke, size, warp_penalty) is some(cost) { return cost }
+  }
+
   whole = align(best[margin..margin + size], stroke[margin..margin + size], warp_penalty)
   middle.path = runs.Path.of(whole.path)
   whole.cost
