@@ -34,8 +34,22 @@ pub fn Curve.total(self, points: PointCount) -> F64 {
   if @is_whole { @rough_total } else { @forces[..points].sum(force => force.abs()) }
 }
 
-// Two curves' forces at the same points. It's filled again for each stroke.
-pub data Grid { points: PointCount = min_points, best: Curve = Curve {}, stroke: Curve = Curve {} }
+// Two curves' forces at the same points. It's filled again for each stroke, but always with the
+// same best one.
+pub data Grid {
+  points: PointCount = min_points,
+  best: Curve = Curve {},
+  stroke: Curve = Curve {},
+  // The best's total for each number of points from min_points, or 0 if it hasn't been needed.
+  best_totals: List<F64> = [],
+}
+
+pub fn Grid.best_total(edit self) -> F64 {
+  @best_totals.grow_to(@points - min_points + 1, 0.0)
+  edit total = @best_totals[@points - min_points]
+  if total == 0.0 { total = @best.total(@points) }
+  total
+}
 
 pub fn Grid.fill(edit self, best: [i16], stroke: [i16]) {
   require 1 <= best.size <= max_samples, 1 <= stroke.size <= max_samples

@@ -23,7 +23,8 @@ const lanes = 16
 pub data Matching { path: List<Pair>, distance: F64, zones: [Zone; zone_count] }
 
 // The lists that matching needs along the way. A session keeps them, to save making and clearing
-// them for each stroke. No answer depends on what an earlier stroke left in them.
+// them for each stroke. No answer depends on what an earlier stroke left in them, as long as
+// they're only used with one best stroke.
 pub data Workspace {
   curves: Grid = Grid {},
   best_levels: List<Level> = [],
@@ -45,7 +46,7 @@ pub fn Workspace.find(
 
   @curves.fill(best, stroke)
   points = @curves.points
-  overall = strength.overall(@curves)
+  overall = strength.overall(edit @curves)
 
   // On a slope, harder and earlier can be the very same curve. This calls it force if the stroke
   // agrees with the best over most of the drive, and differs in just one direction in the rest. A
@@ -125,7 +126,9 @@ simd fn points_apart(curves: Grid, limit: F64) -> Int {
 simd fn even_distance(curves: Grid, overall: F64, best_peak: F64, edit keys: List<i16>) -> F64 {
   median = strength.median_ratio(curves, best_peak, overall, edit keys) else overall
   (best, stroke) = curves.forces()
-  var by_overall = 0.0, by_median = 0.0
+
+  // Each sum has to be added up in order, so the two share a vector.
+  var totals = [0.0; 2]
   for at in 0..curves.points by 4 {
     var from_overall = [0.0; 4], from_median = [0.0; 4]
     for k in 0..4 {
@@ -133,15 +136,23 @@ simd fn even_distance(curves: Grid, overall: F64, best_peak: F64, edit keys: Lis
       from_median[k] = (stroke[at + k] - median * best[at + k]).abs()
     }
 
+    var first = [0.0; 4], second = [0.0; 4]
     for k in 0..4 {
-      by_overall += from_overall[k]
-      by_median += from_median[k]
+      first[k] = if k % 2 == 0 { from_overall[k] } else { from_median[k - 1] }
+    }
+
+    for k in 0..4 {
+      second[k] = if k % 2 == 0 { from_overall[k + 1] } else { from_median[k] }
+    }
+
+    for k in 0..2 {
+      totals[k] = totals[k] + first[k] + second[k] + first[k + 2] + second[k + 2]
     }
   }
 
   min(
-    100.0 * by_overall / (F64(curves.points) * overall * curves.best.height),
-    100.0 * by_median / (F64(curves.points) * median * curves.best.height),
+    100.0 * totals[0] / (F64(curves.points) * overall * curves.best.height),
+    100.0 * totals[1] / (F64(curves.points) * median * curves.best.height),
   )
 }
 

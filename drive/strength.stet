@@ -5,7 +5,7 @@ import ./grid { Grid, padding }
 
 // How many times as strong as the best the stroke is, whatever its timing. A change to the top
 // misleads the peaks, and a change of rhythm the totals, so it's only as far from 1 as both say.
-pub fn overall(curves: Grid) -> F64 {
+pub fn overall(edit curves: Grid) -> F64 {
   by_peak = curves.stroke.height / curves.best.height
 
   // A stroke with no force is the same at any scale.
@@ -15,7 +15,7 @@ pub fn overall(curves: Grid) -> F64 {
   rough = curves.stroke.rough_total / curves.best.rough_total
   low = between_one_and(rough * (1.0 - grid.rough_error), by_peak)
   if low == between_one_and(rough * (1.0 + grid.rough_error), by_peak) { return low }
-  between_one_and(curves.stroke.total(curves.points) / curves.best.total(curves.points), by_peak)
+  between_one_and(curves.stroke.total(curves.points) / curves.best_total(), by_peak)
 }
 
 fn between_one_and(limit: F64, value: F64) -> F64 { value.clamp(min(1.0, limit), max(1.0, limit)) }
@@ -34,20 +34,22 @@ pub simd fn median_ratio(
   keys_per_ratio = F32(2.0 * F64(key_count) / guess)
   scratch.grow_to(curves.points + lanes, 0)
   edit keys = scratch[..curves.points.round_up(lanes)]
-  for at in 0..curves.points by lanes {
-    var row = [no_key; lanes]
-    for k in 0..lanes {
+  var count = 0
+  for at in 0..keys.size by 16 {
+    counted = masks.bitmask_x16(k => best[at + k] > least_force)
+      & masks.bitmask_x16(k => stroke[at + k] > 0.0)
+    count += counted.count_ones()
+    var row = [no_key; 16]
+    for k in 0..16 {
       place = (F32(stroke[at + k]) / F32(best[at + k])) * keys_per_ratio - 1.5 * F32(key_count)
       row[k] = i16(place.to_int_clamped(0, key_count - 1))
     }
 
-    counted = masks.bitmask_x32(k => (best[at + k] > least_force) & (stroke[at + k] > 0.0))
-    for k in 0..lanes {
-      keys[at + k] = if (counted & (u32(1) << k)) != 0 { row[k] } else { no_key }
+    for k in 0..16 {
+      keys[at + k] = if (counted & (u16(1) << k)) != 0 { row[k] } else { no_key }
     }
   }
 
-  count = count_below(keys, no_key)
   if count == 0 { return none }
   middle = count / 2
   key = nth_key(keys, middle)
@@ -100,15 +102,4 @@ inline fn nth_key(keys: [i16], position: Int) -> Key {
   }
 
   key
-}
-
-inline fn count_below(keys: [i16], limit: i16) -> Int {
-  require keys.size % lanes == 0
-
-  var count = 0
-  for at in 0..keys.size by lanes {
-    count += masks.bitmask_x32(k => keys[at + k] < limit).count_ones()
-  }
-
-  count
 }
