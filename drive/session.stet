@@ -51,7 +51,7 @@ pub fn Session.new(take best: Best) -> Session {
 pub fn Session.add(edit self, stroke: [i16]) -> Comparison fails CurveError {
   claim succeeds == (1 <= stroke.size <= 16_384)
   claim if succeeds { @strokes == old @strokes + 1 } else { identical(self, old self) }
-  tested claim if succeeds {
+  claim if succeeds {
     every difference: Difference {
       @strokes_with(difference)
         == (old self).strokes_with(difference)
@@ -69,6 +69,12 @@ pub fn Session.add(edit self, stroke: [i16]) -> Comparison fails CurveError {
 // A stroke may have the same difference in two places, such as two dips in one phase. That counts
 // once, at its worst.
 fn Session.count(edit self, found: [Departure]) {
+  claim every difference: Difference {
+    @strokes_with(difference)
+      == (old self).strokes_with(difference)
+        + Int(found.any(departure => departure.difference == difference))
+  }
+
   var worst = [0.0; slot_count], is_counted = [false; slot_count]
   for departure in found {
     slot = slot_of(departure.difference)
@@ -76,6 +82,15 @@ fn Session.count(edit self, found: [Departure]) {
   }
 
   for at, departure in found {
+    invariant every slot in 0..slot_count {
+      @tallies[slot].strokes == (old self).tallies[slot].strokes + Int(is_counted[slot])
+    }
+
+    invariant every difference: Difference {
+      is_counted[slot_of(difference)]
+        == any earlier in 0..at { found[earlier].difference == difference }
+    }
+
     slot = slot_of(departure.difference)
     if is_counted[slot] { continue }
     is_counted[slot] = true
@@ -100,7 +115,7 @@ pub fn Session.recurring(self, min_percent: Percent = 25) -> List<Habit> {
       and habit.strokes * 100 >= min_percent * @strokes
   }
 
-  tested claim every difference: Difference {
+  claim every difference: Difference {
     if @strokes_with(difference) >= 2
         and @strokes_with(difference) * 100 >= min_percent * @strokes {
       result.any(habit => habit.difference == difference)
