@@ -5,6 +5,7 @@
 // stroke and in a quick one. On a common grid, no warping at all means "the same rhythm".
 import ../dtw/alignment { Pair, max_samples }
 import ../dtw/runs { Path, Point, longest_run }
+import ../dtw/scratch { make_room }
 
 // Even a coarse curve gets enough points to measure its timing to about 1% of the drive.
 const min_points = 100
@@ -45,7 +46,7 @@ pub data Grid {
 }
 
 pub fn Grid.best_total(edit self) -> F64 {
-  @best_totals.grow_to(@points - min_points + 1, 0.0)
+  make_room(edit @best_totals, @points - min_points + 1, 0.0)
   edit total = @best_totals[@points - min_points]
   if total == 0.0 { total = @best.total(@points) }
   total
@@ -76,7 +77,7 @@ const lanes = 16
 simd fn Curve.stretch(edit self, samples: [i16], points: PointCount) {
   require 1 <= samples.size <= points
 
-  @forces.grow_to(points + padding, 0.0)
+  make_room(edit @forces, points + padding, 0.0)
   edit forces = @forces[..points + padding]
   for k in 0..padding { forces[points + k] = 0.0 }
   if samples.size == points {

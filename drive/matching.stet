@@ -3,6 +3,7 @@
 import masks
 import ../dtw/alignment { Pair, max_samples }
 import ../dtw/band { Band, Level, Penalty, margin, max_level }
+import ../dtw/scratch { make_room }
 import ../dtw/warping
 import ./grid { Curve, Grid, PointCount, padding }
 import ./strength
@@ -201,7 +202,7 @@ simd fn scale_into(edit levels: List<Level>, curve: Curve, points: PointCount, s
   // This checks every force at once, so the conversion below has nothing to clamp.
   require scale >= 0.0, curve.height * scale < shape_peak + 0.5
 
-  levels.grow_to(points + 2 * margin, 0)
+  make_room(edit levels, points + 2 * margin, 0)
   for at in 0..points by padding {
     // Counting whole halves first leaves the rounding to narrow lanes.
     var halves = [Halves(0); padding]

@@ -1,6 +1,7 @@
 // Estimates how many times as strong as the best a stroke is.
 import masks
 import sorted
+import ../dtw/scratch { make_room }
 import ./grid { Grid, padding }
 
 // How many times as strong as the best the stroke is, whatever its timing. A change to the top
@@ -23,17 +24,12 @@ fn between_one_and(limit: F64, value: F64) -> F64 { value.clamp(min(1.0, limit),
 // The strength of a stroke that has the best's rhythm, which a short stretch doesn't affect. Forces
 // near zero are left out, since their ratio is mostly noise. The answer is exact whatever the
 // guess, but is only quick to find within a quarter of it.
-pub simd fn median_ratio(
-  curves: Grid,
-  best_peak: F64,
-  guess: F64,
-  edit scratch: List<i16>,
-) -> F64? {
+pub simd fn median_ratio(curves: Grid, best_peak: F64, guess: F64, edit room: List<i16>) -> F64? {
   (best, stroke) = curves.forces()
   least_force = 0.1 * best_peak
   keys_per_ratio = F32(2.0 * F64(key_count) / guess)
-  scratch.grow_to(curves.points + lanes, 0)
-  edit keys = scratch[..curves.points.round_up(lanes)]
+  make_room(edit room, curves.points + lanes, 0)
+  edit keys = room[..curves.points.round_up(lanes)]
   var count = 0
   for at in 0..keys.size by 16 {
     counted = masks.bitmask_x16(k => best[at + k] > least_force)

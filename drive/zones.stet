@@ -1,6 +1,7 @@
 // Measures how a stroke differs from the best one in each twentieth of the drive.
 import ../dtw/alignment { max_samples }
 import ../dtw/runs { Path, longest_run }
+import ../dtw/scratch { make_room }
 import ./grid { Grid, PointCount }
 
 pub const zone_count = 20
@@ -26,12 +27,12 @@ pub simd fn measure(
   curves: Grid,
   path: Path,
   best_peak: F64,
-  edit scratch: List<F64>,
+  edit room: List<F64>,
 ) -> [Zone; zone_count] {
   edges = first_points(curves.points)
   (best_forces, stroke_forces) = curves.forces()
-  scratch.grow_to(path.pairs + longest_run, 0.0)
-  edit excess = scratch[..]
+  make_room(edit room, path.pairs + longest_run, 0.0)
+  edit excess = room[..]
 
   // The pairs before each zone, and their total drift. They're whole numbers, so they're exact.
   var pairs_before = [0.0; zone_lanes], drift_before = [0.0; zone_lanes]
@@ -77,7 +78,6 @@ pub simd fn measure_unwarped(curves: Grid, best_peak: F64) -> [Zone; zone_count]
   forces = add_up(edges, pairs, curves.points, at => {
     var row = [0.0; lanes]
     for k in 0..lanes { row[k] = stroke[at + k] - best[at + k] }
-
     row
   })
 

@@ -11,6 +11,7 @@
 import masks
 import ./alignment { max_samples }
 import ./runs { Path, Run, longest_run }
+import ./scratch { make_room }
 
 // A band has one of these numbers of lanes.
 pub const narrow = 32
@@ -49,7 +50,7 @@ pub simd fn Band.align<lanes>(
   require best.size >= size + 2 * margin, stroke.size >= size + 2 * margin
 
   middle = lanes / 2
-  @backward.grow_to(size + 2 * lanes, 0)
+  make_room(edit @backward, size + 2 * lanes, 0)
   for at in 0..size + middle by lanes {
     var row = [Level(0); lanes]
     for k in 0..lanes { row[k] = best[margin + middle + size - 1 - at - k] }
@@ -57,7 +58,7 @@ pub simd fn Band.align<lanes>(
   }
 
   plane_size = longest_run + size
-  @choices.grow_to(lanes / 8 * plane_size, 0)
+  make_room(edit @choices, lanes / 8 * plane_size, 0)
   edit choices = @choices[..lanes / 8 * plane_size]
   cost = fill<lanes>(@backward, stroke[margin - middle..], size, penalty, edit choices)
   if cost >= 2 * lanes * Int(penalty) { return none }
