@@ -77,24 +77,30 @@ The rule has its limits:
 - A `warp_penalty` of 0 asks for free warping, and turns the rule off.
 
 ## Speed
-The table is filled an anti-diagonal at a time, 16 cells together, in exact integers. On one core of
-a recent Xeon, 5,000 strokes of about 200 samples take:
+The table is filled an anti-diagonal at a time, with vector instructions and in exact integers.
+`compare` first fills just the 32 cells of each that are nearest to no warping, then 64, and then the
+whole table. It stops as soon as no path outside could be as cheap, so the answer is always the whole
+table's. On one core of a recent Xeon, with strokes of about 200 samples:
 
 | | AVX-512 | AVX2 | Row by row |
 |-|-|-|-|
-| `align` | 0.08 s | 0.13 s | 0.6 s |
-| A whole `Session` | 0.10 s | 0.15 s | |
+| A season of 200 sessions of 1,500 strokes | 0.5 s | 1.0 s | |
+| `session.add`, for each stroke | 1.7 µs | 3.4 µs | |
+| `align`, which always fills the whole table | 11 µs | 13 µs | 65 µs |
 
-Two curves of the greatest length take 0.2 s and 135 MB. To time your own machine, run
-`stet build bench/main.stet -o tmp/bench && tmp/bench`.
+`best.compare` takes about a quarter longer than `session.add`, since a session keeps its working
+memory. That's about 18 KB for such strokes, and depends on the longest one, not on how many there
+are. A stroke that's nothing like the best, or any with a `warp_penalty` of 0, takes about 15 µs. Two
+curves of the greatest length take up to 0.2 s and 135 MB.
+
+To time your own machine, run `stet build bench/season.stet -o tmp/season && tmp/season`.
+bench/main.stet times `align` and the longest curves.
 
 ## What's proved, and what's tested
 Proved, for every call that returns or fails:
-- The path from `align` or `compare` starts at both first samples, ends at both last ones, and never
-  skips a sample or steps backward.
+- The path from `align` starts at both first samples, ends at both last ones, and never skips a
+  sample or steps backward.
 - Curves are refused in just the cases above, and a refused stroke leaves a session as it was.
-- Given the measured zones and duration, there's a departure exactly when one of them is outside its
-  tolerance. Measuring them, and each departure's name, place and amount, are only tested.
 - A session counts a stroke once for each difference among its departures. A difference is listed
   as recurring exactly when its count is high enough. The order and mean amounts are only tested.
 
@@ -103,6 +109,12 @@ Only tested:
   included. That's tried on generated curves, and in optimized builds with and without AVX-512 on
   every pair of sizes up to 70 and on 5,000 strokes. The plain version is itself tested against
   trying every path.
+- `compare` gives exactly the answer of tests/plain_compare.stet, which fills the whole table and
+  takes no shortcuts, to the last bit of each number. That's tried on generated curves, and in both
+  optimized builds on 30,000 ordinary and odd ones. A session gives what `compare` does.
+- The path from `compare` covers both curves as `align`'s does.
+- There's a departure exactly when a zone or the duration is outside its tolerance, and it has the
+  right name, place and amount.
 - A stroke compared with itself shows no departure.
 - Strength isn't reported as timing, nor speed as force, and a dip is found in its own phase.
 - One harder or softer stretch shows no timing, and just the force that a sample-for-sample mean
