@@ -1,0 +1,71 @@
+// Sets `compare` and a session against the plain version on the longest curves, where the narrow
+// sums and the fixed-point positions come nearest to their limits. The plain table takes 2 GB.
+import random
+import rowing { Best, Options, Session, max_samples }
+import ../demo/made_up { Style }
+import ../tests/plain_compare
+
+type Wrong { title: Text, call: Text }
+
+Wrong is Shown {
+  fn text(self) -> Text { "{@call} differs from the plain version on {@title}" }
+}
+
+// The strokes share a session, so each finds what those before it left in the working lists.
+fn check(best: [i16], options: Options, strokes: [(Str, List<i16>)]) {
+  var session = Session(Best(best, options))
+  for (title, stroke) in strokes {
+    expected = plain_compare.compare(best, stroke, options)
+    if not plain_compare.is_identical(Best(best, options).compare(stroke), expected) {
+      fail Wrong { title, call: "compare" }
+    }
+
+    if not plain_compare.is_identical(session.add(stroke), expected) {
+      fail Wrong { title, call: "a session" }
+    }
+  }
+}
+
+fn smooth(samples: Size, lag: F64 = 0.0, dip: F64 = 0.0) -> List<i16> {
+  made_up.curve(Style { samples, lag, dip, peak: 30_000.0 })
+}
+
+// Swings between the extremes of force, so that a position that's slightly off changes everything.
+fn sawtooth(size: Size, delay: Int) -> List<i16> {
+  List.filled_by(size, at => if (at + delay) % 7 < 3 { i16.max_value() } else { i16.min_value() })
+}
+
+// Strong but for a gap, which keeps every lane's total near the most that it can be.
+fn plateau(gap_at: Int, force: i16) -> List<i16> {
+  List.filled_by(max_samples, at => if gap_at <= at < gap_at + 500 { 0 } else { force })
+}
+
+fn noise(size: Size, edit rng: random.Rng) -> List<i16> {
+  List.filled_by(size, _ => i16(rng.between(-32_768, 32_767)))
+}
+
+fn main() {
+  var rng = random.new(1)
+  check(smooth(max_samples), Options { warp_penalty: 100 }, [
+    ("a stroke that's late enough for the whole table", smooth(max_samples - 1, lag: 0.05)),
+    ("a dip, which needs the median", smooth(9973, dip: 0.2)),
+  ])
+
+  check(plateau(8000, 32_767), Options {}, [
+    ("a gap that's within the narrow band", plateau(8020, 20_000)),
+    ("a gap that's within the wide band", plateau(7950, 20_000)),
+    ("the opposite force", plateau(8000, -32_768)),
+  ])
+
+  check(sawtooth(max_samples - 1, 0), Options {}, [("a sawtooth", sawtooth(max_samples, 3))])
+
+  // A short best stroke is stretched afresh for each length, and its total is kept for each.
+  check(smooth(200), Options { warp_penalty: 1 }, [
+    ("noise", noise(max_samples, edit rng)),
+    ("a short stroke after the longest", smooth(180, lag: 0.03)),
+    ("one sample after the longest", [i16(500)]),
+    ("a middling stroke after short ones", noise(4001, edit rng)),
+  ])
+
+  check([3, 1], Options { warp_penalty: 0 }, [("free warping", smooth(max_samples))])
+}

@@ -1,0 +1,10 @@
+#!/bin/sh
+# Checks the longest curves against the plain version, for each vector width.
+set -e
+mkdir -p tmp
+
+stet build bench/longest.stet -o tmp/longest
+tmp/longest
+
+stet build bench/longest.stet --no-avx512 -o tmp/longest-narrow
+tmp/longest-narrow
