@@ -1,0 +1,304 @@
+// Why the masks in departures.stet find each stretch that's outside a tolerance.
+part of departures
+
+spec fn value_at(measured: [Zone; zone_count], place: Int) -> F64 {
+  if not (0 <= place < 2 * zone_count) { return 0.0 }
+  if place % 2 == 0 { measured[place / 2].force } else { measured[place / 2].drift }
+}
+
+spec fn are_values_of(values: [F64; 64], measured: [Zone; zone_count]) -> Bool {
+  every k in 0..64 { identical(values[k], value_at(measured, k)) }
+}
+
+spec fn Marks.are_for(self, values: [F64; 64], tolerances: Tolerances) -> Bool {
+  every k in 0..64 {
+    has_bit(@outside, k)
+        == (values[k].abs() > if k % 2 == 0 { tolerances.force } else { tolerances.drift })
+      and has_bit(@high, k) == (values[k] > 0.0)
+  }
+}
+
+spec fn begins_phase(zone: Int) -> Bool { zone == 0 or zone == 3 or zone == 10 or zone == 15 }
+
+spec fn phase_of(zone: Int) -> Phase {
+  if zone < 3 { :catch } else if zone < 10 { :legs } else if zone < 15 { :body } else { :finish }
+}
+
+spec fn Marks.joins(self, place: Int) -> Bool {
+  has_bit(@outside, place)
+    and has_bit(@outside, place - 2)
+    and has_bit(@high, place) == has_bit(@high, place - 2)
+    and not begins_phase(place / 2)
+}
+
+spec fn Marks.are_joined(self) -> Bool {
+  (every k in 0..64 { has_bit(@goes_on, k) == @joins(k) })
+    and (every k in 2 * zone_count..64 { not has_bit(@outside, k) })
+}
+
+spec fn Marks.starts_at(self, place: Int) -> Bool {
+  has_bit(@outside, place) and not has_bit(@goes_on, place)
+}
+
+spec fn Marks.fault_at(self, place: Int) -> Fault {
+  if place % 2 == 0 {
+    if has_bit(@high, place) { :force_high } else { :force_low }
+  } else {
+    if has_bit(@high, place) { :late } else { :early }
+  }
+}
+
+// The marks go on from a place for this many zones, and no more.
+spec fn Marks.last_for(self, place: Int, count: Int) -> Bool {
+  1 <= count <= 7
+    and place / 2 + count <= zone_count
+    and (every k in 1..count { @joins(place + 2 * k) })
+    and not @joins(place + 2 * count)
+}
+
+spec fn Marks.span(self, found: Departure, place: Int, values: [F64; 64]) -> Bool {
+  count = found.to / 5 - place / 2
+  0 <= place < 2 * zone_count
+    and found.difference == :during(phase_of(place / 2), @fault_at(place))
+    and found.from == 5 * (place / 2)
+    and found.to == 5 * (place / 2 + count)
+    and @last_for(place, count)
+    and (every k in 0..count { not (values[place + 2 * k].abs() > found.amount) })
+    and (any k in 0..count { values[place + 2 * k].abs() == found.amount })
+}
+
+proof fn and_not(a: u64, b: u64, k: Int) {
+  require 0 <= k < 64
+  claim has_bit(a & ~b, k) == (has_bit(a, k) and not has_bit(b, k)) by bits
+}
+
+proof fn bit_of_continued(outside: u64, high: u64, k: Int) {
+  require 0 <= k < 64
+  claim has_bit(continued(outside, high), k)
+    == (has_bit(outside, k)
+      and has_bit(outside, k - 2)
+      and has_bit(high, k) == has_bit(high, k - 2)
+      and not begins_phase(k / 2)) by bits
+}
+
+proof fn are_joined_if_made(
+  marks: Marks,
+  values: [F64; 64],
+  measured: [Zone; zone_count],
+  tolerances: Tolerances,
+) {
+  require marks.are_for(values, tolerances), are_values_of(values, measured)
+  require marks.goes_on == continued(marks.outside, marks.high)
+  claim marks.are_joined()
+
+  prove every k in 0..64 { has_bit(marks.goes_on, k) == marks.joins(k) } by {
+    bit_of_continued(marks.outside, marks.high, k)
+  }
+}
+
+proof fn bit_of_ends(goes_on: u64, place: Int, k: Int) {
+  require 0 <= place < 2 * zone_count, 0 <= k < 64
+  claim has_bit(~(goes_on >> (place + 2)) & every_zone, k)
+    == (k % 2 == 0 and not has_bit(goes_on, place + 2 + k)) by bits
+}
+
+proof fn stretch_ends(marks: Marks, place: Int, further: Int) {
+  require marks.are_joined(), 0 <= place < 2 * zone_count
+  require further == masks.first_set_bit(~(marks.goes_on >> (place + 2)) & every_zone)
+  claim further >= 0 and further % 2 == 0 and marks.last_for(place, further / 2 + 1)
+
+  ends = ~(marks.goes_on >> (place + 2)) & every_zone
+  prove every k in 0..64 {
+    has_bit(ends, k) == (k % 2 == 0 and not marks.joins(place + 2 + k))
+  } by {
+    bit_of_ends(marks.goes_on, place, k)
+  }
+
+  zone = place / 2
+  end = if zone < 3 { 3 } else if zone < 10 { 10 } else if zone < 15 { 15 } else { 20 }
+  prove not marks.joins(place + 2 * (end - zone))
+  prove has_bit(ends, 2 * (end - zone - 1))
+  prove further <= 2 * (end - zone - 1)
+  prove has_bit(ends, further)
+  prove every k in 1..further / 2 + 1 { marks.joins(place + 2 * k) } by {
+    prove not has_bit(ends, 2 * k - 2)
+  }
+}
+
+proof fn fault_is_marked(
+  marks: Marks,
+  values: [F64; 64],
+  measured: [Zone; zone_count],
+  tolerances: Tolerances,
+  zone: Int,
+  fault: Fault,
+) {
+  require marks.are_for(values, tolerances), are_values_of(values, measured), 0 <= zone < zone_count
+
+  spec place = 2 * zone + Int(fault is :early | :late)
+  claim has_fault(measured[zone], fault, tolerances)
+    == (has_bit(marks.outside, place) and marks.fault_at(place) == fault)
+  claim identical(amount_of(measured[zone], fault), values[place].abs())
+
+  prove identical(
+    values[place],
+    if fault is :early | :late { measured[zone].drift } else { measured[zone].force },
+  )
+  cases fault
+}
+
+proof fn is_real_if_marked(
+  found: Departure,
+  place: Int,
+  marks: Marks,
+  values: [F64; 64],
+  measured: [Zone; zone_count],
+  extra_time: F64,
+  tolerances: Tolerances,
+) {
+  require marks.are_for(values, tolerances), are_values_of(values, measured), marks.are_joined()
+  require marks.starts_at(place), marks.span(found, place, values)
+  claim is_real(found, measured, extra_time, tolerances) and found.rank() == place
+
+  (first, end) = (place / 2, found.to / 5)
+  (phase, fault) = (phase_of(first), marks.fault_at(place))
+  side = place % 2
+  prove side == Int(fault is :early | :late)
+  prove every at in 0..zone_count {
+    has_fault(measured[at], fault, tolerances)
+        == (has_bit(marks.outside, 2 * at + side) and marks.fault_at(2 * at + side) == fault)
+      and identical(amount_of(measured[at], fault), values[2 * at + side].abs())
+  } by {
+    fault_is_marked(marks, values, measured, tolerances, at, fault)
+  }
+
+  prove every at in first + 1..end { marks.joins(2 * at + side) } by {
+    prove marks.joins(place + 2 * (at - first))
+  }
+
+  prove every at in first..end {
+    has_bit(marks.outside, 2 * at + side)
+      and marks.fault_at(2 * at + side) == fault
+      and phase_of(at) == phase
+  }
+
+  prove phase_of(end - 1) == phase and not marks.joins(2 * end + side) and not marks.joins(place)
+  prove is_stretch(measured, tolerances, phase, fault, first, end) by { cases phase }
+  prove every at in first..end { amount_of(measured[at], fault) <= found.amount } by {
+    prove not (values[place + 2 * (at - first)].abs() > found.amount)
+    prove has_fault(measured[at], fault, tolerances)
+  }
+
+  prove every k in 0..end - first {
+    identical(amount_of(measured[first + k], fault), values[place + 2 * k].abs())
+  }
+}
+
+// A marked place is a start, or else goes on from one that the same departure reports.
+proof fn is_reported(
+  found: [Departure],
+  zone: Int,
+  fault: Fault,
+  marks: Marks,
+  values: [F64; 64],
+  measured: [Zone; zone_count],
+  extra_time: F64,
+  tolerances: Tolerances,
+) {
+  require marks.are_for(values, tolerances), are_values_of(values, measured), marks.are_joined()
+  require 0 <= zone < zone_count
+  require every one in found { is_real(one, measured, extra_time, tolerances) }
+  require every k in 0..64 {
+    if marks.starts_at(k) {
+      any one in found { one.rank() == k }
+    }
+  }
+
+  decreases zone
+  claim if has_fault(measured[zone], fault, tolerances) {
+    any one in found { one.reports(zone, fault) }
+  }
+
+  if not has_fault(measured[zone], fault, tolerances) { return }
+  place = 2 * zone + Int(fault is :early | :late)
+  fault_is_marked(marks, values, measured, tolerances, zone, fault)
+  if marks.starts_at(place) {
+    prove every one in found {
+      if one.rank() == place { one.reports(zone, fault) }
+    } by {
+      reports_its_start(one, zone, fault, measured, extra_time, tolerances)
+    }
+  } else {
+    prove marks.joins(place)
+    fault_is_marked(marks, values, measured, tolerances, zone - 1, fault)
+    is_reported(found, zone - 1, fault, marks, values, measured, extra_time, tolerances)
+    prove every one in found {
+      if one.reports(zone - 1, fault) { one.reports(zone, fault) }
+    } by {
+      reports_the_next(one, zone, fault, measured, extra_time, tolerances)
+    }
+  }
+}
+
+proof fn reports_its_start(
+  one: Departure,
+  zone: Int,
+  fault: Fault,
+  measured: [Zone; zone_count],
+  extra_time: F64,
+  tolerances: Tolerances,
+) {
+  require 0 <= zone < zone_count, has_fault(measured[zone], fault, tolerances)
+  require is_real(one, measured, extra_time, tolerances)
+  claim if one.rank() == 2 * zone + Int(fault is :early | :late) { one.reports(zone, fault) }
+}
+
+proof fn reports_the_next(
+  one: Departure,
+  zone: Int,
+  fault: Fault,
+  measured: [Zone; zone_count],
+  extra_time: F64,
+  tolerances: Tolerances,
+) {
+  require 0 <= zone < zone_count,
+    has_fault(measured[zone], fault, tolerances),
+    not begins_phase(zone)
+  require is_real(one, measured, extra_time, tolerances)
+  claim if one.reports(zone - 1, fault) { one.reports(zone, fault) }
+}
+
+proof fn is_empty_if_all_is_well(
+  found: [Departure],
+  measured: [Zone; zone_count],
+  extra_time: F64,
+  tolerances: Tolerances,
+) {
+  require every one in found { is_real(one, measured, extra_time, tolerances) }
+  require if extra_time.abs() > tolerances.time { found.size > 0 }
+  require every at in 0..zone_count, fault: Fault {
+    if has_fault(measured[at], fault, tolerances) {
+      any one in found { one.reports(at, fault) }
+    }
+  }
+
+  claim (found.size == 0)
+    == not (extra_time.abs() > tolerances.time or any zone in measured {
+      zone.force.abs() > tolerances.force or zone.drift.abs() > tolerances.drift
+    })
+
+  prove every at in 0..zone_count {
+    (measured[at].force.abs() > tolerances.force or measured[at].drift.abs() > tolerances.drift)
+      == (has_fault(measured[at], :force_high, tolerances)
+        or has_fault(measured[at], :force_low, tolerances)
+        or has_fault(measured[at], :early, tolerances)
+        or has_fault(measured[at], :late, tolerances))
+  }
+
+  if found.size > 0 {
+    prove is_real(found[0], measured, extra_time, tolerances)
+    if found[0].difference is :during(_, fault) {
+      prove has_fault(measured[found[0].from / 5], fault, tolerances)
+    }
+  }
+}
