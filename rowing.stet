@@ -11,6 +11,7 @@ import ./drive/session
 import ./drive/zones
 import ./dtw/alignment { covers }
 import ./dtw/curve
+import ./dtw/warp { Warp }
 import ./dtw/warping
 
 pub type Percent = comparison.Percent
@@ -44,6 +45,7 @@ pub type CurveError = curve.CurveError
 pub fn align(best: [i16], stroke: [i16], warp_penalty: u16 = 0) -> Alignment fails CurveError {
   claim succeeds == (1 <= best.size <= 16_384 and 1 <= stroke.size <= 16_384)
   claim if succeeds { covers(result.path, best.size, stroke.size) }
+  claim if succeeds { Warp { best, stroke, penalty: warp_penalty }.gives(result) }
 
   curve.check_size(best)
   curve.check_size(stroke)

@@ -5,7 +5,11 @@
 // in blocks of 16. Only three diagonals of costs are kept, which stay in the first-level cache.
 // What's kept of the whole table is two bits for each cell, which say how the cheapest path got
 // there.
+import masks
 import ./alignment { max_samples }
+import ./warp { Step, Warp }
+
+part proofs/diagonals
 
 const lanes = 16
 
@@ -16,20 +20,35 @@ expect (2 * max_samples - 1) * 2 * 0xffff < unreachable
 
 type SampleCount = Int where 1 <= it <= max_samples
 
-// Which curves advance on a step of the path.
-pub type Step = both | best | stroke
-
 // The steps into a block of cells, with a bit for each lane.
 type Choices { prefers_both: u16, prefers_best: u16 }
 
 pub type Table {
   pub readonly cost: Int,
-  stroke_size: SampleCount,
-  blocks_per_diagonal: Size,
+  pub readonly best_size: SampleCount,
+  pub readonly stroke_size: SampleCount,
+  blocks_per_diagonal: BlockCount,
   choices: List<Choices>,
+}
+  where choices.size == (best_size + stroke_size - 1) * blocks_per_diagonal
+    and blocks_per_diagonal * lanes >= min(best_size, stroke_size)
+
+type Lane = Int where 0 <= it < lanes
+type BlockCount = Int where 1 <= it <= max_samples / lanes
+
+// The table has the cheapest path's cost, and its last step into each cell.
+pub spec fn Table.solves(self, model: Warp) -> Bool {
+  @best_size == model.best.size
+    and @stroke_size == model.stroke.size
+    and @cost == model.cost(@best_size - 1, @stroke_size - 1)
+    and has_steps(@choices, @blocks_per_diagonal, model, @best_size + @stroke_size - 1)
 }
 
 pub simd fn fill(best: [i16], stroke: [i16], warp_penalty: u16) -> Table {
+  require 1 <= best.size <= max_samples, 1 <= stroke.size <= max_samples
+  spec model = Warp { best, stroke, penalty: warp_penalty }
+  claim result.solves(model)
+
   best_size = SampleCount(best.size)
   stroke_size = SampleCount(stroke.size)
   diagonal_count = best_size + stroke_size - 1
@@ -49,14 +68,20 @@ pub simd fn fill(best: [i16], stroke: [i16], warp_penalty: u16) -> Table {
   var older = List.filled(1 + best_size + lanes, unreachable)
   var previous = copy older, current = copy older
   previous[1] = distance(best[0], stroke[0])
+  proof unfold model.cost(0, 0)
 
   for diagonal in 1..diagonal_count {
+    invariant holds(older, model, diagonal - 2) and holds(previous, model, diagonal - 1)
+    invariant current[0] == unreachable
+    invariant has_steps(choices, blocks_per_diagonal, model, diagonal)
+
     start = first_row(diagonal, stroke_size)
     end = min(best_size, diagonal + 1)
     blocks = (end - start + lanes - 1) / lanes
     width = blocks * lanes
     stroke_start = stroke_size - 1 - (diagonal - start)
     first_block = diagonal * blocks_per_diagonal
+    spec earlier = choices
     fill_diagonal(
       forward[start..start + width],
       backward[stroke_start..stroke_start + width],
@@ -69,11 +94,42 @@ pub simd fn fill(best: [i16], stroke: [i16], warp_penalty: u16) -> Table {
 
     // The spare lanes wrote nonsense past the end. Real cells only ever read the first of those.
     current[end + 1] = unreachable
+    prove every i in start..end {
+      current[i + 1] == model.cost(i, diagonal - i)
+        and has_step(choices, first_block, i - start, model.step(i, diagonal - i))
+    } by {
+      k = i - start
+      prove forward[i] == best[i] and backward[stroke_start + k] == stroke[diagonal - i]
+      prove is_lane(
+        choices[first_block + k / lanes],
+        k % lanes,
+        older[i],
+        previous[i],
+        previous[i + 1],
+        warp_penalty,
+        best[i],
+        stroke[diagonal - i],
+        current[i + 1],
+      )
+      lane_is_right(
+        model,
+        i,
+        diagonal - i,
+        choices[first_block + k / lanes],
+        k % lanes,
+        older[i],
+        previous[i],
+        previous[i + 1],
+        current[i + 1],
+      )
+    }
+
+    proof one_more_diagonal(earlier, choices, blocks_per_diagonal, model, diagonal)
     swap(edit older, edit previous)
     swap(edit previous, edit current)
   }
 
-  Table { cost: previous[best_size], stroke_size, blocks_per_diagonal, choices }
+  Table { cost: previous[best_size], best_size, stroke_size, blocks_per_diagonal, choices }
 }
 
 // The slices are lined up so that cell k is reached from older[k] if both curves advance, from
@@ -89,8 +145,35 @@ inline fn fill_diagonal(
 ) {
   require current.size == choices.size * lanes, best.size == current.size
   require stroke.size == current.size, older.size == current.size, previous.size == current.size + 1
+  claim every k in 0..current.size {
+    is_lane(
+      choices[k / lanes],
+      k % lanes,
+      older[k],
+      previous[k],
+      previous[k + 1],
+      warp_penalty,
+      best[k],
+      stroke[k],
+      current[k],
+    )
+  }
 
   for block in 0..choices.size {
+    invariant every k in 0..block * lanes {
+      is_lane(
+        choices[k / lanes],
+        k % lanes,
+        older[k],
+        previous[k],
+        previous[k + 1],
+        warp_penalty,
+        best[k],
+        stroke[k],
+        current[k],
+      )
+    }
+
     at = block * lanes
     var by_both = [u32(0); lanes], by_best = [u32(0); lanes], by_stroke = [u32(0); lanes]
     for k in 0..lanes { by_both[k] = older[at + k] }
@@ -107,16 +190,24 @@ inline fn fill_diagonal(
     for k in 0..lanes { current[at + k] = costs[k] }
 
     // These two comparisons are the rule for ties.
-    var prefers_both: u16 = 0, prefers_best: u16 = 0
-    for k in 0..lanes {
-      prefers_both |= if by_both[k] <= by_warp[k] { u16(1) << k } else { 0 }
+    choices[block] = Choices {
+      prefers_both: masks.bitmask_x16(k => by_both[k] <= by_warp[k]),
+      prefers_best: masks.bitmask_x16(k => by_best[k] <= by_stroke[k]),
     }
 
-    for k in 0..lanes {
-      prefers_best |= if by_best[k] <= by_stroke[k] { u16(1) << k } else { 0 }
+    prove every k in 0..lanes {
+      is_lane(
+        choices[block],
+        k,
+        older[at + k],
+        previous[at + k],
+        previous[at + k + 1],
+        warp_penalty,
+        best[at + k],
+        stroke[at + k],
+        current[at + k],
+      )
     }
-
-    choices[block] = Choices { prefers_both, prefers_best }
   }
 }
 
@@ -133,12 +224,31 @@ inline fn first_row(diagonal: Int, stroke_size: SampleCount) -> Int {
 
 // Returns the last step of the cheapest path to a cell.
 pub fn Table.step_into(self, i: Size, j: Size) -> Step {
+  require i < @best_size, j < @stroke_size
+  claim if i == 0 {
+    result is :stroke
+  } else {
+    if j == 0 { result is :best }
+  }
+
+  claim every model: Warp {
+    if @solves(model) { result == model.step(i, j) }
+  }
+
+  // On an edge of the table there's only one way back.
+  if i == 0 { return :stroke }
+  if j == 0 { return :best }
+
   position = i - first_row(i + j, @stroke_size)
   block = @choices[(i + j) * @blocks_per_diagonal + position / lanes]
-  lane = u16(1) << (position % lanes)
-  if (block.prefers_both & lane) != 0 {
+  block.step(position % lanes)
+}
+
+inline fn Choices.step(self, lane: Lane) -> Step {
+  bit = u16(1) << lane
+  if (@prefers_both & bit) != 0 {
     :both
-  } else if (block.prefers_best & lane) != 0 {
+  } else if (@prefers_best & bit) != 0 {
     :best
   } else {
     :stroke

@@ -1,29 +1,33 @@
 // Dynamic time warping: fills the table, and then follows the cheapest path back through it.
-import ./alignment { Alignment, Pair, covers, is_step, max_samples }
+import ./alignment { Alignment, Pair, max_samples }
 import ./band { Band, Level, Penalty, margin }
-import ./diagonals { Step }
+import ./diagonals
 import ./runs
+import ./warp { Warp }
 
 pub fn align(best: [i16], stroke: [i16], warp_penalty: u16) -> Alignment {
   require 1 <= best.size <= max_samples, 1 <= stroke.size <= max_samples
-  claim covers(result.path, best.size, stroke.size)
+  spec model = Warp { best, stroke, penalty: warp_penalty }
+  claim model.gives(result)
 
   filled = diagonals.fill(best, stroke, warp_penalty)
   var path = List<Pair>(), i = best.size - 1, j = stroke.size - 1
   path.reserve(best.size + stroke.size - 1)
-  path.push(Pair { best: i, stroke: j })
+  spec whole = model.path(u16(i), u16(j))
   while i > 0 or j > 0 {
-    invariant path[path.size - 1].best == i and path[path.size - 1].stroke == j
-    invariant every at in 1..path.size { is_step(path[at], path[at - 1]) }
+    invariant 0 <= i < best.size and 0 <= j < stroke.size
+    invariant model.path(u16(i), u16(j)) + path.reversed() == whole
     decreases i + j
 
-    // On an edge of the table there's only one way back.
-    step: Step = if i == 0 { :stroke } else if j == 0 { :best } else { filled.step_into(i, j) }
+    proof unfold model.path(u16(i), u16(j))
+    path.push(Pair { best: i, stroke: j })
+    step = filled.step_into(i, j)
     if step is not :stroke { i -= 1 }
     if step is not :best { j -= 1 }
-    path.push(Pair { best: i, stroke: j })
   }
 
+  proof unfold model.path(0, 0)
+  path.push(Pair { best: 0, stroke: 0 })
   path.reverse()
   Alignment { cost: filled.cost, path }
 }
