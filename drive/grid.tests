@@ -28,7 +28,8 @@ test "stretching rounds just as division does" (size: SampleCount, points: Point
 }
 
 test "each point of a path goes to its nearest sample" {
-  even = Path.of(List.filled_by(101, point => Pair { best: point, stroke: point }))
+  level = List.filled(101, i16(0))
+  (even, _) = runs.cheapest(level, level, 1)
   expect unwarped_sample_path(101, 3, 5) == sample_path(even, 101, 3, 5)
   expect sample_path(even, 101, 3, 5).map(pair => (pair.best, pair.stroke))
     == [(0, 0), (0, 1), (1, 1), (1, 2), (1, 3), (2, 3), (2, 4)]

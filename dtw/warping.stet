@@ -50,7 +50,8 @@ pub fn align_levels(
     if middle.align<band.wide>(best, stroke, size, warp_penalty) is some(cost) { return cost }
   }
 
-  whole = align(best[margin..margin + size], stroke[margin..margin + size], warp_penalty)
-  middle.path = runs.Path.of(whole.path)
-  whole.cost
+  (path, cost) =
+    runs.cheapest(best[margin..margin + size], stroke[margin..margin + size], warp_penalty)
+  middle.path = path
+  cost
 }
