@@ -10,8 +10,11 @@
 //   was exact, and each way in that it turned down really is no better.
 import masks
 import ./alignment { max_samples }
-import ./runs { Path, Run, longest_run }
+import ./runs { Path, Point, Run, RunSize, cheapest_runs, longest_run, straight_steps }
 import ./scratch { make_room }
+import ./warp { Step, Warp, before }
+
+part proofs/band_trace
 
 // A band has one of these numbers of lanes.
 pub const narrow = 32
@@ -39,6 +42,13 @@ pub data Band {
   path: Path = Path {},
 }
 
+// The two curves, without their margins.
+pub spec fn inner_warp(best: [Level], stroke: [Level], size: Int, penalty: u16) -> Warp {
+  require 0 <= size, best.size >= margin + size, stroke.size >= margin + size
+
+  Warp { best: best[margin..margin + size], stroke: stroke[margin..margin + size], penalty }
+}
+
 // Finds the path and returns its cost, or none if the cheapest path may be outside the band.
 pub simd fn Band.align<lanes>(
   edit self,
@@ -48,6 +58,7 @@ pub simd fn Band.align<lanes>(
   penalty: Penalty,
 ) -> Int? {
   require best.size >= size + 2 * margin, stroke.size >= size + 2 * margin
+  proved require lanes == narrow or lanes == wide
 
   middle = lanes / 2
   make_room(edit @backward, size + 2 * lanes, 0)
@@ -176,48 +187,138 @@ inline fn trace_back<lanes>(
 ) -> Int? {
   require choices.size == lanes / 8 * (longest_run + size)
   require best.size >= size + 2 * margin, stroke.size >= size + 2 * margin
+  proved require lanes == narrow or lanes == wide
+  spec model = inner_warp(best, stroke, size, penalty)
+  spec map = Signposts { choices, lanes, size }
+  claim if result is some(cost) { cost == map.cost(model, size - 1, size - 1) }
+  claim if result is not none and map.agree(model, size - 1, size - 1) { path.is_cheapest(model) }
 
-  plane_size = longest_run + size
   var row = size - 1, column = lanes, pairs = 0, totals = [u32(0); 16]
   path.runs.clear()
+
+  // The cell that's been reached, and how many warps there are after it.
+  spec var at_i = size - 1, at_j = size - 1, warps = 0
+  spec whole = cheapest_runs(model, size - 1, size - 1)
   loop {
-    decreases 2 * row + (column & 1)
+    invariant -1 <= at_i < size and -1 <= at_j < size
+    invariant column == at_j - at_i + lanes and 2 * row <= at_i + at_j <= 2 * row + 1
+    invariant 0 <= warps <= pairs and warps == 2 * (pairs - size + 1) + at_i + at_j
+    invariant pairs == path.runs.sum(run => run.size)
+    invariant every k in 0..16 { totals[k] <= 4 * max_level * pairs }
+    invariant map.cost(model, size - 1, size - 1)
+      == map.cost(model, at_i, at_j) + totals.sum() + warps * penalty
+    invariant if map.agree(model, size - 1, size - 1) {
+      at_i >= 0
+        and at_j >= 0
+        and map.agree(model, at_i, at_j)
+        and path.runs + cheapest_runs(model, at_i, at_j) == whole
+    }
+
+    decreases at_i + at_j + 2
 
     if not (0 <= column < 2 * lanes) or row < 0 { return none }
-    lane = u32(1) << ((column >> 1) & 31)
-    from = 4 * (column >> 6) * plane_size + (-(column & 1) & plane_size) + row + 1
-    by_both = choices[from..from + longest_run]
-    by_best = choices[from + 2 * plane_size..][..longest_run]
-    warps = masks.bitmask_x32(k => (by_both[k] & lane) == 0)
-    best_warps = warps & masks.bitmask_x32(k => (by_best[k] & lane) != 0)
-
-    // The run goes back to the latest warp, or else for its whole length.
-    steps = (warps | 1).leading_zeros()
-    first = row - steps
+    run = last_run<lanes>(choices, size, row, column)
+    first = row - run.steps
     (i, j) = (first + lanes / 2 - (column >> 1), first - lanes / 2 + ((column + 1) >> 1))
     if not (0 <= i < size and 0 <= j < size) { return none }
-    path.runs.push(Run { best: i, stroke: j, size: steps + 1 })
-    pairs += steps + 1
-
-    var gaps = [u16(0); longest_run]
-    for k in 0..longest_run {
-      gaps[k] = (best[margin + i + k] - stroke[margin + j + k]).abs()
+    prove i == at_i - run.steps and j == at_j - run.steps
+    proof follow_run(map, model, at_i, at_j, run)
+    path.runs.push(Run { best: i, stroke: j, size: run.steps + 1 })
+    pairs += run.steps + 1
+    spec earlier_total = totals.sum()
+    add_gaps(
+      edit totals,
+      best[margin + i..][..longest_run],
+      stroke[margin + j..][..longest_run],
+      run.steps + 1,
+    )
+    prove totals.sum() == earlier_total + straight_cost(model, i, j, run.steps + 1) by {
+      gaps_are_the_models(best, stroke, size, penalty, i, j, run.steps + 1)
     }
 
-    for k in 0..longest_run {
-      gaps[k] = if u16(k) <= u16(steps) { gaps[k] } else { 0 }
-    }
-
-    for k in 0..16 { totals[k] += gaps[k] + gaps[k + 16] }
-    if (i | j) == 0 { break }
-
-    // Whichever kind of warp has the highest bit is the latest.
-    stroke_warps = warps ^ best_warps
-    row = first - 1 + (Int(warps != 0) & column)
-    column += Int(best_warps > stroke_warps) - Int(best_warps < stroke_warps)
+    if i + j == 0 { break }
+    row = first - 1 + (Int(run.turn != 0) & column)
+    column += run.turn
+    spec at_i = before(run.step_in(), i, j).0
+    spec at_j = before(run.step_in(), i, j).1
+    spec warps += Int(run.turn != 0)
+    prove warps == 2 * (pairs - size + 1) + at_i + at_j
   }
+
+  prove warps == 2 * (pairs - size)
 
   // Two warps, one of each curve, add one pair to the path.
   path.pairs = pairs
   totals.sum() + 2 * (pairs - size) * penalty
+}
+
+// The steps back from a cell that advance both curves, and how the column changes on the one before
+// those: by 1 if only the best stroke advances, and by -1 if only the other does.
+type LastRun { steps: Int, turn: Int } where 0 <= steps < longest_run and -1 <= turn <= 1
+
+inline fn last_run<lanes>(choices: [u32], size: SampleCount, row: Int, column: Int) -> LastRun {
+  require choices.size == lanes / 8 * (longest_run + size), 0 <= row < size, 0 <= column < 2 * lanes
+  proved require lanes == narrow or lanes == wide
+  claim Signposts { choices, lanes, size }.lead_along(result, row, column)
+
+  plane_size = longest_run + size
+  lane = u32(1) << ((column >> 1) & 31)
+  from = (if column < 64 { 0 } else { 4 * plane_size })
+    + (if (column & 1) == 0 { 0 } else { plane_size })
+    + row
+    + 1
+  by_both = choices[from..from + longest_run]
+  by_best = choices[from + 2 * plane_size..][..longest_run]
+  warps = masks.bitmask_x32(k => (by_both[k] & lane) == 0)
+  best_warps = warps & masks.bitmask_x32(k => (by_best[k] & lane) != 0)
+  spec map = Signposts { choices, lanes, size }
+  prove every k in 0..longest_run {
+    step_of_masks(warps, best_warps, k) == map.step_at(row + 1 + k - longest_run, column)
+  } by {
+    lane_bit(by_both[k], (column >> 1) & 31)
+    lane_bit(by_best[k], (column >> 1) & 31)
+  }
+
+  // The run goes back to the latest warp, or else for its whole length. Whichever kind of warp has
+  // the highest bit is the latest.
+  stroke_warps = warps ^ best_warps
+  run = LastRun {
+    steps: (warps | 1).leading_zeros(),
+    turn: Int(best_warps > stroke_warps) - Int(best_warps < stroke_warps),
+  }
+
+  proof latest_warp(warps, best_warps)
+  prove every back in 0..run.steps { map.step_at(row - back, column) is :both } by {
+    prove step_of_masks(warps, best_warps, longest_run - 1 - back) is :both
+  }
+
+  prove step_of_masks(warps, best_warps, longest_run - 1 - run.steps) == run.step_in()
+  run
+}
+
+// Adds the differences of the first `count` pairs to the totals.
+inline fn add_gaps(edit totals: [u32; 16], best: [Level], stroke: [Level], count: RunSize) {
+  require best.size == longest_run, stroke.size == longest_run
+  proved require every k in 0..16 { totals[k] <= 8 * max_level * max_samples }
+  claim totals.sum() == (old totals).sum() + gaps_within(best, stroke, count)
+  claim every k in 0..16 { totals[k] <= (old totals)[k] + 4 * max_level }
+
+  var gaps = [u16(0); longest_run]
+  for k in 0..longest_run { gaps[k] = (best[k] - stroke[k]).abs() }
+  for k in 0..longest_run {
+    gaps[k] = if u16(k) < u16(count) { gaps[k] } else { 0 }
+  }
+
+  for k in 0..16 {
+    invariant totals.sum() == (old totals).sum() + gaps[..k].sum() + gaps[16..16 + k].sum()
+    invariant every lane in 0..16 {
+      totals[lane] <= (old totals)[lane] + if lane < k { 4 * max_level } else { 0 }
+    }
+
+    totals[k] += gaps[k] + gaps[k + 16]
+  }
+
+  prove every k in 0..longest_run + 1 {
+    gaps[..k].sum() == gaps_within(best, stroke, min(k, count))
+  }
 }

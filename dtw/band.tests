@@ -2,9 +2,9 @@ import random
 import ../demo/made_up { Style }
 import ../tests/plain
 
-type Warp { cost: Int, path: List<Run> }
+type Found { cost: Int, path: List<Run> }
 
-fn in_band(lanes: Int, best: [i16], stroke: [i16], penalty: Penalty) -> Warp? {
+fn in_band(lanes: Int, best: [i16], stroke: [i16], penalty: Penalty) -> Found? {
   var band = Band {}
   spare = List.filled(margin, Level(0))
   a = spare + best.map(force => Level(force)) + spare
@@ -15,7 +15,7 @@ fn in_band(lanes: Int, best: [i16], stroke: [i16], penalty: Penalty) -> Warp? {
     band.align<narrow>(a, b, best.size, penalty)
   }
 
-  Warp { cost, path: band.path.runs.reversed() }
+  Found { cost, path: band.path.runs.reversed() }
 }
 
 // Returns whether the band gave an answer.
