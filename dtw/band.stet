@@ -14,7 +14,7 @@ import ./runs { Path, Point, Run, RunSize, cheapest_runs, longest_run, straight_
 import ./scratch { make_room }
 import ./warp { Step, Warp, before }
 
-part proofs/band_trace
+part proofs/band_checks, proofs/band_fill, proofs/band_trace
 
 // A band has one of these numbers of lanes.
 pub const narrow = 32
@@ -59,10 +59,18 @@ pub simd fn Band.align<lanes>(
 ) -> Int? {
   require best.size >= size + 2 * margin, stroke.size >= size + 2 * margin
   proved require lanes == narrow or lanes == wide
+  spec model = inner_warp(best, stroke, size, penalty)
+  claim if result is some(cost) {
+    cost == model.cost(size - 1, size - 1) and @path.is_cheapest(model)
+  }
 
   middle = lanes / 2
   make_room(edit @backward, size + 2 * lanes, 0)
   for at in 0..size + middle by lanes {
+    invariant every k in 0..min(at, size + middle) {
+      @backward[k] == best[margin + middle + size - 1 - k]
+    }
+
     var row = [Level(0); lanes]
     for k in 0..lanes { row[k] = best[margin + middle + size - 1 - at - k] }
     for k in 0..lanes { @backward[at + k] = row[k] }
@@ -71,25 +79,38 @@ pub simd fn Band.align<lanes>(
   plane_size = longest_run + size
   make_room(edit @choices, lanes / 8 * plane_size, 0)
   edit choices = @choices[..lanes / 8 * plane_size]
-  cost = fill<lanes>(@backward, stroke[margin - middle..], size, penalty, edit choices)
+  (cost, filled) = fill<lanes>(
+    @backward,
+    stroke[margin - middle..],
+    size,
+    penalty,
+    edit choices,
+    proof_only(model),
+  )
   if cost >= 2 * lanes * Int(penalty) { return none }
   if trace_back<lanes>(choices, best, stroke, size, penalty, edit @path) != cost { return none }
+  proof the_checks_are_enough(filled, Signposts { choices, lanes, size }, model)
   cost
 }
 
 // Costs are lowered by the least of them once in this many rows, to keep them small.
 const rows_per_rebase = 32
 
-// Returns the last cell's cost.
+// Returns the last cell's cost. A proof also gets every cell's.
 inline fn fill<lanes>(
   backward: [Level],
   forward: [Level],
   size: SampleCount,
   penalty: Penalty,
   edit choices: [u32],
-) -> Int {
+  model: ProofOnly<Warp>,
+) -> (Int, ProofOnly<Filled>) {
   require backward.size >= size + lanes, forward.size >= size + lanes
   require choices.size == lanes / 8 * (longest_run + size)
+  proved require lanes == narrow or lanes == wide
+  proved require model.penalty == penalty and is_laid_out(model, backward, forward, size, lanes)
+  claim result.1.led_to(Signposts { choices, lanes, size }, model)
+  claim result.0 == result.1.cost(lanes, size - 1, size - 1)
 
   plane_size = longest_run + size
 
@@ -99,39 +120,122 @@ inline fn fill<lanes>(
   var base = 0
   even.costs[lanes / 2] = 0
   even.warped[lanes / 2] = penalty
+  spec var filled = Filled { diagonals: [plus(even.costs, 0), plus(odd.costs, 0)] }
+  spec var rows = 0
   for first_row in 0..size by rows_per_rebase {
+    invariant rows == min(first_row, size) and 0 <= base <= 0xffff * first_row
+    invariant is_warped(even.costs, even.warped, penalty)
+      and is_warped(odd.costs, odd.warped, penalty)
+    invariant filled.ends_with(rows, even.costs, odd.costs, base)
+    invariant filled.has_rows(rows, Signposts { choices, lanes, size }, model)
+
     var least = u16.max_value()
-    for k in 0..lanes { least = min(least, min(even.costs[k], odd.costs[k])) }
+    for k in 0..lanes {
+      invariant every lane in 0..k { least <= even.costs[lane] and least <= odd.costs[lane] }
+
+      least = min(least, min(even.costs[k], odd.costs[k]))
+    }
+
     base += least
     even.lower(least)
     odd.lower(least)
 
     for row in first_row..min(size, first_row + rows_per_rebase) {
+      invariant rows == row
+      invariant is_warped(even.costs, even.warped, penalty)
+        and is_warped(odd.costs, odd.warped, penalty)
+      invariant filled.ends_with(rows, even.costs, odd.costs, base)
+      invariant filled.has_rows(rows, Signposts { choices, lanes, size }, model)
+
       var here = [Level(0); lanes], on_even = [Level(0); lanes], on_odd = [Level(0); lanes]
       for k in 0..lanes { here[k] = backward[size - 1 - row + k] }
       for k in 0..lanes { on_even[k] = forward[row + k] }
       for k in 0..lanes { on_odd[k] = forward[row + k + 1] }
 
-      // Rotating joins the band's two edges, but going that way round costs as much as leaving it.
-      var rotated = [u16(0); lanes]
-      for k in 0..lanes { rotated[k] = odd.warped[(k + lanes - 1) % lanes] }
-      (even_both, even_best) = even.advance(odd.warped, rotated, true, here, on_even, penalty)
-      for k in 0..lanes { rotated[k] = even.warped[(k + 1) % lanes] }
-      (odd_both, odd_best) = odd.advance(even.warped, rotated, false, here, on_odd, penalty)
+      spec (last_even, last_odd) = (even.costs, odd.costs)
+      even_picks = even.advance(odd, true, here, on_even, penalty)
+      odd_picks = odd.advance(even, false, here, on_odd, penalty)
 
-      for word in 0..lanes / 32 {
-        at = 4 * word * plane_size + longest_run + row
-        choices[at] = even_both[word]
-        choices[at + plane_size] = odd_both[word]
-        choices[at + 2 * plane_size] = even_best[word]
-        choices[at + 3 * plane_size] = odd_best[word]
+      spec earlier = Signposts { choices, lanes, size }
+      keep<lanes>(edit choices, size, row, even_picks, odd_picks)
+
+      spec next = Filled {
+        diagonals: filled.diagonals + [plus(even.costs, base), plus(odd.costs, base)],
       }
+
+      proof {
+        diagonal_follows(
+          model,
+          2 * row,
+          filled.diagonals[2 * row],
+          filled.diagonals[2 * row + 1],
+          last_even,
+          last_odd,
+          even.costs,
+          base,
+          here,
+          on_even,
+          even_picks,
+        )
+        diagonal_follows(
+          model,
+          2 * row + 1,
+          filled.diagonals[2 * row + 1],
+          plus(even.costs, base),
+          last_odd,
+          even.costs,
+          odd.costs,
+          base,
+          here,
+          on_odd,
+          odd_picks,
+        )
+        one_more_row(
+          filled,
+          next,
+          row,
+          earlier,
+          Signposts { choices, lanes, size },
+          model,
+          even_picks,
+          odd_picks,
+        )
+      }
+
+      spec filled = next
+      spec rows += 1
     }
   }
 
   // No step leads into the first cell.
+  spec earlier = Signposts { choices, lanes, size }
   choices[4 * (lanes / 64) * plane_size + longest_run] = 0
-  base + even.costs[lanes / 2]
+  proof all_rows_are_done(filled, earlier, Signposts { choices, lanes, size }, model)
+  (base + even.costs[lanes / 2], proof_only(filled))
+}
+
+// The lanes of a diagonal that prefer to advance both curves, and those that would rather advance
+// the best stroke than the other, 32 to a word.
+type Picks { both: [u32; 2], best: [u32; 2] }
+
+inline fn keep<lanes>(edit choices: [u32], size: SampleCount, row: Int, even: Picks, odd: Picks) {
+  require choices.size == lanes / 8 * (longest_run + size), 0 <= row < size
+  proved require lanes == narrow or lanes == wide
+  claim Signposts { choices, lanes, size }.add_row_to(
+    Signposts { choices: old choices, lanes, size },
+    row,
+    even,
+    odd,
+  )
+
+  plane_size = longest_run + size
+  for word in 0..lanes / 32 {
+    at = 4 * word * plane_size + longest_run + row
+    choices[at] = even.both[word]
+    choices[at + plane_size] = odd.both[word]
+    choices[at + 2 * plane_size] = even.best[word]
+    choices[at + 3 * plane_size] = odd.best[word]
+  }
 }
 
 // Each cell's cost less the base, and the same with the penalty for warping out of that cell.
@@ -142,29 +246,49 @@ inline fn Diagonal.unreachable(penalty: Penalty) -> Diagonal<lanes> {
 }
 
 inline fn Diagonal.lower(edit self, amount: u16) {
+  proved require every k in 0..lanes { amount <= @costs[k] <= @warped[k] }
+  claim every k in 0..lanes {
+    @costs[k] == (old @costs)[k] - amount and @warped[k] == (old @warped)[k] - amount
+  }
+
   for k in 0..lanes { @costs[k] -= amount }
   for k in 0..lanes { @warped[k] -= amount }
 }
 
 // Replaces a diagonal's costs with those of the next row, from the diagonal that's between them.
-// Returns the lanes that prefer to advance both curves, and those that would rather advance the
-// best stroke than the other. Those two comparisons are the rule for ties.
 inline fn Diagonal.advance(
   edit self,
-  between: [u16; lanes],
-  rotated: [u16; lanes],
+  other: Diagonal<lanes>,
   is_even: Bool,
   best: [Level; lanes],
   stroke: [Level; lanes],
   penalty: Penalty,
-) -> ([u32; 2], [u32; 2]) {
-  var least = [u16(0); lanes]
+) -> Picks {
+  proved require (lanes == narrow or lanes == wide)
+    and is_warped(other.costs, other.warped, penalty)
+  claim is_warped(@costs, @warped, penalty)
+  claim is_advanced(old @costs, other.costs, @costs, is_even, best, stroke, penalty, result)
+
+  // Rotating joins the band's two edges, but going that way round costs as much as leaving it.
+  between = other.warped
+  var rotated = [u16(0); lanes], least = [u16(0); lanes]
+  for k in 0..lanes {
+    rotated[k] = between[(k + if is_even { lanes - 1 } else { 1 }) % lanes]
+  }
+
   for k in 0..lanes { least[k] = min(min(@costs[k], between[k]), rotated[k]) }
+
+  // These two comparisons are the rule for ties.
   (by_best, by_stroke) = if is_even { (between, rotated) } else { (rotated, between) }
-  var prefers_both = [u32(0); 2], prefers_best = [u32(0); 2]
+  var picks = Picks { both: [0; 2], best: [0; 2] }
   for word in 0..lanes / 32 {
-    prefers_both[word] = masks.bitmask_x32(k => least[32 * word + k] == @costs[32 * word + k])
-    prefers_best[word] = masks.bitmask_x32(k => by_best[32 * word + k] <= by_stroke[32 * word + k])
+    invariant every k in 0..32 * word {
+      has_bit(picks.both[k / 32], k % 32) == (least[k] == @costs[k])
+        and has_bit(picks.best[k / 32], k % 32) == (by_best[k] <= by_stroke[k])
+    }
+
+    picks.both[word] = masks.bitmask_x32(k => least[32 * word + k] == @costs[32 * word + k])
+    picks.best[word] = masks.bitmask_x32(k => by_best[32 * word + k] <= by_stroke[32 * word + k])
   }
 
   for k in 0..lanes {
@@ -172,7 +296,7 @@ inline fn Diagonal.advance(
     (@costs[k], @warped[k]) = (warped - penalty, warped)
   }
 
-  (prefers_both, prefers_best)
+  picks
 }
 
 // Follows the choices back from the finish, a run at a time. Returns the path's real cost, or none

@@ -43,6 +43,8 @@ pub fn align_levels(
   edit middle: Band,
 ) -> Int {
   require 1 <= size <= max_samples, best.size >= size + 2 * margin, stroke.size >= size + 2 * margin
+  spec model = band.inner_warp(best, stroke, size, warp_penalty)
+  claim result == model.cost(size - 1, size - 1) and middle.path.is_cheapest(model)
 
   // With free warping, nothing keeps a path in a band.
   if warp_penalty > 0 {
