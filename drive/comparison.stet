@@ -49,7 +49,7 @@ pub fn Best.new(samples: [i16], options: Options = Options {}) -> Best fails Cur
 // The stroke has to have the same unit of force and the same sample rate as the best one.
 pub fn Best.compare(self, stroke: [i16]) -> Comparison fails CurveError {
   claim succeeds == (1 <= stroke.size <= 16_384)
-  tested claim if succeeds { covers(result.path, @samples.size, stroke.size) }
+  claim if succeeds { covers(result.path, @samples.size, stroke.size) }
   claim if succeeds {
     identical(
       result.departures,
@@ -64,6 +64,7 @@ pub fn Best.compare(self, stroke: [i16]) -> Comparison fails CurveError {
 
 internal fn Best.compare_in(self, edit workspace: Workspace, stroke: [i16]) -> Comparison {
   require 1 <= stroke.size <= alignment.max_samples
+  claim covers(result.path, @samples.size, stroke.size)
   claim identical(
     result.departures,
     departures.find(result.zones, result.extra_time, @options.tolerances),

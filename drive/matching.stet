@@ -1,7 +1,7 @@
 // Decides which points of two strokes are the same moment of the drive, and so how much of their
 // difference is timing and how much is force. The curves are on the same grid.
 import masks
-import ../dtw/alignment { Pair, max_samples }
+import ../dtw/alignment { Pair, covers, max_samples }
 import ../dtw/band { Band, Level, Penalty, margin, max_level }
 import ../dtw/scratch { make_room }
 import ../dtw/warping
@@ -44,6 +44,7 @@ pub fn Workspace.find(
   warp_penalty: Int,
 ) -> Matching {
   require 1 <= best.size <= max_samples, 1 <= stroke.size <= max_samples
+  claim covers(result.path, best.size, stroke.size)
 
   @curves.fill(best, stroke)
   points = @curves.points

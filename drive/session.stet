@@ -1,4 +1,5 @@
 // Finds the differences that recur over a session.
+import ../dtw/alignment { covers }
 import ../dtw/curve { CurveError }
 import ./comparison { Best, Comparison, Percent }
 import ./departures { Departure, Difference, Fault, Phase }
@@ -50,6 +51,7 @@ pub fn Session.new(take best: Best) -> Session {
 // Compares a stroke with the best one, and counts it.
 pub fn Session.add(edit self, stroke: [i16]) -> Comparison fails CurveError {
   claim succeeds == (1 <= stroke.size <= 16_384)
+  claim if succeeds { covers(result.path, @best.samples.size, stroke.size) }
   claim if succeeds { @strokes == old @strokes + 1 } else { identical(self, old self) }
   claim if succeeds {
     every difference: Difference {

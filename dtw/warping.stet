@@ -45,6 +45,9 @@ pub fn align_levels(
   require 1 <= size <= max_samples, best.size >= size + 2 * margin, stroke.size >= size + 2 * margin
   spec model = band.inner_warp(best, stroke, size, warp_penalty)
   claim result == model.cost(size - 1, size - 1) and middle.path.is_cheapest(model)
+  claim middle.path.spans(size)
+
+  proof runs.runs_are_the_cheapest_path(model, size - 1, size - 1)
 
   // With free warping, nothing keeps a path in a band.
   if warp_penalty > 0 {
