@@ -7,10 +7,10 @@ import ../dtw/alignment { Pair, covers, is_step, max_samples }
 import ../dtw/runs { Path, Point, Run, longest_run, pairs_in }
 import ../dtw/scratch { make_room }
 
-part proofs/sample_path
+part proofs/sample_path, proofs/stretch
 
 // Even a coarse curve gets enough points to measure its timing to about 1% of the drive.
-const min_points = 100
+pub const min_points = 100
 
 pub type PointCount = Int where min_points <= it <= max_samples
 type SampleCount = Int where 1 <= it <= max_samples
@@ -19,14 +19,13 @@ type SampleCount = Int where 1 <= it <= max_samples
 pub const padding = 32
 
 pub data Curve {
-  // What's after the padding is left over from longer curves.
-  forces: List<F64> = [],
+  forces: [F64],
   // The largest force, either way.
-  height: F64 = 0.0,
+  height: F64,
   // The total force, either way, added up in the order that suits vectors.
-  rough_total: F64 = 0.0,
+  rough_total: F64,
   // Whether the forces are the samples themselves, whose total is the same in any order.
-  is_whole: Bool = true,
+  is_whole: Bool,
 }
 
 // Far more than the share by which rounding can move a ratio of two rough totals.
@@ -34,56 +33,133 @@ pub const rough_error = 1e-9
 
 // The total force, either way, added up from the catch to the finish.
 pub fn Curve.total(self, points: PointCount) -> F64 {
+  require points <= @forces.size
+
   if @is_whole { @rough_total } else { @forces[..points].sum(force => force.abs()) }
 }
 
-// Two curves' forces at the same points. It's filled again for each stroke, but always with the
-// same best one.
-pub data Grid {
-  points: PointCount = min_points,
-  best: Curve = Curve {},
-  stroke: Curve = Curve {},
-  // The best's total for each number of points from min_points, or 0 if it hasn't been needed.
-  best_totals: List<F64> = [],
+// Two curves' forces at the same points, each with its padding.
+pub data Grid { points: PointCount, best: Curve, stroke: Curve }
+  where best.forces.size == points + padding and stroke.forces.size == points + padding
+
+// Where a grid's forces are kept. A grid only borrows the part that was written for it.
+pub data Room { best: List<F64> = [], stroke: List<F64> = [] }
+
+pub inline fn point_count(best_size: SampleCount, stroke_size: SampleCount) -> PointCount {
+  max(min_points, max(best_size, stroke_size))
 }
 
-pub fn Grid.best_total(edit self) -> F64 {
-  make_room(edit @best_totals, @points - min_points + 1, 0.0)
-  edit total = @best_totals[@points - min_points]
-  if total == 0.0 { total = @best.total(@points) }
-  total
-}
-
-pub fn Grid.fill(edit self, best: [i16], stroke: [i16]) {
+pub fn Room.fill(edit self, best: [i16], stroke: [i16]) {
   require 1 <= best.size <= max_samples, 1 <= stroke.size <= max_samples
-  claim @points >= best.size and @points >= stroke.size
+  claim min(@best.size, @stroke.size) >= point_count(best.size, stroke.size) + padding
+  claim @holds(best, stroke)
 
   // A new stroke is seldom in the cache, so its start is fetched while the best one is stretched.
   for at in 0..min(stroke.size + 31, 512) by 32 { stroke.prefetch(at) }
 
-  @points = max(min_points, max(best.size, stroke.size))
-  @best.stretch(best, @points)
-  @stroke.stretch(stroke, @points)
+  points = point_count(best.size, stroke.size)
+  stretch(best, points, edit @best)
+  stretch(stroke, points, edit @stroke)
 }
 
-// The best's forces and the stroke's, each with its padding.
-pub inline fn Grid.forces(self) -> ([F64], [F64]) {
-  claim result.0.size == @points + padding and result.1.size == @points + padding
+// The grid of the two curves that the room was just filled with.
+pub simd fn Room.grid(self, best: [i16], stroke: [i16]) -> Grid {
+  from self
+  require 1 <= best.size <= max_samples, 1 <= stroke.size <= max_samples
+  require min(@best.size, @stroke.size) >= point_count(best.size, stroke.size) + padding
+  proved require @holds(best, stroke)
+  claim identical(result, grid_of(best, stroke))
+  claim result.points >= best.size and result.points >= stroke.size
 
-  (@best.forces[..@points + padding], @stroke.forces[..@points + padding])
+  points = point_count(best.size, stroke.size)
+  proof unfold curve_of(best, points)
+  proof unfold curve_of(stroke, points)
+  Grid {
+    points,
+    best: Curve(@best[..points + padding], points, best.size == points),
+    stroke: Curve(@stroke[..points + padding], points, stroke.size == points),
+  }
 }
+
+inline fn Curve.new(forces: [F64], points: PointCount, is_whole: Bool) -> Curve {
+  require forces.size == points + padding
+
+  (height, rough_total) = measure(forces, points)
+  Curve { forces, height, rough_total, is_whole }
+}
+
+pub spec fn Room.holds(self, best: [i16], stroke: [i16]) -> Bool {
+  require 1 <= best.size <= max_samples, 1 <= stroke.size <= max_samples
+
+  points = point_count(best.size, stroke.size)
+  min(@best.size, @stroke.size) >= points + padding
+    and identical(@best[..points + padding], stretched(best, points))
+    and identical(@stroke[..points + padding], stretched(stroke, points))
+}
+
+pub spec fn grid_of(best: [i16], stroke: [i16]) -> Grid {
+  require 1 <= best.size <= max_samples, 1 <= stroke.size <= max_samples
+
+  points = point_count(best.size, stroke.size)
+  Grid { points, best: curve_of(best, points), stroke: curve_of(stroke, points) }
+}
+
+pub spec fn curve_of(samples: [i16], points: PointCount) -> Curve {
+  opaque
+
+  require 1 <= samples.size <= points
+  claim identical(result.forces, stretched(samples, points))
+
+  forces = stretched(samples, points)
+  (height, rough_total) = measure(forces, points)
+  Curve { forces, height, rough_total, is_whole: samples.size == points }
+}
+
+pub spec fn stretched(samples: [i16], points: PointCount) -> [F64] {
+  opaque
+
+  require 1 <= samples.size <= points
+  claim result.size == points + padding
+  claim every at in 0..points + padding { identical(result[at], force_at(samples, points, at)) }
+
+  range_list(0, points + padding).map(at => force_at(samples, points, at))
+}
+
+// A point that's `past` of the grid's intervals beyond a sample has that sample's force, and
+// rise * past / intervals more.
+pub spec fn force_at(samples: [i16], points: PointCount, point: Int) -> F64 {
+  opaque
+
+  require 1 <= samples.size <= points
+
+  intervals = points - 1
+  if not (0 <= point < points) { return 0.0 }
+  if samples.size == points { return F64(samples[point]) }
+  if point == intervals { return F64(samples[samples.size - 1]) }
+  position = point * (samples.size - 1)
+  (low, high) =
+    (sample_at(samples, position / intervals), sample_at(samples, position / intervals + 1))
+  Inverse(intervals).along(F64(low), F64(high - low), F64(position % intervals))
+}
+
+spec fn sample_at(samples: [i16], at: Int) -> i16 { samples.get(at) else 0 }
 
 const lanes = 16
 
 // Joins the samples with straight lines, and reads the force at evenly spaced points.
-simd fn Curve.stretch(edit self, samples: [i16], points: PointCount) {
+simd fn stretch(samples: [i16], points: PointCount, edit room: List<F64>) {
   require 1 <= samples.size <= points
+  claim room.size >= points + padding
+  claim identical(room[..points + padding], stretched(samples, points))
 
-  make_room(edit @forces, points + padding, 0.0)
-  edit forces = @forces[..points + padding]
-  for k in 0..padding { forces[points + k] = 0.0 }
+  make_room(edit room, points + padding, 0.0)
+  edit forces = room[..points + padding]
   if samples.size == points {
     for block in 0..points by lanes {
+      invariant every point in 0..min(block, points) {
+        identical(forces[point], F64(samples[point]))
+      }
+
       at = min(block, points - lanes)  // The last block overlaps the one before.
       var row = [i32(0); lanes]
       for k in 0..lanes { row[k] = samples[at + k] }
@@ -94,8 +170,23 @@ simd fn Curve.stretch(edit self, samples: [i16], points: PointCount) {
   } else {
     var longer = [i16(0); lanes + 1]
     longer[..samples.size].copy_from(samples)
+    prove longer[..samples.size] == samples
     interpolate(longer, samples.size, points, edit forces)
   }
+
+  for k in 0..padding { forces[points + k] = 0.0 }
+  prove every at in 0..points + padding {
+    identical(forces[at], force_at(samples, points, at))
+  } by {
+    if samples.size == points or at >= points { unfold force_at(samples, points, at) }
+  }
+
+  prove identical(forces, stretched(samples, points))
+}
+
+// Returns a curve's height and its rough total.
+inline fn measure(forces: [F64], points: PointCount) -> (F64, F64) {
+  require forces.size == points + padding
 
   var heights = [0.0; lanes], totals = [0.0; lanes]
   for at in 0..points by lanes {
@@ -106,9 +197,7 @@ simd fn Curve.stretch(edit self, samples: [i16], points: PointCount) {
     }
   }
 
-  @height = combine(heights, (a, b) => if a > b { a } else { b })
-  @rough_total = combine(totals, (a, b) => a + b)
-  @is_whole = samples.size == points
+  (combine(heights, (a, b) => if a > b { a } else { b }), combine(totals, (a, b) => a + b))
 }
 
 // Combines a vector's lanes by halves, so that few steps wait for each other.
@@ -122,48 +211,134 @@ pub inline fn combine(row: [F64; lanes], join: fn(F64, F64) -> F64) -> F64 {
 // A position among a block of samples, in units of 2^-24, and rounded up as a Fraction is.
 type Place = u32 where it < lanes << 24
 
-// A point that's `past` of the grid's intervals beyond a sample has that sample's force, and
-// rise * past / intervals more. A block of points lies among one block of samples and the next one.
+// These two add up to 1 / intervals with twice a float's precision, which is enough for a product
+// to round just as the quotient would.
+type Inverse { most: F64, rest: F64 }
+
+inline fn Inverse.new(intervals: Int) -> Inverse {
+  most = 1.0 / F64(intervals)
+  Inverse { most, rest: (-most).mul_add(F64(intervals), 1.0) * most }
+}
+
+// Returns low + rise * past / intervals.
+inline fn Inverse.along(self, low: F64, rise: F64, past: F64) -> F64 {
+  part = rise * past
+  low + part.mul_add(@most, part * @rest)
+}
+
+// A block of points lies among one block of samples and the next one.
 inline fn interpolate(samples: [i16], size: SampleCount, points: PointCount, edit forces: [F64]) {
   require size < points, size <= samples.size, lanes < samples.size, points <= forces.size
+  proved require every at in size..samples.size { samples[at] == 0 }
+  claim every point in 0..points {
+    identical(forces[point], force_at(samples[..size], points, point))
+  }
 
   intervals = points - 1
   step = fraction(size - 1, intervals)
-
-  // These two add up to 1 / intervals with twice a float's precision, which is enough for a product
-  // to round just as the quotient would.
-  inverse = 1.0 / F64(intervals)
-  inverse_rest = (-inverse).mul_add(F64(intervals), 1.0) * inverse
-
-  // How far each lane is from its block's start, in fixed point and in the grid's intervals.
-  var lane_places = [Place(0); lanes], lane_offsets = [0.0; lanes]
-  for k in 0..lanes { lane_places[k] = Place(u32(k) * u32((step >> 8) + 1)) }
-  for k in 0..lanes { lane_offsets[k] = F64(k) * F64(size - 1) }
-
+  inverse = Inverse(intervals)
+  spread = Spread(size, step)
   for block in 0..intervals by lanes {
+    invariant every point in 0..min(block, intervals) {
+      identical(forces[point], force_at(samples[..size], points, point))
+    }
+
     at = min(block, intervals - lanes)  // The last block overlaps the one before.
-    first = min((at * step) >> 32, samples.size - 1 - lanes)
-    window = samples[first..first + lanes + 1]
-    var lows = [i32(0); lanes], rises = [i32(0); lanes]
-    for k in 0..lanes { lows[k] = window[k] }
-    for k in 0..lanes { rises[k] = i32(window[k + 1]) - window[k] }
-
-    place = Place(((at * step) >> 8) + 1 - (first << 24))
-    var before = [i32(0); lanes], low = [i32(0); lanes], rise = [i32(0); lanes]
-    for k in 0..lanes { before[k] = i32((place + lane_places[k]) >> 24) }
-    for k in 0..lanes { low[k] = lows[Int(before[k])] }
-    for k in 0..lanes { rise[k] = rises[Int(before[k])] }
-
-    offset = F64(at * (size - 1) - first * intervals)
-    for k in 0..lanes {
-      past = F64(before[k]).mul_add(-F64(intervals), offset + lane_offsets[k])
-      part = F64(rise[k]) * past
-      forces[at + k] = F64(low[k]) + part.mul_add(inverse, part * inverse_rest)
+    located = spread.locate(at, size, points, step, samples.size)
+    located.read(
+      samples[located.first..located.first + lanes + 1],
+      inverse,
+      edit forces[at..at + lanes],
+    )
+    prove every point in at..at + lanes {
+      identical(forces[point], force_at(samples[..size], points, point))
+    } by {
+      k = point - at
+      is_force_at(samples, size, points, point, located.first + located.before[k], located.past[k])
     }
   }
 
   forces[intervals] = F64(samples[size - 1])
+  proof unfold force_at(samples[..size], points, intervals)
 }
+
+// How far each lane is from its block's start, in fixed point and in the grid's intervals.
+type Spread { places: [Place; lanes], offsets: [Offset; lanes] }
+
+inline fn Spread.new(size: SampleCount, step: Fraction) -> Spread {
+  claim result.is_for(size, step)
+
+  var places = [Place(0); lanes], offsets = [Offset(0); lanes]
+  for k in 0..lanes { places[k] = Place(u32(k) * u32((step >> 8) + 1)) }
+  for k in 0..lanes { offsets[k] = Offset(i32(k) * i32(size - 1)) }
+  Spread { places, offsets }
+}
+
+// Each point of a block is `past` intervals beyond the sample at first + before.
+type Located { first: Int, before: [Lane; lanes], past: [i32; lanes] }
+type Lane = i32 where 0 <= it < lanes
+
+inline fn Spread.locate(
+  self,
+  at: Int,
+  size: SampleCount,
+  points: PointCount,
+  step: Fraction,
+  room: Size,
+) -> Located {
+  require size < points, size <= room, lanes < room, 0 <= at < points - lanes
+  proved require @is_for(size, step) and 0 <= step * (points - 1) - ((size - 1) << 32) < points - 1
+  claim 0 <= result.first < room - lanes
+  claim every k in 0..lanes {
+    is_located(at + k, size, points, result.first + result.before[k], result.past[k])
+  }
+
+  intervals = points - 1
+  first = min((at * step) >> 32, room - 1 - lanes)
+  proof place_is_exact(size, intervals, step, room, at, 0)
+  place = Place(((at * step) >> 8) + 1 - (first << 24))
+  prove every k in 0..lanes { place + @places[k] < lanes << 24 } by {
+    place_is_exact(size, intervals, step, room, at, k)
+  }
+
+  var before = [Lane(0); lanes], past = [i32(0); lanes]
+  for k in 0..lanes { before[k] = Lane(i32((place + @places[k]) >> 24)) }
+  offset = i32(at * (size - 1) - first * intervals)
+  for k in 0..lanes { past[k] = offset + @offsets[k] - before[k] * i32(intervals) }
+  prove every k in 0..lanes { is_located(at + k, size, points, first + before[k], past[k]) } by {
+    place_is_exact(size, intervals, step, room, at, k)
+    unfold is_located(at + k, size, points, first + before[k], past[k])
+  }
+
+  Located { first, before, past }
+}
+
+inline fn Located.read(self, window: [i16], inverse: Inverse, edit forces: [F64]) {
+  require window.size == lanes + 1, forces.size == lanes
+  claim every k in 0..lanes {
+    (from, to) = (window[@before[k]], window[@before[k] + 1])
+    identical(forces[k], inverse.along(F64(from), F64(to - from), F64(@past[k])))
+  }
+
+  var lows = [i32(0); lanes], rises = [i32(0); lanes]
+  for k in 0..lanes { lows[k] = window[k] }
+  for k in 0..lanes { rises[k] = i32(window[k + 1]) - window[k] }
+
+  var low = [i32(0); lanes], rise = [i32(0); lanes]
+  for k in 0..lanes { low[k] = lows[Int(@before[k])] }
+  for k in 0..lanes { rise[k] = rises[Int(@before[k])] }
+
+  // The conversions are only done with vectors if each has a loop of its own.
+  var wide_low = [0.0; lanes], wide_rise = [0.0; lanes], wide_past = [0.0; lanes]
+  for k in 0..lanes { wide_low[k] = F64(low[k]) }
+  for k in 0..lanes { wide_rise[k] = F64(rise[k]) }
+  for k in 0..lanes { wide_past[k] = F64(@past[k]) }
+  for k in 0..lanes {
+    forces[k] = inverse.along(wide_low[k], wide_rise[k], wide_past[k])
+  }
+}
+
+type Offset = i32 where 0 <= it < lanes * max_samples
 
 // A fraction of at most 1, in units of 2^-32. It's rounded up, so that a multiple of it is never
 // short of a whole number that it should reach. The excess stays under 2^-17, which is too little

@@ -5,8 +5,8 @@ import ../dtw/alignment { Pair, covers, max_samples }
 import ../dtw/band { Band, Level, Penalty, margin, max_level }
 import ../dtw/scratch { make_room }
 import ../dtw/warping
-import ./grid { Curve, Grid, PointCount, padding }
-import ./strength
+import ./grid { Curve, Grid, PointCount, Room, padding }
+import ./strength { Totals }
 import ./zones { Zone, zone_count }
 
 // What the taller curve's peak is scaled to before it's aligned.
@@ -27,7 +27,8 @@ pub data Matching { path: List<Pair>, distance: F64, zones: [Zone; zone_count] }
 // them for each stroke. No answer depends on what an earlier stroke left in them, as long as
 // they're only used with one best stroke.
 pub data Workspace {
-  curves: Grid = Grid {},
+  forces: Room = Room {},
+  best_totals: Totals = Totals {},
   best_levels: List<Level> = [],
   stroke_levels: List<Level> = [],
   band: Band = Band {},
@@ -46,18 +47,19 @@ pub fn Workspace.find(
   require 1 <= best.size <= max_samples, 1 <= stroke.size <= max_samples
   claim covers(result.path, best.size, stroke.size)
 
-  @curves.fill(best, stroke)
-  points = @curves.points
-  overall = strength.overall(edit @curves)
+  @forces.fill(best, stroke)
+  curves = @forces.grid(best, stroke)
+  points = curves.points
+  overall = strength.overall(curves, edit @best_totals)
 
   // On a slope, harder and earlier can be the very same curve. This calls it force if the stroke
   // agrees with the best over most of the drive, and differs in just one direction in the rest. A
   // caller who makes warping free has asked for it to be called timing.
   var unwarped: [Zone; zone_count]? = none
-  if warp_penalty > 0 and 2 * points_apart(@curves, point_noise * best_peak) < points {
-    measured = zones.measure_unwarped(@curves, best_peak)
+  if warp_penalty > 0 and 2 * points_apart(curves, point_noise * best_peak) < points {
+    measured = zones.measure_unwarped(curves, best_peak)
     if is_only_harder_or_softer(measured) {
-      distance = even_distance(@curves, overall, best_peak, edit @keys)
+      distance = even_distance(curves, overall, best_peak, edit @keys)
       return Matching {
         path: grid.unwarped_sample_path(points, best.size, stroke.size),
         distance,
@@ -70,10 +72,10 @@ pub fn Workspace.find(
 
   // Aligning the forces themselves would match a strong stroke's slopes with the best one's at
   // equal force, and report its strength as bad timing. So the curves are scaled to one strength.
-  scaled_height = shape_peak / max(1.0, @curves.stroke.height / @curves.best.height / overall)
-  scale = scaled_height / @curves.best.height
-  scale_into(edit @best_levels, @curves.best, points, scale)
-  scale_into(edit @stroke_levels, @curves.stroke, points, scale / overall)
+  scaled_height = shape_peak / max(1.0, curves.stroke.height / curves.best.height / overall)
+  scale = scaled_height / curves.best.height
+  scale_into(edit @best_levels, curves.best, points, scale)
+  scale_into(edit @stroke_levels, curves.stroke, points, scale / overall)
   penalty =
     (F64(warp_penalty) * scaled_height / 100.0).round().to_int() else panic("forces are finite")
   cost = warping.align_levels(@best_levels, @stroke_levels, points, Penalty(penalty), edit @band)
@@ -81,9 +83,9 @@ pub fn Workspace.find(
 
   // The warped path is only used if it fits better. That's often clear without finding the median.
   if F64(cost) >= even_cost_bound(@best_levels, @stroke_levels, points) {
-    distance = even_distance(@curves, overall, best_peak, edit @keys)
+    distance = even_distance(curves, overall, best_peak, edit @keys)
     if distance <= warped_distance {
-      measured = unwarped else zones.measure_unwarped(@curves, best_peak)
+      measured = unwarped else zones.measure_unwarped(curves, best_peak)
       return Matching {
         path: grid.unwarped_sample_path(points, best.size, stroke.size),
         distance,
@@ -92,7 +94,7 @@ pub fn Workspace.find(
     }
   }
 
-  measured = zones.measure(@curves, @band.path, best_peak, edit @excess)
+  measured = zones.measure(curves, @band.path, best_peak, edit @excess)
   Matching {
     path: grid.sample_path(@band.path, points, best.size, stroke.size),
     distance: warped_distance,
@@ -113,7 +115,7 @@ fn is_only_harder_or_softer(measured: [Zone; zone_count]) -> Bool {
 
 // Counts the points where 100 times the difference in force is over a limit. The padding isn't.
 simd fn points_apart(curves: Grid, limit: F64) -> Int {
-  (best, stroke) = curves.forces()
+  (best, stroke) = (curves.best.forces, curves.stroke.forces)
   var count = 0
   for at in 0..curves.points by lanes {
     count += masks
@@ -127,7 +129,7 @@ simd fn points_apart(curves: Grid, limit: F64) -> Int {
 // The distance with no warping, at whichever of two strengths fits better.
 simd fn even_distance(curves: Grid, overall: F64, best_peak: F64, edit keys: List<i16>) -> F64 {
   median = strength.median_ratio(curves, best_peak, overall, edit keys) else overall
-  (best, stroke) = curves.forces()
+  (best, stroke) = (curves.best.forces, curves.stroke.forces)
 
   // Each sum has to be added up in order, so the two share a vector.
   var totals = [0.0; 2]

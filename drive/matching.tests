@@ -11,7 +11,8 @@ test "scaling rounds as `round` does" {
   forces = [0.0, 0.49999999999999994, 0.5, 1.5, 2.4999999999999996, 2.5, 9999.5, 10_000.4].map(
     force => force * each(1.0, -1.0)
   )
-  curve = Curve { forces: forces + List.filled(100 + padding - forces.size, 0.0), height: 10_000.4 }
+  padded = forces + List.filled(100 + padding - forces.size, 0.0)
+  curve = Curve { forces: padded, height: 10_000.4, rough_total: 0.0, is_whole: false }
 
   expect scaled(curve, 100, 1.0)[margin..margin + forces.size].map(level => F64(level))
     == forces.map(force => force.round())
@@ -20,8 +21,9 @@ test "scaling rounds as `round` does" {
 test "no strength makes the unwarped path cheaper than its bound" (seed: u32) {
   var rng = random.new(seed)
   odd = odd_curves.any_case(150, edit rng)
-  var curves = Grid {}
-  curves.fill(odd.best, odd.stroke)
+  var room = grid.Room {}
+  room.fill(odd.best, odd.stroke)
+  curves = room.grid(odd.best, odd.stroke)
   best_scale = shape_peak / curves.best.height
   stroke_scale = shape_peak / max(1.0, curves.stroke.height)
   bound = even_cost_bound(

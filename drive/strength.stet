@@ -2,11 +2,11 @@
 import masks
 import sorted
 import ../dtw/scratch { make_room }
-import ./grid { Grid, padding }
+import ./grid { Grid, min_points, padding }
 
 // How many times as strong as the best the stroke is, whatever its timing. A change to the top
 // misleads the peaks, and a change of rhythm the totals, so it's only as far from 1 as both say.
-pub fn overall(edit curves: Grid) -> F64 {
+pub fn overall(curves: Grid, edit best_totals: Totals) -> F64 {
   by_peak = curves.stroke.height / curves.best.height
 
   // A stroke with no force is the same at any scale.
@@ -16,7 +16,17 @@ pub fn overall(edit curves: Grid) -> F64 {
   rough = curves.stroke.rough_total / curves.best.rough_total
   low = between_one_and(rough * (1.0 - grid.rough_error), by_peak)
   if low == between_one_and(rough * (1.0 + grid.rough_error), by_peak) { return low }
-  between_one_and(curves.stroke.total(curves.points) / curves.best_total(), by_peak)
+  between_one_and(curves.stroke.total(curves.points) / best_totals.get(curves), by_peak)
+}
+
+// The best's total for each number of points from the fewest, or 0 if it hasn't been needed.
+pub data Totals { known: List<F64> = [] }
+
+fn Totals.get(edit self, curves: Grid) -> F64 {
+  make_room(edit @known, curves.points - min_points + 1, 0.0)
+  edit total = @known[curves.points - min_points]
+  if total == 0.0 { total = curves.best.total(curves.points) }
+  total
 }
 
 fn between_one_and(limit: F64, value: F64) -> F64 { value.clamp(min(1.0, limit), max(1.0, limit)) }
@@ -25,7 +35,7 @@ fn between_one_and(limit: F64, value: F64) -> F64 { value.clamp(min(1.0, limit),
 // near zero are left out, since their ratio is mostly noise. The answer is exact whatever the
 // guess, but is only quick to find within a quarter of it.
 pub simd fn median_ratio(curves: Grid, best_peak: F64, guess: F64, edit room: List<i16>) -> F64? {
-  (best, stroke) = curves.forces()
+  (best, stroke) = (curves.best.forces, curves.stroke.forces)
   least_force = 0.1 * best_peak
   keys_per_ratio = F32(2.0 * F64(key_count) / guess)
   make_room(edit room, curves.points + lanes, 0)

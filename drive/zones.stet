@@ -30,7 +30,7 @@ pub simd fn measure(
   edit room: List<F64>,
 ) -> [Zone; zone_count] {
   edges = first_points(curves.points)
-  (best_forces, stroke_forces) = curves.forces()
+  (best_forces, stroke_forces) = (curves.best.forces, curves.stroke.forces)
   make_room(edit room, path.pairs + longest_run, 0.0)
   edit excess = room[..]
 
@@ -74,7 +74,7 @@ pub simd fn measure(
 pub simd fn measure_unwarped(curves: Grid, best_peak: F64) -> [Zone; zone_count] {
   edges = first_points(curves.points)
   pairs = gaps(edges)
-  (best, stroke) = curves.forces()
+  (best, stroke) = (curves.best.forces, curves.stroke.forces)
   forces = add_up(edges, pairs, curves.points, at => {
     var row = [0.0; lanes]
     for k in 0..lanes { row[k] = stroke[at + k] - best[at + k] }
