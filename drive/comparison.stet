@@ -64,6 +64,8 @@ pub fn Best.compare(self, stroke: [i16]) -> Comparison fails CurveError {
 
 internal fn Best.compare_in(self, edit workspace: Workspace, stroke: [i16]) -> Comparison {
   require 1 <= stroke.size <= alignment.max_samples
+  proved require workspace.best_totals.are_for(@samples)
+  claim workspace.best_totals.are_for(@samples)
   claim covers(result.path, @samples.size, stroke.size)
   claim identical(
     result.departures,

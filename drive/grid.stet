@@ -42,6 +42,18 @@ pub fn Curve.total(self, points: PointCount) -> F64 {
 pub data Grid { points: PointCount, best: Curve, stroke: Curve }
   where best.forces.size == points + padding and stroke.forces.size == points + padding
 
+// Every force is finite and within the height, and the height isn't tiny unless it's 0.
+pub spec fn Curve.is_bounded(self, points: PointCount) -> Bool {
+  @forces.size == points + padding
+    and (@height == 0.0 or 1e-5 <= @height <= 4e4)
+    and (every force in @forces { force.abs() <= @height })
+    and every at in points..points + padding { @forces[at] == 0.0 }
+}
+
+pub spec fn Grid.is_bounded(self) -> Bool {
+  @best.is_bounded(@points) and @stroke.is_bounded(@points)
+}
+
 // Where a grid's forces are kept. A grid only borrows the part that was written for it.
 pub data Room { best: List<F64> = [], stroke: List<F64> = [] }
 
@@ -70,8 +82,12 @@ pub simd fn Room.grid(self, best: [i16], stroke: [i16]) -> Grid {
   proved require @holds(best, stroke)
   claim identical(result, grid_of(best, stroke))
   claim result.points >= best.size and result.points >= stroke.size
+  claim result.is_bounded()
+  claim if best.any(force => force != 0) { result.best.height > 0.0 }
 
   points = point_count(best.size, stroke.size)
+  proof forces_are_bounded(best, points)
+  proof forces_are_bounded(stroke, points)
   proof unfold curve_of(best, points)
   proof unfold curve_of(stroke, points)
   Grid {
@@ -83,6 +99,14 @@ pub simd fn Room.grid(self, best: [i16], stroke: [i16]) -> Grid {
 
 inline fn Curve.new(forces: [F64], points: PointCount, is_whole: Bool) -> Curve {
   require forces.size == points + padding
+  claim identical(result, Curve {
+    forces,
+    height: measure(forces, points).0,
+    rough_total: measure(forces, points).1,
+    is_whole,
+  })
+
+  claim if are_bounded(forces, points) { result.is_bounded(points) }
 
   (height, rough_total) = measure(forces, points)
   Curve { forces, height, rough_total, is_whole }
@@ -187,17 +211,37 @@ simd fn stretch(samples: [i16], points: PointCount, edit room: List<F64>) {
 // Returns a curve's height and its rough total.
 inline fn measure(forces: [F64], points: PointCount) -> (F64, F64) {
   require forces.size == points + padding
+  claim result.0 == 0.0 or any force in forces { force.abs() == result.0 }
+  claim every at in 0..points { not (forces[at].abs() > result.0) }
 
   var heights = [0.0; lanes], totals = [0.0; lanes]
   for at in 0..points by lanes {
+    invariant every k in 0..lanes { is_a_height(heights[k], forces) }
+    invariant every point in 0..min(at, points) {
+      not (forces[point].abs() > heights[point % lanes])
+    }
+
+    spec earlier = heights
     for k in 0..lanes {
       size = forces[at + k].abs()
       heights[k] = if size > heights[k] { size } else { heights[k] }
       totals[k] += size
     }
+
+    prove every k in 0..lanes {
+      heights[k] >= earlier[k] and not (forces[at + k].abs() > heights[k])
+    }
   }
 
-  (combine(heights, (a, b) => if a > b { a } else { b }), combine(totals, (a, b) => a + b))
+  (tallest(heights), combine(totals, (a, b) => a + b))
+}
+
+inline fn tallest(heights: [F64; lanes]) -> F64 {
+  proved require every height in heights { height >= 0.0 }
+  claim (every height in heights { height <= result })
+    and any height in heights { height == result }
+
+  combine(heights, (a, b) => if a > b { a } else { b })
 }
 
 // Combines a vector's lanes by halves, so that few steps wait for each other.

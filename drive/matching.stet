@@ -45,12 +45,15 @@ pub fn Workspace.find(
   warp_penalty: Int,
 ) -> Matching {
   require 1 <= best.size <= max_samples, 1 <= stroke.size <= max_samples
+  proved require @best_totals.are_for(best)
+  claim @best_totals.are_for(best)
   claim covers(result.path, best.size, stroke.size)
 
   @forces.fill(best, stroke)
   curves = @forces.grid(best, stroke)
   points = curves.points
-  overall = strength.overall(curves, edit @best_totals)
+  proof unfold grid.grid_of(best, stroke)
+  overall = strength.overall(curves, edit @best_totals, proof_only(best))
 
   // On a slope, harder and earlier can be the very same curve. This calls it force if the stroke
   // agrees with the best over most of the drive, and differs in just one direction in the rest. A

@@ -40,6 +40,7 @@ pub type Session {
   tallies: [Tally; slot_count],
   workspace: Workspace,
 }
+  claim @workspace.best_totals.are_for(@best.samples)
 
 pub fn Session.new(take best: Best) -> Session {
   claim result.strokes == 0

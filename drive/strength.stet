@@ -1,35 +1,82 @@
 // Estimates how many times as strong as the best a stroke is.
 import masks
 import sorted
+import ../dtw/alignment { max_samples }
 import ../dtw/scratch { make_room }
 import ./grid { Grid, min_points, padding }
 
 // How many times as strong as the best the stroke is, whatever its timing. A change to the top
 // misleads the peaks, and a change of rhythm the totals, so it's only as far from 1 as both say.
-pub fn overall(curves: Grid, edit best_totals: Totals) -> F64 {
+pub fn overall(curves: Grid, edit best_totals: Totals, best: ProofOnly<List<i16>>) -> F64 {
+  proved require best_totals.are_for(best) and is_stretched_from(curves, best)
+  claim best_totals.are_for(best)
+  claim identical(result, overall_of(curves))
+
+  // It's between 1 and the ratio of the peaks.
+  spec by_peak = curves.stroke.height / curves.best.height
+  claim if by_peak == 0.0 { result == 1.0 }
+  claim if by_peak >= 1.0 { 1.0 <= result <= by_peak }
+  claim if 0.0 < by_peak <= 1.0 { by_peak <= result <= 1.0 }
+
+  rough_overall(curves) else exact_overall(curves, best_totals.get(curves, best))
+}
+
+pub spec fn overall_of(curves: Grid) -> F64 {
+  rough_overall(curves) else exact_overall(curves, curves.best.total(curves.points))
+}
+
+// The totals' last bits only matter if it's their ratio that's chosen, and then this gives none.
+inline fn rough_overall(curves: Grid) -> F64? {
   by_peak = curves.stroke.height / curves.best.height
 
   // A stroke with no force is the same at any scale.
   if by_peak == 0.0 { return 1.0 }
 
-  // The totals' last bits only matter if it's their ratio that's chosen.
   rough = curves.stroke.rough_total / curves.best.rough_total
   low = between_one_and(rough * (1.0 - grid.rough_error), by_peak)
-  if low == between_one_and(rough * (1.0 + grid.rough_error), by_peak) { return low }
-  between_one_and(curves.stroke.total(curves.points) / best_totals.get(curves), by_peak)
+  if low == between_one_and(rough * (1.0 + grid.rough_error), by_peak) { low } else { none }
+}
+
+inline fn exact_overall(curves: Grid, best_total: F64) -> F64 {
+  between_one_and(
+    curves.stroke.total(curves.points) / best_total,
+    curves.stroke.height / curves.best.height,
+  )
+}
+
+fn between_one_and(limit: F64, value: F64) -> F64 {
+  claim if value >= 1.0 { 1.0 <= result <= value }
+  claim if value <= 1.0 { value <= result <= 1.0 }
+
+  value.clamp(min(1.0, limit), max(1.0, limit))
 }
 
 // The best's total for each number of points from the fewest, or 0 if it hasn't been needed.
 pub data Totals { known: List<F64> = [] }
 
-fn Totals.get(edit self, curves: Grid) -> F64 {
+// No total is stale.
+pub spec fn Totals.are_for(self, best: [i16]) -> Bool {
+  every at, total in @known {
+    points = min_points + at
+    total == 0.0
+      or (1 <= best.size <= points <= max_samples
+        and identical(total, grid.curve_of(best, points).total(points)))
+  }
+}
+
+pub spec fn is_stretched_from(curves: Grid, best: [i16]) -> Bool {
+  1 <= best.size <= curves.points and identical(curves.best, grid.curve_of(best, curves.points))
+}
+
+fn Totals.get(edit self, curves: Grid, best: ProofOnly<List<i16>>) -> F64 {
+  proved require @are_for(best) and is_stretched_from(curves, best)
+  claim @are_for(best) and identical(result, curves.best.total(curves.points))
+
   make_room(edit @known, curves.points - min_points + 1, 0.0)
   edit total = @known[curves.points - min_points]
   if total == 0.0 { total = curves.best.total(curves.points) }
   total
 }
-
-fn between_one_and(limit: F64, value: F64) -> F64 { value.clamp(min(1.0, limit), max(1.0, limit)) }
 
 // The strength of a stroke that has the best's rhythm, which a short stretch doesn't affect. Forces
 // near zero are left out, since their ratio is mostly noise. The answer is exact whatever the
