@@ -45,6 +45,7 @@ pub fn Workspace.find(
   warp_penalty: Int,
 ) -> Matching {
   require 1 <= best.size <= max_samples, 1 <= stroke.size <= max_samples
+  proved require 1.0 <= best_peak <= 4e4
   proved require @best_totals.are_for(best)
   claim @best_totals.are_for(best)
   claim covers(result.path, best.size, stroke.size)
@@ -131,6 +132,8 @@ simd fn points_apart(curves: Grid, limit: F64) -> Int {
 
 // The distance with no warping, at whichever of two strengths fits better.
 simd fn even_distance(curves: Grid, overall: F64, best_peak: F64, edit keys: List<i16>) -> F64 {
+  proved require curves.is_bounded() and 1.0 <= best_peak <= 4e4
+
   median = strength.median_ratio(curves, best_peak, overall, edit keys) else overall
   (best, stroke) = (curves.best.forces, curves.stroke.forces)
 
