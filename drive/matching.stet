@@ -5,6 +5,7 @@ import ../dtw/alignment { Pair, covers, max_samples }
 import ../dtw/band { Band, Level, Penalty, margin, max_level }
 import ../dtw/scratch { make_room }
 import ../dtw/warping
+import ./bound
 import ./grid { Curve, Grid, PointCount, Room, padding }
 import ./strength { Totals }
 import ./zones { Zone, zone_count }
@@ -86,7 +87,8 @@ pub fn Workspace.find(
   warped_distance = 100.0 * F64(cost) / (F64(points) * scaled_height)
 
   // The warped path is only used if it fits better. That's often clear without finding the median.
-  if F64(cost) >= even_cost_bound(@best_levels, @stroke_levels, points) {
+  end = margin + points.round_up(bound.lanes)
+  if cost >= bound.least_unwarped_cost(@best_levels[margin..end], @stroke_levels[margin..end]) {
     distance = even_distance(curves, overall, best_peak, edit @keys)
     if distance <= warped_distance {
       measured = unwarped else zones.measure_unwarped(curves, best_peak)
@@ -164,44 +166,6 @@ simd fn even_distance(curves: Grid, overall: F64, best_peak: F64, edit keys: Lis
     100.0 * totals[0] / (F64(curves.points) * overall * curves.best.height),
     100.0 * totals[1] / (F64(curves.points) * median * curves.best.height),
   )
-}
-
-// Returns less than the unwarped path could cost, whatever the stroke is multiplied by.
-//
-// For any weights from -1 to 1, that cost is at least the weighted sum of stroke - best. If the
-// stroke's own weighted sum isn't negative, leaving it out only lowers that, and what's left
-// doesn't depend on the multiplier. So points where the stroke is higher count for it, the others
-// against it, and the heavier side is weighted down until they balance. Rounding to levels moved
-// each sum by at most points / 2, and twice that is allowed for.
-simd fn even_cost_bound(best: [Level], stroke: [Level], points: PointCount) -> F64 {
-  require best.size >= points + 2 * margin, stroke.size >= points + 2 * margin
-
-  // A lane's total stays below 2^24, so these floats are exact.
-  var best_all = [F32(0); lanes], stroke_all = [F32(0); lanes]
-  var best_high = [F32(0); lanes], stroke_high = [F32(0); lanes]
-  for at in 0..points by lanes {
-    for k in 0..lanes {
-      (a, b) = (F32(best[margin + at + k]), F32(stroke[margin + at + k]))
-      best_all[k] += a
-      stroke_all[k] += b
-      best_high[k] += if b > a { a } else { 0.0 }
-      stroke_high[k] += if b > a { b } else { 0.0 }
-    }
-  }
-
-  (best_for, stroke_for) = (total(best_high), total(stroke_high))
-  (best_against, stroke_against) = (total(best_all) - best_for, total(stroke_all) - stroke_for)
-  slack = F64(points)
-  if stroke_for <= slack or stroke_against <= 0.0 { return 0.0 }
-  weight_for = min(1.0, (stroke_against + slack) / stroke_for)
-  weight_against = min(1.0, (stroke_for - slack) / stroke_against)
-  weight_against * best_against - weight_for * best_for - slack
-}
-
-inline fn total(row: [F32; lanes]) -> F64 {
-  var wide = [0.0; lanes]
-  for k in 0..lanes { wide[k] = F64(row[k]) }
-  grid.combine(wide, (a, b) => a + b)
 }
 
 // Multiplies each force by the scale, and rounds a half away from zero.

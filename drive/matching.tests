@@ -26,10 +26,10 @@ test "no strength makes the unwarped path cheaper than its bound" (seed: u32) {
   curves = room.grid(odd.best, odd.stroke)
   best_scale = shape_peak / curves.best.height
   stroke_scale = shape_peak / max(1.0, curves.stroke.height)
-  bound = even_cost_bound(
-    scaled(curves.best, curves.points, best_scale),
-    scaled(curves.stroke, curves.points, stroke_scale),
-    curves.points,
+  end = margin + curves.points.round_up(bound.lanes)
+  least = bound.least_unwarped_cost(
+    scaled(curves.best, curves.points, best_scale)[margin..end],
+    scaled(curves.stroke, curves.points, stroke_scale)[margin..end],
   )
 
   // The cost is least at a multiplier of 0, or at one that makes the curves meet at some point.
@@ -38,6 +38,6 @@ test "no strength makes the unwarped path cheaper than its bound" (seed: u32) {
     multiplier = if stroke[at] * best[at] > 0.0 { best[at] / stroke[at] } else { 0.0 }
     var cost = 0.0
     for point in 0..curves.points { cost += (multiplier * stroke[point] - best[point]).abs() }
-    expect bound <= best_scale * cost
+    expect F64(least) <= best_scale * cost
   }
 }
