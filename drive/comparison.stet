@@ -2,10 +2,10 @@
 import ../dtw/alignment { Pair, covers }
 import ../dtw/curve { CurveError }
 import ./departures { Departure, Tolerances }
-import ./matching { Workspace }
+import ./matching { Matching, Workspace }
 import ./zones { Zone, zone_count }
 
-pub type Percent = Int where 0 <= it <= 100
+pub type Percent = matching.Percent
 
 pub data Options {
   tolerances: Tolerances = Tolerances {},
@@ -31,6 +31,7 @@ pub data Comparison {
 // The stroke that the rower wants to repeat.
 pub type Best { pub readonly samples: List<i16>, pub readonly peak: i16, options: Options }
   where 1 <= samples.size <= alignment.max_samples and peak > 0
+  claim @samples.has(@peak) and every force in @samples { force <= @peak }
 
 pub fn Best.new(samples: [i16], options: Options = Options {}) -> Best fails CurveError {
   claim succeeds == (samples.size <= 16_384 and samples.any(force => force > 0))
@@ -41,15 +42,35 @@ pub fn Best.new(samples: [i16], options: Options = Options {}) -> Best fails Cur
   curve.check_size(samples)
   peak = samples.max() else panic("the size was just checked")
 
-  // Differences in force are matched.zones against the peak.
+  // Differences in force are measured against the peak.
   if peak <= 0 { fail :no_force }
   Best { samples, peak, options }
+}
+
+// The one comparison of a stroke with the best. It doesn't depend on any earlier stroke.
+pub spec fn Best.gives(self, stroke: [i16], found: Comparison) -> Bool {
+  matched = Matching { path: found.path, distance: found.shape_distance, zones: found.zones }
+  1 <= stroke.size <= alignment.max_samples
+    and matching.is_matching_of(matched, @samples, stroke, @peak, @options.warp_penalty)
+    and identical(found.extra_time, 100.0 * F64(stroke.size - @samples.size) / F64(@samples.size))
+    and identical(
+      found.departures,
+      departures.find(found.zones, found.extra_time, @options.tolerances),
+    )
+}
+
+pub proof fn only_one_is_given(best: Best, stroke: [i16], a: Comparison, b: Comparison) {
+  require best.gives(stroke, a), best.gives(stroke, b)
+  claim identical(a, b)
+
+  prove identical(a.zones, b.zones)
 }
 
 // The stroke has to have the same unit of force and the same sample rate as the best one.
 pub fn Best.compare(self, stroke: [i16]) -> Comparison fails CurveError {
   claim succeeds == (1 <= stroke.size <= 16_384)
   claim if succeeds { covers(result.path, @samples.size, stroke.size) }
+  claim if succeeds { @gives(stroke, result) }
   claim if succeeds {
     identical(
       result.departures,
@@ -67,12 +88,9 @@ internal fn Best.compare_in(self, edit workspace: Workspace, stroke: [i16]) -> C
   proved require workspace.best_totals.are_for(@samples)
   claim workspace.best_totals.are_for(@samples)
   claim covers(result.path, @samples.size, stroke.size)
-  claim identical(
-    result.departures,
-    departures.find(result.zones, result.extra_time, @options.tolerances),
-  )
+  claim @gives(stroke, result)
 
-  matched = workspace.find(@samples, stroke, F64(@peak), @options.warp_penalty)
+  matched = workspace.find(@samples, stroke, @peak, @options.warp_penalty)
   extra_time = 100.0 * F64(stroke.size - @samples.size) / F64(@samples.size)
   Comparison {
     departures: departures.find(matched.zones, extra_time, @options.tolerances),

@@ -3,12 +3,16 @@
 import masks
 import ../dtw/alignment { Pair, covers, max_samples }
 import ../dtw/band { Band, Level, Penalty, margin, max_level }
+import ../dtw/runs
 import ../dtw/scratch { make_room }
+import ../dtw/warp { Warp }
 import ../dtw/warping
 import ./bound
-import ./grid { Curve, Grid, PointCount, Room, padding }
+import ./grid { Curve, Grid, PointCount, Room, Sampling, padding, unwarped_path }
 import ./strength { Totals }
 import ./zones { Zone, zone_count }
+
+part matching_model
 
 // What the taller curve's peak is scaled to before it's aligned.
 const shape_peak = F64(max_level)
@@ -19,6 +23,8 @@ const point_noise = 3.0
 const zone_noise = 2.0
 
 const lanes = 16
+
+pub type Percent = Int where 0 <= it <= 100
 
 // `distance` is the path's cost for each point, in percent of the best's peak, once the stroke has
 // been scaled to the best's strength. `path` is in the samples of the two strokes.
@@ -42,18 +48,19 @@ pub fn Workspace.find(
   edit self,
   best: [i16],
   stroke: [i16],
-  best_peak: F64,
-  warp_penalty: Int,
+  peak: i16,
+  warp_penalty: Percent,
 ) -> Matching {
   require 1 <= best.size <= max_samples, 1 <= stroke.size <= max_samples
-  proved require 1.0 <= best_peak <= 4e4
-  proved require @best_totals.are_for(best)
+  proved require peak > 0 and best.has(peak) and @best_totals.are_for(best)
   claim @best_totals.are_for(best)
   claim covers(result.path, best.size, stroke.size)
+  claim is_matching_of(result, best, stroke, peak, warp_penalty)
 
   @forces.fill(best, stroke)
   curves = @forces.grid(best, stroke)
-  points = curves.points
+  (points, best_peak) = (curves.points, F64(peak))
+  spec sampling = Sampling { points, best_size: best.size, stroke_size: stroke.size }
   proof unfold grid.grid_of(best, stroke)
   overall = strength.overall(curves, edit @best_totals, proof_only(best))
 
@@ -75,19 +82,19 @@ pub fn Workspace.find(
     unwarped = measured
   }
 
-  // Aligning the forces themselves would match a strong stroke's slopes with the best one's at
-  // equal force, and report its strength as bad timing. So the curves are scaled to one strength.
-  scaled_height = shape_peak / max(1.0, curves.stroke.height / curves.best.height / overall)
-  scale = scaled_height / curves.best.height
-  scale_into(edit @best_levels, curves.best, points, scale)
-  scale_into(edit @stroke_levels, curves.stroke, points, scale / overall)
-  penalty =
-    (F64(warp_penalty) * scaled_height / 100.0).round().to_int() else panic("forces are finite")
-  cost = warping.align_levels(@best_levels, @stroke_levels, points, Penalty(penalty), edit @band)
-  warped_distance = 100.0 * F64(cost) / (F64(points) * scaled_height)
+  prove not is_force(curves, best_peak, warp_penalty)
+  scales = Scales(curves.best.height, curves.stroke.height, overall, warp_penalty)
+  scale_into(edit @best_levels, curves.best, points, scales.best)
+  scale_into(edit @stroke_levels, curves.stroke, points, scales.stroke)
+  spec model = warp_of(curves, scales)
+  prove band.inner_warp(@best_levels, @stroke_levels, points, scales.penalty) == model
+  cost = warping.align_levels(@best_levels, @stroke_levels, points, scales.penalty, edit @band)
+  warped_distance = scales.distance(cost, points)
 
   // The warped path is only used if it fits better. That's often clear without finding the median.
   end = margin + points.round_up(bound.lanes)
+  prove @best_levels[margin..end] == levels_of(curves.best, scales.best, end - margin)
+  prove @stroke_levels[margin..end] == levels_of(curves.stroke, scales.stroke, end - margin)
   if cost >= bound.least_unwarped_cost(@best_levels[margin..end], @stroke_levels[margin..end]) {
     distance = even_distance(curves, overall, best_peak, edit @keys)
     if distance <= warped_distance {
@@ -100,6 +107,7 @@ pub fn Workspace.find(
     }
   }
 
+  proof runs.runs_are_the_cheapest_path(model, points - 1, points - 1)
   measured = zones.measure(curves, @band.path, best_peak, edit @excess)
   Matching {
     path: grid.sample_path(@band.path, points, best.size, stroke.size),
@@ -108,8 +116,34 @@ pub fn Workspace.find(
   }
 }
 
+// Aligning the forces themselves would match a strong stroke's slopes with the best one's at equal
+// force, and report its strength as bad timing. So the curves are scaled to one strength. `height`
+// is what the best's becomes.
+type Scales { best: F64, stroke: F64, height: F64, penalty: Penalty }
+
+inline fn Scales.new(
+  best_height: F64,
+  stroke_height: F64,
+  overall: F64,
+  warp_penalty: Percent,
+) -> Scales {
+  height = shape_peak / max(1.0, stroke_height / best_height / overall)
+  best = height / best_height
+  penalty = (F64(warp_penalty) * height / 100.0).round().to_int(0, max_level)
+    else panic("forces are finite")
+  Scales { best, stroke: best / overall, height, penalty: Penalty(u16(penalty)) }
+}
+
+inline fn Scales.distance(self, cost: Int, points: PointCount) -> F64 {
+  100.0 * F64(cost) / (F64(points) * @height)
+}
+
 // A peak that has moved is softer on one side and harder on the other.
 fn is_only_harder_or_softer(measured: [Zone; zone_count]) -> Bool {
+  claim result
+    == (measured.any(zone => zone.force > zone_noise)
+      != measured.any(zone => zone.force < -zone_noise))
+
   var is_harder = false, is_softer = false
   for zone in measured {
     is_harder |= zone.force > zone_noise
@@ -120,23 +154,46 @@ fn is_only_harder_or_softer(measured: [Zone; zone_count]) -> Bool {
 }
 
 // Counts the points where 100 times the difference in force is over a limit. The padding isn't.
-simd fn points_apart(curves: Grid, limit: F64) -> Int {
+simd fn points_apart(curves: Grid, limit: F64) -> Size {
+  proved require curves.is_bounded() and limit >= 0.0
+  claim result == count_apart(curves, limit, curves.points) and result <= curves.points
+
   (best, stroke) = (curves.best.forces, curves.stroke.forces)
   var count = 0
-  for at in 0..curves.points by lanes {
-    count += masks
-      .bitmask_x16(k => 100.0 * (stroke[at + k] - best[at + k]).abs() > limit)
-      .count_ones()
+  for block in 0..curves.points.ceil_div(lanes) {
+    invariant count == count_apart(curves, limit, lanes * block)
+
+    at = lanes * block
+    apart = masks.bitmask_x16(k => 100.0 * (stroke[at + k] - best[at + k]).abs() > limit)
+    prove every k in 0..lanes + 1 {
+      count_apart(curves, limit, at + k) + (u64(apart) >> k).count_ones()
+        == count + u64(apart).count_ones()
+    } by {
+      if k > 0 { strength.one_more_bit(apart, k - 1) }
+    }
+
+    prove u64(apart).count_ones() == apart.count_ones()
+      and (u64(apart) >> lanes).count_ones() == 0 by bits
+    count += apart.count_ones()
+  }
+
+  prove every end in curves.points..curves.points + padding {
+    count_apart(curves, limit, end) == count_apart(curves, limit, curves.points)
   }
 
   count
 }
 
 // The distance with no warping, at whichever of two strengths fits better.
-simd fn even_distance(curves: Grid, overall: F64, best_peak: F64, edit keys: List<i16>) -> F64 {
+fn even_distance(curves: Grid, overall: F64, best_peak: F64, edit keys: List<i16>) -> F64 {
   proved require curves.is_bounded() and 1.0 <= best_peak <= 4e4
+  claim identical(result, even_distance_of(curves, overall, best_peak))
 
   median = strength.median_ratio(curves, best_peak, overall, edit keys) else overall
+  closer_distance(curves, overall, median)
+}
+
+simd fn closer_distance(curves: Grid, overall: F64, median: F64) -> F64 {
   (best, stroke) = (curves.best.forces, curves.stroke.forces)
 
   // Each sum has to be added up in order, so the two share a vector.
@@ -174,10 +231,19 @@ simd fn scale_into(edit levels: List<Level>, curve: Curve, points: PointCount, s
 
   // This checks every force at once, so the conversion below has nothing to clamp.
   require scale >= 0.0, curve.height * scale < shape_peak + 0.5
+  claim levels.size >= points + 2 * margin
+  claim every at in 0..points.round_up(padding) {
+    levels[margin + at] == level_of(curve.forces[at], scale)
+  }
 
   make_room(edit levels, points + 2 * margin, 0)
-  for at in 0..points by padding {
+  for block in 0..points.ceil_div(padding) {
+    invariant every point in margin..margin + padding * block {
+      levels[point] == level_of(curve.forces[point - margin], scale)
+    }
+
     // Counting whole halves first leaves the rounding to narrow lanes.
+    at = padding * block
     var halves = [Halves(0); padding]
     for k in 0..padding {
       doubled = curve.forces[at + k] * (2.0 * scale)
@@ -186,6 +252,12 @@ simd fn scale_into(edit levels: List<Level>, curve: Curve, points: PointCount, s
 
     for k in 0..padding {
       levels[margin + at + k] = (halves[k] + 1 + (halves[k] >> 15)) >> 1
+    }
+
+    prove every point in margin + at..margin + at + padding {
+      levels[point] == level_of(curve.forces[point - margin], scale)
+    } by {
+      unfold level_of(curve.forces[point - margin], scale)
     }
   }
 }

@@ -53,6 +53,10 @@ pub fn Session.new(take best: Best) -> Session {
 pub fn Session.add(edit self, stroke: [i16]) -> Comparison fails CurveError {
   claim succeeds == (1 <= stroke.size <= 16_384)
   claim if succeeds { covers(result.path, @best.samples.size, stroke.size) }
+
+  // It's just what `compare` gives, whatever earlier strokes left in the working lists.
+  claim if (old @best).compare(stroke) returns alone { succeeds and identical(result, alone) }
+  claim identical(@best, old @best)
   claim if succeeds { @strokes == old @strokes + 1 } else { identical(self, old self) }
   claim if succeeds {
     every difference: Difference {
@@ -64,6 +68,12 @@ pub fn Session.add(edit self, stroke: [i16]) -> Comparison fails CurveError {
 
   curve.check_size(stroke)
   compared = @best.compare_in(edit @workspace, stroke)
+  prove every other: Comparison {
+    if @best.gives(stroke, other) { identical(other, compared) }
+  } by {
+    comparison.only_one_is_given(@best, stroke, other, compared)
+  }
+
   @strokes += 1
   @count(compared.departures)
   compared

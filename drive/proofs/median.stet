@@ -41,7 +41,7 @@ proof fn ones_are_counted(keys: [i16], limit: Int, at: Int, mask: u32, width: In
   prove u64(mask).count_ones() == mask.count_ones() by bits
 }
 
-proof fn one_more_bit(mask: u32, k: Int) {
+pub proof fn one_more_bit(mask: u32, k: Int) {
   require 0 <= k < 32
   claim (u64(mask) >> k).count_ones()
     == (u64(mask) >> (k + 1)).count_ones() + Int(has_bit(mask, k)) by bits

@@ -1,0 +1,89 @@
+// What matching finds, with no working lists, no band and no rough keys.
+part of matching
+
+// The one matching of two curves.
+pub spec fn is_matching_of(
+  found: Matching,
+  best: [i16],
+  stroke: [i16],
+  peak: i16,
+  warp_penalty: Percent,
+) -> Bool {
+  require 1 <= best.size <= max_samples, 1 <= stroke.size <= max_samples
+
+  curves = grid.grid_of(best, stroke)
+  sampling = Sampling { points: curves.points, best_size: best.size, stroke_size: stroke.size }
+  (path, distance) = chosen(curves, F64(peak), warp_penalty)
+  found.path == sampling.path(path)
+    and identical(found.distance, distance)
+    and zones.are_along(found.zones, curves, path, F64(peak))
+}
+
+// The path over the grid, and its distance.
+pub spec fn chosen(curves: Grid, best_peak: F64, warp_penalty: Percent) -> ([Pair], F64) {
+  points = curves.points
+  overall = strength.overall_of(curves)
+  even = even_distance_of(curves, overall, best_peak)
+  if is_force(curves, best_peak, warp_penalty) { return (unwarped_path(points), even) }
+
+  scales = Scales(curves.best.height, curves.stroke.height, overall, warp_penalty)
+  model = warp_of(curves, scales)
+  cost = model.cost(points - 1, points - 1)
+  warped = scales.distance(cost, points)
+  size = points.round_up(bound.lanes)
+  least = bound.least_unwarped_cost(
+    levels_of(curves.best, scales.best, size),
+    levels_of(curves.stroke, scales.stroke, size),
+  )
+  if cost >= least and even <= warped { return (unwarped_path(points), even) }
+  (model.path(u16(points - 1), u16(points - 1)), warped)
+}
+
+// The stroke agrees with the best over more than half of the drive, and is only harder or only
+// softer in the rest.
+pub spec fn is_force(curves: Grid, best_peak: F64, warp_penalty: Percent) -> Bool {
+  even = unwarped_path(curves.points)
+  is_harder = any at in 0..zone_count { zones.zone_along(curves, even, best_peak, at).force > 2.0 }
+  is_softer = any at in 0..zone_count { zones.zone_along(curves, even, best_peak, at).force < -2.0 }
+  warp_penalty > 0
+    and 2 * count_apart(curves, 3.0 * best_peak, curves.points) < curves.points
+    and is_harder != is_softer
+}
+
+spec fn count_apart(curves: Grid, limit: F64, end: Int) -> Int {
+  require end <= curves.points + padding
+  decreases max(end, 0)
+  claim 0 <= result <= max(end, 0)
+
+  if end <= 0 { return 0 }
+  gap = (curves.stroke.forces[end - 1] - curves.best.forces[end - 1]).abs()
+  count_apart(curves, limit, end - 1) + Int(100.0 * gap > limit)
+}
+
+spec fn even_distance_of(curves: Grid, overall: F64, best_peak: F64) -> F64 {
+  median = strength.median_of(strength.ratios(curves, best_peak, curves.points))
+  closer_distance(curves, overall, median else overall)
+}
+
+spec fn level_of(force: F64, scale: F64) -> Level {
+  opaque
+
+  halves = (force * (2.0 * scale)).to_int_clamped(-2 * max_level, 2 * max_level)
+  Level(i16(if halves < 0 { (halves - 1) / 2 } else { (halves + 1) / 2 }))
+}
+
+spec fn levels_of(curve: Curve, scale: F64, size: Int) -> [Level] {
+  require 0 <= size <= curve.forces.size
+  claim result.size == size
+  claim every at in 0..size { result[at] == level_of(curve.forces[at], scale) }
+
+  curve.forces[..size].map(force => level_of(force, scale))
+}
+
+spec fn warp_of(curves: Grid, scales: Scales) -> Warp {
+  Warp {
+    best: levels_of(curves.best, scales.best, curves.points),
+    stroke: levels_of(curves.stroke, scales.stroke, curves.points),
+    penalty: scales.penalty,
+  }
+}
