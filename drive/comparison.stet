@@ -2,6 +2,7 @@
 import ../dtw/alignment { Pair, covers }
 import ../dtw/curve { CurveError }
 import ./departures { Departure, Tolerances }
+import ./grid
 import ./matching { Matching, Workspace }
 import ./zones { Zone, zone_count }
 
@@ -66,11 +67,29 @@ pub proof fn only_one_is_given(best: Best, stroke: [i16], a: Comparison, b: Comp
   prove identical(a.zones, b.zones)
 }
 
+// The stroke agrees with the best over more than half of the drive, and is only harder or only
+// softer in the rest.
+pub spec fn Best.takes_as_force(self, stroke: [i16]) -> Bool {
+  1 <= stroke.size <= alignment.max_samples
+    and matching.is_force(grid.grid_of(@samples, stroke), F64(@peak), @options.warp_penalty)
+}
+
+// Nothing is early or late, and each zone's force is the plain mean of its own points.
+pub spec fn Comparison.is_force_alone(self, best: Best, stroke: [i16]) -> Bool {
+  require 1 <= stroke.size <= alignment.max_samples
+
+  curves = grid.grid_of(best.samples, stroke)
+  (every found in @departures { found.difference is not :during(_, :early | :late) })
+    and zones.are_along(@zones, curves, grid.unwarped_path(curves.points), F64(best.peak))
+}
+
 // The stroke has to have the same unit of force and the same sample rate as the best one.
 pub fn Best.compare(self, stroke: [i16]) -> Comparison fails CurveError {
   claim succeeds == (1 <= stroke.size <= 16_384)
   claim if succeeds { covers(result.path, @samples.size, stroke.size) }
   claim if succeeds { @gives(stroke, result) }
+  claim if stroke == @samples { succeeds and result.departures.is_empty() }
+  claim if succeeds and @takes_as_force(stroke) { result.is_force_alone(self, stroke) }
   claim if succeeds {
     identical(
       result.departures,
@@ -89,9 +108,11 @@ internal fn Best.compare_in(self, edit workspace: Workspace, stroke: [i16]) -> C
   claim workspace.best_totals.are_for(@samples)
   claim covers(result.path, @samples.size, stroke.size)
   claim @gives(stroke, result)
+  claim if stroke == @samples { result.departures.is_empty() }
+  claim if @takes_as_force(stroke) { result.is_force_alone(self, stroke) }
 
   matched = workspace.find(@samples, stroke, @peak, @options.warp_penalty)
-  extra_time = 100.0 * F64(stroke.size - @samples.size) / F64(@samples.size)
+  extra_time = percent_longer(stroke.size, @samples.size)
   Comparison {
     departures: departures.find(matched.zones, extra_time, @options.tolerances),
     path: matched.path,
@@ -99,4 +120,10 @@ internal fn Best.compare_in(self, edit workspace: Workspace, stroke: [i16]) -> C
     extra_time,
     zones: matched.zones,
   }
+}
+
+inline fn percent_longer(size: Size, best_size: Size) -> F64 {
+  claim if size == best_size and 1 <= size <= alignment.max_samples { result == 0.0 }
+
+  100.0 * F64(size - best_size) / F64(best_size)
 }

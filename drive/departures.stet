@@ -135,6 +135,10 @@ pub simd fn find(
     }
   }
 
+  claim if every zone in measured { zone.drift == 0.0 } {
+    every found in result { found.difference is not :during(_, :early | :late) }
+  }
+
   claim every at in 1..result.size { result[at - 1].rank() < result[at].rank() }
 
   var values = [0.0; 64]
@@ -201,6 +205,14 @@ pub simd fn find(
     }
   } by {
     is_reported(found, at, fault, marks, values, measured, extra_time, tolerances)
+  }
+
+  prove if every zone in measured { zone.drift == 0.0 } {
+    every one in found { one.difference is not :during(_, :early | :late) }
+  } by {
+    prove every one in found { one.difference is not :during(_, :early | :late) } by {
+      needs_drift(one, measured, extra_time, tolerances)
+    }
   }
 
   proof is_empty_if_all_is_well(found, measured, extra_time, tolerances)

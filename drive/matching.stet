@@ -12,7 +12,7 @@ import ./grid { Curve, Grid, PointCount, Room, Sampling, padding, unwarped_path 
 import ./strength { Totals }
 import ./zones { Zone, zone_count }
 
-part matching_model
+part matching_model, proofs/itself
 
 // What the taller curve's peak is scaled to before it's aligned.
 const shape_peak = F64(max_level)
@@ -56,6 +56,13 @@ pub fn Workspace.find(
   claim @best_totals.are_for(best)
   claim covers(result.path, best.size, stroke.size)
   claim is_matching_of(result, best, stroke, peak, warp_penalty)
+  claim if stroke == best {
+    every zone in result.zones { zone.force == 0.0 and zone.drift == 0.0 }
+  }
+
+  claim if is_force(grid.grid_of(best, stroke), F64(peak), warp_penalty) {
+    every zone in result.zones { zone.drift == 0.0 }
+  }
 
   @forces.fill(best, stroke)
   curves = @forces.grid(best, stroke)
@@ -63,6 +70,11 @@ pub fn Workspace.find(
   spec sampling = Sampling { points, best_size: best.size, stroke_size: stroke.size }
   proof unfold grid.grid_of(best, stroke)
   overall = strength.overall(curves, edit @best_totals, proof_only(best))
+  proof if stroke == best {
+    prove identical(curves.best, curves.stroke) and curves.stroke.height / curves.best.height == 1.0
+    prove identical(overall, 1.0)
+    no_zone_differs(curves, best_peak)
+  }
 
   // On a slope, harder and earlier can be the very same curve. This calls it force if the stroke
   // agrees with the best over most of the drive, and differs in just one direction in the rest. A
@@ -108,6 +120,12 @@ pub fn Workspace.find(
   }
 
   proof runs.runs_are_the_cheapest_path(model, points - 1, points - 1)
+  proof if stroke == best {
+    prove identical(scales.best, scales.stroke)
+    itself_is_not_warped(model, points - 1)
+    prove model.path(u16(points - 1), u16(points - 1)) == unwarped_path(points)
+  }
+
   measured = zones.measure(curves, @band.path, best_peak, edit @excess)
   Matching {
     path: grid.sample_path(@band.path, points, best.size, stroke.size),
@@ -127,10 +145,13 @@ inline fn Scales.new(
   overall: F64,
   warp_penalty: Percent,
 ) -> Scales {
+  claim if overall == 1.0 { identical(result.best, result.stroke) }
+
   height = shape_peak / max(1.0, stroke_height / best_height / overall)
   best = height / best_height
   penalty = (F64(warp_penalty) * height / 100.0).round().to_int(0, max_level)
     else panic("forces are finite")
+  prove if overall == 1.0 { identical(overall, 1.0) and identical(best / 1.0, best) }
   Scales { best, stroke: best / overall, height, penalty: Penalty(u16(penalty)) }
 }
 

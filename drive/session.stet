@@ -56,6 +56,7 @@ pub fn Session.add(edit self, stroke: [i16]) -> Comparison fails CurveError {
 
   // It's just what `compare` gives, whatever earlier strokes left in the working lists.
   claim if (old @best).compare(stroke) returns alone { succeeds and identical(result, alone) }
+  claim if stroke == @best.samples { succeeds and result.departures.is_empty() }
   claim identical(@best, old @best)
   claim if succeeds { @strokes == old @strokes + 1 } else { identical(self, old self) }
   claim if succeeds {

@@ -302,3 +302,18 @@ proof fn is_empty_if_all_is_well(
     }
   }
 }
+
+proof fn needs_drift(
+  one: Departure,
+  measured: [Zone; zone_count],
+  extra_time: F64,
+  tolerances: Tolerances,
+) {
+  require is_real(one, measured, extra_time, tolerances),
+    every zone in measured { zone.drift == 0.0 }
+  claim one.difference is not :during(_, :early | :late)
+
+  if one.difference is :during(_, fault) {
+    prove has_fault(measured[one.from / 5], fault, tolerances)
+  }
+}

@@ -8,7 +8,7 @@ spec fn are_edges(edges: [Total; edge_lanes], points: PointCount) -> Bool {
   }) and every zone in 0..zone_count + 1 { edges[zone] <= points }
 }
 
-spec fn first_point(points: PointCount, zone: Int) -> Int {
+pub spec fn first_point(points: PointCount, zone: Int) -> Int {
   (zone * points + zone_count - 1) / zone_count
 }
 
@@ -121,7 +121,7 @@ proof fn unwarped_before_zone(points: PointCount, zone: Int, size: Int) {
   }
 }
 
-proof fn unwarped_zone(curves: Grid, best_peak: F64, zone: Int) {
+pub proof fn unwarped_zone(curves: Grid, best_peak: F64, zone: Int) {
   spec (path, from, to) = (
     unwarped_path(curves.points),
     first_point(curves.points, zone),

@@ -1,0 +1,58 @@
+// Why a stroke never differs from itself.
+part of matching
+
+proof fn itself_is_not_warped(model: Warp, last: Int) {
+  spec path = model.path(u16(last), u16(last))
+
+  require model.best == model.stroke, 0 <= last < max_samples
+  decreases last
+
+  claim model.cost(last, last) == 0 and path.size == last + 1
+  claim every at in 0..last + 1 { path[at] == Pair { best: at, stroke: at } }
+
+  unfold model.cost(last, last)
+  unfold model.path(u16(last), u16(last))
+  if last > 0 { itself_is_not_warped(model, last - 1) }
+}
+
+proof fn no_zone_differs(curves: Grid, best_peak: F64) {
+  spec path = unwarped_path(curves.points)
+
+  require curves.is_bounded(), identical(curves.best, curves.stroke), 1.0 <= best_peak <= 4e4
+
+  claim every at in 0..zone_count {
+    zones.zone_along(curves, path, best_peak, at) == Zone { force: 0.0, drift: 0.0 }
+  } by {
+    excess = zones.excess_along(curves, path)
+    (from, to) = (zones.first_point(curves.points, at), zones.first_point(curves.points, at + 1))
+    zones.unwarped_zone(curves, best_peak, at)
+    prove every point in 0..curves.points { excess[point] == 0.0 } by {
+      force = curves.best.forces[point]
+      prove identical(curves.stroke.forces[point], force) and force.abs() <= 4e4
+      prove path[point] == Pair { best: point, stroke: point }
+      prove identical(excess[point], force - force)
+      is_no_difference(force)
+    }
+
+    nothing_adds_up(excess, from, to)
+    is_no_share(zones.total_of(excess, from, to), to - from, best_peak)
+  }
+}
+
+proof fn nothing_adds_up(values: [F64], from: Int, to: Int) {
+  require every value in values { value == 0.0 }
+  decreases max(0, to - from)
+  claim zones.total_of(values, from, to) == 0.0
+
+  if from < to { nothing_adds_up(values, from, to - 1) }
+}
+
+proof fn is_no_difference(force: F64) {
+  require force.abs() <= 4e4
+  claim force - force == 0.0
+}
+
+proof fn is_no_share(total: F64, pairs: Int, best_peak: F64) {
+  require total == 0.0, 1 <= pairs <= max_samples, 1.0 <= best_peak <= 4e4
+  claim 100.0 * total / (F64(pairs) * best_peak) == 0.0
+}
