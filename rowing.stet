@@ -5,6 +5,8 @@
 
 pub module
 
+must only panic explicitly
+
 import ./drive/comparison
 import ./drive/departures
 import ./drive/session
@@ -43,6 +45,8 @@ pub type CurveError = curve.CurveError
 // Working back from the finish, a tie goes to the step that advances both curves, and then to the
 // one that advances `best`.
 pub fn align(best: [i16], stroke: [i16], warp_penalty: u16 = 0) -> Alignment fails CurveError {
+  claim never panics
+  claim terminates
   claim succeeds == (1 <= best.size <= 16_384 and 1 <= stroke.size <= 16_384)
   claim if succeeds { covers(result.path, best.size, stroke.size) }
   claim if succeeds { Warp { best, stroke, penalty: warp_penalty }.gives(result) }

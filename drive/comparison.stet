@@ -35,13 +35,14 @@ pub type Best { pub readonly samples: List<i16>, pub readonly peak: i16, options
   claim @samples.has(@peak) and every force in @samples { force <= @peak }
 
 pub fn Best.new(samples: [i16], options: Options = Options {}) -> Best fails CurveError {
+  claim never panics
   claim succeeds == (samples.size <= 16_384 and samples.any(force => force > 0))
   claim if succeeds {
     result.samples == samples and identical(result.options, options)
   }
 
   curve.check_size(samples)
-  peak = samples.max() else panic("the size was just checked")
+  peak = samples.max() else never
 
   // Differences in force are measured against the peak.
   if peak <= 0 { fail :no_force }
@@ -85,6 +86,8 @@ pub spec fn Comparison.is_force_alone(self, best: Best, stroke: [i16]) -> Bool {
 
 // The stroke has to have the same unit of force and the same sample rate as the best one.
 pub fn Best.compare(self, stroke: [i16]) -> Comparison fails CurveError {
+  claim never panics
+  claim terminates
   claim succeeds == (1 <= stroke.size <= 16_384)
   claim if succeeds { covers(result.path, @samples.size, stroke.size) }
   claim if succeeds { @gives(stroke, result) }

@@ -291,5 +291,5 @@ fn phase_at(percent: Int) -> Phase {
   require 0 <= percent < 100
   claim result.from <= percent < result.to
 
-  Phase.all.first_where(phase => percent < phase.to) else panic("the last phase ends at 100")
+  Phase.all.first_where(phase => percent < phase.to) else never
 }

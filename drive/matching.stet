@@ -12,7 +12,7 @@ import ./grid { Curve, Grid, PointCount, Room, Sampling, padding, unwarped_path 
 import ./strength { Totals }
 import ./zones { Zone, zone_count }
 
-part matching_model, proofs/itself
+part matching_model, proofs/itself, proofs/scales
 
 // What the taller curve's peak is scaled to before it's aligned.
 const shape_peak = F64(max_level)
@@ -36,9 +36,7 @@ pub data Matching { path: List<Pair>, distance: F64, zones: [Zone; zone_count] }
 pub data Workspace {
   forces: Room = Room {},
   best_totals: Totals = Totals {},
-  best_levels: List<Level> = [],
-  stroke_levels: List<Level> = [],
-  band: Band = Band {},
+  levels: Levels = Levels {},
   keys: List<i16> = [],
   excess: List<F64> = [],
 }
@@ -67,14 +65,12 @@ pub fn Workspace.find(
   @forces.fill(best, stroke)
   curves = @forces.grid(best, stroke)
   (points, best_peak) = (curves.points, F64(peak))
-  spec sampling = Sampling { points, best_size: best.size, stroke_size: stroke.size }
   proof unfold grid.grid_of(best, stroke)
   overall = strength.overall(curves, edit @best_totals, proof_only(best))
-  proof if stroke == best {
-    prove identical(curves.best, curves.stroke) and curves.stroke.height / curves.best.height == 1.0
-    prove identical(overall, 1.0)
-    no_zone_differs(curves, best_peak)
-  }
+  proof overall_is_in_range(curves.best.height, curves.stroke.height, overall)
+  spec choice = chosen(curves, best_peak, warp_penalty)
+  proof unfold chosen(curves, best_peak, warp_penalty)
+  proof if stroke == best { itself_differs_nowhere(curves, best_peak, warp_penalty) }
 
   // On a slope, harder and earlier can be the very same curve. This calls it force if the stroke
   // agrees with the best over most of the drive, and differs in just one direction in the rest. A
@@ -83,7 +79,12 @@ pub fn Workspace.find(
   if warp_penalty > 0 and 2 * points_apart(curves, point_noise * best_peak) < points {
     measured = zones.measure_unwarped(curves, best_peak)
     if is_only_harder_or_softer(measured) {
+      prove is_force(curves, best_peak, warp_penalty) by {
+        unfold is_force(curves, best_peak, warp_penalty)
+      }
+
       distance = even_distance(curves, overall, best_peak, edit @keys)
+      prove choice.0 == unwarped_path(points) and identical(choice.1, distance)
       return Matching {
         path: grid.unwarped_sample_path(points, best.size, stroke.size),
         distance,
@@ -94,22 +95,19 @@ pub fn Workspace.find(
     unwarped = measured
   }
 
-  prove not is_force(curves, best_peak, warp_penalty)
+  prove not is_force(curves, best_peak, warp_penalty) by {
+    unfold is_force(curves, best_peak, warp_penalty)
+  }
+
   scales = Scales(curves.best.height, curves.stroke.height, overall, warp_penalty)
-  scale_into(edit @best_levels, curves.best, points, scales.best)
-  scale_into(edit @stroke_levels, curves.stroke, points, scales.stroke)
-  spec model = warp_of(curves, scales)
-  prove band.inner_warp(@best_levels, @stroke_levels, points, scales.penalty) == model
-  cost = warping.align_levels(@best_levels, @stroke_levels, points, scales.penalty, edit @band)
+  (cost, surely_fits_better) = @levels.align(curves, scales)
   warped_distance = scales.distance(cost, points)
 
   // The warped path is only used if it fits better. That's often clear without finding the median.
-  end = margin + points.round_up(bound.lanes)
-  prove @best_levels[margin..end] == levels_of(curves.best, scales.best, end - margin)
-  prove @stroke_levels[margin..end] == levels_of(curves.stroke, scales.stroke, end - margin)
-  if cost >= bound.least_unwarped_cost(@best_levels[margin..end], @stroke_levels[margin..end]) {
+  if not surely_fits_better {
     distance = even_distance(curves, overall, best_peak, edit @keys)
     if distance <= warped_distance {
+      prove choice.0 == unwarped_path(points) and identical(choice.1, distance)
       measured = unwarped else zones.measure_unwarped(curves, best_peak)
       return Matching {
         path: grid.unwarped_sample_path(points, best.size, stroke.size),
@@ -119,19 +117,43 @@ pub fn Workspace.find(
     }
   }
 
-  proof runs.runs_are_the_cheapest_path(model, points - 1, points - 1)
-  proof if stroke == best {
-    prove identical(scales.best, scales.stroke)
-    itself_is_not_warped(model, points - 1)
-    prove model.path(u16(points - 1), u16(points - 1)) == unwarped_path(points)
-  }
-
-  measured = zones.measure(curves, @band.path, best_peak, edit @excess)
+  prove choice.0 == runs.pairs_in(@levels.band.path.runs) and identical(choice.1, warped_distance)
+  measured = zones.measure(curves, @levels.band.path, best_peak, edit @excess)
   Matching {
-    path: grid.sample_path(@band.path, points, best.size, stroke.size),
+    path: grid.sample_path(@levels.band.path, points, best.size, stroke.size),
     distance: warped_distance,
     zones: measured,
   }
+}
+
+// The two curves as they're aligned.
+pub data Levels { best: List<Level> = [], stroke: List<Level> = [], band: Band = Band {} }
+
+// Leaves the cheapest path in the band. Returns its cost, and whether that's below the bound for
+// the unwarped path.
+inline fn Levels.align(edit self, curves: Grid, scales: Scales) -> (Int, Bool) {
+  proved require scales.fit(curves.best.height, curves.stroke.height)
+  spec model = warp_of(curves, scales)
+  spec last = curves.points - 1
+  claim result.0 == model.cost(last, last) and result.1 == (result.0 < bound_of(curves, scales))
+  claim runs.pairs_in(@band.path.runs) == model.path(u16(last), u16(last))
+  claim @band.path.spans(curves.points)
+
+  points = curves.points
+  scale_into(edit @best, curves.best, points, scales.best)
+  scale_into(edit @stroke, curves.stroke, points, scales.stroke)
+  prove band.inner_warp(@best, @stroke, points, scales.penalty) == model by {
+    unfold warp_of(curves, scales)
+  }
+
+  cost = warping.align_levels(@best, @stroke, points, scales.penalty, edit @band)
+  proof runs.runs_are_the_cheapest_path(model, last, last)
+
+  end = margin + points.round_up(bound.lanes)
+  prove @best[margin..end] == levels_of(curves.best, scales.best, end - margin)
+  prove @stroke[margin..end] == levels_of(curves.stroke, scales.stroke, end - margin)
+  proof unfold bound_of(curves, scales)
+  (cost, cost < bound.least_unwarped_cost(@best[margin..end], @stroke[margin..end]))
 }
 
 // Aligning the forces themselves would match a strong stroke's slopes with the best one's at equal
@@ -145,14 +167,26 @@ inline fn Scales.new(
   overall: F64,
   warp_penalty: Percent,
 ) -> Scales {
+  proved require are_in_range(best_height, stroke_height, overall)
   claim if overall == 1.0 { identical(result.best, result.stroke) }
+  claim result.fit(best_height, stroke_height)
 
-  height = shape_peak / max(1.0, stroke_height / best_height / overall)
+  excess = stroke_height / best_height / overall
+  height = shape_peak / max(1.0, excess)
+  prove 0.0 <= excess <= 1e20
+    and 1e-17 <= height <= shape_peak + 0.001
+    and excess * height <= shape_peak + 0.001
   best = height / best_height
-  penalty = (F64(warp_penalty) * height / 100.0).round().to_int(0, max_level)
-    else panic("forces are finite")
+  penalty = rounded_penalty(F64(warp_penalty) * height / 100.0)
   prove if overall == 1.0 { identical(overall, 1.0) and identical(best / 1.0, best) }
-  Scales { best, stroke: best / overall, height, penalty: Penalty(u16(penalty)) }
+  Scales { best, stroke: best / overall, height, penalty }
+}
+
+inline fn rounded_penalty(exact: F64) -> Penalty {
+  proved require 0.0 <= exact <= shape_peak + 0.1
+
+  prove 0.0 <= exact.round() <= shape_peak + 0.7
+  Penalty(u16(exact.round().to_int(0, max_level) else never))
 }
 
 inline fn Scales.distance(self, cost: Int, points: PointCount) -> F64 {

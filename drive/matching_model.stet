@@ -21,27 +21,28 @@ pub spec fn is_matching_of(
 
 // The path over the grid, and its distance.
 pub spec fn chosen(curves: Grid, best_peak: F64, warp_penalty: Percent) -> ([Pair], F64) {
+  opaque
+
   points = curves.points
   overall = strength.overall_of(curves)
   even = even_distance_of(curves, overall, best_peak)
   if is_force(curves, best_peak, warp_penalty) { return (unwarped_path(points), even) }
 
+  // No two curves are ever out of range.
+  if not are_in_range(curves.best.height, curves.stroke.height, overall) { return ([], even) }
   scales = Scales(curves.best.height, curves.stroke.height, overall, warp_penalty)
   model = warp_of(curves, scales)
   cost = model.cost(points - 1, points - 1)
   warped = scales.distance(cost, points)
-  size = points.round_up(bound.lanes)
-  least = bound.least_unwarped_cost(
-    levels_of(curves.best, scales.best, size),
-    levels_of(curves.stroke, scales.stroke, size),
-  )
-  if cost >= least and even <= warped { return (unwarped_path(points), even) }
+  if cost >= bound_of(curves, scales) and even <= warped { return (unwarped_path(points), even) }
   (model.path(u16(points - 1), u16(points - 1)), warped)
 }
 
 // The stroke agrees with the best over more than half of the drive, and is only harder or only
 // softer in the rest.
 pub spec fn is_force(curves: Grid, best_peak: F64, warp_penalty: Percent) -> Bool {
+  opaque
+
   even = unwarped_path(curves.points)
   is_harder = any at in 0..zone_count { zones.zone_along(curves, even, best_peak, at).force > 2.0 }
   is_softer = any at in 0..zone_count { zones.zone_along(curves, even, best_peak, at).force < -2.0 }
@@ -81,9 +82,23 @@ spec fn levels_of(curve: Curve, scale: F64, size: Int) -> [Level] {
 }
 
 spec fn warp_of(curves: Grid, scales: Scales) -> Warp {
+  opaque
+
+  claim result.best.size == curves.points and result.stroke.size == curves.points
+
   Warp {
     best: levels_of(curves.best, scales.best, curves.points),
     stroke: levels_of(curves.stroke, scales.stroke, curves.points),
     penalty: scales.penalty,
   }
+}
+
+spec fn bound_of(curves: Grid, scales: Scales) -> Int {
+  opaque
+
+  size = curves.points.ceil_div(bound.lanes) * bound.lanes
+  bound.least_unwarped_cost(
+    levels_of(curves.best, scales.best, size),
+    levels_of(curves.stroke, scales.stroke, size),
+  )
 }

@@ -51,6 +51,7 @@ pub fn Session.new(take best: Best) -> Session {
 
 // Compares a stroke with the best one, and counts it.
 pub fn Session.add(edit self, stroke: [i16]) -> Comparison fails CurveError {
+  claim terminates
   claim succeeds == (1 <= stroke.size <= 16_384)
   claim if succeeds { covers(result.path, @best.samples.size, stroke.size) }
 
@@ -144,6 +145,10 @@ pub fn Session.recurring(self, min_percent: Percent = 25) -> List<Habit> {
     }
   }
 
-  habits.sort_by(habit => (-habit.strokes, @tallies[slot_of(habit.difference)].first_seen))
+  habits.sort_by(habit => {
+    tally = @tallies[slot_of(habit.difference)]
+    (-tally.strokes, tally.first_seen)
+  })
+
   habits
 }

@@ -338,7 +338,8 @@ inline fn trace_back<lanes>(
         and path.runs + cheapest_runs(model, at_i, at_j) == whole
     }
 
-    decreases at_i + at_j + 2
+    invariant row >= -1
+    decreases 2 * row + (column & 1) + 2
 
     if not (0 <= column < 2 * lanes) or row < 0 { return none }
     run = last_run<lanes>(choices, size, row, column)

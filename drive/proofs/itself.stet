@@ -1,6 +1,28 @@
 // Why a stroke never differs from itself.
 part of matching
 
+proof fn itself_differs_nowhere(curves: Grid, best_peak: F64, warp_penalty: Percent) {
+  spec path = chosen(curves, best_peak, warp_penalty).0
+
+  require curves.is_bounded(), identical(curves.best, curves.stroke), curves.best.height > 0.0
+  require 1.0 <= best_peak <= 4e4
+
+  claim path == unwarped_path(curves.points)
+  claim every at in 0..zone_count {
+    zones.zone_along(curves, path, best_peak, at) == Zone { force: 0.0, drift: 0.0 }
+  }
+
+  height = curves.best.height
+  prove height / height == 1.0
+  prove identical(strength.overall_of(curves), 1.0)
+  scales = Scales(height, height, 1.0, warp_penalty)
+  unfold warp_of(curves, scales)
+  itself_is_not_warped(warp_of(curves, scales), curves.points - 1)
+  unfold chosen(curves, best_peak, warp_penalty)
+  prove path == unwarped_path(curves.points)
+  no_zone_differs(curves, best_peak)
+}
+
 proof fn itself_is_not_warped(model: Warp, last: Int) {
   spec path = model.path(u16(last), u16(last))
 
