@@ -69,6 +69,13 @@ spec fn even_distance_of(curves: Grid, overall: F64, best_peak: F64) -> F64 {
 spec fn level_of(force: F64, scale: F64) -> Level {
   opaque
 
+  // This is well within the whole level that bound.stet allows for.
+  claim if force.abs() <= 4e4
+      and 0.0 <= scale <= 1e22
+      and (force * scale).abs() <= shape_peak + 0.5 {
+    (F64(result) - force * scale).abs() <= 0.51
+  }
+
   halves = (force * (2.0 * scale)).to_int_clamped(-2 * max_level, 2 * max_level)
   Level(i16(if halves < 0 { (halves - 1) / 2 } else { (halves + 1) / 2 }))
 }

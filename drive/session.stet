@@ -137,6 +137,8 @@ pub fn Session.recurring(self, min_percent: Percent = 25) -> List<Habit> {
     }
   }
 
+  claim every at in 1..result.size { result[at - 1].strokes >= result[at].strokes }
+
   var habits = List<Habit>()
   for slot, tally in @tallies {
     if tally.strokes >= 2 and tally.strokes * 100 >= min_percent * @strokes {

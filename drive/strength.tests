@@ -23,3 +23,11 @@ test "ratios that are too close for their keys are still told apart" {
   curves = room.grid(best, stroke)
   expect median_ratio(curves, 32_100.0, 1.0, edit scratch) == 32_051.0 / 32_050.0
 }
+
+test "a guess that's absurd still gives the median" {
+  (best, stroke) = (List.filled(101, i16(100)), List.filled_by(101, at => i16(1 + at * 37 % 101)))
+  var room = grid.Room {}, scratch = List<i16>()
+  room.fill(best, stroke)
+  guess = each(0.0, -1.0, 1e-300, 1e300, F64.infinity(), 0.0 / 0.0)
+  expect median_ratio(room.grid(best, stroke), 100.0, guess, edit scratch) == 0.51
+}
