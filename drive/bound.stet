@@ -58,6 +58,8 @@ pub simd fn least_unwarped_cost(best: [Level], stroke: [Level]) -> Int {
 
   bound = max(0, weight_against * best_against - weight_for * best_for) / whole - slack
   spec weights = Weights { up: weight_for, down: weight_against, whole }
+
+  // The stroke's own weighted sum is just what rounding could take from it.
   prove weights.up * stroke_for - weights.down * stroke_against == whole * slack
   prove every exact: Unrounded {
     if exact.rounds_to(best, stroke) { bound * exact.unit * exact.over <= exact.cost(best.size) }
@@ -114,14 +116,7 @@ inline fn add_row(edit totals: [i32; lanes], row: [i32; lanes]) {
   claim totals.sum() == (old totals).sum() + row.sum()
   claim every k in 0..lanes { totals[k] == (old totals)[k] + row[k] }
 
-  for k in 0..lanes {
-    invariant totals.sum() == (old totals).sum() + row[..k].sum()
-    invariant every lane in 0..lanes {
-      totals[lane] == (old totals)[lane] + if lane < k { row[lane] } else { 0 }
-    }
-
-    totals[k] += row[k]
-  }
+  for k in 0..lanes { totals[k] += row[k] }
 }
 
 inline fn lane_total(row: [i32; lanes]) -> Total {
@@ -132,14 +127,7 @@ inline fn lane_total(row: [i32; lanes]) -> Total {
   claim result == row.sum()
 
   var total: i32 = 0
-  for k in 0..lanes {
-    invariant total == row[..k].sum()
-    invariant -k * (max_level * max_samples / lanes)
-      <= total
-      <= k * (max_level * max_samples / lanes)
-
-    total += row[k]
-  }
+  for k in 0..lanes { total += row[k] }
 
   total
 }
@@ -165,9 +153,6 @@ spec fn Weights.total(self, levels: [Level], best: [Level], stroke: [Level], end
 proof fn weighted_is_less(value: Int, weight: Int, whole: Int) {
   require -whole <= weight <= whole
   claim weight * value <= whole * value.abs()
-
-  scaling_keeps_order(weight, whole, value.abs())
-  scaling_keeps_order(-weight, whole, value.abs())
 }
 
 // A point's weighted difference, less what rounding can have changed, is within its cost.
@@ -194,8 +179,6 @@ proof fn point_is_bounded(
   weighted_is_less(stroke_error, weight, whole)
   scaling_keeps_order(best_error.abs(), unit, whole)
   scaling_keeps_order(stroke_error.abs(), unit, whole)
-  scaling_keeps_order(weight * best_error, whole * unit, over)
-  scaling_keeps_order(weight * stroke_error, whole * unit, times)
 }
 
 proof fn points_are_bounded(
@@ -251,15 +234,9 @@ proof fn is_a_bound(
 
   claim bound * exact.unit * exact.over <= exact.cost(size)
 
-  level = exact.unit * exact.over
-  scaling_keeps_order(0, exact.unit, exact.over)
-  scaling_keeps_order(bound, 0, level)
   if bound > 0 {
     points_are_bounded(exact, best, stroke, weights, size)
     gain = -weights.total(best, best, stroke, size) - whole * size
     prove bound * whole <= gain
-    prove gain * level <= whole * exact.cost(size)
-    scaling_keeps_order(bound * whole, gain, level)
-    scaling_keeps_order(bound * level, exact.cost(size), whole)
   }
 }

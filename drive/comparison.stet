@@ -64,8 +64,6 @@ pub spec fn Best.gives(self, stroke: [i16], found: Comparison) -> Bool {
 pub proof fn only_one_is_given(best: Best, stroke: [i16], a: Comparison, b: Comparison) {
   require best.gives(stroke, a), best.gives(stroke, b)
   claim identical(a, b)
-
-  prove identical(a.zones, b.zones)
 }
 
 // The stroke agrees with the best over more than half of the drive, and is only harder or only

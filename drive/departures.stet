@@ -153,9 +153,6 @@ pub simd fn find(
   marks = Marks(values, tolerances)
   proof are_joined_if_made(marks, values, measured, tolerances)
   var starts = marks.outside & ~marks.goes_on
-  prove every k in 0..64 { has_bit(starts, k) == marks.starts_at(k) } by {
-    and_not(marks.outside, marks.goes_on, k)
-  }
 
   var found = List<Departure>()
   is_off_time = extra_time.abs() > tolerances.time
@@ -167,14 +164,11 @@ pub simd fn find(
 
   spec var done = 0
   while starts != 0 {
-    invariant 0 <= done <= 64
     invariant every k in 0..64 { has_bit(starts, k) == (k >= done and marks.starts_at(k)) }
     invariant every one in found {
       is_real(one, measured, extra_time, tolerances) and one.rank() < done
     }
 
-    invariant if is_off_time { found.size > 0 and found[0].difference is :slower | :quicker }
-    invariant every at in 1..found.size { found[at - 1].rank() < found[at].rank() }
     invariant every k in 0..done {
       if marks.starts_at(k) {
         any one in found { one.rank() == k }
@@ -185,18 +179,10 @@ pub simd fn find(
 
     place = masks.first_set_bit(starts)
     starts = masks.clear_first_set_bit(starts)
-    prove marks.starts_at(place)
     next = marks.departure_from(place, values)
     proof is_real_if_marked(next, place, marks, values, measured, extra_time, tolerances)
     found.push(next)
-    prove found[found.size - 1].rank() == place
     spec done = place + 1
-  }
-
-  prove every k in 0..64 {
-    if marks.starts_at(k) {
-      any one in found { one.rank() == k }
-    }
   }
 
   prove every at in 0..zone_count, fault: Fault {

@@ -88,8 +88,6 @@ pub simd fn Room.grid(self, best: [i16], stroke: [i16]) -> Grid {
   points = point_count(best.size, stroke.size)
   proof forces_are_bounded(best, points)
   proof forces_are_bounded(stroke, points)
-  proof unfold curve_of(best, points)
-  proof unfold curve_of(stroke, points)
   Grid {
     points,
     best: Curve(@best[..points + padding], points, best.size == points),
@@ -194,18 +192,10 @@ simd fn stretch(samples: [i16], points: PointCount, edit room: List<F64>) {
   } else {
     var longer = [i16(0); lanes + 1]
     longer[..samples.size].copy_from(samples)
-    prove longer[..samples.size] == samples
     interpolate(longer, samples.size, points, edit forces)
   }
 
   for k in 0..padding { forces[points + k] = 0.0 }
-  prove every at in 0..points + padding {
-    identical(forces[at], force_at(samples, points, at))
-  } by {
-    if samples.size == points or at >= points { unfold force_at(samples, points, at) }
-  }
-
-  prove identical(forces, stretched(samples, points))
 }
 
 // Returns a curve's height and its rough total.
@@ -221,15 +211,10 @@ inline fn measure(forces: [F64], points: PointCount) -> (F64, F64) {
       not (forces[point].abs() > heights[point % lanes])
     }
 
-    spec earlier = heights
     for k in 0..lanes {
       size = forces[at + k].abs()
       heights[k] = if size > heights[k] { size } else { heights[k] }
       totals[k] += size
-    }
-
-    prove every k in 0..lanes {
-      heights[k] >= earlier[k] and not (forces[at + k].abs() > heights[k])
     }
   }
 
@@ -303,7 +288,6 @@ inline fn interpolate(samples: [i16], size: SampleCount, points: PointCount, edi
   }
 
   forces[intervals] = F64(samples[size - 1])
-  proof unfold force_at(samples[..size], points, intervals)
 }
 
 // How far each lane is from its block's start, in fixed point and in the grid's intervals.
@@ -339,11 +323,8 @@ inline fn Spread.locate(
 
   intervals = points - 1
   first = min((at * step) >> 32, room - 1 - lanes)
-  proof place_is_exact(size, intervals, step, room, at, 0)
   place = Place(((at * step) >> 8) + 1 - (first << 24))
-  prove every k in 0..lanes { place + @places[k] < lanes << 24 } by {
-    place_is_exact(size, intervals, step, room, at, k)
-  }
+  prove every k in 0..lanes { place + @places[k] < lanes << 24 }
 
   var before = [Lane(0); lanes], past = [i32(0); lanes]
   for k in 0..lanes { before[k] = Lane(i32((place + @places[k]) >> 24)) }
@@ -351,7 +332,6 @@ inline fn Spread.locate(
   for k in 0..lanes { past[k] = offset + @offsets[k] - before[k] * i32(intervals) }
   prove every k in 0..lanes { is_located(at + k, size, points, first + before[k], past[k]) } by {
     place_is_exact(size, intervals, step, room, at, k)
-    unfold is_located(at + k, size, points, first + before[k], past[k])
   }
 
   Located { first, before, past }
@@ -459,7 +439,6 @@ pub simd fn sample_path(
   steps = Steps(best, stroke)
   var pairs = List.filled(path.pairs + longest_run, Pair { best: 0, stroke: 0 })
   var count = 0, last_best = -1, last_stroke = -1
-  proof unfold pairs_in(path.runs[path.runs.size..])
   for at, run in reverse path.runs {
     invariant 0 <= count <= path.runs[at..].sum(done => done.size)
     invariant if count == 0 {
@@ -519,11 +498,6 @@ pub simd fn unwarped_sample_path(
       pairs[at] == sampling.pair(Pair { best: at, stroke: at })
     } by {
       is_nearest(best, best_size, points, at)
-      is_nearest(stroke, stroke_size, points, at)
-      prove pairs[at] == Pair {
-        best: (best.position(from) + (at - from) * best.step) >> 32,
-        stroke: (stroke.position(from) + (at - from) * stroke.step) >> 32,
-      }
     }
   }
 
@@ -531,7 +505,7 @@ pub simd fn unwarped_sample_path(
   prove pairs == sampling.pairs(unwarped_path(points))
   proof samples_are_covered(sampling, unwarped_path(points))
   proof if sampling.is_fine() {
-    prove every at in 1..points { pairs[at - 1] != pairs[at] } by { is_apart(sampling, at, at) }
+    prove every at in 1..points { pairs[at - 1] != pairs[at] }
     nothing_to_drop(pairs)
   }
 

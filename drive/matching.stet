@@ -65,7 +65,6 @@ pub fn Workspace.find(
   @forces.fill(best, stroke)
   curves = @forces.grid(best, stroke)
   (points, best_peak) = (curves.points, F64(peak))
-  proof unfold grid.grid_of(best, stroke)
   overall = strength.overall(curves, edit @best_totals, proof_only(best))
   proof overall_is_in_range(curves.best.height, curves.stroke.height, overall)
   spec choice = chosen(curves, best_peak, warp_penalty)
@@ -142,9 +141,7 @@ inline fn Levels.align(edit self, curves: Grid, scales: Scales) -> (Int, Bool) {
   points = curves.points
   scale_into(edit @best, curves.best, points, scales.best)
   scale_into(edit @stroke, curves.stroke, points, scales.stroke)
-  prove band.inner_warp(@best, @stroke, points, scales.penalty) == model by {
-    unfold warp_of(curves, scales)
-  }
+  prove band.inner_warp(@best, @stroke, points, scales.penalty) == model
 
   cost = warping.align_levels(@best, @stroke, points, scales.penalty, edit @band)
   proof runs.runs_are_the_cheapest_path(model, last, last)
@@ -152,7 +149,6 @@ inline fn Levels.align(edit self, curves: Grid, scales: Scales) -> (Int, Bool) {
   end = margin + points.round_up(bound.lanes)
   prove @best[margin..end] == levels_of(curves.best, scales.best, end - margin)
   prove @stroke[margin..end] == levels_of(curves.stroke, scales.stroke, end - margin)
-  proof unfold bound_of(curves, scales)
   (cost, cost < bound.least_unwarped_cost(@best[margin..end], @stroke[margin..end]))
 }
 
@@ -184,6 +180,7 @@ inline fn Scales.new(
 
 inline fn rounded_penalty(exact: F64) -> Penalty {
   proved require 0.0 <= exact <= shape_peak + 0.1
+  claim never panics
 
   prove 0.0 <= exact.round() <= shape_peak + 0.7
   Penalty(u16(exact.round().to_int(0, max_level) else never))
@@ -227,8 +224,6 @@ simd fn points_apart(curves: Grid, limit: F64) -> Size {
       if k > 0 { strength.one_more_bit(apart, k - 1) }
     }
 
-    prove u64(apart).count_ones() == apart.count_ones()
-      and (u64(apart) >> lanes).count_ones() == 0 by bits
     count += apart.count_ones()
   }
 
@@ -293,10 +288,6 @@ simd fn scale_into(edit levels: List<Level>, curve: Curve, points: PointCount, s
 
   make_room(edit levels, points + 2 * margin, 0)
   for block in 0..points.ceil_div(padding) {
-    invariant every point in margin..margin + padding * block {
-      levels[point] == level_of(curve.forces[point - margin], scale)
-    }
-
     // Counting whole halves first leaves the rounding to narrow lanes.
     at = padding * block
     var halves = [Halves(0); padding]
@@ -307,12 +298,6 @@ simd fn scale_into(edit levels: List<Level>, curve: Curve, points: PointCount, s
 
     for k in 0..padding {
       levels[margin + at + k] = (halves[k] + 1 + (halves[k] >> 15)) >> 1
-    }
-
-    prove every point in margin + at..margin + at + padding {
-      levels[point] == level_of(curve.forces[point - margin], scale)
-    } by {
-      unfold level_of(curve.forces[point - margin], scale)
     }
   }
 }

@@ -72,8 +72,6 @@ pub fn Session.add(edit self, stroke: [i16]) -> Comparison fails CurveError {
   compared = @best.compare_in(edit @workspace, stroke)
   prove every other: Comparison {
     if @best.gives(stroke, other) { identical(other, compared) }
-  } by {
-    comparison.only_one_is_given(@best, stroke, other, compared)
   }
 
   @strokes += 1

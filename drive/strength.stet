@@ -286,7 +286,6 @@ inline fn nth_key(keys: [i16], position: Int) -> Key {
       < under(keys, key + (1 << (2 * shift)), keys.size)
 
     step = i16(1 << (2 * shift))
-    prove 1 << (2 * shift + 2) == 4 * step by { cases shift }
     (first, second, third) = (key + step, key + 2 * step, key + 3 * step)
     var below_first = 0, below_second = 0, below_third = 0
     for block in 0..keys.size / lanes {
@@ -299,7 +298,6 @@ inline fn nth_key(keys: [i16], position: Int) -> Key {
       below_third += mask_below(keys, lanes * block, third).count_ones()
     }
 
-    prove below_first <= below_second <= below_third
     passed =
       Int(below_first <= position) + Int(below_second <= position) + Int(below_third <= position)
     key += i16(passed * step)

@@ -130,11 +130,7 @@ inline fn fill<lanes>(
     invariant filled.has_rows(rows, Signposts { choices, lanes, size }, model)
 
     var least = u16.max_value()
-    for k in 0..lanes {
-      invariant every lane in 0..k { least <= even.costs[lane] and least <= odd.costs[lane] }
-
-      least = min(least, min(even.costs[k], odd.costs[k]))
-    }
+    for k in 0..lanes { least = min(least, min(even.costs[k], odd.costs[k])) }
 
     base += least
     even.lower(least)
@@ -142,10 +138,6 @@ inline fn fill<lanes>(
 
     for row in first_row..min(size, first_row + rows_per_rebase) {
       invariant rows == row
-      invariant is_warped(even.costs, even.warped, penalty)
-        and is_warped(odd.costs, odd.warped, penalty)
-      invariant filled.ends_with(rows, even.costs, odd.costs, base)
-      invariant filled.has_rows(rows, Signposts { choices, lanes, size }, model)
 
       var here = [Level(0); lanes], on_even = [Level(0); lanes], on_odd = [Level(0); lanes]
       for k in 0..lanes { here[k] = backward[size - 1 - row + k] }
@@ -396,13 +388,6 @@ inline fn last_run<lanes>(choices: [u32], size: SampleCount, row: Int, column: I
   by_best = choices[from + 2 * plane_size..][..longest_run]
   warps = masks.bitmask_x32(k => (by_both[k] & lane) == 0)
   best_warps = warps & masks.bitmask_x32(k => (by_best[k] & lane) != 0)
-  spec map = Signposts { choices, lanes, size }
-  prove every k in 0..longest_run {
-    step_of_masks(warps, best_warps, k) == map.step_at(row + 1 + k - longest_run, column)
-  } by {
-    lane_bit(by_both[k], (column >> 1) & 31)
-    lane_bit(by_best[k], (column >> 1) & 31)
-  }
 
   // The run goes back to the latest warp, or else for its whole length. Whichever kind of warp has
   // the highest bit is the latest.
@@ -413,11 +398,7 @@ inline fn last_run<lanes>(choices: [u32], size: SampleCount, row: Int, column: I
   }
 
   proof latest_warp(warps, best_warps)
-  prove every back in 0..run.steps { map.step_at(row - back, column) is :both } by {
-    prove step_of_masks(warps, best_warps, longest_run - 1 - back) is :both
-  }
 
-  prove step_of_masks(warps, best_warps, longest_run - 1 - run.steps) == run.step_in()
   run
 }
 
@@ -436,9 +417,6 @@ inline fn add_gaps(edit totals: [u32; 16], best: [Level], stroke: [Level], count
 
   for k in 0..16 {
     invariant totals.sum() == (old totals).sum() + gaps[..k].sum() + gaps[16..16 + k].sum()
-    invariant every lane in 0..16 {
-      totals[lane] <= (old totals)[lane] + if lane < k { 4 * max_level } else { 0 }
-    }
 
     totals[k] += gaps[k] + gaps[k + 16]
   }

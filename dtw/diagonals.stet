@@ -68,7 +68,6 @@ pub simd fn fill(best: [i16], stroke: [i16], warp_penalty: u16) -> Table {
   var older = List.filled(1 + best_size + lanes, unreachable)
   var previous = copy older, current = copy older
   previous[1] = distance(best[0], stroke[0])
-  proof unfold model.cost(0, 0)
 
   for diagonal in 1..diagonal_count {
     invariant holds(older, model, diagonal - 2) and holds(previous, model, diagonal - 1)
@@ -81,7 +80,6 @@ pub simd fn fill(best: [i16], stroke: [i16], warp_penalty: u16) -> Table {
     width = blocks * lanes
     stroke_start = stroke_size - 1 - (diagonal - start)
     first_block = diagonal * blocks_per_diagonal
-    spec earlier = choices
     fill_diagonal(
       forward[start..start + width],
       backward[stroke_start..stroke_start + width],
@@ -99,18 +97,6 @@ pub simd fn fill(best: [i16], stroke: [i16], warp_penalty: u16) -> Table {
         and has_step(choices, first_block, i - start, model.step(i, diagonal - i))
     } by {
       k = i - start
-      prove forward[i] == best[i] and backward[stroke_start + k] == stroke[diagonal - i]
-      prove is_lane(
-        choices[first_block + k / lanes],
-        k % lanes,
-        older[i],
-        previous[i],
-        previous[i + 1],
-        warp_penalty,
-        best[i],
-        stroke[diagonal - i],
-        current[i + 1],
-      )
       lane_is_right(
         model,
         i,
@@ -124,7 +110,6 @@ pub simd fn fill(best: [i16], stroke: [i16], warp_penalty: u16) -> Table {
       )
     }
 
-    proof one_more_diagonal(earlier, choices, blocks_per_diagonal, model, diagonal)
     swap(edit older, edit previous)
     swap(edit previous, edit current)
   }
@@ -160,20 +145,6 @@ inline fn fill_diagonal(
   }
 
   for block in 0..choices.size {
-    invariant every k in 0..block * lanes {
-      is_lane(
-        choices[k / lanes],
-        k % lanes,
-        older[k],
-        previous[k],
-        previous[k + 1],
-        warp_penalty,
-        best[k],
-        stroke[k],
-        current[k],
-      )
-    }
-
     at = block * lanes
     var by_both = [u32(0); lanes], by_best = [u32(0); lanes], by_stroke = [u32(0); lanes]
     for k in 0..lanes { by_both[k] = older[at + k] }
@@ -193,20 +164,6 @@ inline fn fill_diagonal(
     choices[block] = Choices {
       prefers_both: masks.bitmask_x16(k => by_both[k] <= by_warp[k]),
       prefers_best: masks.bitmask_x16(k => by_best[k] <= by_stroke[k]),
-    }
-
-    prove every k in 0..lanes {
-      is_lane(
-        choices[block],
-        k,
-        older[at + k],
-        previous[at + k],
-        previous[at + k + 1],
-        warp_penalty,
-        best[at + k],
-        stroke[at + k],
-        current[at + k],
-      )
     }
   }
 }

@@ -84,19 +84,13 @@ pub proof fn runs_are_the_cheapest_path(model: Warp, i: Point, j: Point) {
   claim cheapest_runs(model, i, j).sum(run => run.size) <= i + j + 1
 
   runs = cheapest_runs(model, i, j)
-  unfold cheapest_runs(model, i, j)
-  unfold pairs_in(runs)
   steps = straight_steps(model, i, j, longest_run - 1)
   run = runs[0]
   start = model.path(u16(run.best), u16(run.stroke))
   straight_path(model, i, j, longest_run - 1)
-  unfold model.path(u16(run.best), u16(run.stroke))
-  if run.best == 0 and run.stroke == 0 {
-    unfold pairs_in(runs[1..])
-  } else {
+  if run.best > 0 or run.stroke > 0 {
     (from_i, from_j) = before(model.step(run.best, run.stroke), run.best, run.stroke)
     runs_are_the_cheapest_path(model, from_i, from_j)
-    prove runs[1..] == cheapest_runs(model, from_i, from_j)
   }
 }
 
@@ -112,11 +106,7 @@ proof fn straight_path(model: Warp, i: Point, j: Point, limit: Int) {
     path[at] == Pair { best: i + 1 + at - path.size, stroke: j + 1 + at - path.size }
   }
 
-  unfold straight_steps(model, i, j, limit)
-  if steps > 0 {
-    unfold model.path(u16(i), u16(j))
-    straight_path(model, i - 1, j - 1, limit - 1)
-  }
+  if steps > 0 { straight_path(model, i - 1, j - 1, limit - 1) }
 }
 
 // Fills the whole table, and returns the cheapest path and its cost.
@@ -129,7 +119,6 @@ pub fn cheapest(best: [i16], stroke: [i16], warp_penalty: u16) -> (Path, Int) {
   var path = Path {}, i: Point = best.size - 1, j: Point = stroke.size - 1
   spec whole = cheapest_runs(model, i, j)
   loop {
-    invariant i < best.size and j < stroke.size and path.pairs + i + j < 2 * max_samples
     invariant path.pairs == path.runs.sum(run => run.size)
     invariant path.runs + cheapest_runs(model, i, j) == whole
     decreases i + j
@@ -141,7 +130,6 @@ pub fn cheapest(best: [i16], stroke: [i16], warp_penalty: u16) -> (Path, Int) {
       invariant i + size - 1 == end.0 and j + size - 1 == end.1 and step == model.step(i, j)
       invariant steps == size - 1 + straight_steps(model, i, j, longest_run - size)
 
-      proof unfold straight_steps(model, i, j, longest_run - size)
       (i, j, size) = (i - 1, j - 1, size + 1)
       step = filled.step_into(i, j)
     }

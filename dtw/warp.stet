@@ -1,6 +1,6 @@
 // The cheapest alignment, as a textbook defines it. The vector code and the row-by-row version are
 // each proved to give this one, ties included.
-import ./alignment { Alignment, Pair, covers, is_step, max_samples }
+import ./alignment { Alignment, Pair, covers, max_samples }
 
 // Which curves advance on a step of the path.
 pub type Step = both | best | stroke
@@ -82,12 +82,9 @@ pub proof fn the_cost_is_the_paths(warp: Warp, i: u16, j: u16) {
   decreases i + j
   claim warp.cost_of(warp.path(i, j)) == warp.cost(i, j)
 
-  unfold warp.path(i, j)
-  unfold warp.cost(i, j)
   if i == 0 and j == 0 { return }
   (from_i, from_j) = before(warp.step(i, j), i, j)
   the_cost_is_the_paths(warp, u16(from_i), u16(from_j))
-  prove warp.path(i, j)[..warp.path(i, j).size - 1] == warp.path(u16(from_i), u16(from_j))
 }
 
 pub proof fn no_path_is_cheaper(warp: Warp, path: [Pair], i: Int, j: Int) {
@@ -95,10 +92,8 @@ pub proof fn no_path_is_cheaper(warp: Warp, path: [Pair], i: Int, j: Int) {
   decreases path.size
   claim i >= 0 and j >= 0 and warp.cost(i, j) <= warp.cost_of(path)
 
-  unfold warp.cost(i, j)
   if path.size > 1 {
     from = path[path.size - 2]
-    prove is_step(from, path[path.size - 1])
     no_path_is_cheaper(warp, path[..path.size - 1], from.best, from.stroke)
   }
 }

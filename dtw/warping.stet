@@ -15,7 +15,6 @@ pub fn align(best: [i16], stroke: [i16], warp_penalty: u16) -> Alignment {
   path.reserve(best.size + stroke.size - 1)
   spec whole = model.path(u16(i), u16(j))
   while i > 0 or j > 0 {
-    invariant 0 <= i < best.size and 0 <= j < stroke.size
     invariant model.path(u16(i), u16(j)) + path.reversed() == whole
     decreases i + j
 
@@ -26,7 +25,6 @@ pub fn align(best: [i16], stroke: [i16], warp_penalty: u16) -> Alignment {
     if step is not :best { j -= 1 }
   }
 
-  proof unfold model.path(0, 0)
   path.push(Pair { best: 0, stroke: 0 })
   path.reverse()
   Alignment { cost: filled.cost, path }

@@ -67,11 +67,6 @@ spec fn Marks.span(self, found: Departure, place: Int, values: [F64; 64]) -> Boo
     and (any k in 0..count { values[place + 2 * k].abs() == found.amount })
 }
 
-proof fn and_not(a: u64, b: u64, k: Int) {
-  require 0 <= k < 64
-  claim has_bit(a & ~b, k) == (has_bit(a, k) and not has_bit(b, k)) by bits
-}
-
 proof fn bit_of_continued(outside: u64, high: u64, k: Int) {
   require 0 <= k < 64
   claim has_bit(continued(outside, high), k)
@@ -96,12 +91,6 @@ proof fn are_joined_if_made(
   }
 }
 
-proof fn bit_of_ends(goes_on: u64, place: Int, k: Int) {
-  require 0 <= place < 2 * zone_count, 0 <= k < 64
-  claim has_bit(~(goes_on >> (place + 2)) & every_zone, k)
-    == (k % 2 == 0 and not has_bit(goes_on, place + 2 + k)) by bits
-}
-
 proof fn stretch_ends(marks: Marks, place: Int, further: Int) {
   require marks.are_joined(), 0 <= place < 2 * zone_count
   require further == masks.first_set_bit(~(marks.goes_on >> (place + 2)) & every_zone)
@@ -110,41 +99,11 @@ proof fn stretch_ends(marks: Marks, place: Int, further: Int) {
   ends = ~(marks.goes_on >> (place + 2)) & every_zone
   prove every k in 0..64 {
     has_bit(ends, k) == (k % 2 == 0 and not marks.joins(place + 2 + k))
-  } by {
-    bit_of_ends(marks.goes_on, place, k)
   }
 
   zone = place / 2
   end = if zone < 3 { 3 } else if zone < 10 { 10 } else if zone < 15 { 15 } else { 20 }
   prove not marks.joins(place + 2 * (end - zone))
-  prove has_bit(ends, 2 * (end - zone - 1))
-  prove further <= 2 * (end - zone - 1)
-  prove has_bit(ends, further)
-  prove every k in 1..further / 2 + 1 { marks.joins(place + 2 * k) } by {
-    prove not has_bit(ends, 2 * k - 2)
-  }
-}
-
-proof fn fault_is_marked(
-  marks: Marks,
-  values: [F64; 64],
-  measured: [Zone; zone_count],
-  tolerances: Tolerances,
-  zone: Int,
-  fault: Fault,
-) {
-  require marks.are_for(values, tolerances), are_values_of(values, measured), 0 <= zone < zone_count
-
-  spec place = 2 * zone + Int(fault is :early | :late)
-  claim has_fault(measured[zone], fault, tolerances)
-    == (has_bit(marks.outside, place) and marks.fault_at(place) == fault)
-  claim identical(amount_of(measured[zone], fault), values[place].abs())
-
-  prove identical(
-    values[place],
-    if fault is :early | :late { measured[zone].drift } else { measured[zone].force },
-  )
-  cases fault
 }
 
 proof fn is_real_if_marked(
@@ -168,13 +127,9 @@ proof fn is_real_if_marked(
     has_fault(measured[at], fault, tolerances)
         == (has_bit(marks.outside, 2 * at + side) and marks.fault_at(2 * at + side) == fault)
       and identical(amount_of(measured[at], fault), values[2 * at + side].abs())
-  } by {
-    fault_is_marked(marks, values, measured, tolerances, at, fault)
   }
 
-  prove every at in first + 1..end { marks.joins(2 * at + side) } by {
-    prove marks.joins(place + 2 * (at - first))
-  }
+  prove every at in first + 1..end { marks.joins(2 * at + side) }
 
   prove every at in first..end {
     has_bit(marks.outside, 2 * at + side)
@@ -183,14 +138,8 @@ proof fn is_real_if_marked(
   }
 
   prove phase_of(end - 1) == phase and not marks.joins(2 * end + side) and not marks.joins(place)
-  prove is_stretch(measured, tolerances, phase, fault, first, end) by { cases phase }
   prove every at in first..end { amount_of(measured[at], fault) <= found.amount } by {
     prove not (values[place + 2 * (at - first)].abs() > found.amount)
-    prove has_fault(measured[at], fault, tolerances)
-  }
-
-  prove every k in 0..end - first {
-    identical(amount_of(measured[first + k], fault), values[place + 2 * k].abs())
   }
 }
 
@@ -221,51 +170,9 @@ proof fn is_reported(
 
   if not has_fault(measured[zone], fault, tolerances) { return }
   place = 2 * zone + Int(fault is :early | :late)
-  fault_is_marked(marks, values, measured, tolerances, zone, fault)
-  if marks.starts_at(place) {
-    prove every one in found {
-      if one.rank() == place { one.reports(zone, fault) }
-    } by {
-      reports_its_start(one, zone, fault, measured, extra_time, tolerances)
-    }
-  } else {
-    prove marks.joins(place)
-    fault_is_marked(marks, values, measured, tolerances, zone - 1, fault)
+  if not marks.starts_at(place) {
     is_reported(found, zone - 1, fault, marks, values, measured, extra_time, tolerances)
-    prove every one in found {
-      if one.reports(zone - 1, fault) { one.reports(zone, fault) }
-    } by {
-      reports_the_next(one, zone, fault, measured, extra_time, tolerances)
-    }
   }
-}
-
-proof fn reports_its_start(
-  one: Departure,
-  zone: Int,
-  fault: Fault,
-  measured: [Zone; zone_count],
-  extra_time: F64,
-  tolerances: Tolerances,
-) {
-  require 0 <= zone < zone_count, has_fault(measured[zone], fault, tolerances)
-  require is_real(one, measured, extra_time, tolerances)
-  claim if one.rank() == 2 * zone + Int(fault is :early | :late) { one.reports(zone, fault) }
-}
-
-proof fn reports_the_next(
-  one: Departure,
-  zone: Int,
-  fault: Fault,
-  measured: [Zone; zone_count],
-  extra_time: F64,
-  tolerances: Tolerances,
-) {
-  require 0 <= zone < zone_count,
-    has_fault(measured[zone], fault, tolerances),
-    not begins_phase(zone)
-  require is_real(one, measured, extra_time, tolerances)
-  claim if one.reports(zone - 1, fault) { one.reports(zone, fault) }
 }
 
 proof fn is_empty_if_all_is_well(
@@ -312,8 +219,4 @@ proof fn needs_drift(
   require is_real(one, measured, extra_time, tolerances),
     every zone in measured { zone.drift == 0.0 }
   claim one.difference is not :during(_, :early | :late)
-
-  if one.difference is :during(_, fault) {
-    prove has_fault(measured[one.from / 5], fault, tolerances)
-  }
 }

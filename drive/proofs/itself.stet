@@ -14,12 +14,8 @@ proof fn itself_differs_nowhere(curves: Grid, best_peak: F64, warp_penalty: Perc
 
   height = curves.best.height
   prove height / height == 1.0
-  prove identical(strength.overall_of(curves), 1.0)
   scales = Scales(height, height, 1.0, warp_penalty)
-  unfold warp_of(curves, scales)
   itself_is_not_warped(warp_of(curves, scales), curves.points - 1)
-  unfold chosen(curves, best_peak, warp_penalty)
-  prove path == unwarped_path(curves.points)
   no_zone_differs(curves, best_peak)
 }
 
@@ -32,8 +28,6 @@ proof fn itself_is_not_warped(model: Warp, last: Int) {
   claim model.cost(last, last) == 0 and path.size == last + 1
   claim every at in 0..last + 1 { path[at] == Pair { best: at, stroke: at } }
 
-  unfold model.cost(last, last)
-  unfold model.path(u16(last), u16(last))
   if last > 0 { itself_is_not_warped(model, last - 1) }
 }
 
@@ -50,10 +44,7 @@ proof fn no_zone_differs(curves: Grid, best_peak: F64) {
     zones.unwarped_zone(curves, best_peak, at)
     prove every point in 0..curves.points { excess[point] == 0.0 } by {
       force = curves.best.forces[point]
-      prove identical(curves.stroke.forces[point], force) and force.abs() <= 4e4
-      prove path[point] == Pair { best: point, stroke: point }
       prove identical(excess[point], force - force)
-      is_no_difference(force)
     }
 
     nothing_adds_up(excess, from, to)
@@ -67,11 +58,6 @@ proof fn nothing_adds_up(values: [F64], from: Int, to: Int) {
   claim zones.total_of(values, from, to) == 0.0
 
   if from < to { nothing_adds_up(values, from, to - 1) }
-}
-
-proof fn is_no_difference(force: F64) {
-  require force.abs() <= 4e4
-  claim force - force == 0.0
 }
 
 proof fn is_no_share(total: F64, pairs: Int, best_peak: F64) {

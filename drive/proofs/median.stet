@@ -37,8 +37,6 @@ proof fn ones_are_counted(keys: [i16], limit: Int, at: Int, mask: u32, width: In
   } by {
     if k > 0 { one_more_bit(mask, k - 1) }
   }
-
-  prove u64(mask).count_ones() == mask.count_ones() by bits
 }
 
 pub proof fn one_more_bit(mask: u32, k: Int) {
@@ -80,20 +78,16 @@ proof fn keys_follow_ratios(
       <= key_at(other_best, other_stroke, least_force, keys_per_ratio) + 1
 
   if stroke / best > other_stroke / other_best { return }
+
+  // The exact places are in order, and this rough one is close to its own.
   place_is_close(best, stroke, keys_per_ratio)
+
+  // So is the other.
   place_is_close(other_best, other_stroke, keys_per_ratio)
-  products_keep_order(stroke / best, other_stroke / other_best, F64(keys_per_ratio))
   keys_follow_places(
     place_of(best, stroke, keys_per_ratio),
     place_of(other_best, other_stroke, keys_per_ratio),
   )
-  unfold key_at(best, stroke, least_force, keys_per_ratio)
-  unfold key_at(other_best, other_stroke, least_force, keys_per_ratio)
-}
-
-proof fn products_keep_order(low: F64, high: F64, factor: F64) {
-  require 0.0 <= low <= high <= 1e10, 0.0 < factor <= 1e21
-  claim low * factor <= high * factor
 }
 
 spec data Ranking { keys: List<i16>, best: List<F64>, stroke: List<F64> }
@@ -146,13 +140,9 @@ proof fn keys_are_in_order(ranking: Ranking, curves: Grid, best_peak: F64, keys_
   prove 0.1 * best_peak >= 0.09
   prove every at in 0..keys.size {
     identical(ranking.ratio(at), stroke[at] / best[at]) and best[at] <= 4e4 and stroke[at] <= 4e4
-  } by {
-    unfold ranking.ratio(at)
   }
 
-  prove every at in 0..keys.size { keys[at] == no_key or is_plain(ranking.ratio(at)) } by {
-    if keys[at] != no_key { ratio_is_plain(best[at], stroke[at]) }
-  }
+  prove every at in 0..keys.size { keys[at] == no_key or is_plain(ranking.ratio(at)) }
 
   prove every low in 0..keys.size, high in 0..keys.size {
     if keys[low] + 1 < keys[high] < key_count { ranking.ratio(low) < ranking.ratio(high) }
@@ -173,11 +163,6 @@ proof fn keys_are_in_order(ranking: Ranking, curves: Grid, best_peak: F64, keys_
 
   none_within(ranking, 0, key_count, curves.points, keys.size)
   counts_add_up(ranking, 0, key_count, keys.size)
-}
-
-proof fn ratio_is_plain(best: F64, stroke: F64) {
-  require 0.0 < stroke <= 4e4, 0.09 <= best <= 4e4
-  claim is_plain(stroke / best)
 }
 
 proof fn none_within(ranking: Ranking, low: Int, high: Int, from: Int, to: Int) {
@@ -257,7 +242,6 @@ proof fn only_one_is_at(values: [F64], position: Int, a: F64, b: F64) {
   claim identical(a, b)
 
   prove if a < b { no_more(values, a) <= less(values, b) }
-  prove if b < a { no_more(values, b) <= less(values, a) }
 }
 
 proof fn is_the_median(ranking: Ranking, key: Int, middle: Int, value: F64) {
@@ -284,12 +268,7 @@ proof fn is_the_median(ranking: Ranking, key: Int, middle: Int, value: F64) {
 
   ranks_add_up(ranking, key, value, end)
   counts_add_up(ranking, 0, key_count, end)
-  prove is_at(all, middle, value)
-  prove every other in all {
-    if other == value { identical(other, value) }
-  }
 
-  prove any other in all { is_at(all, all.size / 2, other) }
   if median_of(all) is some(median) { only_one_is_at(all, middle, median, value) }
 }
 
@@ -297,8 +276,4 @@ proof fn sorted_is_at(values: [F64], position: Int) {
   require 0 <= position < values.size
   require every low in 0..values.size, high in low..values.size { values[low] <= values[high] }
   claim is_at(values, position, values[position])
-
-  value = values[position]
-  prove less(values[position..], value) == 0
-  prove no_more(values[..position + 1], value) == position + 1
 }

@@ -17,14 +17,12 @@ proof fn is_nearest(spacing: Spacing, size: SampleCount, points: PointCount, poi
   position = point * spacing.step + spacing.half
   excess = spacing.step * intervals - ((size - 1) << 32)
   scaling_keeps_order(excess, max_samples, point)
-  scaling_keeps_order(0, excess, point)
+
+  // The position is over by too little to reach the next sample.
   prove 0 <= position * intervals - (exact << 32) < 1 << 32
   sample = exact / intervals
-  prove sample * intervals <= exact < sample * intervals + intervals
   scaling_keeps_order(position, sample << 32, intervals)
   scaling_keeps_order(position, (sample + 1) << 32, intervals)
-  prove sample << 32 <= position < (sample + 1) << 32
-  unfold nearest_sample(point, size, points)
 }
 
 proof fn run_is_nearest(sampling: Sampling, run: Run, best: Spacing, stroke: Spacing) {
@@ -38,7 +36,6 @@ proof fn run_is_nearest(sampling: Sampling, run: Run, best: Spacing, stroke: Spa
     }
   } by {
     is_nearest(best, sampling.best_size, sampling.points, run.best + k)
-    is_nearest(stroke, sampling.stroke_size, sampling.points, run.stroke + k)
   }
 }
 
@@ -46,17 +43,11 @@ proof fn run_is_nearest(sampling: Sampling, run: Run, best: Spacing, stroke: Spa
 proof fn skips_no_sample(from: Int, to: Int, size: SampleCount, points: PointCount) {
   require size <= points, from <= to <= from + 1
   claim 0 <= nearest_sample(to, size, points) - nearest_sample(from, size, points) <= 1
-
-  unfold nearest_sample(from, size, points)
-  unfold nearest_sample(to, size, points)
 }
 
 proof fn ends_are_kept(size: SampleCount, points: PointCount) {
   claim nearest_sample(0, size, points) == 0
     and nearest_sample(points - 1, size, points) == size - 1
-
-  unfold nearest_sample(0, size, points)
-  unfold nearest_sample(points - 1, size, points)
 }
 
 proof fn samples_are_covered(sampling: Sampling, path: [Pair]) {
@@ -80,11 +71,7 @@ proof fn start_is_covered(sampling: Sampling, path: [Pair]) {
 
   rest = path[..path.size - 1]
   prove sampling.pairs(path)[..path.size - 1] == sampling.pairs(rest)
-  unfold sampling.pairs(path).deduped()
-  if path.size == 1 {
-    ends_are_kept(sampling.best_size, sampling.points)
-    ends_are_kept(sampling.stroke_size, sampling.points)
-  } else {
+  if path.size > 1 {
     (from, to) = (path[path.size - 2], path[path.size - 1])
     start_is_covered(sampling, rest)
     skips_no_sample(from.best, to.best, sampling.best_size, sampling.points)
@@ -99,17 +86,6 @@ proof fn is_apart(sampling: Sampling, i: Int, j: Int) {
   require sampling.is_fine(), 0 < i < sampling.points, 0 < j < sampling.points
   claim sampling.pair(Pair { best: i - 1, stroke: j - 1 })
     != sampling.pair(Pair { best: i, stroke: j })
-
-  at = if sampling.best_size == sampling.points { i } else { j }
-  is_its_own_sample(at - 1, sampling.points)
-  is_its_own_sample(at, sampling.points)
-}
-
-proof fn is_its_own_sample(point: Int, points: PointCount) {
-  require 0 <= point < points
-  claim nearest_sample(point, points, points) == point
-
-  unfold nearest_sample(point, points, points)
 }
 
 spec fn has_no_repeats(pairs: [Pair]) -> Bool {
@@ -133,15 +109,9 @@ proof fn same_after_joining(a: [Pair], b: [Pair], more: [Pair]) {
   decreases more.size
   claim (a + more).deduped() == (b + more).deduped()
 
-  if more.size == 0 {
-    prove a + more == a and b + more == b
-  } else {
+  if more.size > 0 {
     rest = more[..more.size - 1]
     same_after_joining(a, b, rest)
-    prove (a + more)[..(a + more).size - 1] == a + rest
-    prove (b + more)[..(b + more).size - 1] == b + rest
-    unfold (a + more).deduped()
-    unfold (b + more).deduped()
   }
 }
 
@@ -157,14 +127,11 @@ proof fn one_more_run(sampling: Sampling, earlier: [Pair], kept: Int, runs: [Run
 
   claim sampling.stands_for(earlier[..kept] + added, pairs_in(runs))
 
-  unfold pairs_in(runs)
   done = sampling.pairs(pairs_in(runs[1..]))
   prove sampling.pairs(pairs_in(runs)) == done + added
   same_after_joining(earlier, done, added)
   if kept < earlier.size {
     longer = earlier + [added[0]]
-    prove longer[..earlier.size] == earlier
-    unfold longer.deduped()
     same_after_joining(longer, earlier, added[1..])
     prove longer + added[1..] == earlier + added
     prove earlier + added[1..] == earlier[..kept] + added

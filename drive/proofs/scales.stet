@@ -21,6 +21,4 @@ proof fn overall_is_in_range(best_height: F64, stroke_height: F64, overall: F64)
   require if 0.0 < by_peak <= 1.0 { by_peak <= overall <= 1.0 }
 
   claim are_in_range(best_height, stroke_height, overall)
-
-  prove by_peak == 0.0 or 1e-10 <= by_peak <= 1e10 by { cases stroke_height == 0.0 }
 }

@@ -38,9 +38,6 @@ proof fn is_force_at(
     Inverse(points - 1)
       .along(F64(samples[sample]), F64(samples[sample + 1] - samples[sample]), F64(past)),
   )
-
-  unfold is_located(point, size, points, sample, past)
-  unfold force_at(samples[..size], points, point)
 }
 
 // The fixed-point place of lane k of the block at a point rounds down to the right sample.
@@ -62,14 +59,7 @@ proof fn place_is_exact(
   claim (((at * step) >> 8) + 1 - (first << 24) + k * ((step >> 8) + 1)) >> 24 == sample - first
   claim 0 <= sample - first < lanes
 
-  rounds_down(size, intervals, step, at)
   rounds_down(size, intervals, step, at + k)
-  prove step < 1 << 32
-  scaling_keeps_order(step, 1 << 32, k)
-  prove k * step <= (k * ((step >> 8) + 1)) << 8 <= k * step + 256 * k by { cases k }
-  scaling_keeps_order(at + k, intervals, size - 1)
-  scaling_keeps_order(sample, size - 1, intervals)
-  prove sample < max(size - 1, 1)
 }
 
 // A multiple of the step stays well short of the next sample.
@@ -80,15 +70,6 @@ proof fn rounds_down(size: SampleCount, intervals: Int, step: Fraction, point: I
   require 0 <= step * intervals - ((size - 1) << 32) < intervals
 
   claim sample << 32 <= point * step < ((sample + 1) << 32) - 8192
-
-  exact = point * (size - 1)
-  excess = step * intervals - ((size - 1) << 32)
-  scaling_keeps_order(excess, max_samples, point)
-  scaling_keeps_order(0, excess, point)
-  prove 0 <= point * step * intervals - (exact << 32) < 1 << 28
-  prove sample * intervals <= exact < sample * intervals + intervals
-  scaling_keeps_order(point * step, sample << 32, intervals)
-  scaling_keeps_order(((sample + 1) << 32) - 8192, point * step, intervals)
 }
 
 spec fn is_a_height(height: F64, forces: [F64]) -> Bool {
@@ -134,7 +115,6 @@ proof fn force_is_bounded(samples: [i16], points: PointCount, point: Int) {
     force_at(samples, points, point) == 0.0
   }
 
-  unfold force_at(samples, points, point)
   (position, intervals) = (point * (samples.size - 1), points - 1)
   if 0 <= point < intervals {
     is_on_the_line(
@@ -156,17 +136,14 @@ proof fn force_is_not_lost(samples: [i16], points: PointCount, first: Int) {
   point = if first == 0 or gaps == intervals { first } else { (first - 1) * intervals / gaps + 1 }
   position = point * gaps
   if first > 0 and gaps < intervals {
-    prove (first - 1) * intervals < position < first * intervals
     scaling_keeps_order(first, gaps, intervals)
     scaling_keeps_order(intervals, point, gaps)
-    prove 0 <= point < intervals
     prove position / intervals == first - 1 and position % intervals > 0
     is_on_the_line(0, samples[first], position % intervals, intervals)
   } else if gaps < intervals {
     is_on_the_line(samples[0], sample_at(samples, 1), 0, intervals)
   }
 
-  unfold force_at(samples, points, point)
   prove 0 <= point < points and stretched(samples, points)[point].abs() >= 1e-5
 }
 

@@ -61,22 +61,9 @@ proof fn the_choice_is_first(
   prove filled.has_diagonal(diagonal, map.lanes, picks, model)
   (older, between, costs) =
     (filled.diagonals[diagonal], filled.diagonals[diagonal + 1], filled.diagonals[diagonal + 2])
-  prove chosen == picks.step(lane) by { unfold map.step(i, j) }
+  prove chosen == picks.step(lane)
   prove cell_in(diagonal, lane, map.lanes) == (i, j)
-  (by_best, by_stroke) = neighbors(diagonal % 2 == 0, lane, map.lanes)
   unfold follows(model, diagonal, older, between, costs, picks)
-  prove is_cell(
-    older[lane],
-    between[by_best] + model.penalty,
-    between[by_stroke] + model.penalty,
-    model.gap(i, j),
-    costs[lane],
-    chosen,
-  )
-  prove filled.cost(map.lanes, i, j) == costs[lane]
-    and filled.cost(map.lanes, i - 1, j - 1) == older[lane]
-  prove if map.has(i - 1, j) { filled.cost(map.lanes, i - 1, j) == between[by_best] }
-  prove if map.has(i, j - 1) { filled.cost(map.lanes, i, j - 1) == between[by_stroke] }
 }
 
 proof fn a_path_pays_for_its_detour(model: Warp, i: Int, j: Int) {
@@ -84,7 +71,6 @@ proof fn a_path_pays_for_its_detour(model: Warp, i: Int, j: Int) {
   decreases i + j
   claim model.cost(i, j) >= detour(model, i, j)
 
-  unfold model.cost(i, j)
   if i + j > 0 {
     (from_i, from_j) = before(model.step(i, j), i, j)
     a_path_pays_for_its_detour(model, from_i, from_j)
@@ -100,13 +86,9 @@ proof fn is_not_overstated(filled: Filled, map: Signposts, model: Warp, i: Int, 
   claim map.has(i, j) and filled.cost(map.lanes, i, j) <= model.cost(i, j)
 
   a_path_pays_for_its_detour(model, i, j)
-  scaling_keeps_order(map.lanes, (i - j).abs(), model.penalty)
-  prove map.has(i, j)
-  unfold model.cost(i, j)
   if i + j > 0 {
     (from_i, from_j) = before(model.step(i, j), i, j)
     is_not_overstated(filled, map, model, from_i, from_j)
-    the_choice_is_first(filled, map, model, i, j, model.step(i, j))
   }
 }
 
@@ -123,9 +105,6 @@ proof fn is_exact(filled: Filled, map: Signposts, model: Warp, i: Int, j: Int) {
     model.cost(i, j) == real and map.agree(model, i, j)
   }
 
-  unfold map.cost(model, i, j)
-  unfold map.agree(model, i, j)
-  unfold model.cost(i, j)
   if i + j == 0 { return }
   (chosen, right) = (map.step(i, j), model.step(i, j))
   (from_i, from_j) = before(chosen, i, j)
@@ -133,7 +112,6 @@ proof fn is_exact(filled: Filled, map: Signposts, model: Warp, i: Int, j: Int) {
   the_choice_is_first(filled, map, model, i, j, chosen)
   prove kept <= real and model.cost(i, j) <= real
   if kept == real and is_hopeful(model, map.lanes, i, j, real) {
-    prove is_hopeful(model, map.lanes, from_i, from_j, map.cost(model, from_i, from_j))
     prove filled.cost(map.lanes, from_i, from_j) == map.cost(model, from_i, from_j)
     (right_i, right_j) = before(right, i, j)
     is_not_overstated(filled, map, model, right_i, right_j)

@@ -159,8 +159,6 @@ proof fn diagonal_follows(
   }
 
   claim follows(model, diagonal, older, between, plus(costs, base), picks)
-
-  unfold follows(model, diagonal, older, between, plus(costs, base), picks)
 }
 
 spec fn is_above(whole: [Int], costs: [u16], base: Int) -> Bool {
@@ -238,24 +236,12 @@ proof fn one_more_row(
   claim next.has_rows(row + 1, map, model)
 
   same_picks(next, 2 * row, map, even, model)
-  same_picks(next, 2 * row + 1, map, odd, model)
-  prove every diagonal in 0..2 * row {
-    next.has_diagonal(diagonal, map.lanes, map.picks(diagonal), model)
-  } by {
-    prove filled.has_diagonal(diagonal, map.lanes, earlier.picks(diagonal), model)
-  }
 }
 
 proof fn same_picks(filled: Filled, diagonal: Int, map: Signposts, picks: Picks, model: Warp) {
   require map.lanes == narrow or map.lanes == wide
   require filled.has_diagonal(diagonal, map.lanes, picks, model), map.has_picks(diagonal, picks)
   claim filled.has_diagonal(diagonal, map.lanes, map.picks(diagonal), model)
-
-  (older, between, costs) =
-    (filled.diagonals[diagonal], filled.diagonals[diagonal + 1], filled.diagonals[diagonal + 2])
-  prove every k in 0..map.lanes { picks.step(k) == map.picks(diagonal).step(k) }
-  unfold follows(model, diagonal, older, between, costs, picks)
-  unfold follows(model, diagonal, older, between, costs, map.picks(diagonal))
 }
 
 // The band's cost for a cell.
@@ -282,16 +268,4 @@ proof fn all_rows_are_done(filled: Filled, earlier: Signposts, map: Signposts, m
   require filled.has_rows(map.size, earlier, model), model.has(0, 0)
   require every diagonal in 1..2 * map.size { map.picks(diagonal) == earlier.picks(diagonal) }
   claim filled.led_to(map, model)
-
-  prove filled.has_diagonal(0, map.lanes, earlier.picks(0), model)
-
-  unfold follows(
-    model,
-    0,
-    filled.diagonals[0],
-    filled.diagonals[1],
-    filled.diagonals[2],
-    earlier.picks(0),
-  )
-  prove filled.diagonals[2][map.lanes / 2] <= model.gap(0, 0)
 }

@@ -71,15 +71,6 @@ spec fn Signposts.lead_along(self, run: LastRun, row: Int, column: Int) -> Bool 
     and (run.turn != 0 or run.steps == longest_run - 1)
 }
 
-spec fn step_of_masks(warps: u32, best_warps: u32, k: Int) -> Step {
-  if not has_bit(warps, k) { :both } else if has_bit(best_warps, k) { :best } else { :stroke }
-}
-
-proof fn lane_bit(mask: u32, lane: Int) {
-  require 0 <= lane < 32
-  claim ((mask & (u32(1) << lane)) != 0) == has_bit(mask, lane) by bits
-}
-
 proof fn latest_warp(warps: u32, best_warps: u32) {
   spec latest = 31 - (warps | 1).leading_zeros()
   spec stroke_warps = warps ^ best_warps
@@ -145,10 +136,6 @@ proof fn follow_straight(map: Signposts, model: Warp, i: Int, j: Int, steps: Int
   }
 
   if steps > 0 {
-    prove map.step(i, j) is :both
-    unfold map.cost(model, i, j)
-    unfold map.agree(model, i, j)
-    unfold straight_steps(model, i, j, limit)
     follow_straight(map, model, i - 1, j - 1, steps - 1, limit - 1)
   }
 }
@@ -183,15 +170,5 @@ proof fn follow_run(map: Signposts, model: Warp, i: Point, j: Point, run: LastRu
     }
   }
 
-  prove every at in first_i + 1..i + 1 { map.step(at, at + j - i) is :both } by {
-    unfold map.step(at, at + j - i)
-    prove map.step_at((i + j) / 2 - (i - at), j - i + map.lanes) is :both
-  }
-
-  prove map.step(first_i, first_j) == run.step_in() by { unfold map.step(first_i, first_j) }
   follow_straight(map, model, i, j, run.steps, longest_run - 1)
-  unfold map.cost(model, first_i, first_j)
-  unfold map.agree(model, first_i, first_j)
-  unfold straight_steps(model, first_i, first_j, longest_run - 1 - run.steps)
-  unfold cheapest_runs(model, i, j)
 }

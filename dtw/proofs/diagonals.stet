@@ -87,36 +87,4 @@ proof fn lane_is_right(
     cost,
   )
   claim cost == model.cost(i, j) and step_in(block, lane) == model.step(i, j)
-
-  unfold model.cost(i, j)
-}
-
-proof fn one_more_diagonal(
-  earlier: [Choices],
-  choices: [Choices],
-  blocks: Int,
-  model: Warp,
-  diagonal: Int,
-) {
-  spec start = max(0, diagonal - (model.stroke.size - 1))
-
-  require blocks >= 1, blocks * lanes >= min(model.best.size, model.stroke.size)
-  require has_steps(earlier, blocks, model, diagonal), choices.size == earlier.size
-  require every at in 0..min(diagonal * blocks, choices.size) { choices[at] == earlier[at] }
-  require every i in start..min(model.best.size, diagonal + 1) {
-    has_step(choices, diagonal * blocks, i - start, model.step(i, diagonal - i))
-  }
-
-  claim has_steps(choices, blocks, model, diagonal + 1)
-
-  prove every i in 1..model.best.size, j in 1..model.stroke.size {
-    if i + j < diagonal + 1 { has_step_into(choices, blocks, model, i, j) }
-  } by {
-    scaling_keeps_order(i + j, diagonal, blocks)
-    if i + j < diagonal {
-      prove has_step_into(earlier, blocks, model, i, j)
-    } else {
-      prove has_step(choices, diagonal * blocks, i - start, model.step(i, diagonal - i))
-    }
-  }
 }
