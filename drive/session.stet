@@ -51,6 +51,7 @@ pub fn Session.new(take best: Best) -> Session {
 
 // Compares a stroke with the best one, and counts it.
 pub fn Session.add(edit self, stroke: [i16]) -> Comparison fails CurveError {
+  claim never panics except [Session.add, Session.count]  // That lets off just their counters.
   claim terminates
   claim succeeds == (1 <= stroke.size <= 16_384)
   claim if succeeds { covers(result.path, @best.samples.size, stroke.size) }
@@ -122,6 +123,7 @@ pub fn Session.strokes_with(self, difference: Difference) -> Int {
 // Returns the differences that were in at least two strokes, and in at least min_percent of them
 // all. The most frequent comes first, and of equally frequent ones, the one that was seen first.
 pub fn Session.recurring(self, min_percent: Percent = 25) -> List<Habit> {
+  claim never panics
   claim every habit in result {
     habit.strokes == @strokes_with(habit.difference)
       and habit.strokes >= 2
