@@ -13,6 +13,7 @@ None.
    force, and a peak that really comes early or late shows as timing.
 6. A difference is only called recurring if enough strokes really had it, each counted once.
 7. A curve that can't be compared is refused with a reason, and leaves my session as it was.
+8. A session gives me just what `compare` would, whatever strokes came before.
 
 ## Other rules
 - Negative forces are accepted, since a sensor can read below zero near the catch.

@@ -97,28 +97,51 @@ To time your own machine, run `stet build bench/season.stet -o tmp/season && tmp
 bench/main.stet times `align` and the longest curves.
 
 ## What's proved, and what's tested
-Proved, for every call that returns or fails:
-- The path from `align` starts at both first samples, ends at both last ones, and never skips a
-  sample or steps backward.
-- Curves are refused in just the cases above, and a refused stroke leaves a session as it was.
-- A session counts a stroke once for each difference among its departures. A difference is listed
-  as recurring exactly when its count is high enough. The order and mean amounts are only tested.
-
-Only tested:
+### Proved, for every input
+Alignment:
 - `align` gives exactly the cost and path of the row-by-row version in tests/plain.stet, ties
-  included. That's tried on generated curves, and in optimized builds with and without AVX-512 on
-  every pair of sizes up to 70 and on 5,000 strokes. The plain version is itself tested against
-  trying every path.
-- `compare` gives exactly the answer of tests/plain_compare.stet, which fills the whole table and
-  takes no shortcuts, to the last bit of each number. That's tried on generated curves, and in both
-  optimized builds on 30,000 ordinary and odd ones. A session gives what `compare` does.
-- The path from `compare` covers both curves as `align`'s does.
-- There's a departure exactly when a zone or the duration is outside its tolerance, and it has the
-  right name, place and amount.
-- A stroke compared with itself shows no departure.
+  included, and no path is cheaper. Both are proved to give the one that dtw/warp.stet defines.
+- When `compare` warps, it gets that same cost and path for its scaled curves, whether a band or the
+  whole table found it. Each point of the path then goes to its nearest sample.
+- The path from `align`, `compare` or `session.add` starts at both first samples, ends at both last
+  ones, and never skips a sample or steps backward.
+
+Comparing:
+- A stroke compared with itself shows no departure, with any options.
+- A zone's force and drift are the means over its pairs of the stretched curves' path.
+- There's a departure exactly when a zone or the duration is outside its tolerance. Each has the
+  right name, covers the whole stretch that has its fault within one phase, and gives the largest
+  amount there. No such stretch is missed or listed twice, and they come in the order of the drive.
+- If a stroke meets the rule for force above, and warping isn't free, nothing is early or late, and
+  each zone's force is the mean of its own points. The rule is judged on the stretched curves.
+- The median ratio is exact, however its rough keys were rounded.
+- The median is only skipped if the warped path costs less than the unwarped one would at any
+  strength. That's proved in exact arithmetic, and allows for the rounding of forces to integers.
+
+Sessions and refusals:
+- `session.add` returns just what `compare` does, to the last bit, whatever strokes came before.
+- A session counts a stroke once for each difference among its departures. A difference is listed
+  as recurring exactly when its count is high enough, and the most frequent comes first.
+- Curves are refused in just the cases above, and a refused stroke leaves a session as it was.
+- `align`, `compare` and `session.add` always end. No call panics, unless a session's counts
+  overflow, after 2^56 strokes. Those two counters are the only unproved guards that `stet add`
+  tells of. It runs some of the proofs to see that, which takes about a minute.
+
+### Only tested
+The proofs define a comparison in drive/matching_model.stet, which shares the package's float
+formulas for stretching, strength, scaling and the two distances. So a slip in one of those would
+leave them true. The proofs also say nothing of the compiler's vector instructions, time or memory.
+- `compare` gives exactly the answer of tests/plain_compare.stet, which has its own formulas, fills
+  the whole table and takes no shortcuts, to the last bit of each number. That's what checks those
+  formulas, that stretching rounds just as division does, that the rough totals give the same
+  strength, and that rounding a distance can't overturn the bound that skips the median.
+- Optimized builds, with and without AVX-512, are set against the plain versions: `align` on every
+  pair of sizes up to 70 and on 5,000 strokes, `compare` on 30,000 ordinary and odd curves, and both
+  `compare` and a session on 11 pairs of up to 16,384 samples. That last test needs over 2 GB.
+- The band is enough for an ordinary stroke.
 - Strength isn't reported as timing, nor speed as force, and a dip is found in its own phase.
-- One harder or softer stretch shows no timing, and just the force that a sample-for-sample mean
-  gives. That's tried on generated shapes, stretches, units and speeds.
+- One harder or softer stretch meets the rule for force, and so shows no timing and just the force
+  that a sample-for-sample mean gives. That's tried on generated shapes, stretches, units and speeds.
 - A peak that has moved shows as timing.
-- Nothing panics. Indexes and sums that aren't proved safe are checked at run time, apart from the
-  vector sums of costs, which the limit on length keeps in range.
+- A habit's mean amount, the order of habits that are equally frequent, and the reason that's given
+  for refusing a curve.

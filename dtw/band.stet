@@ -8,6 +8,7 @@
 // - A cost that outgrows 16 bits stops at the largest value, so the band can understate a cost, but
 //   never overstates one. The path's real cost must be what the band gave. Then each of its cells
 //   was exact, and each way in that it turned down really is no better.
+// proofs/band_checks.stet proves that those are enough.
 import masks
 import ./alignment { max_samples }
 import ./runs { Path, Point, Run, RunSize, cheapest_runs, longest_run, straight_steps }
