@@ -116,6 +116,9 @@ pub simd fn measure(
   edit excess = room[..path.pairs + longest_run]
   var pairs_before = [Total(0); edge_lanes], drift_before = [Total(0); edge_lanes]
   var count = 0
+
+  // No pairs come before any zone yet.
+  proof starts_with_nothing(path, curves.points)
   for at, run in reverse path.runs {
     spec done = pairs_in(path.runs[at..])
 
@@ -140,6 +143,8 @@ pub simd fn measure(
     )
   }
 
+  // Every run has been counted.
+  prove path.runs[0..] == path.runs
   forces = add_up(pairs_before, count, proof_only(excess_along(curves, whole)), at => {
     var row = [0.0; lanes]
     for k in 0..lanes { row[k] = excess[at + k] }
@@ -193,6 +198,7 @@ inline fn add_run(
       == (pairs_before[k] + pairs[k], drift_before[k] + pairs[k] * drift)
   } by {
     run_before_zone(done, run, points, k, run.size)
+    prove run.pairs()[..run.size] == run.pairs()
   }
 
   for k in 0..edge_lanes { pairs_before[k] += pairs[k] }
@@ -274,6 +280,11 @@ inline fn add_up(
 
   var all = [0.0; zone_lanes]
   for done in 0..longest by lanes {
+    // Each zone has its first `done` values so far. Without this the proof is far slower.
+    invariant every zone in 0..zone_count {
+      is_added(all[zone], values, firsts[zone], firsts[zone + 1], done)
+    }
+
     for group in 0..groups {
       invariant every zone in 0..zone_count {
         is_added(
@@ -287,6 +298,11 @@ inline fn add_up(
 
       var rows = [[0.0; lanes]; lanes], left = [0; lanes], totals = [0.0; lanes]
       for k in 0..lanes {
+        // A row has the next values of one zone.
+        invariant every row in 0..k {
+          identical(rows[row], values_from(min(firsts[group * lanes + row] + done, count)))
+        }
+
         rows[k] = values_from(min(firsts[group * lanes + k] + done, count))
       }
 
