@@ -1,4 +1,5 @@
 import random
+import ../demo/made_up { Style }
 import ../tests/odd_curves
 import ../tests/plain_compare
 
@@ -30,4 +31,28 @@ test "a guess that's absurd still gives the median" {
   room.fill(best, stroke)
   guess = each(0.0, -1.0, 1e-300, 1e300, F64.infinity(), 0.0 / 0.0)
   expect median_ratio(room.grid(best, stroke), 100.0, guess, edit scratch) == 0.51
+}
+
+fn strength_of(best: [i16], stroke: [i16]) -> F64 {
+  var room = grid.Room {}, totals = Totals {}
+  room.fill(best, stroke)
+  overall(room.grid(best, stroke), edit totals, proof_only(best))
+}
+
+// Sends each reading that isn't a pull to any depth, or else leaves it at zero.
+fn sunk(curve: [i16], edit rng: random.Rng) -> List<i16> {
+  share = rng.float()
+  curve.map(force => if force == 0 and rng.chance(share) { i16(-rng.below(32_769)) } else { force })
+}
+
+test "how far below zero a reading is says nothing of strength" (seed: u32) {
+  var rng = random.new(seed)
+  samples = rng.between(100, 300)
+  pulls = List.filled_by(2, _ => {
+    style = Style { samples, peak: 100.0 + 2000.0 * rng.float(), lag: 0.05 * rng.normal() }
+    made_up.noisy_curve(style, edit rng).map(force => max(force, 0))
+  })
+
+  expect strength_of(sunk(pulls[0], edit rng), sunk(pulls[1], edit rng))
+    == strength_of(pulls[0], pulls[1])
 }

@@ -22,3 +22,22 @@ test "a reading far below zero in a softer stroke doesn't hide its lateness" {
   stroke = with_reading(made_up.curve(Style { lag: 0.07, peak: 560.0 }), 0, -1000)
   expect later_differences(made_up.curve(), stroke).has(:during(:legs, :late))
 }
+
+type Depth = i16 where it <= 0
+
+// Ten steps of warping each way cost 25% of the peak each. A deep reading makes the levels coarser.
+test "warping is priced by the peak, however far below zero the strokes read" (depth: Depth) {
+  block = List.filled(40, i16(2000))
+  best = [depth] + List.filled(19, i16(0)) + block + List.filled(41, i16(0))
+  later = [depth] + List.filled(29, i16(0)) + block + List.filled(31, i16(0))
+  comparison = Best(best).compare(later)
+  expect comparison.zones[4..11].all(zone => zone.force == 0.0 and zone.drift == 10.0)
+  expect (comparison.shape_distance - 20.0 * 25.0 / 101.0).abs() < 0.02
+}
+
+test "an unwarped distance is in percent of the peak, however deep a reading is" (depth: Depth) {
+  level = List.filled(100, i16(2000))
+  gap = 100.0 * (2000.0 - F64(depth)) / 2000.0
+  distance = Best(with_reading(level, 0, depth)).compare(level).shape_distance
+  expect (distance - gap / 100.0).abs() < 0.02
+}
