@@ -16,7 +16,8 @@ None.
 8. A session gives me just what `compare` would, whatever strokes came before.
 
 ## Other rules
-- Negative forces are accepted, since a sensor can read below zero near the catch.
+- Negative forces are accepted, since a sensor can read below zero near the catch. They show in their
+  own zone's force, but don't count toward a stroke's peak or its strength.
 - Drift is a share of each stroke's own drive, so a stroke that's evenly slower has none.
 - A departure ends where its phase does. One that goes on into the next phase is reported in both.
 - A departure is judged on a zone's mean, so a blip much shorter than 5% of the drive may not show.

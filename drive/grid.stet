@@ -20,9 +20,11 @@ pub const padding = 32
 
 pub data Curve {
   forces: [F64],
-  // The largest force, either way.
+  // The largest force, either way. It says how far the curve can be scaled up, and nothing more.
   height: F64,
-  // The total force, either way, added up in the order that suits vectors.
+  // The hardest pull. If the curve never pulls by as much as one unit, it's the height.
+  peak: F64,
+  // The total pull, added up in the order that suits vectors.
   rough_total: F64,
   // Whether the forces are the samples themselves, whose total is the same in any order.
   is_whole: Bool,
@@ -31,21 +33,26 @@ pub data Curve {
 // Far more than the share by which rounding can move a ratio of two rough totals.
 pub const rough_error = 1e-9
 
-// The total force, either way, added up from the catch to the finish.
+// A reading below zero comes from the sensor, and says nothing of the rower's strength.
+inline fn pull(force: F64) -> F64 {
+  if force > 0.0 { force } else { 0.0 }
+}
+
+// The total pull, added up from the catch to the finish.
 pub fn Curve.total(self, points: PointCount) -> F64 {
   require points <= @forces.size
 
-  if @is_whole { @rough_total } else { @forces[..points].sum(force => force.abs()) }
+  if @is_whole { @rough_total } else { @forces[..points].sum(pull) }
 }
 
 // Two curves' forces at the same points, each with its padding.
 pub data Grid { points: PointCount, best: Curve, stroke: Curve }
   where best.forces.size == points + padding and stroke.forces.size == points + padding
 
-// Every force is finite and within the height, and the height isn't tiny unless it's 0.
+// Every force is finite and within the height, and the peak isn't tiny unless they're all 0.
 pub spec fn Curve.is_bounded(self, points: PointCount) -> Bool {
   @forces.size == points + padding
-    and (@height == 0.0 or 1e-5 <= @height <= 4e4)
+    and ((@peak == 0.0 and @height == 0.0) or 1e-5 <= @peak <= @height <= 4e4)
     and (every force in @forces { force.abs() <= @height })
     and every at in points..points + padding { @forces[at] == 0.0 }
 }
@@ -100,14 +107,15 @@ inline fn Curve.new(forces: [F64], points: PointCount, is_whole: Bool) -> Curve 
   claim identical(result, Curve {
     forces,
     height: measure(forces, points).0,
-    rough_total: measure(forces, points).1,
+    peak: measure(forces, points).1,
+    rough_total: measure(forces, points).2,
     is_whole,
   })
 
   claim if are_bounded(forces, points) { result.is_bounded(points) }
 
-  (height, rough_total) = measure(forces, points)
-  Curve { forces, height, rough_total, is_whole }
+  (height, peak, rough_total) = measure(forces, points)
+  Curve { forces, height, peak, rough_total, is_whole }
 }
 
 pub spec fn Room.holds(self, best: [i16], stroke: [i16]) -> Bool {
@@ -133,8 +141,8 @@ pub spec fn curve_of(samples: [i16], points: PointCount) -> Curve {
   claim identical(result.forces, stretched(samples, points))
 
   forces = stretched(samples, points)
-  (height, rough_total) = measure(forces, points)
-  Curve { forces, height, rough_total, is_whole: samples.size == points }
+  (height, peak, rough_total) = measure(forces, points)
+  Curve { forces, height, peak, rough_total, is_whole: samples.size == points }
 }
 
 pub spec fn stretched(samples: [i16], points: PointCount) -> [F64] {
@@ -198,27 +206,31 @@ simd fn stretch(samples: [i16], points: PointCount, edit room: List<F64>) {
   for k in 0..padding { forces[points + k] = 0.0 }
 }
 
-// Returns a curve's height and its rough total.
-inline fn measure(forces: [F64], points: PointCount) -> (F64, F64) {
+// Returns a curve's height, its peak and its rough total.
+inline fn measure(forces: [F64], points: PointCount) -> (F64, F64, F64) {
   require forces.size == points + padding
   claim result.0 == 0.0 or any force in forces { force.abs() == result.0 }
   claim every at in 0..points { not (forces[at].abs() > result.0) }
+  claim min(result.0, 1.0) <= result.1 <= result.0
 
-  var heights = [0.0; lanes], totals = [0.0; lanes]
+  var heights = [0.0; lanes], peaks = [0.0; lanes], totals = [0.0; lanes]
   for at in 0..points by lanes {
     invariant every k in 0..lanes { is_a_height(heights[k], forces) }
+    invariant every k in 0..lanes { 0.0 <= peaks[k] <= heights[k] }
     invariant every point in 0..min(at, points) {
       not (forces[point].abs() > heights[point % lanes])
     }
 
     for k in 0..lanes {
-      size = forces[at + k].abs()
+      (size, pulled) = (forces[at + k].abs(), pull(forces[at + k]))
       heights[k] = if size > heights[k] { size } else { heights[k] }
-      totals[k] += size
+      peaks[k] = if pulled > peaks[k] { pulled } else { peaks[k] }
+      totals[k] += pulled
     }
   }
 
-  (tallest(heights), combine(totals, (a, b) => a + b))
+  (height, peak) = (tallest(heights), tallest(peaks))
+  (height, if peak >= 1.0 { peak } else { height }, combine(totals, (a, b) => a + b))
 }
 
 inline fn tallest(heights: [F64; lanes]) -> F64 {

@@ -14,8 +14,8 @@ import ./zones { Zone, zone_count }
 
 part matching_model, proofs/itself, proofs/scales
 
-// What the taller curve's peak is scaled to before it's aligned.
-const shape_peak = F64(max_level)
+// What the taller curve's height is scaled to before it's aligned.
+const shape_height = F64(max_level)
 
 // How far apart two strokes can be and still agree, in percent of the best's peak. A single point
 // has more of a sensor's noise than a zone's mean does.
@@ -66,7 +66,7 @@ pub fn Workspace.find(
   curves = @forces.grid(best, stroke)
   (points, best_peak) = (curves.points, F64(peak))
   overall = strength.overall(curves, edit @best_totals, proof_only(best))
-  proof overall_is_in_range(curves.best.height, curves.stroke.height, overall)
+  proof overall_is_in_range(curves.best.peak, curves.stroke.peak, overall)
   spec choice = chosen(curves, best_peak, warp_penalty)
   proof unfold chosen(curves, best_peak, warp_penalty)
   proof if stroke == best { itself_differs_nowhere(curves, best_peak, warp_penalty) }
@@ -98,7 +98,7 @@ pub fn Workspace.find(
     unfold is_force(curves, best_peak, warp_penalty)
   }
 
-  scales = Scales(curves.best.height, curves.stroke.height, overall, warp_penalty)
+  scales = Scales(curves.best.height, curves.best.peak, curves.stroke.height, overall, warp_penalty)
   (cost, surely_fits_better) = @levels.align(curves, scales)
   warped_distance = scales.distance(cost, points)
 
@@ -153,41 +153,43 @@ inline fn Levels.align(edit self, curves: Grid, scales: Scales) -> (Int, Bool) {
 }
 
 // Aligning the forces themselves would match a strong stroke's slopes with the best one's at equal
-// force, and report its strength as bad timing. So the curves are scaled to one strength. `height`
+// force, and report its strength as bad timing. So the curves are scaled to one strength. `peak`
 // is what the best's becomes.
-type Scales { best: F64, stroke: F64, height: F64, penalty: Penalty }
+type Scales { best: F64, stroke: F64, peak: F64, penalty: Penalty }
 
 inline fn Scales.new(
   best_height: F64,
+  best_peak: F64,
   stroke_height: F64,
   overall: F64,
   warp_penalty: Percent,
 ) -> Scales {
-  proved require are_in_range(best_height, stroke_height, overall)
+  proved require are_in_range(best_height, best_peak, stroke_height, overall)
   claim if overall == 1.0 { identical(result.best, result.stroke) }
   claim result.fit(best_height, stroke_height)
 
   excess = stroke_height / best_height / overall
-  height = shape_peak / max(1.0, excess)
+  height = shape_height / max(1.0, excess)
   prove 0.0 <= excess <= 1e20
-    and 1e-17 <= height <= shape_peak + 0.001
-    and excess * height <= shape_peak + 0.001
+    and 1e-17 <= height <= shape_height + 0.001
+    and excess * height <= shape_height + 0.001
   best = height / best_height
-  penalty = rounded_penalty(F64(warp_penalty) * height / 100.0)
+  peak = height * (best_peak / best_height)
+  penalty = rounded_penalty(F64(warp_penalty) * peak / 100.0)
   prove if overall == 1.0 { identical(overall, 1.0) and identical(best / 1.0, best) }
-  Scales { best, stroke: best / overall, height, penalty }
+  Scales { best, stroke: best / overall, peak, penalty }
 }
 
 inline fn rounded_penalty(exact: F64) -> Penalty {
-  proved require 0.0 <= exact <= shape_peak + 0.1
+  proved require 0.0 <= exact <= shape_height + 0.1
   claim never panics
 
-  prove 0.0 <= exact.round() <= shape_peak + 0.7
+  prove 0.0 <= exact.round() <= shape_height + 0.7
   Penalty(u16(exact.round().to_int(0, max_level) else never))
 }
 
 inline fn Scales.distance(self, cost: Int, points: PointCount) -> F64 {
-  100.0 * F64(cost) / (F64(points) * @height)
+  100.0 * F64(cost) / (F64(points) * @peak)
 }
 
 // A peak that has moved is softer on one side and harder on the other.
@@ -270,8 +272,8 @@ simd fn closer_distance(curves: Grid, overall: F64, median: F64) -> F64 {
   }
 
   min(
-    100.0 * totals[0] / (F64(curves.points) * overall * curves.best.height),
-    100.0 * totals[1] / (F64(curves.points) * median * curves.best.height),
+    100.0 * totals[0] / (F64(curves.points) * overall * curves.best.peak),
+    100.0 * totals[1] / (F64(curves.points) * median * curves.best.peak),
   )
 }
 
@@ -280,7 +282,7 @@ simd fn scale_into(edit levels: List<Level>, curve: Curve, points: PointCount, s
   require curve.forces.size >= points + padding
 
   // This checks every force at once, so the conversion below has nothing to clamp.
-  require scale >= 0.0, curve.height * scale < shape_peak + 0.5
+  require scale >= 0.0, curve.height * scale < shape_height + 0.5
   claim levels.size >= points + 2 * margin
   claim every at in 0..points.round_up(padding) {
     levels[margin + at] == level_of(curve.forces[at], scale)

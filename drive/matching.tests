@@ -12,7 +12,13 @@ test "scaling rounds as `round` does" {
     force => force * each(1.0, -1.0)
   )
   padded = forces + List.filled(100 + padding - forces.size, 0.0)
-  curve = Curve { forces: padded, height: 10_000.4, rough_total: 0.0, is_whole: false }
+  curve = Curve {
+    forces: padded,
+    height: 10_000.4,
+    peak: 10_000.4,
+    rough_total: 0.0,
+    is_whole: false,
+  }
 
   expect scaled(curve, 100, 1.0)[margin..margin + forces.size].map(level => F64(level))
     == forces.map(force => force.round())
@@ -24,8 +30,8 @@ test "no strength makes the unwarped path cheaper than its bound" (seed: u32) {
   var room = grid.Room {}
   room.fill(odd.best, odd.stroke)
   curves = room.grid(odd.best, odd.stroke)
-  best_scale = shape_peak / curves.best.height
-  stroke_scale = shape_peak / max(1.0, curves.stroke.height)
+  best_scale = shape_height / curves.best.height
+  stroke_scale = shape_height / max(1.0, curves.stroke.height)
   end = margin + curves.points.round_up(bound.lanes)
   least = bound.least_unwarped_cost(
     scaled(curves.best, curves.points, best_scale)[margin..end],

@@ -29,8 +29,9 @@ pub spec fn chosen(curves: Grid, best_peak: F64, warp_penalty: Percent) -> ([Pai
   if is_force(curves, best_peak, warp_penalty) { return (unwarped_path(points), even) }
 
   // No two curves are ever out of range.
-  if not are_in_range(curves.best.height, curves.stroke.height, overall) { return ([], even) }
-  scales = Scales(curves.best.height, curves.stroke.height, overall, warp_penalty)
+  (best, stroke) = (curves.best, curves.stroke)
+  if not are_in_range(best.height, best.peak, stroke.height, overall) { return ([], even) }
+  scales = Scales(best.height, best.peak, stroke.height, overall, warp_penalty)
   model = warp_of(curves, scales)
   cost = model.cost(points - 1, points - 1)
   warped = scales.distance(cost, points)
@@ -72,7 +73,7 @@ spec fn level_of(force: F64, scale: F64) -> Level {
   // This is well within the whole level that bound.stet allows for.
   claim if force.abs() <= 4e4
       and 0.0 <= scale <= 1e22
-      and (force * scale).abs() <= shape_peak + 0.5 {
+      and (force * scale).abs() <= shape_height + 0.5 {
     (F64(result) - force * scale).abs() <= 0.51
   }
 

@@ -14,7 +14,7 @@ pub fn overall(curves: Grid, edit best_totals: Totals, best: ProofOnly<List<i16>
   claim identical(result, overall_of(curves))
 
   // It's between 1 and the ratio of the peaks.
-  spec by_peak = curves.stroke.height / curves.best.height
+  spec by_peak = curves.stroke.peak / curves.best.peak
   claim if by_peak == 0.0 { result == 1.0 }
   claim if by_peak >= 1.0 { 1.0 <= result <= by_peak }
   claim if 0.0 < by_peak <= 1.0 { by_peak <= result <= 1.0 }
@@ -28,7 +28,7 @@ pub spec fn overall_of(curves: Grid) -> F64 {
 
 // The totals' last bits only matter if it's their ratio that's chosen, and then this gives none.
 inline fn rough_overall(curves: Grid) -> F64? {
-  by_peak = curves.stroke.height / curves.best.height
+  by_peak = curves.stroke.peak / curves.best.peak
 
   // A stroke with no force is the same at any scale.
   if by_peak == 0.0 { return 1.0 }
@@ -41,7 +41,7 @@ inline fn rough_overall(curves: Grid) -> F64? {
 inline fn exact_overall(curves: Grid, best_total: F64) -> F64 {
   between_one_and(
     curves.stroke.total(curves.points) / best_total,
-    curves.stroke.height / curves.best.height,
+    curves.stroke.peak / curves.best.peak,
   )
 }
 

@@ -63,9 +63,10 @@ fn matching(best: [F64], stroke: [F64], peak: F64, warp_penalty: Int) -> (List<P
 
   scaled_height = 10_000.0 / max(1.0, height(stroke) / height(best) / strength)
   scale = scaled_height / height(best)
-  penalty = u16(rounded(F64(warp_penalty) * scaled_height / 100.0))
+  scaled_peak = scaled_height * (peak_of(best) / height(best))
+  penalty = u16(rounded(F64(warp_penalty) * scaled_peak / 100.0))
   aligned = plain.align(scaled(best, scale), scaled(stroke, scale / strength), penalty)
-  warped = 100.0 * F64(aligned.cost) / (F64(best.size) * scaled_height)
+  warped = 100.0 * F64(aligned.cost) / (F64(best.size) * scaled_peak)
   if warped < even { (aligned.path, warped) } else { (even_path, even) }
 }
 
@@ -78,8 +79,8 @@ fn is_only_harder_or_softer(best: [F64], stroke: [F64], even_path: [Pair], peak:
 }
 
 fn overall_strength(best: [F64], stroke: [F64]) -> F64 {
-  by_peak = height(stroke) / height(best)
-  by_total = stroke.sum(force => force.abs()) / best.sum(force => force.abs())
+  by_peak = peak_of(stroke) / peak_of(best)
+  by_total = stroke.sum(force => max(force, 0.0)) / best.sum(force => max(force, 0.0))
   if by_peak == 0.0 { 1.0 } else { by_peak.clamp(min(1.0, by_total), max(1.0, by_total)) }
 }
 
@@ -97,13 +98,19 @@ pub fn median_ratio(best: [F64], stroke: [F64], peak: F64) -> F64? {
 pub fn even_distance(best: [F64], stroke: [F64], strength: F64) -> F64 {
   var total = 0.0
   for point, force in best { total += (stroke[point] - strength * force).abs() }
-  100.0 * total / (F64(best.size) * strength * height(best))
+  100.0 * total / (F64(best.size) * strength * peak_of(best))
 }
 
 fn height(forces: [F64]) -> F64 {
   var tallest = 0.0
   for force in forces { tallest = max(tallest, force.abs()) }
   tallest
+}
+
+fn peak_of(forces: [F64]) -> F64 {
+  var peak = 0.0
+  for force in forces { peak = max(peak, force) }
+  if peak >= 1.0 { peak } else { height(forces) }
 }
 
 fn scaled(forces: [F64], scale: F64) -> List<i16> {

@@ -12,9 +12,9 @@ proof fn itself_differs_nowhere(curves: Grid, best_peak: F64, warp_penalty: Perc
     zones.zone_along(curves, path, best_peak, at) == Zone { force: 0.0, drift: 0.0 }
   }
 
-  height = curves.best.height
-  prove height / height == 1.0
-  scales = Scales(height, height, 1.0, warp_penalty)
+  (height, peak) = (curves.best.height, curves.best.peak)
+  prove peak / peak == 1.0
+  scales = Scales(height, peak, height, 1.0, warp_penalty)
   itself_is_not_warped(warp_of(curves, scales), curves.points - 1)
   no_zone_differs(curves, best_peak)
 }
