@@ -41,3 +41,14 @@ test "an unwarped distance is in percent of the peak, however deep a reading is"
   distance = Best(with_reading(level, 0, depth)).compare(level).shape_distance
   expect (distance - gap / 100.0).abs() < 0.02
 }
+
+test "one tall sample in a softer stroke doesn't hide its lateness" {
+  stroke = with_reading(made_up.curve(Style { lag: 0.07, peak: 640.0 }), 90, 800)
+  expect later_differences(made_up.curve(), stroke).has(:during(:legs, :late))
+}
+
+test "one tall sample in the best doesn't hide a harder stroke's lateness" {
+  best = with_reading(made_up.curve(), 85, 1000)
+  stroke = made_up.curve(Style { lag: 0.07, peak: 1000.0 })
+  expect later_differences(best, stroke).has(:during(:legs, :late))
+}
