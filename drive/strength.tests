@@ -56,3 +56,23 @@ test "how far below zero a reading is says nothing of strength" (seed: u32) {
   expect strength_of(sunk(pulls[0], edit rng), sunk(pulls[1], edit rng))
     == strength_of(pulls[0], pulls[1])
 }
+
+// The blip adds less than 2% to a total, and a peak that's this round is held to within 1%.
+test "a blip anywhere in either curve hardly changes the strength" (seed: u32) {
+  var rng = random.new(seed)
+  var pair = List.filled_by(2, _ => {
+    made_up.curve(Style {
+      samples: rng.between(160, 260),
+      peak: 500.0 + 1000.0 * rng.float(),
+      lag: 0.2 * (rng.float() - 0.5),
+    })
+  })
+
+  without = strength_of(pair[0], pair[1])
+  edit curve = pair[rng.below(2)]
+  peak = curve.max() else panic("the curve has samples")
+  (width, extra) = (rng.between(1, 3), i16(rng.between(-peak / 2, peak / 2)))
+  from = rng.below(curve.size - width + 1)
+  for at in from..from + width { curve[at] += extra }
+  expect (strength_of(pair[0], pair[1]) / without - 1.0).abs() < 0.025
+}

@@ -1,5 +1,6 @@
 // A sensor's stray reading shouldn't change what's said about the rest of the drive.
-import rowing { Best, Difference }
+import random
+import rowing { Best, Difference, Fault }
 import ../demo/made_up { Style }
 
 fn with_reading(take curve: List<i16>, at: Int, force: i16) -> List<i16> {
@@ -51,4 +52,15 @@ test "one tall sample in the best doesn't hide a harder stroke's lateness" {
   best = with_reading(made_up.curve(), 85, 1000)
   stroke = made_up.curve(Style { lag: 0.07, peak: 1000.0 })
   expect later_differences(best, stroke).has(:during(:legs, :late))
+}
+
+test "a peak that has moved is timing, at any strength and wherever a tall sample is" (seed: u32) {
+  var rng = random.new(seed)
+  (lag, fault) = [(0.1, Fault.late), (-0.1, Fault.early)][rng.below(2)]
+  style = Style { lag, samples: rng.between(160, 260), peak: 500.0 + 700.0 * rng.float() }
+  var pair = [made_up.curve(), made_up.curve(style)]
+  edit curve = pair[rng.below(2)]
+  at = rng.below(curve.size)
+  curve[at] = max(curve[at], i16(rng.between(500, 1200)))
+  expect later_differences(pair[0], pair[1]).has(:during(:legs, fault))
 }
