@@ -57,9 +57,10 @@ Left to itself, warping explains nearly everything as timing. So `compare` stret
 the same length and scales them to the same strength before it aligns them, and then reads the real
 forces along that path. A stronger stroke then shows as force alone, and a slower one as duration
 alone. A stroke is only taken to be stronger or weaker as far as its peak and its total force both
-say so. Warping isn't limited to a band, but each step of it costs `Options.warp_penalty`, 25% of the
-peak by default. It's only used if it fits better than the unwarped stroke, scaled by its median
-ratio to the best. The defaults were chosen on made-up strokes, so try them on your own.
+say so, and only a peak that's held for a twentieth of the drive counts there. Warping isn't limited
+to a band, but each step of it costs `Options.warp_penalty`, 25% of the peak by default. It's only
+used if it fits better than the unwarped stroke, scaled by its median ratio to the best. The defaults
+were chosen on made-up strokes, so try them on your own.
 
 On a slope, weak and late can be the very same curve, and one rule settles it. **If a stroke agrees
 with the best over more than half of the drive, and is only harder or only softer in the rest, that's

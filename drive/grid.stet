@@ -24,6 +24,8 @@ pub data Curve {
   height: F64,
   // The hardest pull. If the curve never pulls by as much as one unit, it's the height.
   peak: F64,
+  // The hardest pull that lasts, which a blip can't raise. If none does, it's the peak.
+  held: F64,
   // The total pull, added up in the order that suits vectors.
   rough_total: F64,
   // Whether the forces are the samples themselves, whose total is the same in any order.
@@ -49,10 +51,11 @@ pub fn Curve.total(self, points: PointCount) -> F64 {
 pub data Grid { points: PointCount, best: Curve, stroke: Curve }
   where best.forces.size == points + padding and stroke.forces.size == points + padding
 
-// Every force is finite and within the height, and the peak isn't tiny unless they're all 0.
+// Every force is finite and within the height, and nothing is tiny unless they're all 0.
 pub spec fn Curve.is_bounded(self, points: PointCount) -> Bool {
   @forces.size == points + padding
-    and ((@peak == 0.0 and @height == 0.0) or 1e-5 <= @peak <= @height <= 4e4)
+    and ((@held == 0.0 and @peak == 0.0 and @height == 0.0)
+      or (1e-5 <= @peak <= @height <= 4e4 and 1e-5 <= @held <= @height))
     and (every force in @forces { force.abs() <= @height })
     and every at in points..points + padding { @forces[at] == 0.0 }
 }
@@ -108,6 +111,7 @@ inline fn Curve.new(forces: [F64], points: PointCount, is_whole: Bool) -> Curve 
     forces,
     height: measure(forces, points).0,
     peak: measure(forces, points).1,
+    held: held_pull(forces, points) else measure(forces, points).1,
     rough_total: measure(forces, points).2,
     is_whole,
   })
@@ -115,7 +119,8 @@ inline fn Curve.new(forces: [F64], points: PointCount, is_whole: Bool) -> Curve 
   claim if are_bounded(forces, points) { result.is_bounded(points) }
 
   (height, peak, rough_total) = measure(forces, points)
-  Curve { forces, height, peak, rough_total, is_whole }
+  held = held_pull(forces, points) else peak
+  Curve { forces, height, peak, held, rough_total, is_whole }
 }
 
 pub spec fn Room.holds(self, best: [i16], stroke: [i16]) -> Bool {
@@ -142,7 +147,8 @@ pub spec fn curve_of(samples: [i16], points: PointCount) -> Curve {
 
   forces = stretched(samples, points)
   (height, peak, rough_total) = measure(forces, points)
-  Curve { forces, height, peak, rough_total, is_whole: samples.size == points }
+  held = held_pull(forces, points) else peak
+  Curve { forces, height, peak, held, rough_total, is_whole: samples.size == points }
 }
 
 pub spec fn stretched(samples: [i16], points: PointCount) -> [F64] {
@@ -231,6 +237,27 @@ inline fn measure(forces: [F64], points: PointCount) -> (F64, F64, F64) {
 
   (height, peak) = (tallest(heights), tallest(peaks))
   (height, if peak >= 1.0 { peak } else { height }, combine(totals, (a, b) => a + b))
+}
+
+// The most that's pulled at both ends of some twentieth of the drive, if that's a unit or more.
+inline fn held_pull(forces: [F64], points: PointCount) -> F64? {
+  require forces.size == points + padding
+  claim if result is some(held) { held >= 1.0 and is_a_height(held, forces) }
+
+  reach = points / 20
+  var most = [0.0; lanes]
+  for at in 0..points - reach by lanes {
+    invariant every k in 0..lanes { is_a_height(most[k], forces) }
+
+    for k in 0..lanes {
+      (first, last) = (forces[at + k], forces[at + reach + k])
+      both = if first < last { first } else { last }
+      most[k] = if both > most[k] { both } else { most[k] }
+    }
+  }
+
+  held = tallest(most)
+  if held >= 1.0 { held } else { none }
 }
 
 inline fn tallest(heights: [F64; lanes]) -> F64 {

@@ -66,7 +66,7 @@ pub fn Workspace.find(
   curves = @forces.grid(best, stroke)
   (points, best_peak) = (curves.points, F64(peak))
   overall = strength.overall(curves, edit @best_totals, proof_only(best))
-  proof overall_is_in_range(curves.best.peak, curves.stroke.peak, overall)
+  proof overall_is_in_range(curves.best.held, curves.stroke.held, overall)
   spec choice = chosen(curves, best_peak, warp_penalty)
   proof unfold chosen(curves, best_peak, warp_penalty)
   proof if stroke == best { itself_differs_nowhere(curves, best_peak, warp_penalty) }

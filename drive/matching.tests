@@ -16,6 +16,7 @@ test "scaling rounds as `round` does" {
     forces: padded,
     height: 10_000.4,
     peak: 10_000.4,
+    held: 10_000.4,
     rough_total: 0.0,
     is_whole: false,
   }

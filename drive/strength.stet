@@ -8,13 +8,14 @@ part proofs/median
 
 // How many times as strong as the best the stroke is, whatever its timing. A change to the top
 // misleads the peaks, and a change of rhythm the totals, so it's only as far from 1 as both say.
+// The peaks are those that are held, or one tall sample could deny a real change of strength.
 pub fn overall(curves: Grid, edit best_totals: Totals, best: ProofOnly<List<i16>>) -> F64 {
   proved require best_totals.are_for(best) and is_stretched_from(curves, best)
   claim best_totals.are_for(best)
   claim identical(result, overall_of(curves))
 
   // It's between 1 and the ratio of the peaks.
-  spec by_peak = curves.stroke.peak / curves.best.peak
+  spec by_peak = curves.stroke.held / curves.best.held
   claim if by_peak == 0.0 { result == 1.0 }
   claim if by_peak >= 1.0 { 1.0 <= result <= by_peak }
   claim if 0.0 < by_peak <= 1.0 { by_peak <= result <= 1.0 }
@@ -28,7 +29,7 @@ pub spec fn overall_of(curves: Grid) -> F64 {
 
 // The totals' last bits only matter if it's their ratio that's chosen, and then this gives none.
 inline fn rough_overall(curves: Grid) -> F64? {
-  by_peak = curves.stroke.peak / curves.best.peak
+  by_peak = curves.stroke.held / curves.best.held
 
   // A stroke with no force is the same at any scale.
   if by_peak == 0.0 { return 1.0 }
@@ -41,7 +42,7 @@ inline fn rough_overall(curves: Grid) -> F64? {
 inline fn exact_overall(curves: Grid, best_total: F64) -> F64 {
   between_one_and(
     curves.stroke.total(curves.points) / best_total,
-    curves.stroke.peak / curves.best.peak,
+    curves.stroke.held / curves.best.held,
   )
 }
 

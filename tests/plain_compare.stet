@@ -79,7 +79,7 @@ fn is_only_harder_or_softer(best: [F64], stroke: [F64], even_path: [Pair], peak:
 }
 
 fn overall_strength(best: [F64], stroke: [F64]) -> F64 {
-  by_peak = peak_of(stroke) / peak_of(best)
+  by_peak = held_peak(stroke) / held_peak(best)
   by_total = stroke.sum(force => max(force, 0.0)) / best.sum(force => max(force, 0.0))
   if by_peak == 0.0 { 1.0 } else { by_peak.clamp(min(1.0, by_total), max(1.0, by_total)) }
 }
@@ -111,6 +111,13 @@ fn peak_of(forces: [F64]) -> F64 {
   var peak = 0.0
   for force in forces { peak = max(peak, force) }
   if peak >= 1.0 { peak } else { height(forces) }
+}
+
+fn held_peak(forces: [F64]) -> F64 {
+  reach = forces.size / 20
+  var held = 0.0
+  for last in reach..forces.size { held = max(held, min(forces[last - reach], forces[last])) }
+  if held >= 1.0 { held } else { peak_of(forces) }
 }
 
 fn scaled(forces: [F64], scale: F64) -> List<i16> {

@@ -13,7 +13,7 @@ proof fn itself_differs_nowhere(curves: Grid, best_peak: F64, warp_penalty: Perc
   }
 
   (height, peak) = (curves.best.height, curves.best.peak)
-  prove peak / peak == 1.0
+  prove curves.best.held / curves.best.held == 1.0
   scales = Scales(height, peak, height, 1.0, warp_penalty)
   itself_is_not_warped(warp_of(curves, scales), curves.points - 1)
   no_zone_differs(curves, best_peak)
