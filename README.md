@@ -50,7 +50,8 @@ A curve is the force during one drive, cut from the catch to the finish: 1 to 16
 The phases are `:catch` (the first 15% of the best stroke's time), `:legs` (to 50%), `:body` (to
 75%) and `:finish`. The faults are `:force_high`, `:force_low`, `:early` and `:late`. By default a
 departure is more than 5% of the best's peak in force, 3% of the drive in drift, or 5% in duration.
-To change one, pass `Options { tolerances: Tolerances { force: 8.0 } }`.
+To change one, pass `Options { tolerances: Tolerances { force: 8.0 } }`. A tolerance can't be
+negative, and `warp_penalty` and `min_percent` are from 0 to 100.
 
 ## How strokes are compared
 Left to itself, warping explains nearly everything as timing. So `compare` stretches both curves to
@@ -76,6 +77,15 @@ The rule has its limits:
   percentages. Samples are joined by straight lines, so a stretch reaches to the unchanged sample on
   each side, which matters on a coarse curve.
 - A `warp_penalty` of 0 asks for free warping, and turns the rule off.
+
+There are other limits too:
+- Drift reads low, since warping has a price. A smooth peak that's 5% late may show as 2.5%, which is
+  within the tolerance. A lower `warp_penalty` shows more of it.
+- Remove wild samples first, above all from the best stroke, whose highest sample is its peak. One
+  that's over twice the real peak there can hide every stroke's timing. In another stroke, one that's
+  many times the peak, either way, can hide that stroke's.
+- With fewer than about 15 samples, straight lines miss enough of the curve that a stroke that's only
+  slower or quicker may show a difference in force.
 
 ## Speed
 The table is filled an anti-diagonal at a time, with vector instructions and in exact integers.
@@ -143,6 +153,8 @@ leave them true. The proofs also say nothing of the compiler's vector instructio
 - Strength isn't reported as timing, nor speed as force, and a dip is found in its own phase.
 - One harder or softer stretch meets the rule for force, and so shows no timing and just the force
   that a sample-for-sample mean gives. That's tried on generated shapes, stretches, units and speeds.
-- A peak that has moved shows as timing.
-- A habit's mean amount, the order of habits that are equally frequent, and the reason that's given
-  for refusing a curve.
+- A peak that has moved shows as timing, even if either curve has a tall sample.
+- A blip hardly changes a stroke's strength. A reading below zero, however deep, isn't taken for
+  strength or for the peak.
+- A habit's mean amount, that none is listed twice, the order of habits that are equally frequent,
+  and the reason that's given for refusing a curve.
