@@ -1,30 +1,33 @@
 # Notes
 
 ## Open questions
-Rules 4 and 5 have limits, which README.md gives. Are these acceptable?
-1. **A long stretch in a stroke that's also a little harder or softer can show as timing.** Take a
-   best of min(10i, 800, 8(199 − i)), and add 240 to samples 20 to 69. That's force alone, but at 95%
-   of the strength it's also 10% early. Judging the rule for force at the stroke's own strength would
-   mend that, but would then call a moved peak force whenever one side keeps its shape.
-2. **Drift reads low.** A smooth arch whose peak moves from 40% to 45% of the drive shows a drift of
-   2.5%, and so no departure. A default `warp_penalty` of 10 would show 3.5%, but would put more
-   changes of force down to timing.
-3. **A late peak can show as force alone.** A triangle whose peak moves from 40% to 52%, at 80% of the
-   strength, falls along the best's own line. So it's only softer in one stretch, and rule 4 wins.
-4. **Should a wild sample be refused or ignored?** One of 2,000 in a best stroke of 800 becomes its
-   peak. That blunts the force tolerance and the warping, and a stroke that's 7% late shows no timing.
+Both are about judging by technique, and README.md gives both as limits.
+1. **Should a best stroke with no zone above zero be refused?** Every stroke's effort is then 100, as
+   asked, so rule 9 can't hold at any other strength. Take 100 samples of −10, except that sample 50
+   is 5. The same shape at twice the strength shows as force low.
+2. **Is "about half of the drive" near enough?** Effort goes by the zones where the best pulls at a
+   quarter of its highest level or more, so a change over half of those moves it. That's 40% of the
+   drive for a best of min(100i, 4000, 100(99 − i)), and less for a narrower one. Rule 4 ends there.
 
 ## Rules that must always hold
 1. I get exactly the cost and the alignment that a plain row-by-row version gives, ties included.
 2. An alignment covers both curves from start to finish, and never skips a sample or steps backward.
 3. A stroke compared with itself shows no departure.
 4. Pulling harder or softer in one stretch isn't reported as bad timing, or as bad force where the
-   strokes agree. README.md gives the limit, where the curves can't tell force from timing.
+   strokes agree. README.md gives the limits, where the curves can't tell force from timing, or from
+   effort.
 5. A stroke that's evenly harder shows force alone, one that's evenly slower isn't reported as bad
    force, and a peak that really comes early or late shows as timing. README.md gives the limits.
+   Judged by technique, the first shows as effort instead, and a light stroke has no departures.
 6. A difference is only called recurring if enough strokes really had it, each counted once.
 7. A curve that can't be compared is refused with a reason, and leaves my session as it was.
 8. A session gives me just what `compare` would, whatever strokes came before.
+9. Judged by technique, the best's own shape shows no departure at any effort or speed, apart from
+   rounding and the limit for coarse curves. The best itself has an effort of exactly 100.
+10. Light strokes never make, hide or change a habit: I get the same habits if I leave them out.
+11. Judging by technique never changes the alignment, or what's early or late in a stroke that's
+    judged.
+12. A session's memory doesn't grow with the number of strokes.
 
 ## Other rules
 - Negative forces are accepted, since a sensor can read below zero near the catch. They show in their
@@ -33,4 +36,11 @@ Rules 4 and 5 have limits, which README.md gives. Are these acceptable?
 - Drift is a share of each stroke's own drive, so a stroke that's evenly slower has none.
 - A departure ends where its phase does. One that goes on into the next phase is reported in both.
 - A departure is judged on a zone's mean, so a blip much shorter than 5% of the drive may not show.
-- A stroke with no force at all is compared like any other, and counts toward its session.
+- A stroke with no force at all is compared like any other, and counts toward its session. Judged by
+  technique it's light, so it counts among the strokes, but not toward a habit's share.
+- A wild sample is neither refused nor ignored. Removing it is the caller's job.
+- The best's level in a zone is the plain mean of its stretched curve there, however the stroke was
+  warped. Readings below zero count in that mean.
+- An effort that's halfway between two whole percents rounds up, so 39.5 is steady.
+- If the limit for hard isn't above the one for light, light comes first and no stroke is steady.
+- A session that isn't judged by technique has no strokes, and no habits, at any pressure.
