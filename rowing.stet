@@ -10,6 +10,7 @@ must only panic explicitly
 import ./drive/comparison
 import ./drive/departures
 import ./drive/session
+import ./drive/technique
 import ./drive/zones
 import ./dtw/alignment { covers }
 import ./dtw/curve
@@ -31,6 +32,13 @@ pub type Phase = departures.Phase
 pub type Fault = departures.Fault
 pub type Tolerances = departures.Tolerances
 pub type Tolerance = departures.Tolerance
+
+// `Options { technique: Technique {} }` judges each stroke's shape apart from its effort.
+pub type Technique = technique.Technique
+pub type LightLimit = technique.LightLimit
+pub type HardLimit = technique.HardLimit
+pub type Effort = technique.Effort
+pub type Pressure = technique.Pressure
 
 // `Session(best)` compares strokes in the same way with `add`, and `recurring` says what recurs.
 pub type Session = session.Session

@@ -23,6 +23,11 @@ pub fn noisy_curve(style: Style, edit rng: random.Rng) -> List<i16> {
   )
 }
 
+// The same stroke, rowed evenly harder or softer.
+pub fn scaled(stroke: [i16], factor: F64) -> List<i16> {
+  stroke.map(force => rounded(F64(force) * factor))
+}
+
 // A rower who tires. The drive gets slower, and in the second half of the session a hole opens
 // where the body should take over from the legs.
 pub fn session(strokes: Size, edit rng: random.Rng) -> List<List<i16>> {

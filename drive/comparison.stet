@@ -4,6 +4,7 @@ import ../dtw/curve { CurveError }
 import ./departures { Departure, Tolerances }
 import ./grid
 import ./matching { Matching, Workspace }
+import ./technique { Effort, Technique }
 import ./zones { Zone, zone_count }
 
 pub type Percent = matching.Percent
@@ -13,6 +14,8 @@ pub data Options {
   // What a step of warping costs, in percent of the peak. With less, more of a difference is put
   // down to timing, and with more, to force. At 0, warping hides most dips in the curve.
   warp_penalty: Percent = 25,
+  // If this is given, a stroke is judged by its shape, apart from how hard and fast it was rowed.
+  technique: Technique? = none,
 }
 
 pub data Comparison {
@@ -27,6 +30,8 @@ pub data Comparison {
   extra_time: F64,
   // The drive from catch to finish, 5% at a time.
   zones: [Zone; zone_count],
+  // How hard the stroke was rowed. It's none unless strokes are judged by technique.
+  effort: Effort? = none,
 }
 
 // The stroke that the rower wants to repeat.
@@ -114,12 +119,18 @@ internal fn Best.compare_in(self, edit workspace: Workspace, stroke: [i16]) -> C
 
   matched = workspace.find(@samples, stroke, @peak, @options.warp_penalty)
   extra_time = percent_longer(stroke.size, @samples.size)
+  effort = @options.technique.map(limits => {
+    levels = zones.best_levels(workspace.forces.grid(@samples, stroke), F64(@peak))
+    limits.effort(levels, matched.zones)
+  })
+
   Comparison {
     departures: departures.find(matched.zones, extra_time, @options.tolerances),
     path: matched.path,
     shape_distance: matched.distance,
     extra_time,
     zones: matched.zones,
+    effort,
   }
 }
 

@@ -51,7 +51,7 @@ pub fn Workspace.find(
 ) -> Matching {
   require 1 <= best.size <= max_samples, 1 <= stroke.size <= max_samples
   proved require peak > 0 and best.has(peak) and @best_totals.are_for(best)
-  claim @best_totals.are_for(best)
+  claim @best_totals.are_for(best) and @forces.holds(best, stroke)
   claim covers(result.path, best.size, stroke.size)
   claim is_matching_of(result, best, stroke, peak, warp_penalty)
   claim if stroke == best {

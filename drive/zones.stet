@@ -229,6 +229,22 @@ pub simd fn measure_unwarped(curves: Grid, best_peak: F64) -> [Zone; zone_count]
   measured
 }
 
+// The best's mean force in each zone, in percent of its peak. No warping affects it.
+pub simd fn best_levels(curves: Grid, best_peak: F64) -> [F64; zone_count] {
+  edges = first_points(curves.points)
+  best = curves.best.forces
+  totals = add_up(edges, curves.points, proof_only(best[..curves.points]), at => {
+    var row = [0.0; lanes]
+    for k in 0..lanes { row[k] = best[at + k] }
+    row
+  })
+
+  sizes = gaps(edges)
+  var levels = [0.0; zone_count]
+  for k in 0..zone_count { levels[k] = 100.0 * totals[k] / (sizes[k] * best_peak) }
+  levels
+}
+
 inline fn first_points(points: PointCount) -> [Total; edge_lanes] {
   claim are_edges(result, points)
 

@@ -1,7 +1,7 @@
 // Pairs of curves for checking the package against its plain version. They favor what a season of
 // real strokes lacks: ties, extremes, tiny curves, and timing that's far off.
 import random
-import rowing { Options, Tolerances }
+import rowing { Options, Technique, Tolerances }
 import ../demo/made_up { Style }
 
 pub data Case { best: List<i16>, stroke: List<i16>, options: Options }
@@ -80,5 +80,13 @@ fn any_options(edit rng: random.Rng) -> Options {
       time: F64(rng.below(12)),
     },
     warp_penalty: [0, 1, 5, 100, rng.below(101)][rng.below(5)],
+  }
+}
+
+pub fn any_technique(edit rng: random.Rng) -> Technique {
+  if rng.chance(0.5) { return Technique {} }
+  Technique {
+    light_below: [1, 100, 1 + rng.below(100)][rng.below(3)],
+    hard_from: 1 + rng.below(200),
   }
 }

@@ -1,6 +1,7 @@
 // Comparing a stroke with the best one, a point at a time and with no shortcuts. The package has to
 // give exactly these answers, to the last bit, so this must share no code with it.
 import rowing { Comparison, Departure, Difference, Fault, Options, Pair, Phase, Tolerances, Zone }
+import rowing { Effort, Pressure, Technique }
 import ./plain
 
 pub fn compare(best: [i16], stroke: [i16], options: Options) -> Comparison {
@@ -16,6 +17,7 @@ pub fn compare(best: [i16], stroke: [i16], options: Options) -> Comparison {
     shape_distance,
     extra_time,
     zones,
+    effort: options.technique.map(limits => effort_of(levels_of(best_forces, peak), zones, limits)),
   }
 }
 
@@ -144,6 +146,32 @@ fn measure(best: [F64], stroke: [F64], path: [Pair], peak: F64) -> [Zone; 20] {
   }
 
   zones
+}
+
+// The best's mean force in each zone, in percent of its peak.
+fn levels_of(best: [F64], peak: F64) -> List<F64> {
+  var forces = List.filled(20, List<F64>())
+  for point, force in best { forces[point * 20 / best.size].push(force) }
+  forces.map(zone => 100.0 * zone.sum() / (F64(zone.size) * peak))
+}
+
+fn effort_of(levels: [F64], zones: [Zone], limits: Technique) -> Effort {
+  var shares = List<F64>()
+  for at, level in levels {
+    if level > 0.0 and levels.all(other => level >= other / 4.0) {
+      shares.push(1.0 + zones[at].force / level)
+    }
+  }
+
+  shares.sort()
+  while shares.size > 2 { shares = copy shares[1..shares.size - 1] }
+  share = if shares.is_empty() { 1.0 } else { shares.sum() / F64(shares.size) }
+  percent = (max(share, 0.0) * 1e11).round() / 1e9
+
+  var pressure = Pressure.steady
+  if percent >= F64(limits.hard_from) - 0.5 { pressure = :hard }
+  if percent < F64(limits.light_below) - 0.5 { pressure = :light }
+  Effort { percent, pressure }
 }
 
 pub fn departures(zones: [Zone], extra_time: F64, tolerances: Tolerances) -> List<Departure> {

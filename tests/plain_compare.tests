@@ -23,12 +23,16 @@ test "odd curves compare as in the plain version" (seed: u32) {
   var rng = random.new(seed)
   odd = odd_curves.any_case(200, edit rng)
   expect_the_plain_answer(odd.best, odd.stroke, odd.options)
+  technique = odd_curves.any_technique(edit rng)
+  expect_the_plain_answer(odd.best, odd.stroke, Options { ..odd.options, technique })
 }
 
 test "a rower's strokes compare as in the plain version" (seed: u32) {
   var rng = random.new(seed)
   outing = made_up.outing(1, 3.0 * rng.float(), edit rng)
   expect_the_plain_answer(outing.best, outing.strokes[0], Options {})
+  stroke = made_up.scaled(outing.strokes[0], 1.3 * rng.float())
+  expect_the_plain_answer(outing.best, stroke, Options { technique: Technique {} })
 }
 
 // Each difference in the order that it was first seen, with each stroke's worst amount of it.
