@@ -28,7 +28,8 @@ pub data Comparison {
   shape_distance: F64,
   // How much longer the drive took than the best one, in percent. Negative is quicker.
   extra_time: F64,
-  // The drive from catch to finish, 5% at a time.
+  // The drive from catch to finish, 5% at a time. If the stroke is steady or hard, each force is
+  // what it would be at an effort of 100.
   zones: [Zone; zone_count],
   // How hard the stroke was rowed. It's none unless strokes are judged by technique.
   effort: Effort? = none,
@@ -119,19 +120,31 @@ internal fn Best.compare_in(self, edit workspace: Workspace, stroke: [i16]) -> C
 
   matched = workspace.find(@samples, stroke, @peak, @options.warp_penalty)
   extra_time = percent_longer(stroke.size, @samples.size)
-  effort = @options.technique.map(limits => {
-    levels = zones.best_levels(workspace.forces.grid(@samples, stroke), F64(@peak))
-    limits.effort(levels, matched.zones)
-  })
-
-  Comparison {
+  as_rowed = Comparison {
     departures: departures.find(matched.zones, extra_time, @options.tolerances),
     path: matched.path,
     shape_distance: matched.distance,
     extra_time,
     zones: matched.zones,
-    effort,
   }
+
+  limits = @options.technique else return as_rowed
+  levels = zones.best_levels(workspace.forces.grid(@samples, stroke), F64(@peak))
+  as_rowed.by_technique(levels, limits, @options.tolerances)
+}
+
+fn Comparison.by_technique(
+  take self,
+  levels: [F64; zone_count],
+  limits: Technique,
+  tolerances: Tolerances,
+) -> Comparison {
+  effort = limits.effort(levels, @zones)
+  if effort.pressure is :light { return Comparison { ..self, effort, departures: [] } }
+
+  // The drive's duration isn't judged, so it's given as no extra time.
+  shape = technique.at_full_effort(levels, @zones, effort.percent)
+  Comparison { ..self, effort, zones: shape, departures: departures.find(shape, 0.0, tolerances) }
 }
 
 inline fn percent_longer(size: Size, best_size: Size) -> F64 {

@@ -29,6 +29,21 @@ fn Technique.pressure(self, effort: F64) -> Pressure {
   }
 }
 
+// The zones as they'd be if the same shape had been rowed at the best's effort.
+pub fn at_full_effort(
+  levels: [F64; zone_count],
+  take measured: [Zone; zone_count],
+  effort: F64,
+) -> [Zone; zone_count] {
+  // This is (level + force) / share - level, in a form that changes no bit at an effort of 100.
+  share = effort / 100.0
+  for at, edit zone in measured {
+    zone.force = (zone.force - levels[at] * (share - 1.0)) / share
+  }
+
+  measured
+}
+
 // The stroke's level over the best's, in the zones where the best really pulls.
 fn ratios(levels: [F64; zone_count], measured: [Zone; zone_count]) -> List<F64> {
   var highest = 0.0

@@ -11,14 +11,38 @@ pub fn compare(best: [i16], stroke: [i16], options: Options) -> Comparison {
   (path, shape_distance) = matching(best_forces, stroke_forces, peak, options.warp_penalty)
   zones = measure(best_forces, stroke_forces, path, peak)
   extra_time = 100.0 * F64(stroke.size - best.size) / F64(best.size)
-  Comparison {
+  as_rowed = Comparison {
     departures: departures(zones, extra_time, options.tolerances),
     path: sample_path(path, points, best.size, stroke.size),
     shape_distance,
     extra_time,
     zones,
-    effort: options.technique.map(limits => effort_of(levels_of(best_forces, peak), zones, limits)),
   }
+
+  limits = options.technique else return as_rowed
+  by_technique(as_rowed, levels_of(best_forces, peak), limits, options.tolerances)
+}
+
+fn by_technique(
+  take comparison: Comparison,
+  levels: [F64],
+  limits: Technique,
+  tolerances: Tolerances,
+) -> Comparison {
+  effort = effort_of(levels, comparison.zones, limits)
+  comparison.effort = effort
+  comparison.departures = []
+  if effort.pressure == :light { return comparison }
+
+  share = effort.percent / 100.0
+  for at, level in levels {
+    comparison.zones[at].force -= level * (share - 1.0)
+    comparison.zones[at].force /= share
+  }
+
+  comparison.departures = departures(comparison.zones, comparison.extra_time, tolerances)
+    .filter(found => found.difference is :during(_, _))
+  comparison
 }
 
 // `==` alone would let -0.0 pass for 0.0.

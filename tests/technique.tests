@@ -1,5 +1,8 @@
 // Judging a stroke's technique apart from its effort.
-import rowing { Best, Comparison, Effort, Options, Technique }
+import random
+import rowing { Best, Comparison, Departure, Effort, Options, Phase, Technique, Zone }
+import ../demo/made_up { Style }
+import ./odd_curves
 
 pub const by_technique = Options { technique: Technique {} }
 
@@ -80,6 +83,7 @@ test "a zone counts toward effort from a quarter of the best's highest level" {
 test "a stroke that never pulls has an effort of 0" {
   stroke = List.filled(100, each(i16(0), i16(-50)))
   expect judged(stroke).effort == Effort { percent: 0.0, pressure: :light }
+  expect judged(stroke).departures == []
 }
 
 test "effort is 100 if the best has no zone above zero" {
@@ -91,7 +95,118 @@ test "effort is 100 if the best has no zone above zero" {
   expect Best(best, by_technique).compare(best_at(75)).effort?.percent == 100.0
 }
 
-test "any best stroke has an effort of exactly 100" (rest: List<i16>, technique: Technique) {
+test "any best stroke has an effort of exactly 100, and differs nowhere from itself" (
+  rest: List<i16>,
+  options: Options,
+  technique: Technique,
+) {
   curve = rest + [i16(1)]
-  expect Best(curve, Options { technique }).compare(curve).effort?.percent == 100.0
+  comparison = Best(curve, Options { ..options, technique }).compare(curve)
+  expect comparison.effort?.percent == 100.0
+  expect comparison.departures == [] and comparison.zones == [Zone { force: 0.0, drift: 0.0 }; 20]
+}
+
+fn in_words(comparison: Comparison) -> List<Text> {
+  comparison.departures.map(d => "{d.difference}, {d.from} to {d.to}, by {d.amount.to_fixed(2)}")
+}
+
+test "a stroke that's evenly softer or harder has the best's technique" {
+  comparison = judged(best_at(each(75, 120)))
+  expect comparison.zones.all(zone => zone.force.abs() < 1e-9) and comparison.departures == []
+}
+
+test "with the option off, a softer stroke is still low in every phase" {
+  expect unjudged(best_at(75)).departures.map(found => found.difference)
+    == Phase.all.map(phase => rowing.Difference.during(phase, :force_low))
+}
+
+test "a dip in a steady stroke is as deep as it would be at full effort" {
+  expect in_words(judged(with_dip(best_at(75), 600)))
+    == ["force low in the body swing, 55 to 65, by 20.00"]
+}
+
+test "a slower or quicker drive isn't a departure, but keeps its extra time" {
+  slow = List.filled_by(199, i => i16(min(min(25 * i, 2000), 25 * (198 - i))))
+  comparison = judged(slow)
+  expect comparison.effort?.percent == 50.0 and comparison.departures == []
+  expect comparison.extra_time == 99.0 and unjudged(slow).extra_time == 99.0
+  expect Best(slow, by_technique).compare(best_at(100)).departures == []
+}
+
+test "a late stroke is just as late by technique, and nothing else" {
+  softer = best_at(60)
+  late = List.filled(8, i16(0)) + softer[..50] + softer[58..]
+  comparison = judged(late)
+  expect comparison.effort?.percent == 60.0
+  expect in_words(comparison)
+    == ["late in the catch, 0 to 15, by 8.08", "late in the leg drive, 15 to 45, by 8.08"]
+  expect comparison.departures == timing_of(unjudged(late))
+}
+
+test "a light stroke isn't judged, unless the limit is lowered" {
+  paddled = with_dip(best_at(20), 160)
+  effort = Effort { percent: 20.0, pressure: :light }
+  expect judged(paddled) == Comparison { ..unjudged(paddled), effort, departures: [] }
+
+  comparison = judged(paddled, Technique { light_below: 20 })
+  expect comparison.effort?.pressure == :steady
+  expect in_words(comparison) == ["force low in the body swing, 55 to 65, by 20.00"]
+}
+
+test "at an effort of 100, each zone is just as with the option off" {
+  stroke = with_dip(best_at(100), each(i16(200), i16(201), i16(800)))
+  expect judged(stroke).zones == unjudged(stroke).zones
+  expect judged(stroke).departures == unjudged(stroke).departures
+}
+
+test "the best's own shape has no departure at any effort or speed" (seed: u32) {
+  var rng = random.new(seed)
+  shape = Style {
+    samples: rng.between(20, 300),
+    peak: 4000.0,
+    lag: 0.2 * rng.float() - 0.1,
+    dip: 0.2 * rng.float(),
+    dip_at: rng.float(),
+  }
+
+  strength = 0.05 + 7.0 * rng.float().powi(3)
+  stroke = made_up.curve(Style { ..shape, samples: rng.between(20, 300), peak: 4000.0 * strength })
+  technique = Technique { light_below: 1 }
+  comparison = Best(made_up.curve(shape), Options { technique }).compare(stroke)
+  expect comparison.departures == []
+  expect comparison.effort is some(effort) and (effort.percent / strength - 100.0).abs() < 1.0
+}
+
+test "a short stretch is force there alone, and by the same amount at any effort" (seed: u32) {
+  var rng = random.new(seed)
+  (from, percent, sign) = (rng.between(8, 10), rng.between(40, 200), [-1, 1][rng.below(2)])
+  var stroke = best_at(percent)
+  for i in 5 * from..5 * from + 10 { stroke[i] += i16(sign * 4 * percent) }
+  for at, zone in judged(stroke).zones {
+    expected = if from <= at < from + 2 { 10.0 * F64(sign) } else { 0.0 }
+    expect (zone.force - expected).abs() < 1e-6 and zone.drift == 0.0
+  }
+}
+
+fn timing_of(comparison: Comparison) -> List<Departure> {
+  comparison.departures.filter(found => found.difference is :during(_, :early | :late))
+}
+
+test "judging by technique changes no alignment or timing, on any curves" (seed: u32) {
+  var rng = random.new(seed)
+  odd = odd_curves.any_case(200, edit rng)
+  off = Best(odd.best, odd.options).compare(odd.stroke)
+  technique = odd_curves.any_technique(edit rng)
+  on = Best(odd.best, Options { ..odd.options, technique }).compare(odd.stroke)
+  effort = on.effort else panic("the option is on")
+  expect effort.percent.is_finite() and effort.percent >= 0.0
+  if effort.pressure is :light {
+    expect on == Comparison { ..off, effort, departures: [] }
+  } else {
+    expect on == Comparison { ..off, effort, zones: on.zones, departures: on.departures }
+    expect on.zones.map(zone => zone.drift) == off.zones.map(zone => zone.drift)
+    expect on.zones.all(zone => zone.force.is_finite())
+    expect timing_of(on) == timing_of(off)
+    expect on.departures.all(found => found.difference is :during(_, _))
+  }
 }
