@@ -33,11 +33,15 @@ fn difference_in(slot: Slot) -> Difference {
 // `first_seen` is the number of a stroke, and a position among that stroke's departures.
 type Tally { strokes: Size = 0, total_amount: F64 = 0.0, first_seen: (Size, Size) = (0, 0) }
 
+// Some of a session's strokes, and the differences that they had.
+type Group { strokes: Size = 0, tallies: [Tally; slot_count] = [Tally {}; slot_count] }
+
 // It keeps only totals and room to work in, so its memory doesn't grow with the number of strokes.
 pub type Session {
   best: Best,
   pub readonly strokes: Size,
-  tallies: [Tally; slot_count],
+  // Every stroke but the light ones, which must have no say in any habit.
+  judged: Group,
   workspace: Workspace,
 }
   claim @workspace.best_totals.are_for(@best.samples)
@@ -46,12 +50,12 @@ pub fn Session.new(take best: Best) -> Session {
   claim result.strokes == 0
   claim every difference: Difference { result.strokes_with(difference) == 0 }
 
-  Session { best, strokes: 0, tallies: [Tally {}; slot_count], workspace: Workspace {} }
+  Session { best, strokes: 0, judged: Group {}, workspace: Workspace {} }
 }
 
 // Compares a stroke with the best one, and counts it.
 pub fn Session.add(edit self, stroke: [i16]) -> Comparison fails CurveError {
-  claim never panics except [Session.add, Session.count]  // That lets off just their counters.
+  claim never panics except [Session.add, Group.count]  // That lets off just their counters.
   claim terminates
   claim succeeds == (1 <= stroke.size <= 16_384)
   claim if succeeds { covers(result.path, @best.samples.size, stroke.size) }
@@ -76,19 +80,21 @@ pub fn Session.add(edit self, stroke: [i16]) -> Comparison fails CurveError {
   }
 
   @strokes += 1
-  @count(compared.departures)
+  if compared.effort?.pressure != :light { @judged.count(compared.departures) }
   compared
 }
 
 // A stroke may have the same difference in two places, such as two dips in one phase. That counts
 // once, at its worst.
-fn Session.count(edit self, found: [Departure]) {
+fn Group.count(edit self, found: [Departure]) {
+  claim @strokes == old @strokes + 1
   claim every difference: Difference {
     @strokes_with(difference)
       == (old self).strokes_with(difference)
         + Int(found.any(departure => departure.difference == difference))
   }
 
+  @strokes += 1
   var worst = [0.0; slot_count], is_counted = [false; slot_count]
   for departure in found {
     slot = slot_of(departure.difference)
@@ -115,15 +121,23 @@ fn Session.count(edit self, found: [Departure]) {
   }
 }
 
+fn Group.strokes_with(self, difference: Difference) -> Int { @tallies[slot_of(difference)].strokes }
+
 // How many of the session's strokes had this difference.
 pub fn Session.strokes_with(self, difference: Difference) -> Int {
-  @tallies[slot_of(difference)].strokes
+  @judged.strokes_with(difference)
 }
 
-// Returns the differences that were in at least two strokes, and in at least min_percent of them
-// all. The most frequent comes first, and of equally frequent ones, the one that was seen first.
+// Returns the differences that were in at least two strokes, and in at least min_percent of those
+// that aren't light. The most frequent comes first, and of equally frequent ones, the one that was
+// seen first.
 pub fn Session.recurring(self, min_percent: Percent = 25) -> List<Habit> {
   claim never panics
+
+  @judged.recurring(min_percent)
+}
+
+fn Group.recurring(self, min_percent: Percent) -> List<Habit> {
   claim every habit in result {
     habit.strokes == @strokes_with(habit.difference)
       and habit.strokes >= 2

@@ -67,10 +67,12 @@ test "no earlier stroke affects a session's comparison" (seed: u32) {
   var rng = random.new(seed)
   first = odd_curves.any_case(300, edit rng)
   best = Best(first.best, first.options)
-  var session = Session(best)
+  judge = Best(first.best, Options { ..first.options, technique: Technique {} })
+  var session = Session(best), judged = Session(judge)
   for _ in 0..3 {
     for stroke in [odd_curves.any_case(300, edit rng).stroke, first.stroke] {
       expect is_identical(session.add(stroke), best.compare(stroke))
+      expect is_identical(judged.add(stroke), judge.compare(stroke))
     }
   }
 }
