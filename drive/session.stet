@@ -4,6 +4,7 @@ import ../dtw/curve { CurveError }
 import ./comparison { Best, Comparison, Percent }
 import ./departures { Departure, Difference, Fault, Phase }
 import ./matching { Workspace }
+import ./technique { Pressure }
 
 // A difference that recurs. `mean_amount` is over the strokes that had it, each at its worst.
 pub data Habit { difference: Difference, strokes: Int, mean_amount: F64 }
@@ -36,12 +37,16 @@ type Tally { strokes: Size = 0, total_amount: F64 = 0.0, first_seen: (Size, Size
 // Some of a session's strokes, and the differences that they had.
 type Group { strokes: Size = 0, tallies: [Tally; slot_count] = [Tally {}; slot_count] }
 
+// The strokes at one pressure.
+type AtPressure { group: Group = Group {}, total_effort: F64 = 0.0 }
+
 // It keeps only totals and room to work in, so its memory doesn't grow with the number of strokes.
 pub type Session {
   best: Best,
   pub readonly strokes: Size,
   // Every stroke but the light ones, which must have no say in any habit.
   judged: Group,
+  by_pressure: [AtPressure; 3],
   workspace: Workspace,
 }
   claim @workspace.best_totals.are_for(@best.samples)
@@ -50,7 +55,13 @@ pub fn Session.new(take best: Best) -> Session {
   claim result.strokes == 0
   claim every difference: Difference { result.strokes_with(difference) == 0 }
 
-  Session { best, strokes: 0, judged: Group {}, workspace: Workspace {} }
+  Session {
+    best,
+    strokes: 0,
+    judged: Group {},
+    by_pressure: [AtPressure {}; 3],
+    workspace: Workspace {},
+  }
 }
 
 // Compares a stroke with the best one, and counts it.
@@ -81,6 +92,12 @@ pub fn Session.add(edit self, stroke: [i16]) -> Comparison fails CurveError {
 
   @strokes += 1
   if compared.effort?.pressure != :light { @judged.count(compared.departures) }
+  if compared.effort is some(effort) {
+    edit totals = @by_pressure[Int(effort.pressure)]
+    totals.group.count(compared.departures)
+    totals.total_effort += effort.percent
+  }
+
   compared
 }
 
@@ -123,18 +140,36 @@ fn Group.count(edit self, found: [Departure]) {
 
 fn Group.strokes_with(self, difference: Difference) -> Int { @tallies[slot_of(difference)].strokes }
 
-// How many of the session's strokes had this difference.
-pub fn Session.strokes_with(self, difference: Difference) -> Int {
-  @judged.strokes_with(difference)
+fn Session.group(self, pressure: Pressure?) -> read Group {
+  if pressure is some(one) { @by_pressure[Int(one)].group } else { @judged }
+}
+
+// How many of the session's strokes were at this pressure.
+pub fn Session.strokes_at(self, pressure: Pressure) -> Int { @group(pressure).strokes }
+
+// The mean effort of the strokes at this pressure, or none if there were no such strokes.
+pub fn Session.mean_effort(self, pressure: Pressure) -> F64? {
+  totals = @by_pressure[Int(pressure)]
+  if totals.group.strokes == 0 { return none }
+  totals.total_effort / F64(totals.group.strokes)
+}
+
+// How many of the session's strokes had this difference, or how many of those at one pressure.
+pub fn Session.strokes_with(self, difference: Difference, pressure: Pressure? = none) -> Int {
+  @group(pressure).strokes_with(difference)
 }
 
 // Returns the differences that were in at least two strokes, and in at least min_percent of those
 // that aren't light. The most frequent comes first, and of equally frequent ones, the one that was
-// seen first.
-pub fn Session.recurring(self, min_percent: Percent = 25) -> List<Habit> {
+// seen first. If a pressure is given, all of that goes by its strokes alone.
+pub fn Session.recurring(
+  self,
+  min_percent: Percent = 25,
+  pressure: Pressure? = none,
+) -> List<Habit> {
   claim never panics
 
-  @judged.recurring(min_percent)
+  @group(pressure).recurring(min_percent)
 }
 
 fn Group.recurring(self, min_percent: Percent) -> List<Habit> {

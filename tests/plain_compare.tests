@@ -36,7 +36,7 @@ test "a rower's strokes compare as in the plain version" (seed: u32) {
 }
 
 // Each difference in the order that it was first seen, with each stroke's worst amount of it.
-fn worst_amounts(comparisons: [Comparison]) -> Map<Difference, List<F64>> {
+pub fn worst_amounts(comparisons: [Comparison]) -> Map<Difference, List<F64>> {
   var amounts = Map<Difference, List<F64>>()
   for comparison in comparisons {
     for difference, found in comparison.departures.group_by(one => one.difference) {
@@ -48,19 +48,28 @@ fn worst_amounts(comparisons: [Comparison]) -> Map<Difference, List<F64>> {
   amounts
 }
 
-test "a session's habits are those of its comparisons" (seed: u32, min_percent: rowing.Percent) {
-  var rng = random.new(seed)
-  outing = made_up.outing(rng.below(12), 3.0 * rng.float(), edit rng)
-  var session = Session(Best(outing.best)), habits = List<Habit>()
-  for difference, amounts in worst_amounts(outing.strokes.map(stroke => session.add(stroke))) {
-    expect session.strokes_with(difference) == amounts.size
-    if amounts.size >= 2 and 100 * amounts.size >= min_percent * outing.strokes.size {
+pub fn habits_of(comparisons: [Comparison], min_percent: Int) -> List<Habit> {
+  var habits = List<Habit>()
+  for difference, amounts in worst_amounts(comparisons) {
+    if amounts.size >= 2 and 100 * amounts.size >= min_percent * comparisons.size {
       mean_amount = amounts.sum() / F64(amounts.size)
       habits.push(Habit { difference, strokes: amounts.size, mean_amount })
     }
   }
 
-  expect session.recurring(min_percent) == habits.sorted_by(habit => -habit.strokes)
+  habits.sorted_by(habit => -habit.strokes)
+}
+
+test "a session's habits are those of its comparisons" (seed: u32, min_percent: rowing.Percent) {
+  var rng = random.new(seed)
+  outing = made_up.outing(rng.below(12), 3.0 * rng.float(), edit rng)
+  var session = Session(Best(outing.best))
+  compared = outing.strokes.map(stroke => session.add(stroke))
+  for difference, amounts in worst_amounts(compared) {
+    expect session.strokes_with(difference) == amounts.size
+  }
+
+  expect session.recurring(min_percent) == habits_of(compared, min_percent)
 }
 
 test "no earlier stroke affects a session's comparison" (seed: u32) {

@@ -1,7 +1,8 @@
 // A session that's judged by technique.
 import random
-import rowing { Best, Habit, Options, Session }
+import rowing { Best, Habit, Options, Pressure, Session }
 import ../demo/made_up
+import ./plain_compare { habits_of, worst_amounts }
 import ./technique { best_at, by_technique, with_dip }
 
 fn session_of(strokes: [List<i16>], options: Options = by_technique) -> Session {
@@ -26,6 +27,37 @@ test "a habit's share is of the steady and hard strokes alone" {
   expect session.strokes == 100 and session.strokes_with(dip.difference) == 10
   expect session.recurring(25) == [] and session.recurring(21) == []
   expect session.recurring(20) == [dip]
+}
+
+test "a session counts the strokes at each pressure, and gives their mean effort" {
+  session = mixed_session()
+  expect Pressure.all.map(pressure => session.strokes_at(pressure)) == [50, 40, 10]
+  expect Pressure.all.filter_map(pressure => session.mean_effort(pressure)) == [20.0, 75.0, 100.0]
+
+  steady = session_of([best_at(60), best_at(70), best_at(83)])
+  expect steady.mean_effort(:steady) == 71.0
+  expect steady.mean_effort(:light) is none and steady.mean_effort(:hard) is none
+}
+
+test "a habit can recur at one pressure alone" {
+  session = mixed_session()
+  expect session.recurring(100, :hard) == [dip]
+  expect session.recurring(0, :steady) == [] and session.recurring(0, :light) == []
+  expect Pressure.all.map(pressure => session.strokes_with(dip.difference, pressure)) == [0, 0, 10]
+}
+
+test "a habit needs two strokes at its own pressure" {
+  session = session_of([with_dip(best_at(75), 600), with_dip(best_at(100), 800)])
+  expect session.recurring().map(habit => habit.strokes) == [2]
+  expect session.recurring(0, each(Pressure.all)) == []
+}
+
+test "with the option off, no stroke is at any pressure" {
+  pressure = each(Pressure.all)
+  session = session_of(List.filled(10, with_dip(best_at(100), 800)), Options {})
+  expect session.recurring() == [dip] and session.recurring(0, pressure) == []
+  expect session.strokes_at(pressure) == 0 and session.mean_effort(pressure) is none
+  expect session.strokes_with(dip.difference, pressure) == 0
 }
 
 test "clean steady strokes have no habit, and those with a dip have just that" {
@@ -63,4 +95,31 @@ test "leaving out the light strokes changes no habit" (seed: u32, min_percent: r
 
   expect whole.strokes == outing.strokes.size
   expect whole.recurring(min_percent) == without_light.recurring(min_percent)
+  for pressure in Pressure.all {
+    expect whole.recurring(min_percent, pressure) == without_light.recurring(min_percent, pressure)
+  }
+}
+
+test "a session's totals at each pressure are those of its comparisons" (
+  seed: u32,
+  min_percent: rowing.Percent,
+) {
+  var rng = random.new(seed)
+  outing = mixed_outing(edit rng)
+  var session = Session(Best(outing.best, by_technique))
+  compared = outing.strokes.map(stroke => session.add(stroke))
+  judged = compared.filter(one => one.effort?.pressure != :light)
+  expect session.recurring(min_percent) == habits_of(judged, min_percent)
+  for pressure in Pressure.all {
+    here = compared.filter(one => one.effort?.pressure == pressure)
+    efforts = here.filter_map(one => one.effort?.percent)
+    expect session.strokes_at(pressure) == here.size
+    expect session.mean_effort(pressure)
+      == if here.is_empty() { none } else { efforts.sum() / F64(here.size) }
+    expect session.recurring(min_percent, pressure) == habits_of(here, min_percent)
+    for difference, _ in worst_amounts(compared) {
+      expect session.strokes_with(difference, pressure)
+        == here.count(one => one.departures.any(found => found.difference == difference))
+    }
+  }
 }
