@@ -1,7 +1,7 @@
 // Sets `compare` and a session against the plain version on the longest curves, where the narrow
 // sums and the fixed-point positions come nearest to their limits. The plain table takes 2 GB.
 import random
-import rowing { Best, Options, Session, max_samples }
+import rowing { Best, Options, Session, Technique, max_samples }
 import ../demo/made_up { Style }
 import ../tests/plain_compare
 
@@ -68,4 +68,9 @@ fn main() {
   ])
 
   check([3, 1], Options { warp_penalty: 0 }, [("free warping", smooth(max_samples))])
+
+  check(smooth(max_samples), Options { technique: Technique {} }, [
+    ("a late steady stroke", made_up.scaled(smooth(max_samples, lag: 0.05, dip: 0.2), 0.7)),
+    ("a short light stroke after the longest", made_up.scaled(smooth(150), 0.2)),
+  ])
 }

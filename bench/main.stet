@@ -83,10 +83,19 @@ fn check_comparison(best: [i16], stroke: [i16], options: rowing.Options) {
 fn compare_like_the_plain_version(rounds: Int, edit rng: random.Rng) {
   for round in 0..rounds {
     outing = made_up.outing(50, [0.0, 0.4, 1.0, 2.5][round % 4], edit rng)
-    for stroke in outing.strokes { check_comparison(outing.best, stroke, rowing.Options {}) }
+    for stroke in outing.strokes {
+      check_comparison(outing.best, stroke, rowing.Options {})
+      at_any_effort = made_up.scaled(stroke, 1.3 * rng.float())
+      check_comparison(outing.best, at_any_effort, rowing.Options {
+        technique: rowing.Technique {},
+      })
+    }
+
     for at in 0..100 {
       odd = odd_curves.any_case(if at == 0 { 1500 } else { 300 }, edit rng)
       check_comparison(odd.best, odd.stroke, odd.options)
+      technique = odd_curves.any_technique(edit rng)
+      check_comparison(odd.best, odd.stroke, rowing.Options { ..odd.options, technique })
     }
   }
 }

@@ -2,7 +2,7 @@
 //
 // Usage: season [SESSIONS [REPEATS]]
 import random
-import rowing { Best, Comparison, Session }
+import rowing { Best, Comparison, Options, Session, Technique }
 import ../demo/made_up { Outing, Style }
 
 const strokes_per_session = 1500
@@ -16,18 +16,18 @@ fn digest(comparison: Comparison) -> F64 {
     + comparison.zones.sum(zone => zone.force + zone.drift)
 }
 
-fn review(outing: Outing) -> F64 {
-  var session = Session(Best(outing.best)), total = 0.0
+fn review(outing: Outing, options: Options) -> F64 {
+  var session = Session(Best(outing.best, options)), total = 0.0
   for stroke in outing.strokes { total += digest(session.add(stroke)) }
   total + session.recurring().sum(habit => habit.mean_amount + F64(habit.strokes))
 }
 
 // The quickest repeat is the one that other programs disturbed least.
-fn time(title: Str, outings: [Outing], repeats: Int) {
+fn time(title: Str, outings: [Outing], repeats: Int, options: Options = Options {}) {
   var total = 0.0
   seconds = List.filled_by(repeats, _ => {
     start = Clock.monotonic()
-    for outing in outings { total += review(outing) }
+    for outing in outings { total += review(outing, options) }
     (Clock.monotonic() - start).float_seconds()
   })
 
@@ -63,4 +63,5 @@ fn main() {
   time("2,000 samples", [outing_of(50, () => late_or_early(2000, edit rng))], repeats)
   static = outing_of(5000, () => List.filled_by(200, _ => i16(rng.between(-32_768, 32_767))))
   time("pure noise", [static], repeats)
+  time("by technique", season(10, 1.0, edit rng), repeats, Options { technique: Technique {} })
 }
