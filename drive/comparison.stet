@@ -57,6 +57,15 @@ pub fn Best.new(samples: [i16], options: Options = Options {}) -> Best fails Cur
 
 // The one comparison of a stroke with the best. It doesn't depend on any earlier stroke.
 pub spec fn Best.gives(self, stroke: [i16], found: Comparison) -> Bool {
+  limits = @options.technique else return @gives_as_rowed(stroke, found)
+  any as_rowed: Comparison {
+    @gives_as_rowed(stroke, as_rowed)
+      and found.is_by_technique(as_rowed, @levels_for(stroke), limits, @options.tolerances)
+  }
+}
+
+// What it is with the option for technique off.
+pub spec fn Best.gives_as_rowed(self, stroke: [i16], found: Comparison) -> Bool {
   matched = Matching { path: found.path, distance: found.shape_distance, zones: found.zones }
   1 <= stroke.size <= alignment.max_samples
     and matching.is_matching_of(matched, @samples, stroke, @peak, @options.warp_penalty)
@@ -65,6 +74,39 @@ pub spec fn Best.gives(self, stroke: [i16], found: Comparison) -> Bool {
       found.departures,
       departures.find(found.zones, found.extra_time, @options.tolerances),
     )
+    and found.effort is none
+}
+
+spec fn Best.levels_for(self, stroke: [i16]) -> [F64; zone_count] {
+  require 1 <= stroke.size <= alignment.max_samples
+
+  zones.best_levels(grid.grid_of(@samples, stroke), F64(@peak))
+}
+
+spec fn Comparison.is_by_technique(
+  self,
+  as_rowed: Comparison,
+  levels: [F64; zone_count],
+  limits: Technique,
+  tolerances: Tolerances,
+) -> Bool {
+  effort = limits.effort(levels, as_rowed.zones)
+  identical(self, Comparison { ..as_rowed, effort, zones: @zones, departures: @departures })
+    and @has_its_departures(tolerances)
+    and if effort.pressure is :light {
+      identical(@zones, as_rowed.zones)
+    } else {
+      identical(@zones, technique.at_full_effort(levels, as_rowed.zones, effort.percent))
+    }
+}
+
+// A light stroke has no departures, and a steady or hard one has those of its zones alone.
+pub spec fn Comparison.has_its_departures(self, tolerances: Tolerances) -> Bool {
+  match @effort?.pressure {
+    none => identical(@departures, departures.find(@zones, @extra_time, tolerances))
+    some(:light) => @departures.size == 0
+    some(:steady | :hard) => identical(@departures, departures.find(@zones, 0.0, tolerances))
+  }
 }
 
 pub proof fn only_one_is_given(best: Best, stroke: [i16], a: Comparison, b: Comparison) {
@@ -79,13 +121,15 @@ pub spec fn Best.takes_as_force(self, stroke: [i16]) -> Bool {
     and matching.is_force(grid.grid_of(@samples, stroke), F64(@peak), @options.warp_penalty)
 }
 
-// Nothing is early or late, and each zone's force is the plain mean of its own points.
+// Nothing is early or late. Unless it's been scaled to an effort of 100, each zone's force is the
+// plain mean of its own points.
 pub spec fn Comparison.is_force_alone(self, best: Best, stroke: [i16]) -> Bool {
   require 1 <= stroke.size <= alignment.max_samples
 
   curves = grid.grid_of(best.samples, stroke)
   (every found in @departures { found.difference is not :during(_, :early | :late) })
-    and zones.are_along(@zones, curves, grid.unwarped_path(curves.points), F64(best.peak))
+    and (@effort?.pressure is some(:steady | :hard)
+      or zones.are_along(@zones, curves, grid.unwarped_path(curves.points), F64(best.peak)))
 }
 
 // The stroke has to have the same unit of force and the same sample rate as the best one.
@@ -97,11 +141,13 @@ pub fn Best.compare(self, stroke: [i16]) -> Comparison fails CurveError {
   claim if succeeds { @gives(stroke, result) }
   claim if stroke == @samples { succeeds and result.departures.is_empty() }
   claim if succeeds and @takes_as_force(stroke) { result.is_force_alone(self, stroke) }
-  claim if succeeds {
-    identical(
-      result.departures,
-      departures.find(result.zones, result.extra_time, @options.tolerances),
-    )
+  claim if succeeds { result.has_its_departures(@options.tolerances) }
+  claim if succeeds { (result.effort is none) == (@options.technique is none) }
+  claim if succeeds and result.effort is some(effort) and @options.technique is some(limits) {
+    effort.percent >= 0.0
+      and limits.is_pressure_of(effort)
+      and (stroke != @samples or effort.percent == 100.0)
+      and every found in result.departures { found.difference is :during(_, _) }
   }
 
   curve.check_size(stroke)
@@ -116,6 +162,7 @@ internal fn Best.compare_in(self, edit workspace: Workspace, stroke: [i16]) -> C
   claim covers(result.path, @samples.size, stroke.size)
   claim @gives(stroke, result)
   claim if stroke == @samples { result.departures.is_empty() }
+  claim if stroke == @samples and result.effort is some(effort) { effort.percent == 100.0 }
   claim if @takes_as_force(stroke) { result.is_force_alone(self, stroke) }
 
   matched = workspace.find(@samples, stroke, @peak, @options.warp_penalty)
@@ -139,6 +186,8 @@ fn Comparison.by_technique(
   limits: Technique,
   tolerances: Tolerances,
 ) -> Comparison {
+  claim result.is_by_technique(old self, levels, limits, tolerances)
+
   effort = limits.effort(levels, @zones)
   if effort.pressure is :light { return Comparison { ..self, effort, departures: [] } }
 

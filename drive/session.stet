@@ -50,10 +50,15 @@ pub type Session {
   workspace: Workspace,
 }
   claim @workspace.best_totals.are_for(@best.samples)
+  claim @judged.strokes == @strokes - @by_pressure[Int(Pressure.light)].group.strokes
+  claim every tally in @by_pressure[Int(Pressure.light)].group.tallies { tally.strokes == 0 }
 
 pub fn Session.new(take best: Best) -> Session {
   claim result.strokes == 0
-  claim every difference: Difference { result.strokes_with(difference) == 0 }
+  claim every pressure: Pressure { result.strokes_at(pressure) == 0 }
+  claim every difference: Difference, pressure: Pressure? {
+    result.strokes_with(difference, pressure) == 0
+  }
 
   Session {
     best,
@@ -81,6 +86,31 @@ pub fn Session.add(edit self, stroke: [i16]) -> Comparison fails CurveError {
       @strokes_with(difference)
         == (old self).strokes_with(difference)
           + Int(result.departures.any(departure => departure.difference == difference))
+    }
+  }
+
+  // It counts at its own pressure, and at no other.
+  claim if succeeds {
+    every pressure: Pressure {
+      @strokes_at(pressure)
+        == (old self).strokes_at(pressure) + Int(result.effort?.pressure == pressure)
+    }
+  }
+
+  claim if succeeds {
+    every difference: Difference, pressure: Pressure {
+      @strokes_with(difference, pressure)
+        == (old self).strokes_with(difference, pressure) + Int(
+          result.effort?.pressure == pressure
+            and result.departures.any(departure => departure.difference == difference)
+        )
+    }
+  }
+
+  // A light stroke changes nothing that a habit could come from.
+  claim if succeeds and result.effort?.pressure == :light {
+    every pressure: Pressure? {
+      pressure == :light or identical(@group(pressure), (old self).group(pressure))
     }
   }
 
@@ -149,6 +179,8 @@ pub fn Session.strokes_at(self, pressure: Pressure) -> Int { @group(pressure).st
 
 // The mean effort of the strokes at this pressure, or none if there were no such strokes.
 pub fn Session.mean_effort(self, pressure: Pressure) -> F64? {
+  claim (result is none) == (@strokes_at(pressure) == 0)
+
   totals = @by_pressure[Int(pressure)]
   if totals.group.strokes == 0 { return none }
   totals.total_effort / F64(totals.group.strokes)
@@ -167,7 +199,24 @@ pub fn Session.recurring(
   min_percent: Percent = 25,
   pressure: Pressure? = none,
 ) -> List<Habit> {
+  spec among = if pressure is some(one) { @strokes_at(one) } else { @strokes - @strokes_at(:light) }
+
   claim never panics
+  claim every habit in result {
+    habit.strokes == @strokes_with(habit.difference, pressure)
+      and habit.strokes >= 2
+      and habit.strokes * 100 >= min_percent * among
+  }
+
+  claim every difference: Difference {
+    if @strokes_with(difference, pressure) >= 2
+        and @strokes_with(difference, pressure) * 100 >= min_percent * among {
+      result.any(habit => habit.difference == difference)
+    }
+  }
+
+  claim every at in 1..result.size { result[at - 1].strokes >= result[at].strokes }
+  claim if pressure == :light { result.is_empty() }
 
   @group(pressure).recurring(min_percent)
 }

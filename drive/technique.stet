@@ -14,8 +14,20 @@ pub data Effort { percent: F64, pressure: Pressure }
 
 // `levels` are the best's mean forces, in the same unit as the zones' differences from them.
 pub fn Technique.effort(self, levels: [F64; zone_count], measured: [Zone; zone_count]) -> Effort {
+  claim result.percent >= 0.0 and @is_pressure_of(result)
+  claim if every zone in measured { zone.force == 0.0 } { result.percent == 100.0 }
+
+  // So a stroke that's judged is never scaled by more than 200.
+  claim result.pressure is :light or result.percent >= 0.5
+
   percent = in_percent(median(ratios(levels, measured)) else 1.0)
   Effort { percent, pressure: @pressure(percent) }
+}
+
+pub spec fn Technique.is_pressure_of(self, effort: Effort) -> Bool {
+  whole = effort.percent.round()
+  (effort.pressure is :light) == (whole < F64(@light_below))
+    and (effort.pressure is :hard) == (whole >= F64(@light_below) and whole >= F64(@hard_from))
 }
 
 fn Technique.pressure(self, effort: F64) -> Pressure {
@@ -35,6 +47,11 @@ pub fn at_full_effort(
   take measured: [Zone; zone_count],
   effort: F64,
 ) -> [Zone; zone_count] {
+  claim every at in 0..zone_count { identical(result[at].drift, (old measured)[at].drift) }
+  claim every at in 0..zone_count {
+    if effort == 100.0 and (old measured)[at].force == 0.0 { not (result[at].force.abs() > 0.0) }
+  }
+
   // This is (level + force) / share - level, in a form that changes no bit at an effort of 100.
   share = effort / 100.0
   for at, edit zone in measured {
@@ -46,6 +63,10 @@ pub fn at_full_effort(
 
 // The stroke's level over the best's, in the zones where the best really pulls.
 fn ratios(levels: [F64; zone_count], measured: [Zone; zone_count]) -> List<F64> {
+  claim if every zone in measured { zone.force == 0.0 } {
+    every ratio in result { ratio == 1.0 }
+  }
+
   var highest = 0.0
   for level in levels {
     highest = if level > highest { level } else { highest }
@@ -61,6 +82,9 @@ fn ratios(levels: [F64; zone_count], measured: [Zone; zone_count]) -> List<F64> 
 }
 
 fn median(take values: List<F64>) -> F64? {
+  claim (result is none) == (old values).is_empty()
+  claim if result is some(middle) and every value in old values { value == 1.0 } { middle == 1.0 }
+
   if values.is_empty() { return none }
   values.sort()
   (values[(values.size - 1) / 2] + values[values.size / 2]) / 2.0

@@ -231,6 +231,12 @@ pub simd fn measure_unwarped(curves: Grid, best_peak: F64) -> [Zone; zone_count]
 
 // The best's mean force in each zone, in percent of its peak. No warping affects it.
 pub simd fn best_levels(curves: Grid, best_peak: F64) -> [F64; zone_count] {
+  claim every zone in 0..zone_count {
+    (from, to) = (first_point(curves.points, zone), first_point(curves.points, zone + 1))
+    total = total_of(curves.best.forces[..curves.points], from, to)
+    identical(result[zone], 100.0 * total / (F64(to - from) * best_peak))
+  }
+
   edges = first_points(curves.points)
   best = curves.best.forces
   totals = add_up(edges, curves.points, proof_only(best[..curves.points]), at => {
