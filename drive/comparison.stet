@@ -7,6 +7,8 @@ import ./matching { Matching, Workspace }
 import ./technique { Effort, Technique }
 import ./zones { Zone, zone_count }
 
+part proofs/timing
+
 pub type Percent = matching.Percent
 
 pub data Options {

@@ -112,6 +112,13 @@ pub spec fn Departure.rank(self) -> Int {
   }
 }
 
+// Everything that's early or late in `other` is in `found` too, in the same place and by as much.
+pub spec fn has_timing_of(found: [Departure], other: [Departure]) -> Bool {
+  every one in other {
+    if one.difference is :during(_, :early | :late) { found.has(one) }
+  }
+}
+
 // Returns the departures in the order that they begin.
 pub simd fn find(
   measured: [Zone; zone_count],

@@ -52,13 +52,19 @@ pub fn at_full_effort(
     if effort == 100.0 and (old measured)[at].force == 0.0 { not (result[at].force.abs() > 0.0) }
   }
 
-  // This is (level + force) / share - level, in a form that changes no bit at an effort of 100.
-  share = effort / 100.0
-  for at, edit zone in measured {
-    zone.force = (zone.force - levels[at] * (share - 1.0)) / share
+  for at, edit zone in measured { zone.force = scaled_force(levels[at], zone.force, effort) }
+  measured
+}
+
+// The stroke's level at an effort of 100, less the best's. In this form, no bit changes if the
+// effort was 100 already.
+inline fn scaled_force(level: F64, force: F64, effort: F64) -> F64 {
+  claim if level.abs() <= 1e4 and force.abs() <= 1e4 and 0.5 <= effort <= 1e4 {
+    (result - ((level + force) * 100.0 / effort - level)).abs() <= 1e-6
   }
 
-  measured
+  share = effort / 100.0
+  (force - level * (share - 1.0)) / share
 }
 
 // The stroke's level over the best's, in the zones where the best really pulls.

@@ -220,3 +220,53 @@ proof fn needs_drift(
     every zone in measured { zone.drift == 0.0 }
   claim one.difference is not :during(_, :early | :late)
 }
+
+pub proof fn drift_decides_timing(
+  measured: [Zone; zone_count],
+  extra_time: F64,
+  other: [Zone; zone_count],
+  other_time: F64,
+  tolerances: Tolerances,
+) {
+  spec (ours, theirs) =
+    (find(measured, extra_time, tolerances), find(other, other_time, tolerances))
+
+  require every at in 0..zone_count { identical(measured[at].drift, other[at].drift) }
+
+  claim has_timing_of(ours, theirs)
+
+  prove every one in theirs {
+    if one.difference is :during(_, :early | :late) { ours.has(one) }
+  } by {
+    prove is_real(one, measured, extra_time, tolerances)
+    is_listed(one, ours, measured, extra_time, tolerances)
+  }
+}
+
+// Only one real departure can report a zone's fault.
+proof fn is_listed(
+  real: Departure,
+  found: [Departure],
+  measured: [Zone; zone_count],
+  extra_time: F64,
+  tolerances: Tolerances,
+) {
+  require real.difference is :during(_, _), is_real(real, measured, extra_time, tolerances)
+  require every one in found { is_real(one, measured, extra_time, tolerances) }
+  require every at in 0..zone_count, fault: Fault {
+    if has_fault(measured[at], fault, tolerances) {
+      any one in found { one.reports(at, fault) }
+    }
+  }
+
+  claim found.has(real)
+
+  :during(_, fault) = real.difference else return
+  prove has_fault(measured[real.from / 5], fault, tolerances)
+  prove every one in found {
+    if one.reports(real.from / 5, fault) { one == real }
+  } by {
+    prove one.difference == real.difference
+    prove one.from == real.from and one.to == real.to
+  }
+}
