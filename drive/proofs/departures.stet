@@ -260,13 +260,4 @@ proof fn is_listed(
   }
 
   claim found.has(real)
-
-  :during(_, fault) = real.difference else return
-  prove has_fault(measured[real.from / 5], fault, tolerances)
-  prove every one in found {
-    if one.reports(real.from / 5, fault) { one == real }
-  } by {
-    prove one.difference == real.difference
-    prove one.from == real.from and one.to == real.to
-  }
 }
