@@ -107,7 +107,13 @@ pub fn Session.add(edit self, stroke: [i16]) -> Comparison fails CurveError {
     }
   }
 
-  // A light stroke changes nothing that a habit could come from.
+  // A light stroke changes no habit, and nothing that a later one could come from.
+  claim if succeeds and result.effort?.pressure == :light {
+    every share: Percent, pressure: Pressure? {
+      identical(@recurring(share, pressure), (old self).recurring(share, pressure))
+    }
+  }
+
   claim if succeeds and result.effort?.pressure == :light {
     every pressure: Pressure? {
       pressure == :light or identical(@group(pressure), (old self).group(pressure))
