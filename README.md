@@ -25,6 +25,55 @@ fn main() {
 It ends by printing `force low in the body swing: 3 strokes`. For a longer demo that draws a stroke,
 run `stet build demo/main.stet -o tmp/demo && tmp/demo`.
 
+## Judging by technique
+Most training is rowed well below the best stroke's pressure, so every stroke is slower and low in
+every phase. To judge the shape apart from that, turn on `technique`. Here's a steady session, at
+75% of the best's effort and with a dip in the body swing, and then some paddling:
+
+```stet
+import crew/rowing { Best, Options, Session, Technique }
+
+fn main() {
+  race: List<i16> = [0, 300, 600, 780, 800, 720, 580, 400, 200, 0]
+  var session = Session(Best(race, Options { technique: Technique {} }))
+  for _ in 0..3 { _ = session.add([0, 225, 450, 585, 600, 540, 360, 300, 150, 0]) }
+  for _ in 0..20 { _ = session.add([0, 50, 90, 160, 120, 150, 100, 60, 50, 0]) }
+
+  if session.mean_effort(:steady) is some(effort) {
+    Console.print("{session.strokes_at(:steady)} steady strokes, at {effort.to_fixed(0)}% effort")
+  }
+
+  for habit in session.recurring(pressure: :steady) {
+    Console.print("{habit.difference}: {habit.strokes} strokes")
+  }
+}
+```
+
+It prints `3 steady strokes, at 75% effort`, and then just `force low in the body swing: 3 strokes`.
+
+- **Effort** is in percent of the best's. In each zone, the best's level is its mean force, and the
+  stroke's is that plus the zone's `force` with the option off. The zones that count are those where
+  the best's level is above zero and at least a quarter of its highest. Effort is the median of the
+  stroke's level over the best's in those, to nine decimal places, and is never below 0.
+- **Pressure** goes by the effort, rounded to a whole percent. Below 40 is `:light`. Otherwise 85 or
+  more is `:hard`, and the rest is `:steady`. To change those, pass
+  `Technique { light_below: 30, hard_from: 90 }`. The first is from 1 to 100, and the second from 1
+  to 1,000.
+- **A steady or hard stroke** is scaled to an effort of 100. Each zone's `force` is that level less
+  the best's, and departures follow from those zones, but are never `:slower` or `:quicker`. Drift,
+  `path`, `extra_time` and `shape_distance` are as with the option off.
+- **A light stroke** is paddling or resting. It has no departures, and is otherwise as with the
+  option off. It counts in `session.strokes`, but has no say in any habit or its share.
+
+It has these limits, as well as those under "How strokes are compared":
+- **A change of force over about half of the drive can't be told from a change of effort.** The rest
+  of the drive may then show as the opposite fault. Strictly it's half of the zones that count, which
+  is about 40% of the drive for a broad arch, and less for a narrow one.
+- Timing is found as with the option off. So in a steady stroke, which is softer all over, a long dip
+  or bump may also show as timing.
+- If the best has no zone whose mean force is above zero, every stroke's effort is 100, and a change
+  of effort shows as force.
+
 ## The interface
 A curve is the force during one drive, cut from the catch to the finish: 1 to 16,384 evenly spaced
 `i16` samples. Use any unit and sample rate, but the same ones for every stroke. A curve that's
@@ -35,8 +84,10 @@ A curve is the force during one drive, cut from the catch to the finish: 1 to 16
 | `Best(samples, options)` | Keeps the stroke to compare others with. The options can be left out. |
 | `best.compare(stroke)` | Returns a `Comparison`. |
 | `Session(best)`, `session.add(stroke)` | Does the same, and counts the stroke's differences. |
-| `session.recurring(min_percent)` | Lists the differences that were in at least two strokes and that share of them all (25% by default), the most frequent first. |
-| `session.strokes_with(difference)` | Counts the strokes that had a difference. |
+| `session.recurring(min_percent, pressure)` | Lists the differences that were in at least two strokes and that share of all that aren't light (25% by default), the most frequent first. If a pressure is given, it goes by that pressure's strokes alone. |
+| `session.strokes_with(difference, pressure)` | Counts the strokes that had a difference, at that pressure if one is given. |
+| `session.strokes`, `session.strokes_at(pressure)` | Counts all the strokes that were accepted, or those at a pressure. |
+| `session.mean_effort(pressure)` | The mean effort of those strokes, or none if there weren't any. |
 | `align(best, stroke, warp_penalty)` | Plain dynamic time warping of the samples as they are. Returns the cost and the path. |
 
 | A `Comparison` has | Which is |
@@ -46,6 +97,7 @@ A curve is the force during one drive, cut from the catch to the finish: 1 to 16
 | `extra_time` | How much longer the drive took, in percent. |
 | `shape_distance` | One number for how unlike the shapes are. It's 0 for the same shape at any strength and speed. |
 | `path` | The pairs of sample indexes that were matched. |
+| `effort` | The stroke's `percent` of the best's effort, and its `pressure`. It's none unless `technique` is on. |
 
 The phases are `:catch` (the first 15% of the best stroke's time), `:legs` (to 50%), `:body` (to
 75%) and `:finish`. The faults are `:force_high`, `:force_low`, `:early` and `:late`. By default a
@@ -99,6 +151,7 @@ table's. On one core of a recent Xeon, with strokes of about 200 samples:
 | `session.add`, for each stroke | 1.7 µs | 3.4 µs | |
 | `align`, which always fills the whole table | 11 µs | 13 µs | 65 µs |
 
+Judging by technique adds about a quarter to the time of `session.add`.
 `best.compare` takes about a quarter longer than `session.add`, since a session keeps its working
 memory. That's about 18 KB for such strokes, and depends on the longest one, not on how many there
 are. A stroke that's nothing like the best, or any with a `warp_penalty` of 0, takes about 15 µs. Two
@@ -119,20 +172,35 @@ Alignment:
 
 Comparing:
 - A stroke compared with itself shows no departure, with any options.
-- A zone's force and drift are the means over its pairs of the stretched curves' path.
-- There's a departure exactly when a zone or the duration is outside its tolerance. Each has the
-  right name, covers the whole stretch that has its fault within one phase, and gives the largest
-  amount there. No such stretch is missed or listed twice, and they come in the order of the drive.
+- A zone's force and drift are the means over its pairs of the stretched curves' path, before any
+  scaling by effort.
+- With `technique` off, there's a departure exactly when a zone or the duration is outside its
+  tolerance. Each has the right name, covers the whole stretch that has its fault within one phase,
+  and gives the largest amount there. No such stretch is missed or listed twice, and they come in the
+  order of the drive.
 - If a stroke meets the rule for force above, and warping isn't free, nothing is early or late, and
-  each zone's force is the mean of its own points. The rule is judged on the stretched curves.
+  each zone's force, unless it's scaled by effort, is the mean of its own points. The rule is judged
+  on the stretched curves.
 - The median ratio is exact, however its rough keys were rounded.
 - The median is only skipped if the warped path costs less than the unwarped one would at any
   strength. That's proved in exact arithmetic, and allows for the rounding of forces to integers.
 
+Judging by technique:
+- A stroke has an effort and a pressure exactly when the option is on. The effort is never below 0,
+  the best's own is exactly 100, and the pressure follows from it by the two limits. That any other
+  stroke's effort is the right median is only tested.
+- A light stroke has no departures, and keeps its zones. A steady or hard one has the departures of
+  its scaled zones, by the rules above, and is never slower or quicker.
+- The option never changes the path, the drift, the extra time or the shape distance. A stroke that
+  isn't light has the same early and late departures with it as without.
+
 Sessions and refusals:
 - `session.add` returns just what `compare` does, to the last bit, whatever strokes came before.
 - A session counts a stroke once for each difference among its departures. A difference is listed
-  as recurring exactly when its count is high enough, and the most frequent comes first.
+  as recurring exactly when its count is high enough, and the most frequent comes first. That holds
+  for the strokes that aren't light, and for those at each pressure.
+- A stroke counts at its own pressure and at no other. Adding a light one leaves every habit as it
+  was, and nothing recurs among light strokes.
 - Curves are refused in just the cases above, and a refused stroke leaves a session as it was.
 - `align`, `compare` and `session.add` always end. No call panics, unless a session's counts
   overflow, after 2^56 strokes. Those two counters are the only unproved guards that `stet add`
@@ -141,14 +209,16 @@ Sessions and refusals:
 ### Only tested
 The proofs define a comparison in drive/matching_model.stet, which shares the package's float
 formulas for stretching, strength, scaling and the two distances. So a slip in one of those would
-leave them true. The proofs also say nothing of the compiler's vector instructions, time or memory.
+leave them true, as would one in drive/technique.stet's formula for effort, or in which level each
+zone is scaled by. The proofs also say nothing of the compiler's vector instructions, time or memory.
 - `compare` gives exactly the answer of tests/plain_compare.stet, which has its own formulas, fills
   the whole table and takes no shortcuts, to the last bit of each number. That's what checks those
   formulas, that stretching rounds just as division does, that the rough totals give the same
   strength, and that rounding a distance can't overturn the bound that skips the median.
 - Optimized builds, with and without AVX-512, are set against the plain versions: `align` on every
-  pair of sizes up to 70 and on 5,000 strokes, `compare` on 30,000 ordinary and odd curves, and both
-  `compare` and a session on 11 pairs of up to 16,384 samples. That last test needs over 2 GB.
+  pair of sizes up to 70 and on 5,000 strokes, `compare` on 30,000 ordinary and odd curves with
+  `technique` off and as many with it on, and both `compare` and a session on 13 pairs of up to
+  16,384 samples. That last test needs over 2 GB.
 - The band is enough for an ordinary stroke.
 - Strength isn't reported as timing, nor speed as force, and a dip is found in its own phase.
 - One harder or softer stretch meets the rule for force, and so shows no timing and just the force
@@ -156,5 +226,9 @@ leave them true. The proofs also say nothing of the compiler's vector instructio
 - A peak that has moved shows as timing, even if either curve has a tall sample.
 - A blip hardly changes a stroke's strength. A reading below zero, however deep, isn't taken for
   strength or for the peak.
+- By technique, the best's own shape shows no departure at another effort or speed, and a short
+  stretch shows by the same amount at any effort.
+- A session that's never given the light strokes has the same habits, to the last bit.
+- A pressure's mean effort.
 - A habit's mean amount, that none is listed twice, the order of habits that are equally frequent,
   and the reason that's given for refusing a curve.

@@ -92,7 +92,11 @@ test "effort is 100 if the best has no zone above zero" {
   comparison = Best(best, by_technique).compare(best)
   expect comparison.effort == Effort { percent: 100.0, pressure: :hard }
   expect comparison.departures == []
-  expect Best(best, by_technique).compare(best_at(75)).effort?.percent == 100.0
+
+  // So with such a best, a change of effort still shows as force.
+  doubled = Best(best, by_technique).compare(best.map(force => 2 * force))
+  expect doubled.effort?.percent == 100.0
+  expect doubled.departures[0].difference == :during(:catch, :force_low)
 }
 
 test "any best stroke has an effort of exactly 100, and differs nowhere from itself" (
@@ -186,6 +190,18 @@ test "a short stretch is force there alone, and by the same amount at any effort
     expected = if from <= at < from + 2 { 10.0 * F64(sign) } else { 0.0 }
     expect (zone.force - expected).abs() < 1e-6 and zone.drift == 0.0
   }
+}
+
+// Of this best's 20 zones, the 16 from sample 10 to sample 89 count toward effort.
+test "a change over half of the zones that count is taken for effort" {
+  (to, percent) = each((65, 100.0), (70, 95.0), (75, 90.0))
+  var stroke = best_at(100)
+  stroke[30..to].copy_from(best_at(90)[30..to])
+  comparison = judged(stroke)
+  expect comparison.effort?.percent == percent
+  places = comparison.departures.map(found => (found.from, found.to))
+  if to == 65 { expect places == [(30, 50), (50, 65)] }
+  if to == 75 { expect places == [(20, 30), (75, 80)] }
 }
 
 fn timing_of(comparison: Comparison) -> List<Departure> {
