@@ -203,7 +203,7 @@ Sessions and refusals:
   was, and nothing recurs among light strokes.
 - Curves are refused in just the cases above, and a refused stroke leaves a session as it was.
 - `align`, `compare` and `session.add` always end. No call panics, unless a session's counts
-  overflow, after 2^56 strokes. Those two counters are the only unproved guards that `stet add`
+  overflow, after 2^56 strokes. Those three counters are the only unproved guards that `stet add`
   tells of. It runs some of the proofs to see that, which takes a minute or two.
 
 ### Only tested
