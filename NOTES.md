@@ -1,13 +1,9 @@
 # Notes
 
 ## Open questions
-Both are about judging by technique, and README.md gives both as limits.
-1. **Should a best stroke with no zone above zero be refused?** Every stroke's effort is then 100, as
-   asked, so rule 9 can't hold at any other strength. Take 100 samples of −10, except that sample 50
-   is 5. The same shape at twice the strength shows as force low.
-2. **Is "about half of the drive" near enough?** Effort goes by the zones where the best pulls at a
-   quarter of its highest level or more, so a change over half of those moves it. That's 40% of the
-   drive for a best of min(100i, 4000, 100(99 − i)), and less for a narrower one. Rule 4 ends there.
+1. **Should the best stroke's own idle samples be left out too?** The ticket doesn't say, and its
+   best has none to leave out. They are, since otherwise a recorded best would differ from itself,
+   against rule 3.
 
 ## Rules that must always hold
 1. I get exactly the cost and the alignment that a plain row-by-row version gives, ties included.
@@ -23,11 +19,14 @@ Both are about judging by technique, and README.md gives both as limits.
 7. A curve that can't be compared is refused with a reason, and leaves my session as it was.
 8. A session gives me just what `compare` would, whatever strokes came before.
 9. Judged by technique, the best's own shape shows no departure at any effort or speed, apart from
-   rounding and the limit for coarse curves. The best itself has an effort of exactly 100.
+   rounding and the limits for coarse curves and for a best with no zone above zero. The best itself
+   has an effort of exactly 100.
 10. Light strokes never make, hide or change a habit: I get the same habits if I leave them out.
 11. Judging by technique never changes the alignment, or what's early or late in a stroke that's
     judged.
 12. A session's memory doesn't grow with the number of strokes.
+13. With idle samples left out, if a stroke has a sample above zero, and starts and ends idle, then
+    more idle samples at either end, within the limit on its length, change nothing but its path.
 
 ## Other rules
 - Negative forces are accepted, since a sensor can read below zero near the catch. They show in their
@@ -44,3 +43,4 @@ Both are about judging by technique, and README.md gives both as limits.
 - An effort that's halfway between two whole percents rounds up, so 39.5 is steady.
 - If the limit for hard isn't above the one for light, light comes first and no stroke is steady.
 - A session that isn't judged by technique has no strokes, and no habits, at any pressure.
+- A sample that's zero or below is idle at any percent, even 0.
