@@ -25,3 +25,17 @@ test "a curve is left whole if there's no percent, or no sample above zero" {
   expect kept([-9, -9, 0, -9, -9], each(0, 20)) == [-9, -9, 0, -9, -9]
   expect kept([-900, -900, -1, -900, -900], 20).size == 5
 }
+
+fn whole(best: Margins, stroke: Margins) -> List<(Int, Int)> {
+  path = [Pair { best: 0, stroke: 0 }, Pair { best: 1, stroke: 1 }]
+  whole_path(path, best, stroke).map(pair => (pair.best, pair.stroke))
+}
+
+test "a path is extended over the margins of either curve, or both" {
+  (bare, padded) = (Margins {}, Margins { before: 2, after: 1 })
+  expect whole(bare, bare) == [(0, 0), (1, 1)]
+  expect whole(bare, padded) == [(0, 0), (0, 1), (0, 2), (1, 3), (1, 4)]
+  expect whole(padded, bare) == [(0, 0), (1, 0), (2, 0), (3, 1), (4, 1)]
+  expect whole(Margins { before: 1, after: 2 }, padded)
+    == [(0, 0), (0, 1), (0, 2), (1, 2), (2, 3), (3, 3), (4, 3), (4, 4)]
+}
