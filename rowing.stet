@@ -9,6 +9,7 @@ must only panic explicitly
 
 import ./drive/comparison
 import ./drive/departures
+import ./drive/idle
 import ./drive/session
 import ./drive/technique
 import ./drive/zones
@@ -39,6 +40,9 @@ pub type LightLimit = technique.LightLimit
 pub type HardLimit = technique.HardLimit
 pub type Effort = technique.Effort
 pub type Pressure = technique.Pressure
+
+// `Options { idle_percent: 2 }` leaves out what was recorded before the catch and after the finish.
+pub type IdlePercent = idle.IdlePercent
 
 // `Session(best)` compares strokes in the same way with `add`, and `recurring` says what recurs.
 pub type Session = session.Session

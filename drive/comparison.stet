@@ -3,6 +3,7 @@ import ../dtw/alignment { Pair, covers }
 import ../dtw/curve { CurveError }
 import ./departures { Departure, Tolerances }
 import ./grid
+import ./idle { IdlePercent, Margins }
 import ./matching { Matching, Workspace }
 import ./technique { Effort, Technique }
 import ./zones { Zone, zone_count }
@@ -18,12 +19,16 @@ pub data Options {
   warp_penalty: Percent = 25,
   // If this is given, a stroke is judged by its shape, apart from how hard and fast it was rowed.
   technique: Technique? = none,
+  // If this is given, the idle samples around each drive are left out, the best's included. Choose
+  // a percent that's above the sensor's noise.
+  idle_percent: IdlePercent? = none,
 }
 
 pub data Comparison {
   // Where the stroke is outside the tolerances, in the order of the drive.
   departures: List<Departure>,
-  // Which samples of the two curves are the same moment of the drive.
+  // Which samples of the two curves are the same moment of the drive. They're numbered as they were
+  // given, with any idle ones.
   path: List<Pair>,
   // The alignment's cost for each point, in percent of the peak. It's 0 for the same shape at any
   // strength and speed, so it ranks strokes by technique.
@@ -38,8 +43,12 @@ pub data Comparison {
 }
 
 // The stroke that the rower wants to repeat.
-pub type Best { pub readonly samples: List<i16>, pub readonly peak: i16, options: Options }
-  where 1 <= samples.size <= alignment.max_samples and peak > 0
+pub type Best {
+  pub readonly samples: List<i16>,
+  pub readonly peak: i16,
+  options: Options,
+  margins: Margins,
+} where margins.before + margins.after < samples.size <= alignment.max_samples and peak > 0
   claim @samples.has(@peak) and every force in @samples { force <= @peak }
 
 pub fn Best.new(samples: [i16], options: Options = Options {}) -> Best fails CurveError {
@@ -54,8 +63,11 @@ pub fn Best.new(samples: [i16], options: Options = Options {}) -> Best fails Cur
 
   // Differences in force are measured against the peak.
   if peak <= 0 { fail :no_force }
-  Best { samples, peak, options }
+  Best { samples, peak, options, margins: idle.margins(samples, options.idle_percent) }
 }
+
+// The best's idle samples are left out like any stroke's, or it would differ from itself.
+internal inline fn Best.drive(self) -> [i16] { @margins.drive(@samples) }
 
 // The one comparison of a stroke with the best. It doesn't depend on any earlier stroke.
 pub spec fn Best.gives(self, stroke: [i16], found: Comparison) -> Bool {
@@ -159,16 +171,22 @@ pub fn Best.compare(self, stroke: [i16]) -> Comparison fails CurveError {
 
 internal fn Best.compare_in(self, edit workspace: Workspace, stroke: [i16]) -> Comparison {
   require 1 <= stroke.size <= alignment.max_samples
-  proved require workspace.best_totals.are_for(@samples)
-  claim workspace.best_totals.are_for(@samples)
+  proved require workspace.best_totals.are_for(@drive())
+  claim workspace.best_totals.are_for(@drive())
   claim covers(result.path, @samples.size, stroke.size)
   claim @gives(stroke, result)
   claim if stroke == @samples { result.departures.is_empty() }
   claim if stroke == @samples and result.effort is some(effort) { effort.percent == 100.0 }
   claim if @takes_as_force(stroke) { result.is_force_alone(self, stroke) }
 
-  matched = workspace.find(@samples, stroke, @peak, @options.warp_penalty)
-  extra_time = percent_longer(stroke.size, @samples.size)
+  margins = idle.margins(stroke, @options.idle_percent)
+  drive = margins.drive(stroke)
+  var matched = workspace.find(@drive(), drive, @peak, @options.warp_penalty)
+  if @options.idle_percent is not none {
+    matched.path = idle.whole_path(matched.path, @margins, margins)
+  }
+
+  extra_time = percent_longer(drive.size, @drive().size)
   as_rowed = Comparison {
     departures: departures.find(matched.zones, extra_time, @options.tolerances),
     path: matched.path,
@@ -178,7 +196,7 @@ internal fn Best.compare_in(self, edit workspace: Workspace, stroke: [i16]) -> C
   }
 
   limits = @options.technique else return as_rowed
-  levels = zones.best_levels(workspace.forces.grid(@samples, stroke), F64(@peak))
+  levels = zones.best_levels(workspace.forces.grid(@drive(), drive), F64(@peak))
   as_rowed.by_technique(levels, limits, @options.tolerances)
 }
 

@@ -49,7 +49,7 @@ pub type Session {
   by_pressure: [AtPressure; 3],
   workspace: Workspace,
 }
-  claim @workspace.best_totals.are_for(@best.samples)
+  claim @workspace.best_totals.are_for(@best.drive())
   claim @judged.strokes == @strokes - @by_pressure[Int(Pressure.light)].group.strokes
   claim every tally in @by_pressure[Int(Pressure.light)].group.tallies { tally.strokes == 0 }
 

@@ -1,6 +1,7 @@
 import random
 import rowing { Best, Difference, Options, Pair, Tolerances, Zone }
 import ../demo/made_up { Style }
+import ./plain_compare
 
 type Curve = List<i16> where it.size >= 1
 
@@ -10,7 +11,15 @@ test "a stroke compared with itself differs nowhere" (rest: List<i16>, options: 
   expect comparison.departures == []
   expect comparison.zones == [Zone { force: 0.0, drift: 0.0 }; 20]
   expect comparison.shape_distance == 0.0 and comparison.extra_time == 0.0
-  expect comparison.path == List.filled_by(curve.size, i => Pair { best: i, stroke: i })
+
+  // Each sample is paired with itself, unless it was left out.
+  end = curve.size - 1
+  ends = options.idle_percent.map(percent => plain_compare.ends_of_drive(curve, percent))
+  (first, last) = ends else (0, end)
+  expect comparison.path
+    == List.filled_by(first, i => Pair { best: 0, stroke: i })
+      + List.filled_by(curve.size, i => Pair { best: i, stroke: i.clamp(first, last) })
+      + List.filled_by(end - last, i => Pair { best: end, stroke: last + 1 + i })
 }
 
 test "any two curves give finite numbers" (rest: List<i16>, stroke: Curve, options: Options) {

@@ -5,6 +5,39 @@ import rowing { Effort, Pressure, Technique }
 import ./plain
 
 pub fn compare(best: [i16], stroke: [i16], options: Options) -> Comparison {
+  percent = options.idle_percent else return compare_drives(best, stroke, options)
+  (best_first, best_last) = ends_of_drive(best, percent)
+  (first, last) = ends_of_drive(stroke, percent)
+  drives = compare_drives(best[best_first..best_last + 1], stroke[first..last + 1], options)
+
+  var pairs = drives.path.map(pair => (best_first + pair.best, first + pair.stroke))
+  for at in 0..stroke.size {
+    if at < first { pairs.push((0, at)) }
+    if at > last { pairs.push((best.size - 1, at)) }
+  }
+
+  for at in 0..best.size {
+    if at < best_first { pairs.push((at, first)) }
+    if at > best_last { pairs.push((at, last)) }
+  }
+
+  Comparison { ..drives, path: pairs.sorted().map(pair => Pair { best: pair.0, stroke: pair.1 }) }
+}
+
+// The indexes of the drive's first and last samples.
+pub fn ends_of_drive(samples: [i16], percent: Int) -> (Int, Int) {
+  highest = Int(samples.max() else panic("a curve has samples"))
+  if highest <= 0 { return (0, samples.size - 1) }
+
+  var active = List<Int>()
+  for at, force in samples {
+    if 100 * Int(force) > percent * highest { active.push(at) }
+  }
+
+  (max(active[0] - 1, 0), min(active[active.size - 1] + 1, samples.size - 1))
+}
+
+fn compare_drives(best: [i16], stroke: [i16], options: Options) -> Comparison {
   peak = F64(best.max() else panic("the best stroke has samples"))
   points = max(100, max(best.size, stroke.size))
   (best_forces, stroke_forces) = (stretch(best, points), stretch(stroke, points))

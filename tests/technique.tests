@@ -110,7 +110,7 @@ test "any best stroke has an effort of exactly 100, and differs nowhere from its
   expect comparison.departures == [] and comparison.zones == [Zone { force: 0.0, drift: 0.0 }; 20]
 }
 
-fn in_words(comparison: Comparison) -> List<Text> {
+pub fn in_words(comparison: Comparison) -> List<Text> {
   comparison.departures.map(d => "{d.difference}, {d.from} to {d.to}, by {d.amount.to_fixed(2)}")
 }
 

@@ -1,0 +1,108 @@
+// Leaving out the idle samples around a drive.
+import rowing { Best, Comparison, Effort, Habit, IdlePercent, Options, Pair, Session, Technique }
+import ./technique { best_at, in_words, with_dip }
+
+const at_2_percent = Options { idle_percent: 2 }
+
+fn padded(before: Size, drive: [i16], after: Size, force: i16 = 0) -> List<i16> {
+  List.filled(before, force) + drive + List.filled(after, force)
+}
+
+fn trimmed(stroke: [i16], idle_percent: IdlePercent = 2) -> Comparison {
+  Best(best_at(100), Options { idle_percent }).compare(stroke)
+}
+
+fn untrimmed(stroke: [i16]) -> Comparison { Best(best_at(100)).compare(stroke) }
+
+test "idle samples around the best aren't a departure, and keep their numbers in the path" {
+  comparison = trimmed(padded(10, best_at(100), 20))
+  expect comparison.departures == []
+  expect comparison.extra_time == 0.0 and comparison.shape_distance == 0.0
+  expect comparison.path
+    == List.filled_by(10, i => Pair { best: 0, stroke: i })
+      + List.filled_by(100, i => Pair { best: i, stroke: i + 10 })
+      + List.filled_by(20, i => Pair { best: 99, stroke: i + 110 })
+}
+
+test "with the option off, idle samples still count" {
+  found = in_words(untrimmed(padded(10, best_at(100), 20)))
+  expect found[0] == "slower drive, 0 to 100, by 30.00" and found.size > 1
+}
+
+test "a dip is placed within the drive, however much is recorded around it" {
+  expect in_words(trimmed(padded(7, with_dip(best_at(100), 800), 400, -30)))
+    == ["force low in the body swing, 55 to 65, by 20.00"]
+}
+
+test "a sample is left out at the percent, and not above it" {
+  expect trimmed(padded(10, best_at(100), 0, 80)).departures == []
+
+  (force, percent) = each((i16(81), 2), (i16(80), 0))
+  stroke = padded(10, best_at(100), 0, force)
+  expect trimmed(stroke, percent).extra_time == 10.0
+  expect trimmed(stroke, percent) == untrimmed(stroke)
+}
+
+test "a blip is taken for the catch" {
+  stroke = padded(5, [500], 9) + best_at(100)
+  comparison = trimmed(stroke)
+  expect comparison.extra_time == 11.0
+  expect comparison == Comparison { ..untrimmed(stroke[4..]), path: comparison.path }
+}
+
+test "a gap inside the drive is low force" {
+  var stroke = padded(0, best_at(100), 20)
+  stroke[60..65].fill(0)
+  expect trimmed(stroke).extra_time == 0.0
+  expect in_words(trimmed(stroke)) == ["force low in the body swing, 60 to 65, by 92.50"]
+}
+
+test "a steady stroke's idle samples go by its own peak, and don't count toward its effort" {
+  judge = Best(best_at(100), Options { ..at_2_percent, technique: Technique {} })
+  comparison = judge.compare(padded(10, best_at(50), 30, 40))
+  expect comparison.effort == Effort { percent: 50.0, pressure: :steady }
+  expect comparison.departures == [] and comparison.extra_time == 0.0
+  expect judge.compare(padded(10, best_at(50), 30, 41)).extra_time == 40.0
+}
+
+test "a stroke with no force is left whole" {
+  stroke = List.filled(150, i16(0))
+  expect trimmed(stroke) == untrimmed(stroke) and trimmed(stroke).extra_time == 50.0
+}
+
+test "idle samples count toward the limit on a curve's length" {
+  longest = trimmed(padded(0, best_at(100), 16_284))
+  expect longest.departures == [] and longest.path.size == 16_384
+
+  too_long = padded(0, best_at(100), 16_285)
+  expect trimmed(too_long) fails :too_long(16_385)
+  expect Best(too_long, at_2_percent) fails :too_long(16_385)
+  var session = Session(Best(best_at(100), at_2_percent))
+  expect session.add(too_long) fails :too_long(16_385)
+}
+
+test "a session's habits are those of its drives" {
+  var session = Session(Best(best_at(100), at_2_percent))
+  for _ in 0..4 { _ = session.add(padded(10, best_at(100), 20)) }
+  for _ in 0..2 {
+    _ = session.add(padded(7, with_dip(best_at(100), 800), 400, -30))
+  }
+
+  expect session.strokes == 6
+  expect session.recurring()
+    == [Habit { difference: :during(:body, :force_low), strokes: 2, mean_amount: 20.0 }]
+}
+
+test "the best's idle samples are left out too, and keep their numbers in the path" {
+  recorded = padded(30, best_at(100), 5)
+  best = Best(recorded, at_2_percent)
+  expect best.samples == recorded and best.compare(recorded).departures == []
+
+  stroke = padded(10, with_dip(best_at(100), 800), 20)
+  path = List.filled_by(10, i => Pair { best: 0, stroke: i })
+    + List.filled_by(30, i => Pair { best: i, stroke: 10 })
+    + List.filled_by(100, i => Pair { best: i + 30, stroke: i + 10 })
+    + List.filled_by(5, i => Pair { best: i + 130, stroke: 109 })
+    + List.filled_by(20, i => Pair { best: 134, stroke: i + 110 })
+  expect best.compare(stroke) == Comparison { ..trimmed(stroke), path }
+}
