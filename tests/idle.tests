@@ -1,5 +1,8 @@
 // Leaving out the idle samples around a drive.
+import random
 import rowing { Best, Comparison, Effort, Habit, IdlePercent, Options, Pair, Session, Technique }
+import ../demo/made_up { Style }
+import ./odd_curves { among_idle_samples }
 import ./technique { best_at, in_words, with_dip }
 
 const at_2_percent = Options { idle_percent: 2 }
@@ -105,4 +108,44 @@ test "the best's idle samples are left out too, and keep their numbers in the pa
     + List.filled_by(5, i => Pair { best: i + 130, stroke: 109 })
     + List.filled_by(20, i => Pair { best: 134, stroke: i + 110 })
   expect best.compare(stroke) == Comparison { ..trimmed(stroke), path }
+}
+
+test "more idle samples around either curve change nothing but the path" (
+  seed: u32,
+  idle_percent: IdlePercent,
+  limits: Technique?,
+) {
+  var rng = random.new(seed)
+  odd = odd_curves.any_case(200, edit rng)
+  options = Options { ..odd.options, idle_percent, technique: limits }
+  (best, stroke) = (padded(1, odd.best, 1), padded(1, odd.stroke + [i16(1)], 1))
+  longer = Best(among_idle_samples(best, idle_percent, edit rng), options)
+    .compare(among_idle_samples(stroke, idle_percent, edit rng))
+  expect longer == Comparison { ..Best(best, options).compare(stroke), path: longer.path }
+}
+
+test "a clean stroke that's recorded early is no longer late" {
+  stroke = padded(10, made_up.curve(Style { samples: each(195..=205) }), 0)
+  as_given = Best(made_up.curve()).compare(stroke)
+  expect as_given.departures.any(found => found.difference is :during(_, :late))
+  expect Best(made_up.curve(), at_2_percent).compare(stroke).departures == []
+}
+
+test "a very soft finish is taken for rest" {
+  var stroke = best_at(100)
+  stroke[89..].fill(80)
+  expect trimmed(stroke).extra_time == -10.0
+}
+
+test "a higher peak makes more of the slopes idle, which shows at a high percent" {
+  var stroke = best_at(100)
+  for i in 40..50 { stroke[i] += 1600 }
+  expect in_words(trimmed(stroke, each(0..=5)))
+    == ["force high in the leg drive, 40 to 50, by 40.00"]
+  expect in_words(trimmed(stroke, 20)) == [
+    "quicker drive, 0 to 100, by 7.14",
+    "force high in the catch, 0 to 15, by 7.20",
+    "force high in the leg drive, 35 to 50, by 40.00",
+    "force high in the finish, 85 to 100, by 7.20",
+  ]
 }

@@ -1,7 +1,7 @@
 // Pairs of curves for checking the package against its plain version. They favor what a season of
 // real strokes lacks: ties, extremes, tiny curves, and timing that's far off.
 import random
-import rowing { Options, Technique, Tolerances }
+import rowing { IdlePercent, Options, Technique, Tolerances }
 import ../demo/made_up { Style }
 
 pub data Case { best: List<i16>, stroke: List<i16>, options: Options }
@@ -19,6 +19,27 @@ pub fn any_case(longest: Int, edit rng: random.Rng) -> Case {
   }
 
   Case { best, stroke, options: any_options(edit rng) }
+}
+
+// The same case with more samples around each curve, and the option to leave them out.
+pub fn recorded(odd: Case, edit rng: random.Rng) -> Case {
+  idle_percent = IdlePercent(rng.below(21))
+  Case {
+    best: among_idle_samples(odd.best, idle_percent, edit rng),
+    stroke: among_idle_samples(odd.stroke, idle_percent, edit rng),
+    options: Options { ..odd.options, idle_percent },
+  }
+}
+
+// Each end gets none, a few or many, and some are as high as an idle sample can be.
+pub fn among_idle_samples(curve: [i16], percent: IdlePercent, edit rng: random.Rng) -> List<i16> {
+  highest = i16(percent * (curve.max() else panic("a curve has samples")) / 100)
+  forces = [highest, highest / 2, 0, -32_768]
+  sides = List.filled_by(2, _ => {
+    List.filled_by([0, 1, 2, rng.below(60)][rng.below(4)], _ => forces[rng.below(4)])
+  })
+
+  sides[0] + curve + sides[1]
 }
 
 fn any_size(longest: Int, edit rng: random.Rng) -> Int {

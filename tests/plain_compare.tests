@@ -27,6 +27,14 @@ test "odd curves compare as in the plain version" (seed: u32) {
   expect_the_plain_answer(odd.best, odd.stroke, Options { ..odd.options, technique })
 }
 
+test "odd curves among idle samples compare as in the plain version" (seed: u32) {
+  var rng = random.new(seed)
+  odd = odd_curves.recorded(odd_curves.any_case(200, edit rng), edit rng)
+  expect_the_plain_answer(odd.best, odd.stroke, odd.options)
+  technique = odd_curves.any_technique(edit rng)
+  expect_the_plain_answer(odd.best, odd.stroke, Options { ..odd.options, technique })
+}
+
 test "a rower's strokes compare as in the plain version" (seed: u32) {
   var rng = random.new(seed)
   outing = made_up.outing(1, 3.0 * rng.float(), edit rng)
@@ -77,11 +85,13 @@ test "no earlier stroke affects a session's comparison" (seed: u32) {
   first = odd_curves.any_case(300, edit rng)
   best = Best(first.best, first.options)
   judge = Best(first.best, Options { ..first.options, technique: Technique {} })
-  var session = Session(best), judged = Session(judge)
+  trimmer = Best(first.best, Options { ..first.options, idle_percent: rng.below(21) })
+  var session = Session(best), judged = Session(judge), trimmed = Session(trimmer)
   for _ in 0..3 {
     for stroke in [odd_curves.any_case(300, edit rng).stroke, first.stroke] {
       expect is_identical(session.add(stroke), best.compare(stroke))
       expect is_identical(judged.add(stroke), judge.compare(stroke))
+      expect is_identical(trimmed.add(stroke), trimmer.compare(stroke))
     }
   }
 }
