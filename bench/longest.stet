@@ -40,6 +40,11 @@ fn plateau(gap_at: Int, force: i16) -> List<i16> {
   List.filled_by(max_samples, at => if gap_at <= at < gap_at + 500 { 0 } else { force })
 }
 
+// The longest recording, with its drive after this many idle samples.
+fn recorded(before: Size, drive: [i16]) -> List<i16> {
+  List.filled(before, i16(-30)) + drive + List.filled(max_samples - before - drive.size, i16(30))
+}
+
 fn noise(size: Size, edit rng: random.Rng) -> List<i16> {
   List.filled_by(size, _ => i16(rng.between(-32_768, 32_767)))
 }
@@ -72,5 +77,10 @@ fn main() {
   check(smooth(max_samples), Options { technique: Technique {} }, [
     ("a late steady stroke", made_up.scaled(smooth(max_samples, lag: 0.05, dip: 0.2), 0.7)),
     ("a short light stroke after the longest", made_up.scaled(smooth(150), 0.2)),
+  ])
+
+  check(recorded(5000, smooth(200)), Options { idle_percent: 2 }, [
+    ("a late drive that ends the longest recording", recorded(16_174, smooth(210, lag: 0.05))),
+    ("a long drive that starts the longest recording", recorded(0, smooth(4001, dip: 0.2))),
   ])
 }

@@ -89,6 +89,9 @@ fn compare_like_the_plain_version(rounds: Int, edit rng: random.Rng) {
       check_comparison(outing.best, at_any_effort, rowing.Options {
         technique: rowing.Technique {},
       })
+
+      recorded = odd_curves.among_idle_samples(stroke, 4, edit rng)
+      check_comparison(outing.best, recorded, rowing.Options { idle_percent: 4 })
     }
 
     for at in 0..100 {
@@ -96,6 +99,9 @@ fn compare_like_the_plain_version(rounds: Int, edit rng: random.Rng) {
       check_comparison(odd.best, odd.stroke, odd.options)
       technique = odd_curves.any_technique(edit rng)
       check_comparison(odd.best, odd.stroke, rowing.Options { ..odd.options, technique })
+      var recorded = odd_curves.recorded(odd, edit rng)
+      if at % 2 == 0 { recorded.options.technique = technique }
+      check_comparison(recorded.best, recorded.stroke, recorded.options)
     }
   }
 }

@@ -64,4 +64,5 @@ fn main() {
   static = outing_of(5000, () => List.filled_by(200, _ => i16(rng.between(-32_768, 32_767))))
   time("pure noise", [static], repeats)
   time("by technique", season(10, 1.0, edit rng), repeats, Options { technique: Technique {} })
+  time("without idle samples", season(10, 1.0, edit rng), repeats, Options { idle_percent: 4 })
 }
