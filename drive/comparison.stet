@@ -8,7 +8,7 @@ import ./matching { Matching, Workspace }
 import ./technique { Effort, Technique }
 import ./zones { Zone, zone_count }
 
-part proofs/timing
+part proofs/padding, proofs/timing
 
 pub type Percent = matching.Percent
 
@@ -50,6 +50,7 @@ pub type Best {
   margins: Margins,
 } where margins.before + margins.after < samples.size <= alignment.max_samples and peak > 0
   claim @samples.has(@peak) and every force in @samples { force <= @peak }
+  claim @margins == idle.margins(@samples, @options.idle_percent)
 
 pub fn Best.new(samples: [i16], options: Options = Options {}) -> Best fails CurveError {
   claim never panics
@@ -69,6 +70,15 @@ pub fn Best.new(samples: [i16], options: Options = Options {}) -> Best fails Cur
 // The best's idle samples are left out like any stroke's, or it would differ from itself.
 internal inline fn Best.drive(self) -> [i16] { @margins.drive(@samples) }
 
+// The part of a stroke that's judged.
+pub spec fn Best.drive_in(self, stroke: [i16]) -> [i16] {
+  require 1 <= stroke.size <= alignment.max_samples
+  claim 1 <= result.size <= stroke.size
+  claim if @options.idle_percent is none { result == stroke and @drive() == @samples }
+
+  idle.margins(stroke, @options.idle_percent).drive(stroke)
+}
+
 // The one comparison of a stroke with the best. It doesn't depend on any earlier stroke.
 pub spec fn Best.gives(self, stroke: [i16], found: Comparison) -> Bool {
   limits = @options.technique else return @gives_as_rowed(stroke, found)
@@ -80,10 +90,21 @@ pub spec fn Best.gives(self, stroke: [i16], found: Comparison) -> Bool {
 
 // What it is with the option for technique off.
 pub spec fn Best.gives_as_rowed(self, stroke: [i16], found: Comparison) -> Bool {
-  matched = Matching { path: found.path, distance: found.shape_distance, zones: found.zones }
-  1 <= stroke.size <= alignment.max_samples
-    and matching.is_matching_of(matched, @samples, stroke, @peak, @options.warp_penalty)
-    and identical(found.extra_time, 100.0 * F64(stroke.size - @samples.size) / F64(@samples.size))
+  1 <= stroke.size <= alignment.max_samples and any path: List<Pair> {
+    @gives_for_drive(@drive_in(stroke), path, found)
+      and idle.is_in_range(path)
+      and found.path
+        == idle.whole_path_of(path, @margins, idle.margins(stroke, @options.idle_percent))
+  }
+}
+
+// All of that but the comparison's own path. `path` is the one over the two drives.
+spec fn Best.gives_for_drive(self, drive: [i16], path: List<Pair>, found: Comparison) -> Bool {
+  require 1 <= drive.size <= alignment.max_samples
+
+  matched = Matching { path, distance: found.shape_distance, zones: found.zones }
+  matching.is_matching_of(matched, @drive(), drive, @peak, @options.warp_penalty)
+    and identical(found.extra_time, 100.0 * F64(drive.size - @drive().size) / F64(@drive().size))
     and identical(
       found.departures,
       departures.find(found.zones, found.extra_time, @options.tolerances),
@@ -94,7 +115,7 @@ pub spec fn Best.gives_as_rowed(self, stroke: [i16], found: Comparison) -> Bool 
 spec fn Best.levels_for(self, stroke: [i16]) -> [F64; zone_count] {
   require 1 <= stroke.size <= alignment.max_samples
 
-  zones.best_levels(grid.grid_of(@samples, stroke), F64(@peak))
+  zones.best_levels(grid.grid_of(@drive(), @drive_in(stroke)), F64(@peak))
 }
 
 spec fn Comparison.is_by_technique(
@@ -132,7 +153,11 @@ pub proof fn only_one_is_given(best: Best, stroke: [i16], a: Comparison, b: Comp
 // softer in the rest.
 pub spec fn Best.takes_as_force(self, stroke: [i16]) -> Bool {
   1 <= stroke.size <= alignment.max_samples
-    and matching.is_force(grid.grid_of(@samples, stroke), F64(@peak), @options.warp_penalty)
+    and matching.is_force(
+      grid.grid_of(@drive(), @drive_in(stroke)),
+      F64(@peak),
+      @options.warp_penalty,
+    )
 }
 
 // Nothing is early or late. Unless it's been scaled to an effort of 100, each zone's force is the
@@ -140,7 +165,7 @@ pub spec fn Best.takes_as_force(self, stroke: [i16]) -> Bool {
 pub spec fn Comparison.is_force_alone(self, best: Best, stroke: [i16]) -> Bool {
   require 1 <= stroke.size <= alignment.max_samples
 
-  curves = grid.grid_of(best.samples, stroke)
+  curves = grid.grid_of(best.drive(), best.drive_in(stroke))
   (every found in @departures { found.difference is not :during(_, :early | :late) })
     and (@effort?.pressure is some(:steady | :hard)
       or zones.are_along(@zones, curves, grid.unwarped_path(curves.points), F64(best.peak)))
@@ -182,6 +207,8 @@ internal fn Best.compare_in(self, edit workspace: Workspace, stroke: [i16]) -> C
   margins = idle.margins(stroke, @options.idle_percent)
   drive = margins.drive(stroke)
   var matched = workspace.find(@drive(), drive, @peak, @options.warp_penalty)
+  spec drive_path = matched.path
+  proof idle.whole_path_covers(drive_path, @margins, margins, @drive().size, drive.size)
   if @options.idle_percent is not none {
     matched.path = idle.whole_path(matched.path, @margins, margins)
   }
@@ -195,6 +222,8 @@ internal fn Best.compare_in(self, edit workspace: Workspace, stroke: [i16]) -> C
     zones: matched.zones,
   }
 
+  prove @gives_for_drive(@drive_in(stroke), drive_path, as_rowed)
+  prove @gives_as_rowed(stroke, as_rowed)
   limits = @options.technique else return as_rowed
   levels = zones.best_levels(workspace.forces.grid(@drive(), drive), F64(@peak))
   as_rowed.by_technique(levels, limits, @options.tolerances)

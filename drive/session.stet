@@ -124,6 +124,8 @@ pub fn Session.add(edit self, stroke: [i16]) -> Comparison fails CurveError {
   compared = @best.compare_in(edit @workspace, stroke)
   prove every other: Comparison {
     if @best.gives(stroke, other) { identical(other, compared) }
+  } by {
+    if @best.gives(stroke, other) { comparison.only_one_is_given(@best, stroke, other, compared) }
   }
 
   @strokes += 1
