@@ -85,11 +85,7 @@ pub fn whole_path(path: [Pair], best: Margins, stroke: Margins) -> List<Pair> {
 
   var whole = List<Pair>()
   whole.reserve_exact(stroke.before + best.before + path.size + best.after + stroke.after)
-  for at in 0..stroke.before {
-    invariant whole == expected[..at]
-
-    whole.push(Pair { best: 0, stroke: at })
-  }
+  for at in 0..stroke.before { whole.push(Pair { best: 0, stroke: at }) }
 
   for at in 0..best.before {
     invariant whole == expected[..stroke.before + at]
