@@ -3,7 +3,14 @@
 ## Open questions
 1. **Should the best stroke's own idle samples be left out too?** The ticket doesn't say, and its
    best has none to leave out. They are, since otherwise a recorded best would differ from itself,
-   against rule 3.
+   against rule 3. In the path, "the best's first sample" is still sample 0, as it was given.
+2. **Are README.md's two further limits for a high idle percent acceptable?** Both come from real
+   force being taken for rest, like the very soft finish. Rules 4, 5 and 9 end there.
+   - A higher peak cuts more of the slopes. Add 1,600 to samples 40 to 49 of
+     min(100i, 4000, 100(99 − i)). Up to 5% that's force there alone, but at 20% it's also quicker,
+     and high at both ends. By rule 13 it has to be judged like a recording of just its drive, which
+     really is shorter than the best's.
+   - Cutting at whole samples can give a coarse curve a departure when only its speed differs.
 
 ## Rules that must always hold
 1. I get exactly the cost and the alignment that a plain row-by-row version gives, ties included.

@@ -74,10 +74,47 @@ It has these limits, as well as those under "How strokes are compared":
 - If the best has no zone whose mean force is above zero, every stroke's effort is 100, and a change
   of effort shows as force.
 
+## Leaving out idle samples
+A recorder starts before the catch and stops after the finish, which makes a clean stroke look slow
+and late. To leave those samples out, set `idle_percent` to a whole number from 0 to 20. **Choose a
+percent that's above your sensor's noise,** as a share of your softest strokes' peaks, but not far
+above it.
+
+```stet
+import crew/rowing { Best, Options }
+
+fn main() {
+  best = Best([0, 300, 600, 780, 800, 720, 580, 400, 200, 0], Options { idle_percent: 2 })
+  found = best.compare([4, -3, 9, 0, 300, 600, 780, 800, 720, 580, 400, 200, 0, 6, -2])
+  Console.print("{found.departures.size} departures, and a path of {found.path.size} pairs")
+}
+```
+
+It prints `0 departures, and a path of 15 pairs`. `Session(best)` leaves them out in the same way.
+
+- **A sample is idle** if it's at most that percent of its own stroke's highest sample.
+- **The drive** runs from the first sample that isn't idle to the last, plus one more at each end
+  where there is one. Idle samples inside it stay. A stroke with no sample above zero is left whole.
+- **A stroke is judged by its drive alone, against the best's drive.** So the best can be a recording
+  too, and its zones and phases are shares of its drive.
+- **The path** numbers both curves' samples as you gave them. The stroke's samples before its drive
+  are paired with the best's first sample, and those after it with the best's last. Any that were
+  left out of the best are paired with the nearer end of the stroke's drive.
+- The limit of 16,384 samples is on the curve as you gave it, and `align` never leaves any out.
+
+It has these limits:
+- **A blip above that percent can't be told from the catch, nor a very soft finish from rest.**
+- The higher the percent, the more of the real slopes is taken for rest, and more still in a stroke
+  with a higher peak. So a harder stretch at the peak may also show as a quicker drive, and as force
+  at the catch and the finish. On made-up strokes, that showed at 20% and not at 10%.
+- A drive is cut at whole samples, so on a coarse curve the same shape at another speed may show a
+  departure. On made-up strokes, that showed from 5% up, and only with fewer than about 100 samples.
+
 ## The interface
-A curve is the force during one drive, cut from the catch to the finish: 1 to 16,384 evenly spaced
-`i16` samples. Use any unit and sample rate, but the same ones for every stroke. A curve that's
-`:empty` or `:too_long`, or a best stroke with `:no_force`, fails with a `CurveError`.
+A curve is the force during one drive: 1 to 16,384 evenly spaced `i16` samples. Cut it from the catch
+to the finish, or set `idle_percent`. Use any unit and sample rate, but the same ones for every
+stroke. A curve that's `:empty` or `:too_long`, or a best stroke with `:no_force`, fails with a
+`CurveError`.
 
 | Call | What it does |
 |-|-|
@@ -151,7 +188,7 @@ table's. On one core of a recent Xeon, with strokes of about 200 samples:
 | `session.add`, for each stroke | 1.7 µs | 3.4 µs | |
 | `align`, which always fills the whole table | 11 µs | 13 µs | 65 µs |
 
-Judging by technique adds about a quarter to the time of `session.add`.
+Judging by technique adds about a quarter to the time of `session.add`, and `idle_percent` a fifth.
 `best.compare` takes about a quarter longer than `session.add`, since a session keeps its working
 memory. That's about 18 KB for such strokes, and depends on the longest one, not on how many there
 are. A stroke that's nothing like the best, or any with a `warp_penalty` of 0, takes about 15 µs. Two
@@ -170,7 +207,7 @@ Alignment:
 - The path from `align`, `compare` or `session.add` starts at both first samples, ends at both last
   ones, and never skips a sample or steps backward.
 
-Comparing:
+Comparing, where a curve is just its drive if idle samples are left out:
 - A stroke compared with itself shows no departure, with any options.
 - A zone's force and drift are the means over its pairs of the stretched curves' path, before any
   scaling by effort.
@@ -193,6 +230,13 @@ Judging by technique:
   its scaled zones, by the rules above, and is never slower or quicker.
 - The option never changes the path, the drift, the extra time or the shape distance. A stroke that
   isn't light has the same early and late departures with it as without.
+
+Leaving out idle samples:
+- Each curve's drive is the one that's defined above, and a stroke is judged by the two drives alone.
+  With the option off, those are the whole curves.
+- The path pairs the samples that were left out as it says above.
+- If a stroke has a sample above zero, and starts and ends idle, then more idle samples at either end,
+  within the limit, change nothing but its path. The same for the best's is only tested.
 
 Sessions and refusals:
 - `session.add` returns just what `compare` does, to the last bit, whatever strokes came before.
@@ -217,8 +261,8 @@ zone is scaled by. The proofs also say nothing of the compiler's vector instruct
   strength, and that rounding a distance can't overturn the bound that skips the median.
 - Optimized builds, with and without AVX-512, are set against the plain versions: `align` on every
   pair of sizes up to 70 and on 5,000 strokes, `compare` on 30,000 ordinary and odd curves with
-  `technique` off and as many with it on, and both `compare` and a session on 13 pairs of up to
-  16,384 samples. That last test needs over 2 GB.
+  `technique` off, as many with it on and as many with `idle_percent`, and both `compare` and a
+  session on 15 pairs of up to 16,384 samples. That last test needs over 2 GB.
 - The band is enough for an ordinary stroke.
 - Strength isn't reported as timing, nor speed as force, and a dip is found in its own phase.
 - One harder or softer stretch meets the rule for force, and so shows no timing and just the force

@@ -1,7 +1,8 @@
 // Aligns each rowing stroke's force curve with the rower's best one, and shows where in the drive
 // they differ.
 //
-// A curve is the force during one drive, from the catch to the finish, as evenly spaced samples.
+// A curve is the force during one drive, from the catch to the finish, as evenly spaced samples. It
+// can have idle samples around the drive too, if the options say to leave those out.
 
 pub module
 

@@ -131,6 +131,12 @@ test "a clean stroke that's recorded early is no longer late" {
   expect Best(made_up.curve(), at_2_percent).compare(stroke).departures == []
 }
 
+test "the README's recording has no departure" {
+  best = Best([0, 300, 600, 780, 800, 720, 580, 400, 200, 0], at_2_percent)
+  found = best.compare([4, -3, 9, 0, 300, 600, 780, 800, 720, 580, 400, 200, 0, 6, -2])
+  expect found.departures == [] and found.path.size == 15
+}
+
 test "a very soft finish is taken for rest" {
   var stroke = best_at(100)
   stroke[89..].fill(80)
