@@ -199,6 +199,10 @@ bench/main.stet times `align` and the longest curves.
 
 ## What's proved, and what's tested
 ### Proved, for every input
+The proofs take some formulas as given, so those are only tested: stretching a curve, its strength
+and scaling, the shape distance, effort, and scaling a zone by effort. They also say nothing of the
+compiler's vector instructions, time or memory.
+
 Alignment:
 - `align` gives exactly the cost and path of the row-by-row version in tests/plain.stet, ties
   included, and no path is cheaper. Both are proved to give the one that dtw/warp.stet defines.
@@ -209,25 +213,26 @@ Alignment:
 
 Comparing, where a curve is just its drive if idle samples are left out:
 - A stroke compared with itself shows no departure, with any options.
-- A zone's force and drift are the means over its pairs of the stretched curves' path, before any
-  scaling by effort.
+- Before any scaling by effort, a zone's force and drift are the mean differences between the points
+  of the stretched curves that were paired there.
 - With `technique` off, there's a departure exactly when a zone or the duration is outside its
   tolerance. Each has the right name, covers the whole stretch that has its fault within one phase,
   and gives the largest amount there. No such stretch is missed or listed twice, and they come in the
   order of the drive.
-- If a stroke meets the rule for force above, and warping isn't free, nothing is early or late, and
-  each zone's force, unless it's scaled by effort, is the mean of its own points. The rule is judged
-  on the stretched curves.
-- The median ratio is exact, however its rough keys were rounded.
-- The median is only skipped if the warped path costs less than the unwarped one would at any
-  strength. That's proved in exact arithmetic, and allows for the rounding of forces to integers.
+- If a stroke meets the rule for force above, and `warp_penalty` isn't 0, it isn't warped, and nothing
+  is early or late. The rule goes by the stretched curves and their 20 zones, at the strength that
+  was rowed. So it doesn't cover a stroke that's harder or softer all over, even by technique.
+- The median ratio that scales an unwarped stroke is exact. Finding it is only skipped if the warped
+  stroke fits better than the unwarped one could at any strength, apart from the rounding of floats.
 
 Judging by technique:
 - A stroke has an effort and a pressure exactly when the option is on. The effort is never below 0,
   the best's own is exactly 100, and the pressure follows from it by the two limits. That any other
   stroke's effort is the right median is only tested.
 - A light stroke has no departures, and keeps its zones. A steady or hard one has the departures of
-  its scaled zones, by the rules above, and is never slower or quicker.
+  its scaled zones, by the rules above, and is never slower or quicker. Those aren't always the
+  departures of the same shape at full effort: a weak catch or finish on a steep slope can be missed,
+  or show as force high (see REVIEWS.md).
 - The option never changes the path, the drift, the extra time or the shape distance. A stroke that
   isn't light has the same early and late departures with it as without.
 
@@ -236,7 +241,7 @@ Leaving out idle samples:
   With the option off, those are the whole curves.
 - The path pairs the samples that were left out as it says above.
 - If a stroke has a sample above zero, and starts and ends idle, then more idle samples at either end,
-  within the limit, change nothing but its path. The same for the best's is only tested.
+  up to 16,384 in all, change nothing but its path. Adding them around the best is only tested.
 
 Sessions and refusals:
 - `session.add` returns just what `compare` does, to the last bit, whatever strokes came before.
@@ -248,30 +253,27 @@ Sessions and refusals:
 - Curves are refused in just the cases above, and a refused stroke leaves a session as it was.
 - `align`, `compare` and `session.add` always end. No call panics, unless a session's counts
   overflow, after 2^56 strokes. Those three counters are the only unproved guards that `stet add`
-  tells of. It runs some of the proofs to see that, which takes a minute or two.
+  tells of. It runs some of the proofs to see that, which takes a minute or two. An option that's out
+  of its range panics in your own code, before the call, so check any that a user gives you.
 
 ### Only tested
-The proofs define a comparison in drive/matching_model.stet, which shares the package's float
-formulas for stretching, strength, scaling and the two distances. So a slip in one of those would
-leave them true, as would one in drive/technique.stet's formula for effort, or in which level each
-zone is scaled by. The proofs also say nothing of the compiler's vector instructions, time or memory.
 - `compare` gives exactly the answer of tests/plain_compare.stet, which has its own formulas, fills
-  the whole table and takes no shortcuts, to the last bit of each number. That's what checks those
-  formulas, that stretching rounds just as division does, that the rough totals give the same
-  strength, and that rounding a distance can't overturn the bound that skips the median.
+  the whole table and takes no shortcuts, to the last bit of each number. That's what checks the
+  formulas that the proofs take as given, and that no shortcut's rounding changes an answer.
 - Optimized builds, with and without AVX-512, are set against the plain versions: `align` on every
   pair of sizes up to 70 and on 5,000 strokes, `compare` on 30,000 ordinary and odd curves with
   `technique` off, as many with it on and as many with `idle_percent`, and both `compare` and a
   session on 15 pairs of up to 16,384 samples. That last test needs over 2 GB.
-- The band is enough for an ordinary stroke.
+- An ordinary stroke is compared without filling the whole table.
 - Strength isn't reported as timing, nor speed as force, and a dip is found in its own phase.
 - One harder or softer stretch meets the rule for force, and so shows no timing and just the force
-  that a sample-for-sample mean gives. That's tried on generated shapes, stretches, units and speeds.
+  that a sample-for-sample mean gives. That's tried on generated shapes, stretches, units and speeds,
+  with `idle_percent` off.
 - A peak that has moved shows as timing, even if either curve has a tall sample.
 - A blip hardly changes a stroke's strength. A reading below zero, however deep, isn't taken for
   strength or for the peak.
 - By technique, the best's own shape shows no departure at another effort or speed, and a short
-  stretch shows by the same amount at any effort.
+  stretch on a curve's flat top shows by the same amount at any effort that's judged.
 - A session that's never given the light strokes has the same habits, to the last bit.
 - A pressure's mean effort.
 - A habit's mean amount, that none is listed twice, the order of habits that are equally frequent,
