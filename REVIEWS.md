@@ -45,3 +45,54 @@ Here T is the tickets' best, min(100i, 4000, 100(99 − i)).
   it was read at run time. It isn't refused with a reason, as a curve is.
 - **By technique, rounding decides a difference of exactly the tolerance.** T with 200 off samples 40
   to 49 has no departure at an effort of 100 or 75, but has one at 80.
+
+## 2027-01-06, at 24612b0
+The bugs above are in short changes at the catch. I tried long changes anywhere, together
+with a second small one, noise or another effort, on eight shapes, and found two more bugs. These
+were right, in optimized builds called from a throwaway program:
+- The best's own shape at other efforts, speeds and units, with `warp_penalty` from 0 to 100.
+- One late, dipped stroke at 30 to 16,384 samples and peaks of 80 to 32,767, whose amounts agreed.
+- 20,000 pairs of tiny, flat or extreme curves, with options at their limits. Nothing panicked, every
+  number was finite, and both vector widths agreed.
+
+### Bugs
+In both, the best is T: 100 samples, where sample i is min(100i, 4000, 100(99 − i)). The *harder
+legs* are T with 800 added to samples 15 to 49. As it is, with `technique` on or off, that rightly
+gives one departure: force high in the leg drive, from 15 to 50, by 20.
+
+3. **A harder leg drive is again reported as force in phases where every sample is the best's,** if
+   the stroke also has a dip that's too small to report. The options are the defaults.
+   - Input: the harder legs, with 100 taken off samples 90 to 94. That's half the tolerance.
+   - Right answer: no departure of force but the leg drive's. NOTES.md's rule 4 forbids bad force
+     where the strokes agree, and README.md's limit only lets such a stroke "show as timing".
+   - It gave: six departures. Two are early, and three are false force: **high in the body swing from
+     50 to 55 by 16**, and from 60 to 75 by 9.58, and **high in the finish** from 75 to 80 by 6.67.
+     No sample after 49 is above the best's. Ten such strokes make five habits.
+   - Taking 401 off sample 92 alone does the same, while 400 is right. With no dip, normal noise of
+     1.5% of the peak on both curves gave force high in the body swing in 205 of 1,000 pairs. That
+     was 8 at 1%, and 885 at 2%.
+   - A sine and the demo's arch show false force too, and so, by less, does a smooth bump of 25%.
+4. **By technique, a harder leg drive in a steady stroke is missed, and the stroke is called hard,
+   with a weak body swing.** The options are `Options { technique: Technique {} }`.
+   - Input: the harder legs, with each sample times 0.75.
+   - Right answer: an effort of 75, steady, and force high in the leg drive, with no other bad force.
+     The other 65 samples are exactly 75% of the best's. The change covers 7 of the 16 zones that
+     count, which is under README.md's half, and its other limit only lets it "also show as timing".
+   - It gave: an effort of **88.76, hard, no force high at all, and force low in the body swing** from
+     55 to 65 by 15.5, with three early departures. Ten such strokes make those four the habits.
+   - Times 0.35, it should be light, but has an effort of 41.06 and the same four faults, so paddling
+     is judged. With the 800 on samples 20 to 49, at 0.75, the effort is 87.9. On 25 to 49 it's right.
+   - As with bug 1, the effort follows the technique ticket's formula from the zones with the option
+     off, so the owner may have to agree to a change.
+
+### For the owner to decide
+- **With `idle_percent`, a stroke can differ from another recording of itself,** at the same speed
+  and with no noise. Take 8,000 × min(1, 10t, 8(1 − t)) with zeros around it, and start each recording
+  at any tenth of a sample. At 2%, with 100 samples to the drive, 32 of the 100 pairs had a departure,
+  by up to 7.85. That was 50 pairs with 80 samples, 14 with 120, and none with 200.
+- **A higher peak can give a false departure at an `idle_percent` of just 2.** T with 1,000 added to
+  samples 15 to 49 is also force high in the catch, by 5.48. README.md saw that "at 20% and not at
+  10%". This and the last bear on NOTES.md's second question.
+- **A sharp peak that has only moved shows as force both ways, as well as timing.** With 101 samples,
+  min(84i, 84(100 − i)) against a best of min(140i, 60(100 − i)) is late, but also low by 9.33 and
+  high by 7.43 in the leg drive. A `warp_penalty` of 10 gives timing alone. README.md has no such limit.
