@@ -1,6 +1,8 @@
 // A fault is the same fault, in the same place, however hard the stroke was rowed.
-import rowing { Best, Comparison, Departure }
+import random
+import rowing { Best, Comparison, Departure, Options, Technique }
 import ../demo/made_up
+import ./odd_curves
 import ./technique { by_technique }
 
 fn at_effort(curve: [i16], percent: Int) -> List<i16> {
@@ -47,4 +49,25 @@ test "a late catch at half effort is late or low, and high nowhere" {
   expect_effort(comparison, 50)
   expect comparison.departures.any(d => d.difference is :during(:catch, :late | :force_low))
   expect comparison.departures.filter(d => d.difference is :during(_, :force_high)) == []
+}
+
+// Curves of one size, from 100 up, aren't stretched, so the path has just the points compared.
+test "a zone's force is the mean of what was compared there, at an effort of 100" (seed: u32) {
+  var rng = random.new(seed)
+  odd = odd_curves.any_case(200, edit rng)
+  size = max(100, max(odd.best.size, odd.stroke.size))
+  best = List.filled_by(size, i => odd.best[i * odd.best.size / size])
+  stroke = List.filled_by(size, i => odd.stroke[i * odd.stroke.size / size])
+  judge = Best(best, Options { ..odd.options, technique: Technique { light_below: 1 } })
+  comparison = judge.compare(stroke)
+  effort = comparison.effort else panic("the option is on")
+  if effort.pressure is :light { return }
+
+  for at, zone in comparison.zones {
+    gaps = comparison.path
+      .filter(pair => pair.best * 20 / size == at)
+      .map(pair => F64(stroke[pair.stroke]) * 100.0 / effort.percent - F64(best[pair.best]))
+    mean = 100.0 * gaps.sum() / F64(gaps.size * judge.peak)
+    expect (zone.force - mean).abs() <= 1e-6 * max(1.0, mean.abs())
+  }
 }
