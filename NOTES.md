@@ -1,16 +1,7 @@
 # Notes
 
 ## Open questions
-1. **Should the best stroke's own idle samples be left out too?** The ticket doesn't say, and its
-   best has none to leave out. They are, since otherwise a recorded best would differ from itself,
-   against rule 3. In the path, "the best's first sample" is still sample 0, as it was given.
-2. **Are README.md's two further limits for a high idle percent acceptable?** Both come from real
-   force being taken for rest, like the very soft finish. Rules 4, 5 and 9 end there.
-   - A higher peak cuts more of the slopes. Add 1,600 to samples 40 to 49 of
-     min(100i, 4000, 100(99 − i)). Up to 5% that's force there alone, but at 20% it's also quicker,
-     and high at both ends. By rule 13 it has to be judged like a recording of just its drive, which
-     really is shorter than the best's.
-   - Cutting at whole samples can give a coarse curve a departure when only its speed differs.
+None.
 
 ## Rules that must always hold
 1. I get exactly the cost and the alignment that a plain row-by-row version gives, ties included.
@@ -34,6 +25,8 @@
 12. A session's memory doesn't grow with the number of strokes.
 13. With idle samples left out, if a stroke has a sample above zero, and starts and ends idle, then
     more idle samples at either end, within the limit on its length, change nothing but its path.
+14. Judged by technique, a zone is never force high unless the stroke, scaled to an effort of 100, is
+    above the best at some point compared there. The same goes for force low.
 
 ## Other rules
 - Negative forces are accepted, since a sensor can read below zero near the catch. They show in their
@@ -45,9 +38,9 @@
 - A stroke with no force at all is compared like any other, and counts toward its session. Judged by
   technique it's light, so it counts among the strokes, but not toward a habit's share.
 - A wild sample is neither refused nor ignored. Removing it is the caller's job.
-- The best's level in a zone is the plain mean of its stretched curve there, however the stroke was
-  warped. Readings below zero count in that mean.
+- Readings below zero count in a zone's level.
 - An effort that's halfway between two whole percents rounds up, so 39.5 is steady.
 - If the limit for hard isn't above the one for light, light comes first and no stroke is steady.
 - A session that isn't judged by technique has no strokes, and no habits, at any pressure.
 - A sample that's zero or below is idle at any percent, even 0.
+- Rounding may decide a difference of exactly the tolerance.

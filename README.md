@@ -51,10 +51,10 @@ fn main() {
 
 It prints `3 steady strokes, at 75% effort`, and then just `force low in the body swing: 3 strokes`.
 
-- **Effort** is in percent of the best's. In each zone, the best's level is its mean force, and the
-  stroke's is that plus the zone's `force` with the option off. The zones that count are those where
-  the best's level is above zero and at least a quarter of its highest. Effort is the median of the
-  stroke's level over the best's in those, to nine decimal places, and is never below 0.
+- **Effort** is in percent of the best's. In each zone, a curve's level is its mean force over the
+  pairs of points that were compared there. The zones that count are those where the best's level is
+  above zero and at least a quarter of its highest. Effort is the median of the stroke's level over
+  the best's in those, to nine decimal places, and is never below 0.
 - **Pressure** goes by the effort, rounded to a whole percent. Below 40 is `:light`. Otherwise 85 or
   more is `:hard`, and the rest is `:steady`. To change those, pass
   `Technique { light_below: 30, hard_from: 90 }`. The first is from 1 to 100, and the second from 1
@@ -200,8 +200,8 @@ bench/main.stet times `align` and the longest curves.
 ## What's proved, and what's tested
 ### Proved, for every input
 The proofs take some formulas as given, so those are only tested: stretching a curve, its strength
-and scaling, the shape distance, effort, and scaling a zone by effort. They also say nothing of the
-compiler's vector instructions, time or memory.
+and scaling, the shape distance, and effort. They also say nothing of the compiler's vector
+instructions, time or memory.
 
 Alignment:
 - `align` gives exactly the cost and path of the row-by-row version in tests/plain.stet, ties
@@ -230,9 +230,8 @@ Judging by technique:
   the best's own is exactly 100, and the pressure follows from it by the two limits. That any other
   stroke's effort is the right median is only tested.
 - A light stroke has no departures, and keeps its zones. A steady or hard one has the departures of
-  its scaled zones, by the rules above, and is never slower or quicker. Those aren't always the
-  departures of the same shape at full effort: a weak catch or finish on a steep slope can be missed,
-  or show as force high (see REVIEWS.md).
+  its scaled zones, by the rules above, and is never slower or quicker. Each of those zones is the
+  mean difference between the points that were paired there, with the stroke at an effort of 100.
 - The option never changes the path, the drift, the extra time or the shape distance. A stroke that
   isn't light has the same early and late departures with it as without.
 

@@ -5,7 +5,7 @@ import ./departures { Departure, Tolerances }
 import ./grid
 import ./idle { IdlePercent, Margins }
 import ./matching { Matching, Workspace }
-import ./technique { Effort, Technique }
+import ./technique { Effort, Judgement, Technique }
 import ./zones { Zone, zone_count }
 
 part proofs/padding, proofs/timing
@@ -84,7 +84,8 @@ pub spec fn Best.gives(self, stroke: [i16], found: Comparison) -> Bool {
   limits = @options.technique else return @gives_as_rowed(stroke, found)
   any as_rowed: Comparison {
     @gives_as_rowed(stroke, as_rowed)
-      and found.is_by_technique(as_rowed, @levels_for(stroke), limits, @options.tolerances)
+      and @judgement_for(@drive_in(stroke), limits) is some(judged)
+      and found.is_by_technique(as_rowed, judged, @options.tolerances)
   }
 }
 
@@ -112,27 +113,33 @@ spec fn Best.gives_for_drive(self, drive: [i16], path: List<Pair>, found: Compar
     and found.effort is none
 }
 
-spec fn Best.levels_for(self, stroke: [i16]) -> [F64; zone_count] {
-  require 1 <= stroke.size <= alignment.max_samples
+// The pairs of points that are compared, once both drives are stretched to one grid.
+pub spec fn Best.grid_path(self, drive: [i16]) -> [Pair] {
+  require 1 <= drive.size <= alignment.max_samples
 
-  zones.best_levels(grid.grid_of(@drive(), @drive_in(stroke)), F64(@peak))
+  matching.chosen(grid.grid_of(@drive(), drive), F64(@peak), @options.warp_penalty).0
+}
+
+spec fn Best.judgement_for(self, drive: [i16], limits: Technique) -> Judgement? {
+  require 1 <= drive.size <= alignment.max_samples
+
+  (curves, path) = (grid.grid_of(@drive(), drive), @grid_path(drive))
+  if not zones.is_on_grid(path, curves.points) { return none }
+  matching.judgement_of(curves, path, F64(@peak), limits)
 }
 
 spec fn Comparison.is_by_technique(
   self,
   as_rowed: Comparison,
-  levels: [F64; zone_count],
-  limits: Technique,
+  judged: Judgement,
   tolerances: Tolerances,
 ) -> Bool {
-  effort = limits.effort(levels, as_rowed.zones)
-  identical(self, Comparison { ..as_rowed, effort, zones: @zones, departures: @departures })
-    and @has_its_departures(tolerances)
-    and if effort.pressure is :light {
-      identical(@zones, as_rowed.zones)
-    } else {
-      identical(@zones, technique.at_full_effort(levels, as_rowed.zones, effort.percent))
-    }
+  identical(self, Comparison {
+    ..as_rowed,
+    effort: judged.effort,
+    zones: judged.zones,
+    departures: @departures,
+  }) and @has_its_departures(tolerances)
 }
 
 // A light stroke has no departures, and a steady or hard one has those of its zones alone.
@@ -168,7 +175,7 @@ pub spec fn Comparison.is_force_alone(self, best: Best, stroke: [i16]) -> Bool {
   curves = grid.grid_of(best.drive(), best.drive_in(stroke))
   (every found in @departures { found.difference is not :during(_, :early | :late) })
     and (@effort?.pressure is some(:steady | :hard)
-      or zones.are_along(@zones, curves, grid.unwarped_path(curves.points), F64(best.peak)))
+      or zones.are_along(@zones, curves, 1.0, grid.unwarped_path(curves.points), F64(best.peak)))
 }
 
 // The stroke has to have the same unit of force and the same sample rate as the best one.
@@ -225,24 +232,22 @@ internal fn Best.compare_in(self, edit workspace: Workspace, stroke: [i16]) -> C
   prove @gives_for_drive(@drive_in(stroke), drive_path, as_rowed)
   prove @gives_as_rowed(stroke, as_rowed)
   limits = @options.technique else return as_rowed
-  levels = zones.best_levels(workspace.forces.grid(@drive(), drive), F64(@peak))
-  as_rowed.by_technique(levels, limits, @options.tolerances)
+  judged =
+    workspace.judge(@drive(), drive, @peak, as_rowed.zones, limits, proof_only(@grid_path(drive)))
+  as_rowed.by_technique(judged, @options.tolerances)
 }
 
-fn Comparison.by_technique(
-  take self,
-  levels: [F64; zone_count],
-  limits: Technique,
-  tolerances: Tolerances,
-) -> Comparison {
-  claim result.is_by_technique(old self, levels, limits, tolerances)
-
-  effort = limits.effort(levels, @zones)
-  if effort.pressure is :light { return Comparison { ..self, effort, departures: [] } }
+fn Comparison.by_technique(take self, judged: Judgement, tolerances: Tolerances) -> Comparison {
+  claim result.is_by_technique(old self, judged, tolerances)
 
   // The drive's duration isn't judged, so it's given as no extra time.
-  shape = technique.at_full_effort(levels, @zones, effort.percent)
-  Comparison { ..self, effort, zones: shape, departures: departures.find(shape, 0.0, tolerances) }
+  found = if judged.effort.pressure is :light {
+    []
+  } else {
+    departures.find(judged.zones, 0.0, tolerances)
+  }
+
+  Comparison { ..self, effort: judged.effort, zones: judged.zones, departures: found }
 }
 
 inline fn percent_longer(size: Size, best_size: Size) -> F64 {

@@ -10,6 +10,7 @@ import ../dtw/warping
 import ./bound
 import ./grid { Curve, Grid, PointCount, Room, Sampling, padding, unwarped_path }
 import ./strength { Totals }
+import ./technique { Judgement, Technique }
 import ./zones { Zone, zone_count }
 
 part matching_model, proofs/itself, proofs/scales
@@ -39,6 +40,8 @@ pub data Workspace {
   levels: Levels = Levels {},
   keys: List<i16> = [],
   excess: List<F64> = [],
+  // Whether the last stroke's path is the one in the band.
+  is_warped: Bool = false,
 }
 
 // warp_penalty is in percent of the best's peak.
@@ -52,6 +55,10 @@ pub fn Workspace.find(
   require 1 <= best.size <= max_samples, 1 <= stroke.size <= max_samples
   proved require peak > 0 and best.has(peak) and @best_totals.are_for(best)
   claim @best_totals.are_for(best) and @forces.holds(best, stroke)
+  claim @holds_path(
+    chosen(grid.grid_of(best, stroke), F64(peak), warp_penalty).0,
+    grid.point_count(best.size, stroke.size),
+  )
   claim covers(result.path, best.size, stroke.size)
   claim is_matching_of(result, best, stroke, peak, warp_penalty)
   claim if stroke == best {
@@ -62,6 +69,7 @@ pub fn Workspace.find(
     every zone in result.zones { zone.drift == 0.0 }
   }
 
+  @is_warped = false
   @forces.fill(best, stroke)
   curves = @forces.grid(best, stroke)
   (points, best_peak) = (curves.points, F64(peak))
@@ -76,7 +84,7 @@ pub fn Workspace.find(
   // caller who makes warping free has asked for it to be called timing.
   var unwarped: [Zone; zone_count]? = none
   if warp_penalty > 0 and 2 * points_apart(curves, point_noise * best_peak) < points {
-    measured = zones.measure_unwarped(curves, best_peak)
+    measured = zones.measure_unwarped(curves, 1.0, best_peak)
     if is_only_harder_or_softer(measured) {
       prove is_force(curves, best_peak, warp_penalty) by {
         unfold is_force(curves, best_peak, warp_penalty)
@@ -107,7 +115,7 @@ pub fn Workspace.find(
     distance = even_distance(curves, overall, best_peak, edit @keys)
     if distance <= warped_distance {
       prove choice.0 == unwarped_path(points) and identical(choice.1, distance)
-      measured = unwarped else zones.measure_unwarped(curves, best_peak)
+      measured = unwarped else zones.measure_unwarped(curves, 1.0, best_peak)
       return Matching {
         path: grid.unwarped_sample_path(points, best.size, stroke.size),
         distance,
@@ -117,11 +125,67 @@ pub fn Workspace.find(
   }
 
   prove choice.0 == runs.pairs_in(@levels.band.path.runs) and identical(choice.1, warped_distance)
-  measured = zones.measure(curves, @levels.band.path, best_peak, edit @excess)
+  @is_warped = true
+  measured = zones.measure(curves, 1.0, @levels.band.path, best_peak, edit @excess)
   Matching {
     path: grid.sample_path(@levels.band.path, points, best.size, stroke.size),
     distance: warped_distance,
     zones: measured,
+  }
+}
+
+// Finds the effort of the stroke that was just matched, and measures it at an effort of 100 along
+// the same path. A light stroke keeps the zones that it has.
+pub fn Workspace.judge(
+  edit self,
+  best: [i16],
+  stroke: [i16],
+  peak: i16,
+  as_rowed: [Zone; zone_count],
+  limits: Technique,
+  path: ProofOnly<List<Pair>>,
+) -> Judgement {
+  spec model = grid.grid_of(best, stroke)
+
+  require 1 <= best.size <= max_samples, 1 <= stroke.size <= max_samples
+  proved require @forces.holds(best, stroke) and @holds_path(path, model.points)
+  proved require zones.are_along(as_rowed, model, 1.0, path, F64(peak))
+  claim identical(@best_totals, old @best_totals)
+  claim identical(result, judgement_of(model, path, F64(peak), limits))
+  claim if every zone in as_rowed { zone.force == 0.0 } {
+    result.effort.percent == 100.0 and identical(result.zones, as_rowed)
+  }
+
+  claim every at in 0..zone_count { identical(result.zones[at].drift, as_rowed[at].drift) }
+
+  curves = @forces.grid(best, stroke)
+  shortfall = measure_again(curves, 0.0, @is_warped, @levels.band.path, F64(peak), edit @excess)
+  effort = limits.effort(zones.best_levels(shortfall), as_rowed)
+  if effort.pressure is :light { return Judgement { effort, zones: as_rowed } }
+
+  gain = 100.0 / effort.percent
+  prove if effort.percent == 100.0 { identical(gain, 1.0) }
+  scaled = measure_again(curves, gain, @is_warped, @levels.band.path, F64(peak), edit @excess)
+  Judgement { effort, zones: scaled }
+}
+
+fn measure_again(
+  curves: Grid,
+  gain: F64,
+  is_warped: Bool,
+  warped: runs.Path,
+  best_peak: F64,
+  edit room: List<F64>,
+) -> [Zone; zone_count] {
+  proved require not is_warped or warped.spans(curves.points)
+  spec path = if is_warped { runs.pairs_in(warped.runs) } else { unwarped_path(curves.points) }
+  claim zones.is_on_grid(path, curves.points)
+  claim identical(result, zones.all_along(curves, gain, path, best_peak))
+
+  if is_warped {
+    zones.measure(curves, gain, warped, best_peak, edit room)
+  } else {
+    zones.measure_unwarped(curves, gain, best_peak)
   }
 }
 

@@ -12,7 +12,11 @@ pub data Technique { light_below: LightLimit = 40, hard_from: HardLimit = 85 }
 // How hard a stroke was rowed. The best stroke's `percent` is 100.
 pub data Effort { percent: F64, pressure: Pressure }
 
-// `levels` are the best's mean forces, in the same unit as the zones' differences from them.
+// A stroke's effort, and the zones that it's judged by.
+pub data Judgement { effort: Effort, zones: [Zone; zone_count] }
+
+// `levels` are the best's mean forces over the same pairs as the zones, and in the same unit. Over
+// any others, a path that lingers on a slope would pass for force.
 pub fn Technique.effort(self, levels: [F64; zone_count], measured: [Zone; zone_count]) -> Effort {
   claim result.percent >= 0.0 and @is_pressure_of(result)
   claim if every zone in measured { zone.force == 0.0 } { result.percent == 100.0 }
@@ -39,32 +43,6 @@ fn Technique.pressure(self, effort: F64) -> Pressure {
   } else {
     :steady
   }
-}
-
-// The zones as they'd be if the same shape had been rowed at the best's effort.
-pub fn at_full_effort(
-  levels: [F64; zone_count],
-  take measured: [Zone; zone_count],
-  effort: F64,
-) -> [Zone; zone_count] {
-  claim every at in 0..zone_count { identical(result[at].drift, (old measured)[at].drift) }
-  claim every at in 0..zone_count {
-    if effort == 100.0 and (old measured)[at].force == 0.0 { not (result[at].force.abs() > 0.0) }
-  }
-
-  for at, edit zone in measured { zone.force = scaled_force(levels[at], zone.force, effort) }
-  measured
-}
-
-// The stroke's level at an effort of 100, less the best's. In this form, no bit changes if the
-// effort was 100 already.
-inline fn scaled_force(level: F64, force: F64, effort: F64) -> F64 {
-  claim if level.abs() <= 1e4 and force.abs() <= 1e4 and 0.5 <= effort <= 1e4 {
-    (result - ((level + force) * 100.0 / effort - level)).abs() <= 1e-6
-  }
-
-  share = effort / 100.0
-  (force - level * (share - 1.0)) / share
 }
 
 // The stroke's level over the best's, in the zones where the best really pulls.

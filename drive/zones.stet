@@ -39,17 +39,17 @@ pub spec fn before_zone(path: [Pair], points: PointCount, zone: Int) -> (Int, In
   }
 }
 
-// How much harder the stroke is at each of a path's pairs.
-pub spec fn excess_along(curves: Grid, path: [Pair]) -> [F64] {
+// How much harder the stroke is at each of a path's pairs, once it's multiplied by the gain.
+pub spec fn excess_along(curves: Grid, gain: F64, path: [Pair]) -> [F64] {
   opaque
 
   require is_on_grid(path, curves.points)
   claim result.size == path.size
   claim every at, pair in path {
-    identical(result[at], curves.stroke.forces[pair.stroke] - curves.best.forces[pair.best])
+    identical(result[at], gain * curves.stroke.forces[pair.stroke] - curves.best.forces[pair.best])
   }
 
-  path.map(pair => curves.stroke.forces[pair.stroke] - curves.best.forces[pair.best])
+  path.map(pair => gain * curves.stroke.forces[pair.stroke] - curves.best.forces[pair.best])
 }
 
 // Adds up some values from the first to the last.
@@ -63,7 +63,7 @@ pub spec fn total_of(values: [F64], from: Int, to: Int) -> F64 {
   }
 }
 
-pub spec fn zone_along(curves: Grid, path: [Pair], best_peak: F64, zone: Int) -> Zone {
+pub spec fn zone_along(curves: Grid, gain: F64, path: [Pair], best_peak: F64, zone: Int) -> Zone {
   opaque
 
   require is_on_grid(path, curves.points)
@@ -72,7 +72,7 @@ pub spec fn zone_along(curves: Grid, path: [Pair], best_peak: F64, zone: Int) ->
   (to, drift) = before_zone(path, curves.points, zone + 1)
   pairs = F64(to - from)
   Zone {
-    force: 100.0 * total_of(excess_along(curves, path), from, to) / (pairs * best_peak),
+    force: 100.0 * total_of(excess_along(curves, gain, path), from, to) / (pairs * best_peak),
     drift: 100.0 * F64(drift - earlier_drift) / (pairs * F64(curves.points - 1)),
   }
 }
@@ -80,12 +80,27 @@ pub spec fn zone_along(curves: Grid, path: [Pair], best_peak: F64, zone: Int) ->
 pub spec fn are_along(
   measured: [Zone; zone_count],
   curves: Grid,
+  gain: F64,
   path: [Pair],
   best_peak: F64,
 ) -> Bool {
   is_on_grid(path, curves.points) and every zone in 0..zone_count {
-    identical(measured[zone], zone_along(curves, path, best_peak, zone))
+    identical(measured[zone], zone_along(curves, gain, path, best_peak, zone))
   }
+}
+
+pub spec fn all_along(curves: Grid, gain: F64, path: [Pair], best_peak: F64) -> [Zone; zone_count] {
+  opaque
+
+  require is_on_grid(path, curves.points)
+  claim are_along(result, curves, gain, path, best_peak)
+
+  var found = [Zone { force: 0.0, drift: 0.0 }; zone_count]
+  for zone in 0..zone_count {
+    found[zone] = zone_along(curves, gain, path, best_peak, zone)
+  }
+
+  found
 }
 
 // A lane for each zone, in whole vectors. What the lanes after the last zone find isn't used.
@@ -99,9 +114,11 @@ const edge_lanes = 32
 // A number of pairs, or their total drift.
 type Total = i32 where -2 * max_samples * max_samples <= it <= 2 * max_samples * max_samples
 
-// The curves are on the same grid, and the path covers them, so no zone is empty.
+// The curves are on the same grid, and the path covers them, so no zone is empty. The stroke's
+// forces are multiplied by the gain, which is 1 to measure it as it was rowed.
 pub simd fn measure(
   curves: Grid,
+  gain: F64,
   path: Path,
   best_peak: F64,
   edit room: List<F64>,
@@ -109,7 +126,7 @@ pub simd fn measure(
   require path.pairs < 2 * curves.points
   proved require path.spans(curves.points)
   spec whole = pairs_in(path.runs)
-  claim are_along(result, curves, whole, best_peak)
+  claim are_along(result, curves, gain, whole, best_peak)
 
   edges = first_points(curves.points)
   make_room(edit room, path.pairs + longest_run, 0.0)
@@ -123,15 +140,15 @@ pub simd fn measure(
     spec done = pairs_in(path.runs[at..])
 
     invariant count == done.size and count <= path.pairs and is_on_grid(done, curves.points)
-    invariant has_excess(excess, curves, done)
+    invariant has_excess(excess, curves, gain, done)
     invariant are_before(pairs_before, drift_before, done, curves.points)
 
     proof run_is_next(path, at, curves.points)
     best = curves.best.forces[run.best..run.best + longest_run]
     stroke = curves.stroke.forces[run.stroke..run.stroke + longest_run]
     spec earlier = excess
-    subtract(stroke, best, edit excess[count..count + longest_run])
-    proof one_more_excess(earlier, excess, curves, pairs_in(path.runs[at + 1..]), run)
+    subtract(stroke, gain, best, edit excess[count..count + longest_run])
+    proof one_more_excess(earlier, excess, curves, gain, pairs_in(path.runs[at + 1..]), run)
     count += run.size
     add_run(
       edit pairs_before,
@@ -145,7 +162,7 @@ pub simd fn measure(
 
   // Every run has been counted.
   prove path.runs[0..] == path.runs
-  forces = add_up(pairs_before, count, proof_only(excess_along(curves, whole)), at => {
+  forces = add_up(pairs_before, count, proof_only(excess_along(curves, gain, whole)), at => {
     var row = [0.0; lanes]
     for k in 0..lanes { row[k] = excess[at + k] }
     row
@@ -160,19 +177,19 @@ pub simd fn measure(
 
   measured = as_zones(forces, pairs, best_peak, mean_drifts)
   prove every zone in 0..zone_count {
-    identical(measured[zone], zone_along(curves, whole, best_peak, zone))
+    identical(measured[zone], zone_along(curves, gain, whole, best_peak, zone))
   } by {
-    unfold zone_along(curves, whole, best_peak, zone)
+    unfold zone_along(curves, gain, whole, best_peak, zone)
   }
 
   measured
 }
 
-inline fn subtract(stroke: [F64], best: [F64], edit excess: [F64]) {
+inline fn subtract(stroke: [F64], gain: F64, best: [F64], edit excess: [F64]) {
   require stroke.size == longest_run, best.size == longest_run, excess.size == longest_run
-  claim every k in 0..longest_run { identical(excess[k], stroke[k] - best[k]) }
+  claim every k in 0..longest_run { identical(excess[k], gain * stroke[k] - best[k]) }
 
-  for k in 0..longest_run { excess[k] = stroke[k] - best[k] }
+  for k in 0..longest_run { excess[k] = gain * stroke[k] - best[k] }
 }
 
 // Counts a run's pairs that come before each zone.
@@ -206,48 +223,34 @@ inline fn add_run(
 }
 
 // What `measure` gives for the path that pairs each point with the same point of the other curve.
-pub simd fn measure_unwarped(curves: Grid, best_peak: F64) -> [Zone; zone_count] {
+pub simd fn measure_unwarped(curves: Grid, gain: F64, best_peak: F64) -> [Zone; zone_count] {
   spec whole = unwarped_path(curves.points)
-  claim are_along(result, curves, whole, best_peak)
+  claim are_along(result, curves, gain, whole, best_peak)
   claim every zone in result { zone.drift == 0.0 }
 
   edges = first_points(curves.points)
   (best, stroke) = (curves.best.forces, curves.stroke.forces)
-  forces = add_up(edges, curves.points, proof_only(excess_along(curves, whole)), at => {
+  forces = add_up(edges, curves.points, proof_only(excess_along(curves, gain, whole)), at => {
     var row = [0.0; lanes]
-    for k in 0..lanes { row[k] = stroke[at + k] - best[at + k] }
+    for k in 0..lanes { row[k] = gain * stroke[at + k] - best[at + k] }
     row
   })
 
   measured = as_zones(forces, gaps(edges), best_peak, [0.0; zone_lanes])
   prove every zone in 0..zone_count {
-    identical(measured[zone], zone_along(curves, whole, best_peak, zone))
+    identical(measured[zone], zone_along(curves, gain, whole, best_peak, zone))
   } by {
-    unwarped_zone(curves, best_peak, zone)
+    unwarped_zone(curves, gain, best_peak, zone)
   }
 
   measured
 }
 
-// The best's mean force in each zone, in percent of its peak. No warping affects it.
-pub simd fn best_levels(curves: Grid, best_peak: F64) -> [F64; zone_count] {
-  claim every zone in 0..zone_count {
-    (from, to) = (first_point(curves.points, zone), first_point(curves.points, zone + 1))
-    total = total_of(curves.best.forces[..curves.points], from, to)
-    identical(result[zone], 100.0 * total / (F64(to - from) * best_peak))
-  }
-
-  edges = first_points(curves.points)
-  best = curves.best.forces
-  totals = add_up(edges, curves.points, proof_only(best[..curves.points]), at => {
-    var row = [0.0; lanes]
-    for k in 0..lanes { row[k] = best[at + k] }
-    row
-  })
-
-  sizes = gaps(edges)
+// The best's mean force over each zone's pairs, in percent of its peak. It's how far a stroke falls
+// short there if it's measured with a gain of 0.
+pub inline fn best_levels(shortfall: [Zone; zone_count]) -> [F64; zone_count] {
   var levels = [0.0; zone_count]
-  for k in 0..zone_count { levels[k] = 100.0 * totals[k] / (sizes[k] * best_peak) }
+  for k in 0..zone_count { levels[k] = -shortfall[k].force }
   levels
 }
 

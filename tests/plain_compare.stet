@@ -53,29 +53,14 @@ fn compare_drives(best: [i16], stroke: [i16], options: Options) -> Comparison {
   }
 
   limits = options.technique else return as_rowed
-  by_technique(as_rowed, levels_of(best_forces, peak), limits, options.tolerances)
-}
+  effort = effort_of(levels_of(best_forces, path, peak), zones, limits)
+  if effort.pressure == :light { return Comparison { ..as_rowed, effort, departures: [] } }
 
-fn by_technique(
-  take comparison: Comparison,
-  levels: [F64],
-  limits: Technique,
-  tolerances: Tolerances,
-) -> Comparison {
-  effort = effort_of(levels, comparison.zones, limits)
-  comparison.effort = effort
-  comparison.departures = []
-  if effort.pressure == :light { return comparison }
-
-  share = effort.percent / 100.0
-  for at, level in levels {
-    comparison.zones[at].force -= level * (share - 1.0)
-    comparison.zones[at].force /= share
-  }
-
-  comparison.departures = departures(comparison.zones, comparison.extra_time, tolerances)
+  at_full_effort = stroke_forces.map(force => 100.0 / effort.percent * force)
+  shape = measure(best_forces, at_full_effort, path, peak)
+  faults = departures(shape, extra_time, options.tolerances)
     .filter(found => found.difference is :during(_, _))
-  comparison
+  Comparison { ..as_rowed, effort, zones: shape, departures: faults }
 }
 
 // `==` alone would let -0.0 pass for 0.0.
@@ -205,10 +190,10 @@ fn measure(best: [F64], stroke: [F64], path: [Pair], peak: F64) -> [Zone; 20] {
   zones
 }
 
-// The best's mean force in each zone, in percent of its peak.
-fn levels_of(best: [F64], peak: F64) -> List<F64> {
+// The best's mean force over each zone's pairs, in percent of its peak.
+fn levels_of(best: [F64], path: [Pair], peak: F64) -> List<F64> {
   var forces = List.filled(20, List<F64>())
-  for point, force in best { forces[point * 20 / best.size].push(force) }
+  for pair in path { forces[pair.best * 20 / best.size].push(best[pair.best]) }
   forces.map(zone => 100.0 * zone.sum() / (F64(zone.size) * peak))
 }
 

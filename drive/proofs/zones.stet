@@ -26,11 +26,11 @@ spec fn are_before(
   }
 }
 
-spec fn has_excess(excess: [F64], curves: Grid, path: [Pair]) -> Bool {
+spec fn has_excess(excess: [F64], curves: Grid, gain: F64, path: [Pair]) -> Bool {
   require is_on_grid(path, curves.points)
 
   path.size <= excess.size
-    and every at in 0..path.size { identical(excess[at], excess_along(curves, path)[at]) }
+    and every at in 0..path.size { identical(excess[at], excess_along(curves, gain, path)[at]) }
 }
 
 proof fn starts_with_nothing(path: Path, points: PointCount) {
@@ -54,22 +54,31 @@ proof fn run_is_next(path: Path, at: Int, points: PointCount) {
   prove path.runs[at..][1..] == path.runs[at + 1..]
 }
 
-proof fn one_more_excess(earlier: [F64], excess: [F64], curves: Grid, done: [Pair], run: Run) {
+proof fn one_more_excess(
+  earlier: [F64],
+  excess: [F64],
+  curves: Grid,
+  gain: F64,
+  done: [Pair],
+  run: Run,
+) {
   require is_on_grid(done, curves.points), is_on_grid(done + run.pairs(), curves.points)
-  require has_excess(earlier, curves, done), done.size + run.size <= excess.size
+  require has_excess(earlier, curves, gain, done), done.size + run.size <= excess.size
   require run.best + run.size <= curves.points, run.stroke + run.size <= curves.points
   require every at in 0..done.size { identical(excess[at], earlier[at]) }
   require every k in 0..run.size {
     identical(
       excess[done.size + k],
-      curves.stroke.forces[run.stroke + k] - curves.best.forces[run.best + k],
+      gain * curves.stroke.forces[run.stroke + k] - curves.best.forces[run.best + k],
     )
   }
 
-  claim has_excess(excess, curves, done + run.pairs())
+  claim has_excess(excess, curves, gain, done + run.pairs())
 
   longer = done + run.pairs()
-  prove every at in 0..longer.size { identical(excess[at], excess_along(curves, longer)[at]) } by {
+  prove every at in 0..longer.size {
+    identical(excess[at], excess_along(curves, gain, longer)[at])
+  } by {
     if at < done.size {
       prove longer[at] == done[at]
     } else {
@@ -121,7 +130,7 @@ proof fn unwarped_before_zone(points: PointCount, zone: Int, size: Int) {
   }
 }
 
-pub proof fn unwarped_zone(curves: Grid, best_peak: F64, zone: Int) {
+pub proof fn unwarped_zone(curves: Grid, gain: F64, best_peak: F64, zone: Int) {
   spec (path, from, to) = (
     unwarped_path(curves.points),
     first_point(curves.points, zone),
@@ -131,8 +140,9 @@ pub proof fn unwarped_zone(curves: Grid, best_peak: F64, zone: Int) {
   require 0 <= zone < zone_count
 
   claim 0 <= from < to <= curves.points
-  claim identical(zone_along(curves, path, best_peak, zone), Zone {
-    force: 100.0 * total_of(excess_along(curves, path), from, to) / (F64(to - from) * best_peak),
+  claim identical(zone_along(curves, gain, path, best_peak, zone), Zone {
+    force: 100.0 * total_of(excess_along(curves, gain, path), from, to)
+      / (F64(to - from) * best_peak),
     drift: 0.0,
   })
 
@@ -142,7 +152,7 @@ pub proof fn unwarped_zone(curves: Grid, best_peak: F64, zone: Int) {
   unwarped_before_zone(curves.points, zone + 1, curves.points)
   prove F64(to - from) * F64(curves.points - 1) >= 1.0
   prove identical(100.0 * F64(0) / (F64(to - from) * F64(curves.points - 1)), 0.0)
-  unfold zone_along(curves, path, best_peak, zone)
+  unfold zone_along(curves, gain, path, best_peak, zone)
 }
 
 // A total has the first `done` of the values from..to.
