@@ -1,9 +1,9 @@
 // A fault is the same fault, in the same place, however hard the stroke was rowed.
 import random
-import rowing { Best, Comparison, Departure, Options, Technique }
+import rowing { Best, Comparison, Departure, Habit, Options, Pressure, Session, Technique }
 import ../demo/made_up
 import ./odd_curves
-import ./technique { by_technique }
+import ./technique { best_at, by_technique }
 
 fn at_effort(curve: [i16], percent: Int) -> List<i16> {
   made_up.scaled(curve, F64(percent) / 100.0)
@@ -18,6 +18,12 @@ fn weak_catch() -> List<i16> {
   stroke
 }
 
+fn harder_legs() -> List<i16> {
+  var stroke = best_at(100)
+  for i in 15..50 { stroke[i] += 800 }
+  stroke
+}
+
 fn expect_effort(comparison: Comparison, percent: Int) {
   expect comparison.effort is some(effort) and (effort.percent - F64(percent)).abs() < 0.01
 }
@@ -26,9 +32,42 @@ fn in_words(departures: [Departure]) -> List<Text> {
   departures.map(d => "{d.difference}, {d.from} to {d.to}, by {d.amount.to_fixed(2)}")
 }
 
-test "a weak catch at half effort isn't force high" {
-  found = Best(steep(), by_technique).compare(at_effort(weak_catch(), 50)).departures
-  expect found.filter(d => d.difference is :during(_, :force_high)) == []
+test "a harder leg drive is just that at any effort, and leaves the effort alone" {
+  (percent, pressure) = each((75, Pressure.steady), (95, Pressure.hard), (120, Pressure.hard))
+  comparison = Best(best_at(100), by_technique).compare(at_effort(harder_legs(), percent))
+  expect_effort(comparison, percent)
+  expect comparison.effort?.pressure == pressure
+  expect in_words(comparison.departures) == ["force high in the leg drive, 15 to 50, by 20.00"]
+}
+
+test "paddling with a harder leg drive is still light" {
+  comparison = Best(best_at(100), by_technique).compare(at_effort(harder_legs(), 35))
+  expect_effort(comparison, 35)
+  expect comparison.effort?.pressure == :light and comparison.departures == []
+}
+
+test "a harder leg drive in steady strokes is their one habit" {
+  var session = Session(Best(best_at(100), by_technique))
+  for percent in [75, 35] {
+    for _ in 0..10 { _ = session.add(at_effort(harder_legs(), percent)) }
+  }
+
+  expect Pressure.all.map(pressure => session.strokes_at(pressure)) == [10, 10, 0]
+  expect session.recurring()
+    == [Habit { difference: :during(:legs, :force_high), strokes: 10, mean_amount: 20.0 }]
+}
+
+test "a weak catch is force low there at any effort, and high nowhere" {
+  percent = each(40, 50, 60, 75, 90, 96, 100)
+  comparison = Best(steep(), by_technique).compare(at_effort(weak_catch(), percent))
+  expect_effort(comparison, percent)
+  expect in_words(comparison.departures) == ["force low in the catch, 0 to 10, by 30.00"]
+}
+
+test "a weak finish in a steady stroke is force low there" {
+  comparison = Best(steep(), by_technique).compare(at_effort(weak_catch().reversed(), 75))
+  expect_effort(comparison, 75)
+  expect in_words(comparison.departures) == ["force low in the finish, 90 to 100, by 30.00"]
 }
 
 test "a steep stroke that's late all through is only late, at any effort" {
