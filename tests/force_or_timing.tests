@@ -1,7 +1,7 @@
 // Whether a difference is reported as force or as timing.
 import math { pi }
 import random
-import rowing { Best, Fault, Habit, Session }
+import rowing { Best, Fault, Habit, Options, Session, Technique }
 import ../demo/made_up { Style }
 
 fn rounded(force: F64) -> i16 { i16(force.round().to_int() else panic("forces are finite")) }
@@ -190,6 +190,54 @@ test "a changed top is force in a stroke that's also evenly harder or softer" {
     with_added(trapezoid(), 85, 86, 200),
   )
   expect_force_alone(trapezoid(), times(stroke, each(0.5, 0.8, 0.9, 1.1, 1.25, 2.0)))
+}
+
+// One stretch of up to 28% of the drive that can't be a peak that has moved. It either keeps out of
+// the first and last tenths, or leaves the top of the curve alone.
+fn with_a_clear_stretch(best: [i16], edit rng: random.Rng) -> List<i16> {
+  if rng.chance(0.5) {
+    return best[..22] + with_any_stretch(best[22..178], 56, 0.5, edit rng) + best[178..]
+  }
+
+  var stroke = with_any_stretch(best, 56, 0.5, edit rng)
+  for at, edit force in stroke {
+    is_top = best[max(at - 11, 0)..min(at + 12, 200)].any(near => near > 720)
+    force = if is_top { best[at] } else { min(force, 720) }
+  }
+
+  stroke
+}
+
+// Expects the effort that was rowed, and the zones that the samples show at the best's effort. One
+// curve may take twice as long, which loses none of its samples.
+fn expect_its_shape(best: [i16], shape: [i16], edit rng: random.Rng) {
+  effort = 20.0 + 180.0 * rng.float()
+  (best_size, size) = [(200, 200), (200, 399), (399, 200)][rng.below(3)]
+  judge = Best(resampled(times(best, 10.0), best_size), Options {
+    technique: Technique { light_below: 1 },
+  })
+
+  comparison = judge.compare(resampled(times(shape, effort / 10.0), size))
+  expect comparison.effort is some(found) and (found.percent - effort).abs() <= 0.5
+  expect comparison.departures.filter(d => d.difference is :during(_, :early | :late)) == []
+
+  // A stretch that's no larger than noise may be warped a little, but mustn't be reported.
+  longer = resampled(shape, max(best_size, size))
+  forces = List.filled_by(20, zone => plain_force(best, longer, zone))
+  if forces.all(force => force.abs() <= 2.2) {
+    expect comparison.departures == []
+  } else {
+    for at, zone in comparison.zones { expect (zone.force - forces[at]).abs() <= 0.2 }
+  }
+}
+
+test "any stretch shows as just that at any effort and speed, and leaves the effort alone" (
+  seed: u32,
+) {
+  var rng = random.new(seed)
+  best = any_best(edit rng)
+  shape = with_a_clear_stretch(best, edit rng)
+  expect_its_shape(best, shape, edit rng)
 }
 
 test "one wild sample changes only its own zone" (seed: u32, wild: i16) {
