@@ -156,8 +156,8 @@ pub proof fn only_one_is_given(best: Best, stroke: [i16], a: Comparison, b: Comp
   claim identical(a, b)
 }
 
-// The stroke agrees with the best over more than half of the drive, and is only harder or only
-// softer in the rest.
+// The stroke agrees with the best over most of the drive, either as it was rowed or at an effort of
+// 100, and is only harder or only softer in the rest.
 pub spec fn Best.takes_as_force(self, stroke: [i16]) -> Bool {
   1 <= stroke.size <= alignment.max_samples
     and matching.is_force(

@@ -13,17 +13,10 @@ import ./strength { Totals }
 import ./technique { Judgement, Technique }
 import ./zones { Zone, zone_count }
 
-part matching_model, proofs/itself, proofs/scales
+part force_or_timing, matching_model, proofs/itself, proofs/scales
 
 // What the taller curve's height is scaled to before it's aligned.
 const shape_height = F64(max_level)
-
-// How far apart two strokes can be and still agree, in percent of the best's peak. A single point
-// has more of a sensor's noise than a zone's mean does.
-const point_noise = 3.0
-const zone_noise = 2.0
-
-const lanes = 16
 
 pub type Percent = Int where 0 <= it <= 100
 
@@ -79,31 +72,15 @@ pub fn Workspace.find(
   proof unfold chosen(curves, best_peak, warp_penalty)
   proof if stroke == best { itself_differs_nowhere(curves, best_peak, warp_penalty) }
 
-  // On a slope, harder and earlier can be the very same curve. This calls it force if the stroke
-  // agrees with the best over most of the drive, and differs in just one direction in the rest. A
-  // caller who makes warping free has asked for it to be called timing.
-  var unwarped: [Zone; zone_count]? = none
-  if warp_penalty > 0 and 2 * points_apart(curves, point_noise * best_peak) < points {
-    measured = zones.measure_unwarped(curves, 1.0, best_peak)
-    if is_only_harder_or_softer(measured) {
-      prove is_force(curves, best_peak, warp_penalty) by {
-        unfold is_force(curves, best_peak, warp_penalty)
-      }
-
-      distance = even_distance(curves, overall, best_peak, edit @keys)
-      prove choice.0 == unwarped_path(points) and identical(choice.1, distance)
-      return Matching {
-        path: grid.unwarped_sample_path(points, best.size, stroke.size),
-        distance,
-        zones: measured,
-      }
+  unwarped = zones.measure_unwarped(curves, 1.0, best_peak)
+  if calls_it_force(curves, unwarped, best_peak, warp_penalty) {
+    distance = even_distance(curves, overall, best_peak, edit @keys)
+    prove choice.0 == unwarped_path(points) and identical(choice.1, distance)
+    return Matching {
+      path: grid.unwarped_sample_path(points, best.size, stroke.size),
+      distance,
+      zones: unwarped,
     }
-
-    unwarped = measured
-  }
-
-  prove not is_force(curves, best_peak, warp_penalty) by {
-    unfold is_force(curves, best_peak, warp_penalty)
   }
 
   scales = Scales(curves.best.height, curves.best.peak, curves.stroke.height, overall, warp_penalty)
@@ -115,11 +92,10 @@ pub fn Workspace.find(
     distance = even_distance(curves, overall, best_peak, edit @keys)
     if distance <= warped_distance {
       prove choice.0 == unwarped_path(points) and identical(choice.1, distance)
-      measured = unwarped else zones.measure_unwarped(curves, 1.0, best_peak)
       return Matching {
         path: grid.unwarped_sample_path(points, best.size, stroke.size),
         distance,
-        zones: measured,
+        zones: unwarped,
       }
     }
   }
@@ -254,50 +230,6 @@ inline fn rounded_penalty(exact: F64) -> Penalty {
 
 inline fn Scales.distance(self, cost: Int, points: PointCount) -> F64 {
   100.0 * F64(cost) / (F64(points) * @peak)
-}
-
-// A peak that has moved is softer on one side and harder on the other.
-fn is_only_harder_or_softer(measured: [Zone; zone_count]) -> Bool {
-  claim result
-    == (measured.any(zone => zone.force > zone_noise)
-      != measured.any(zone => zone.force < -zone_noise))
-
-  var is_harder = false, is_softer = false
-  for zone in measured {
-    is_harder |= zone.force > zone_noise
-    is_softer |= zone.force < -zone_noise
-  }
-
-  is_harder != is_softer
-}
-
-// Counts the points where 100 times the difference in force is over a limit. The padding isn't.
-simd fn points_apart(curves: Grid, limit: F64) -> Size {
-  proved require curves.is_bounded() and limit >= 0.0
-  claim result == count_apart(curves, limit, curves.points) and result <= curves.points
-
-  (best, stroke) = (curves.best.forces, curves.stroke.forces)
-  var count = 0
-  for block in 0..curves.points.ceil_div(lanes) {
-    invariant count == count_apart(curves, limit, lanes * block)
-
-    at = lanes * block
-    apart = masks.bitmask_x16(k => 100.0 * (stroke[at + k] - best[at + k]).abs() > limit)
-    prove every k in 0..lanes + 1 {
-      count_apart(curves, limit, at + k) + (u64(apart) >> k).count_ones()
-        == count + u64(apart).count_ones()
-    } by {
-      if k > 0 { strength.one_more_bit(apart, k - 1) }
-    }
-
-    count += apart.count_ones()
-  }
-
-  prove every end in curves.points..curves.points + padding {
-    count_apart(curves, limit, end) == count_apart(curves, limit, curves.points)
-  }
-
-  count
 }
 
 // The distance with no warping, at whichever of two strengths fits better.

@@ -63,23 +63,20 @@ pub spec fn chosen(curves: Grid, best_peak: F64, warp_penalty: Percent) -> ([Pai
   (model.path(u16(points - 1), u16(points - 1)), warped)
 }
 
-// The stroke agrees with the best over more than half of the drive, and is only harder or only
-// softer in the rest.
+// The stroke agrees with the best over most of the drive, either as it was rowed or at an effort of
+// 100, and is only harder or only softer in the rest.
 pub spec fn is_force(curves: Grid, best_peak: F64, warp_penalty: Percent) -> Bool {
   opaque
 
   even = unwarped_path(curves.points)
-  is_harder = any at in 0..zone_count {
-    zones.zone_along(curves, 1.0, even, best_peak, at).force > 2.0
-  }
-
-  is_softer = any at in 0..zone_count {
-    zones.zone_along(curves, 1.0, even, best_peak, at).force < -2.0
-  }
-
-  warp_penalty > 0
-    and 2 * count_apart(curves, 3.0 * best_peak, curves.points) < curves.points
+  unwarped = zones.all_along(curves, 1.0, even, best_peak)
+  levels = zones.best_levels(zones.all_along(curves, 0.0, even, best_peak))
+  is_harder = any zone in unwarped { zone.force > 2.0 }
+  is_softer = any zone in unwarped { zone.force < -2.0 }
+  as_rowed = 2 * count_apart(curves, 3.0 * best_peak, curves.points) < curves.points
     and is_harder != is_softer
+  warp_penalty > 0
+    and (as_rowed or is_one_stretch(levels, unwarped, curves.stroke.held / curves.best.held))
 }
 
 spec fn count_apart(curves: Grid, limit: F64, end: Int) -> Int {

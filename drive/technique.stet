@@ -15,8 +15,6 @@ pub data Effort { percent: F64, pressure: Pressure }
 // A stroke's effort, and the zones that it's judged by.
 pub data Judgement { effort: Effort, zones: [Zone; zone_count] }
 
-// `levels` are the best's mean forces over the same pairs as the zones, and in the same unit. Over
-// any others, a path that lingers on a slope would pass for force.
 pub fn Technique.effort(self, levels: [F64; zone_count], measured: [Zone; zone_count]) -> Effort {
   claim result.percent >= 0.0 and @is_pressure_of(result)
   claim if every zone in measured { zone.force == 0.0 } { result.percent == 100.0 }
@@ -24,8 +22,14 @@ pub fn Technique.effort(self, levels: [F64; zone_count], measured: [Zone; zone_c
   // So a stroke that's judged is never scaled by more than 200.
   claim result.pressure is :light or result.percent >= 0.5
 
-  percent = in_percent(median(ratios(levels, measured)) else 1.0)
+  percent = effort_percent(levels, measured)
   Effort { percent, pressure: @pressure(percent) }
+}
+
+// `levels` are the best's mean forces over the same pairs as the zones, and in the same unit. Over
+// any others, a path that lingers on a slope would pass for force.
+pub fn effort_percent(levels: [F64; zone_count], measured: [Zone; zone_count]) -> F64 {
+  in_percent(median(ratios(levels, measured)) else 1.0)
 }
 
 pub spec fn Technique.is_pressure_of(self, effort: Effort) -> Bool {

@@ -101,9 +101,9 @@ fn matching(best: [F64], stroke: [F64], peak: F64, warp_penalty: Int) -> (List<P
     even_distance(best, stroke, median_ratio(best, stroke, peak) else strength),
   )
 
-  if warp_penalty > 0 and is_only_harder_or_softer(best, stroke, even_path, peak) {
-    return (even_path, even)
-  }
+  is_force = is_only_harder_or_softer(best, stroke, even_path, peak)
+    or is_one_stretch_at_its_effort(best, stroke, even_path, peak)
+  if warp_penalty > 0 and is_force { return (even_path, even) }
 
   scaled_height = 10_000.0 / max(1.0, height(stroke) / height(best) / strength)
   scale = scaled_height / height(best)
@@ -120,6 +120,19 @@ fn is_only_harder_or_softer(best: [F64], stroke: [F64], even_path: [Pair], peak:
   zones = measure(best, stroke, even_path, peak)
   2 * agreeing > best.size
     and zones.any(zone => zone.force > 2.0) != zones.any(zone => zone.force < -2.0)
+}
+
+fn is_one_stretch_at_its_effort(best: [F64], stroke: [F64], even_path: [Pair], peak: F64) -> Bool {
+  (levels, zones) = (levels_of(best, even_path, peak), measure(best, stroke, even_path, peak))
+  effort = effort_of(levels, zones, Technique {}).percent
+  if effort == 0.0 { return false }
+
+  gaps = List.filled_by(20, at => 100.0 / effort * (levels[at] + zones[at].force) - levels[at])
+  largest = gaps.max_by(gap => gap.abs()) else panic("there are zones")
+  along = gaps.map(gap => if largest > 0.0 { gap } else { -gap })
+  peak_gap = 100.0 * (100.0 / effort * (held_peak(stroke) / held_peak(best)) - 1.0)
+  may_have_moved = peak_gap.abs() > 2.0 and (along[..2] + along[18..]).any(gap => gap > 1.0)
+  1 <= along.count(gap => gap > 2.0) <= 8 and along.all(gap => gap >= -2.0) and not may_have_moved
 }
 
 fn overall_strength(best: [F64], stroke: [F64]) -> F64 {
