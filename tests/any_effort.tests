@@ -40,6 +40,18 @@ test "a harder leg drive is just that at any effort, and leaves the effort alone
   expect in_words(comparison.departures) == ["force high in the leg drive, 15 to 50, by 20.00"]
 }
 
+test "a dip that's too small to report doesn't spread a harder leg drive" {
+  var stroke = harder_legs()
+  (from, to, depth) = each((90, 95, i16(100)), (92, 93, i16(401)))
+  for i in from..to { stroke[i] -= depth }
+  expected: List<Text> = ["force high in the leg drive, 15 to 50, by 20.00"]
+  expect in_words(Best(best_at(100)).compare(stroke).departures) == expected
+
+  steady = Best(best_at(100), by_technique).compare(at_effort(stroke, 75))
+  expect_effort(steady, 75)
+  expect in_words(steady.departures) == expected
+}
+
 test "paddling with a harder leg drive is still light" {
   comparison = Best(best_at(100), by_technique).compare(at_effort(harder_legs(), 35))
   expect_effort(comparison, 35)
