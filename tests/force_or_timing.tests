@@ -240,6 +240,22 @@ test "any stretch shows as just that at any effort and speed, and leaves the eff
   expect_its_shape(best, shape, edit rng)
 }
 
+test "a difference the other way that's too small to report moves no fault" (seed: u32) {
+  var rng = random.new(seed)
+  best = any_best(edit rng)
+  (sign, width) = ([-1, 1][rng.below(2)], rng.between(20, 56))
+  from = rng.between(22, 178 - width)
+  pulled = with_added(best, from, from + width, i16(sign * rng.between(170, 400)))
+
+  // It's anywhere, and is at most 4.5% of the peak over any twentieth of the drive.
+  small_width = rng.between(1, 30)
+  small_from = rng.below(201 - small_width)
+  depth = rng.between(1, 360 / min(small_width, 10))
+  shape = with_added(pulled, small_from, small_from + small_width, i16(-sign * depth))
+  expect_force_alone(best, shape)
+  expect_its_shape(best, shape, edit rng)
+}
+
 test "one wild sample changes only its own zone" (seed: u32, wild: i16) {
   var rng = random.new(seed)
   best = any_best(edit rng)
