@@ -7,6 +7,10 @@ part of matching
 const point_noise = 3.0
 const zone_noise = 2.0
 
+// The most that a stroke with a harder stretch can be softer elsewhere, or the reverse. It's the
+// default tolerance, and not the caller's, which mustn't change an alignment.
+const slight = 5.0
+
 // The most zones that a stretch can cover in a stroke that's also harder or softer all over. Any
 // more, and a rise that's really late would pass for a weak one.
 const longest_stretch = 8
@@ -56,14 +60,22 @@ fn is_one_stretch(levels: [F64; zone_count], unwarped: [Zone; zone_count], by_pe
 // Each zone's excess is above zero if it differs in the direction that's being tried.
 fn goes_one_way(excess: [F64; zone_count], keeps_the_peak: Bool) -> Bool {
   length = excess.count(amount => amount > zone_noise)
-  if length == 0 or length > longest_stretch or excess.any(amount => amount < -zone_noise) {
+  if length == 0 or length > longest_stretch or excess.any(amount => amount < -slight) {
     return false
   }
 
-  // If a sharp peak moves, its longer side is a multiple of the best's, which passes for effort.
-  // The rest then looks like a stretch that runs from one end of the drive over the peak. Forces
-  // are small in the first and last tenths, so less of a difference counts there.
-  keeps_the_peak or [0, 1, 18, 19].all(at => excess[at] <= zone_noise / 2.0)
+  // Timing takes from one place about what it adds to another.
+  along = excess.sum(amount => max(amount, 0.0))
+  against = excess.sum(amount => max(-amount, 0.0))
+
+  // Forces are small in the first and last tenths, so less of a difference counts there.
+  is_inside = [0, 1, 18, 19].all(at => excess[at] <= zone_noise / 2.0)
+  if is_inside { return 3.0 * against <= along }
+
+  // At an end, timing is easier to mistake. A late start is weak there, and only a little harder
+  // later. And if a sharp peak moves, its longer side is a multiple of the best's, which passes for
+  // effort, so the rest looks like a stretch that runs from an end over the peak.
+  8.0 * against <= along and keeps_the_peak
 }
 
 // A peak that has moved is softer on one side and harder on the other.

@@ -128,11 +128,16 @@ fn is_one_stretch_at_its_effort(best: [F64], stroke: [F64], even_path: [Pair], p
   if effort == 0.0 { return false }
 
   gaps = List.filled_by(20, at => 100.0 / effort * (levels[at] + zones[at].force) - levels[at])
-  largest = gaps.max_by(gap => gap.abs()) else panic("there are zones")
-  along = gaps.map(gap => if largest > 0.0 { gap } else { -gap })
+  along = if gaps.sum() > 0.0 { gaps } else { gaps.map(gap => -gap) }
+  is_at_an_end = (along[..2] + along[18..]).any(gap => gap > 1.0)
   peak_gap = 100.0 * (100.0 / effort * (held_peak(stroke) / held_peak(best)) - 1.0)
-  may_have_moved = peak_gap.abs() > 2.0 and (along[..2] + along[18..]).any(gap => gap > 1.0)
-  1 <= along.count(gap => gap > 2.0) <= 8 and along.all(gap => gap >= -2.0) and not may_have_moved
+  if is_at_an_end and peak_gap.abs() > 2.0 { return false }
+
+  others = along.filter(gap => gap < 0.0).map(gap => -gap)
+  1 <= along.count(gap => gap > 2.0) <= 8
+    and others.all(gap => gap <= 5.0)
+    and (if is_at_an_end { 8.0 } else { 3.0 }) * others.sum()
+      <= along.filter(gap => gap > 0.0).sum()
 }
 
 fn overall_strength(best: [F64], stroke: [F64]) -> F64 {
