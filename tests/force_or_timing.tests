@@ -284,6 +284,28 @@ test "a peak that has moved is timing, at any strength and speed" {
   for strength in [0.6, 0.9, 1.1, 1.5] { expect faults(best, times(stroke, strength)).has(fault) }
 }
 
+fn expect_timing(best: [i16], stroke: [i16], fault: Fault) {
+  for technique in [none, Technique { light_below: 1 }] {
+    found = Best(best, Options { technique }).compare(stroke).departures
+    expect found.any(d => d.difference is :during(_, other) and other == fault)
+    expect found.all(
+      d => d.difference is not :during(_, other)
+        or other is :force_high | :force_low
+        or other == fault
+    )
+  }
+}
+
+// At 117%, its longer side is the best's own.
+test "a sharp peak that comes early is early in the leg drive, at every strength" {
+  (best, stroke) = (peaked(0.3, false), times(peaked(0.18, false), each(0.6, 1.0, 1.17, 1.2, 1.5)))
+  expect_timing(best, stroke, :early)
+  options = Options { technique: each(none, Technique {}) }
+  expect Best(best, options)
+    .compare(stroke).departures
+    .any(d => d.difference == :during(:legs, :early))
+}
+
 test "a late stroke with a changed top has bad force only there" {
   (from, to, extra) = each((105, 106, i16(200)), (95, 125, i16(160)))
   comparison = Best(trapezoid()).compare(with_added(trapezoid(8, 10), from, to, extra))
