@@ -306,6 +306,20 @@ test "a sharp peak that comes early is early in the leg drive, at every strength
     .any(d => d.difference == :during(:legs, :early))
 }
 
+test "any sharp peak that has moved is timing, at any strength and speed" (seed: u32) {
+  var rng = random.new(seed)
+  (peak_at, shift) =
+    (0.3 + 0.4 * rng.float(), [-1.0, 1.0][rng.below(2)] * (0.06 + 0.12 * rng.float()))
+  moved = peak_at + shift
+
+  // The hardest strengths are those that lay one side of the stroke on the best's.
+  hardest = [moved / peak_at, (1.0 - moved) / (1.0 - peak_at)][rng.below(2)]
+  strength = [hardest, 0.4 + 1.6 * rng.float()][rng.below(2)]
+  stroke =
+    resampled(times(peaked(moved, false), strength), [200, 140 + rng.below(160)][rng.below(2)])
+  expect_timing(peaked(peak_at, false), stroke, if shift > 0.0 { :late } else { :early })
+}
+
 test "a late stroke with a changed top has bad force only there" {
   (from, to, extra) = each((105, 106, i16(200)), (95, 125, i16(160)))
   comparison = Best(trapezoid()).compare(with_added(trapezoid(8, 10), from, to, extra))
