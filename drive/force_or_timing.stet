@@ -15,6 +15,9 @@ const slight = 5.0
 // more, and a rise that's really late would pass for a weak one.
 const longest_stretch = 8
 
+// How far a peak has to move for that to matter, in percent of the drive.
+const least_move = 3
+
 const lanes = 16
 
 // A caller who makes warping free has asked for it all to be called timing.
@@ -32,12 +35,58 @@ fn calls_it_force(
 
   if warp_penalty == 0 { return false }
   if is_only_harder_or_softer(unwarped)
-      and 2 * points_apart(curves, point_noise * best_peak) < curves.points {
+      and 2 * points_apart(curves, point_noise * best_peak) < curves.points
+      and not has_only_moved(curves) {
     return true
   }
 
   levels = zones.best_levels(zones.measure_unwarped(curves, 0.0, best_peak))
   is_one_stretch(levels, unwarped, curves.stroke.held / curves.best.held)
+}
+
+// Whether the stroke is just the best with its peak moved. Each side of its peak is stretched to
+// the best's length and scaled to the best's height. It then has to agree, and far better than
+// before.
+fn has_only_moved(curves: Grid) -> Bool {
+  (best, stroke) = (curves.best.forces[..curves.points], curves.stroke.forces[..curves.points])
+  (from, to) = (first_highest(best), first_highest(stroke))
+  if 100 * (to - from).abs() <= least_move * curves.points { return false }
+
+  gain = best[from] / stroke[to]
+  last = curves.points - 1
+  var before = 0.0, after = 0.0
+  for at, force in best {
+    same = if at < from {
+      to - in_proportion(from - at, from, to)
+    } else {
+      to + in_proportion(at - from, last - from, last - to)
+    }
+
+    before += (stroke[at] - force).abs()
+    after += (gain * stroke[same] - force).abs()
+  }
+
+  100.0 * after <= zone_noise * best[from] * F64(curves.points) and 6.0 * after < before
+}
+
+fn first_highest(forces: [F64]) -> Int {
+  require forces.size > 0
+  claim 0 <= result < forces.size
+
+  var found = 0
+  for at, force in forces {
+    if force > forces[found] { found = at }
+  }
+
+  found
+}
+
+// How far along another length a place is, to the nearest point.
+inline fn in_proportion(place: Int, length: Int, other: Int) -> Int {
+  require 0 <= place <= length < max_samples, 0 <= other < max_samples
+  claim 0 <= result <= other
+
+  if length == 0 { 0 } else { (place * other + length / 2) / length }
 }
 
 // Whether a stroke is the best's shape but for one stretch, once it's scaled to an effort of 100.

@@ -3,6 +3,7 @@ import math { pi }
 import random
 import rowing { Best, Fault, Habit, Options, Session, Technique }
 import ../demo/made_up { Style }
+import ./plain_compare
 
 fn rounded(force: F64) -> i16 { i16(force.round().to_int() else panic("forces are finite")) }
 
@@ -166,13 +167,23 @@ fn expect_force_alone(best: [i16], stroke: [i16]) {
   }
 }
 
+// About one stretch in 10,000 is the very same curve as a peak that has moved, which is timing.
+fn makes_a_moved_peak(best: [i16], stroke: [i16]) -> Bool {
+  points = max(best.size, stroke.size)
+  plain_compare.is_a_moved_peak(
+    plain_compare.stretch(best, points),
+    plain_compare.stretch(stroke, points),
+  )
+}
+
 test "any harder or softer stretch is force there, in any unit and at any speed" (seed: u32) {
   var rng = random.new(seed)
   best = any_best(edit rng)
   stroke = with_any_stretch(best, 96, 1.0, edit rng)
   unit = [0.1, 1.0, 15.0][rng.below(3)]
   for size in [200, 140 + rng.below(160)] {
-    expect_force_alone(times(best, unit), resampled(times(stroke, unit), size))
+    (a, b) = (times(best, unit), resampled(times(stroke, unit), size))
+    if not makes_a_moved_peak(a, b) { expect_force_alone(a, b) }
   }
 }
 

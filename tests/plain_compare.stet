@@ -120,6 +120,33 @@ fn is_only_harder_or_softer(best: [F64], stroke: [F64], even_path: [Pair], peak:
   zones = measure(best, stroke, even_path, peak)
   2 * agreeing > best.size
     and zones.any(zone => zone.force > 2.0) != zones.any(zone => zone.force < -2.0)
+    and not is_a_moved_peak(best, stroke)
+}
+
+pub fn is_a_moved_peak(best: [F64], stroke: [F64]) -> Bool {
+  (best_top, top) = (top_of(best), top_of(stroke))
+  var moved: List<F64> = [stroke[top]]
+  for (best_room, room, way) in [
+    (best_top, top, -1),
+    (best.size - 1 - best_top, best.size - 1 - top, 1),
+  ] {
+    side = List.filled_by(
+      best_room,
+      k => stroke[top + way * (((k + 1) * room + best_room / 2) / best_room)],
+    )
+    moved = if way < 0 { side.reversed() + moved } else { moved + side }
+  }
+
+  left = List.filled_by(best.size, at => best[best_top] / stroke[top] * moved[at] - best[at])
+  gaps = List.filled_by(best.size, at => stroke[at] - best[at])
+  100 * (top - best_top).abs() > 3 * best.size
+    and 100.0 * left.sum(gap => gap.abs()) <= 2.0 * best[best_top] * F64(best.size)
+    and 6.0 * left.sum(gap => gap.abs()) < gaps.sum(gap => gap.abs())
+}
+
+fn top_of(forces: [F64]) -> Int {
+  highest = forces.max_by(force => force) else panic("a curve has points")
+  forces.find_where(force => force == highest) else panic("the highest is among them")
 }
 
 fn is_one_stretch_at_its_effort(best: [F64], stroke: [F64], even_path: [Pair], peak: F64) -> Bool {
