@@ -108,10 +108,8 @@ fn is_one_stretch(levels: [F64; zone_count], unwarped: [Zone; zone_count], by_pe
 
 // Each zone's excess is above zero if it differs in the direction that's being tried.
 fn goes_one_way(excess: [F64; zone_count], keeps_the_peak: Bool) -> Bool {
-  length = excess.count(amount => amount > zone_noise)
-  if length == 0 or length > longest_stretch or excess.any(amount => amount < -slight) {
-    return false
-  }
+  if excess.count(amount => amount > zone_noise) > longest_stretch { return false }
+  if excess.any(amount => amount < -slight) { return false }
 
   // Timing takes from one place about what it adds to another.
   along = excess.sum(amount => max(amount, 0.0))

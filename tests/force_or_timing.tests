@@ -231,15 +231,17 @@ fn expect_its_shape(best: [i16], shape: [i16], edit rng: random.Rng) {
   comparison = judge.compare(resampled(times(shape, effort / 10.0), size))
   expect comparison.effort is some(found) and (found.percent - effort).abs() <= 0.5
   expect comparison.departures.filter(d => d.difference is :during(_, :early | :late)) == []
-
-  // A stretch that's no larger than noise may be warped a little, but mustn't be reported.
   longer = resampled(shape, max(best_size, size))
-  forces = List.filled_by(20, zone => plain_force(best, longer, zone))
-  if forces.all(force => force.abs() <= 2.2) {
-    expect comparison.departures == []
-  } else {
-    for at, zone in comparison.zones { expect (zone.force - forces[at]).abs() <= 0.2 }
+  for at, zone in comparison.zones {
+    expect (zone.force - plain_force(best, longer, at)).abs() <= 0.2
   }
+}
+
+test "a stretch that's no larger than noise leaves the effort alone too" {
+  best = peaked(0.425, false)
+  shape = times(best[..80], 0.98) + best[80..]
+  var rng = random.new(u64(each(0..10)))
+  expect_its_shape(best, shape, edit rng)
 }
 
 test "any stretch shows as just that at any effort and speed, and leaves the effort alone" (
