@@ -103,11 +103,15 @@ fn is_one_stretch(levels: [F64; zone_count], unwarped: [Zone; zone_count], by_pe
 
   for at in 0..zone_count { softer[at] = -harder[at] }
   keeps_the_peak = 100.0 * (gain * by_peak - 1.0).abs() <= zone_noise
-  goes_one_way(harder, keeps_the_peak) or goes_one_way(softer, keeps_the_peak)
+  goes_one_way(harder, levels, keeps_the_peak) or goes_one_way(softer, levels, keeps_the_peak)
 }
 
 // Each zone's excess is above zero if it differs in the direction that's being tried.
-fn goes_one_way(excess: [F64; zone_count], keeps_the_peak: Bool) -> Bool {
+fn goes_one_way(
+  excess: [F64; zone_count],
+  levels: [F64; zone_count],
+  keeps_the_peak: Bool,
+) -> Bool {
   if excess.count(amount => amount > zone_noise) > longest_stretch { return false }
   if excess.any(amount => amount < -slight) { return false }
 
@@ -115,14 +119,24 @@ fn goes_one_way(excess: [F64; zone_count], keeps_the_peak: Bool) -> Bool {
   along = excess.sum(amount => max(amount, 0.0))
   against = excess.sum(amount => max(-amount, 0.0))
 
-  // Forces are small in the first and last tenths, so less of a difference counts there.
-  is_inside = [0, 1, 18, 19].all(at => excess[at] <= zone_noise / 2.0)
-  if is_inside { return 3.0 * against <= along }
+  if keeps_off_the_ends(excess, levels) { return 3.0 * against <= along }
 
   // At an end, timing is easier to mistake. A late start is weak there, and only a little harder
   // later. And if a sharp peak moves, its longer side is a multiple of the best's, which passes for
   // effort, so the rest looks like a stretch that runs from an end over the peak.
   8.0 * against <= along and keeps_the_peak
+}
+
+// The ends are the first two and the last two zones where the best pulls, and any beyond them.
+// Forces are small there, so less of a difference counts.
+fn keeps_off_the_ends(excess: [F64; zone_count], levels: [F64; zone_count]) -> Bool {
+  first = levels.find_where(level => level > zone_noise) else return false
+  last = levels.find_last_where(level => level > zone_noise) else return false
+  for at, amount in excess {
+    if amount > zone_noise / 2.0 and (at < first + 2 or at > last - 2) { return false }
+  }
+
+  true
 }
 
 // A peak that has moved is softer on one side and harder on the other.

@@ -333,6 +333,13 @@ test "any sharp peak that has moved is timing, at any strength and speed" (seed:
   expect_timing(peaked(peak_at, false), stroke, if shift > 0.0 { :late } else { :early })
 }
 
+test "a sharp peak that has moved is timing even if both curves start and end at rest" {
+  rest = List.filled(each(15, 30, 45), i16(0))
+  (peak_at, moved, fault) = each((0.3, 0.18, Fault.early), (0.7, 0.82, Fault.late))
+  stroke = times(peaked(moved, false), each(0.6, 0.8, 1.5))
+  expect_timing(rest + peaked(peak_at, false) + rest, rest + stroke + rest, fault)
+}
+
 test "a late stroke with a changed top has bad force only there" {
   (from, to, extra) = each((105, 106, i16(200)), (95, 125, i16(160)))
   comparison = Best(trapezoid()).compare(with_added(trapezoid(8, 10), from, to, extra))

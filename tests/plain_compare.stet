@@ -156,7 +156,11 @@ fn is_one_stretch_at_its_effort(best: [F64], stroke: [F64], even_path: [Pair], p
 
   gaps = List.filled_by(20, at => 100.0 / effort * (levels[at] + zones[at].force) - levels[at])
   along = if gaps.sum() > 0.0 { gaps } else { gaps.map(gap => -gap) }
-  is_at_an_end = (along[..2] + along[18..]).any(gap => gap > 1.0)
+  pulling = List.filled_by(20, at => at).filter(at => levels[at] > 2.0)
+  is_at_an_end = pulling.is_empty()
+    or (along.first_items(pulling[0] + 2) + along.last_items(21 - pulling[pulling.size - 1])).any(
+      gap => gap > 1.0
+    )
   peak_gap = 100.0 * (100.0 / effort * (held_peak(stroke) / held_peak(best)) - 1.0)
   if is_at_an_end and peak_gap.abs() > 2.0 { return false }
 
