@@ -8,7 +8,7 @@ import ./matching { Matching, Workspace }
 import ./technique { Effort, Judgement, Technique }
 import ./zones { Zone, zone_count }
 
-part proofs/padding, proofs/timing
+part proofs/direction, proofs/padding, proofs/timing
 
 pub type Percent = matching.Percent
 
@@ -124,7 +124,10 @@ spec fn Best.judgement_for(self, drive: [i16], limits: Technique) -> Judgement? 
   require 1 <= drive.size <= alignment.max_samples
 
   (curves, path) = (grid.grid_of(@drive(), drive), @grid_path(drive))
-  if not zones.is_on_grid(path, curves.points) { return none }
+  if not zones.is_on_grid(path, curves.points) or not covers(path, curves.points, curves.points) {
+    return none
+  }
+
   matching.judgement_of(curves, path, F64(@peak), limits)
 }
 

@@ -1,10 +1,10 @@
 // Measures how a stroke differs from the best one in each twentieth of the drive.
-import ../dtw/alignment { Pair, max_samples }
+import ../dtw/alignment { Pair, covers, max_samples }
 import ../dtw/runs { Path, Run, longest_run, pairs_in }
 import ../dtw/scratch { make_room }
 import ./grid { Grid, PointCount, unwarped_path }
 
-part proofs/zones
+part proofs/signs, proofs/zones
 
 pub const zone_count = 20
 
