@@ -7,10 +7,6 @@ part of matching
 const point_noise = 3.0
 const zone_noise = 2.0
 
-// The most that a stroke with a harder stretch can be softer elsewhere, or the reverse. It's the
-// default tolerance, and not the caller's, which mustn't change an alignment.
-const slight = 5.0
-
 // The most zones that a stretch can cover in a stroke that's also harder or softer all over. Any
 // more, and a rise that's really late would pass for a weak one.
 const longest_stretch = 8
@@ -113,7 +109,6 @@ fn goes_one_way(
   keeps_the_peak: Bool,
 ) -> Bool {
   if excess.count(amount => amount > zone_noise) > longest_stretch { return false }
-  if excess.any(amount => amount < -slight) { return false }
 
   // Timing takes from one place about what it adds to another.
   along = excess.sum(amount => max(amount, 0.0))

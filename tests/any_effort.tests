@@ -52,6 +52,17 @@ test "a dip that's too small to report doesn't spread a harder leg drive" {
   expect in_words(steady.departures) == expected
 }
 
+test "a harder leg drive and a weak finish are each in their own place" {
+  var stroke = harder_legs()
+  for i in 80..90 { stroke[i] -= 400 }
+  percent = each(75, 100)
+  expect in_words(Best(best_at(100), by_technique).compare(at_effort(stroke, percent)).departures)
+    == [
+      "force high in the leg drive, 15 to 50, by 20.00",
+      "force low in the finish, 80 to 90, by 10.00",
+    ]
+}
+
 test "paddling with a harder leg drive is still light" {
   comparison = Best(best_at(100), by_technique).compare(at_effort(harder_legs(), 35))
   expect_effort(comparison, 35)

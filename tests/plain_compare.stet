@@ -166,7 +166,6 @@ fn is_one_stretch_at_its_effort(best: [F64], stroke: [F64], even_path: [Pair], p
 
   others = along.filter(gap => gap < 0.0).map(gap => -gap)
   along.count(gap => gap > 2.0) <= 8
-    and others.all(gap => gap <= 5.0)
     and (if is_at_an_end { 8.0 } else { 3.0 }) * others.sum()
       <= along.filter(gap => gap > 0.0).sum()
 }
