@@ -7,8 +7,8 @@ part of matching
 const point_noise = 3.0
 const zone_noise = 2.0
 
-// The most zones that a stretch can cover in a stroke that's also harder or softer all over. Any
-// more, and a rise that's really late would pass for a weak one.
+// The most zones that a stretch can cover at the stroke's own effort. With more, a rise that's
+// really late would pass for a weak one.
 const longest_stretch = 8
 
 // How far a peak has to move for that to matter, in percent of the drive.
@@ -40,12 +40,12 @@ fn calls_it_force(
   is_one_stretch(levels, unwarped, curves.stroke.held / curves.best.held)
 }
 
-// Whether the stroke is just the best with its peak moved. Each side of its peak is stretched to
-// the best's length and scaled to the best's height. It then has to agree, and far better than
-// before.
+// Whether the stroke is just the best with its peak moved. It is if it agrees, and far better than
+// before, once each side of its peak has the best's length and height.
 fn has_only_moved(curves: Grid) -> Bool {
   (best, stroke) = (curves.best.forces[..curves.points], curves.stroke.forces[..curves.points])
-  (from, to) = (first_highest(best), first_highest(stroke))
+  from = best.find_where(force => force == curves.best.peak) else return false
+  to = stroke.find_where(force => force == curves.stroke.peak) else return false
   if 100 * (to - from).abs() <= least_move * curves.points { return false }
 
   gain = best[from] / stroke[to]
@@ -63,18 +63,6 @@ fn has_only_moved(curves: Grid) -> Bool {
   }
 
   100.0 * after <= zone_noise * best[from] * F64(curves.points) and 6.0 * after < before
-}
-
-fn first_highest(forces: [F64]) -> Int {
-  require forces.size > 0
-  claim 0 <= result < forces.size
-
-  var found = 0
-  for at, force in forces {
-    if force > forces[found] { found = at }
-  }
-
-  found
 }
 
 // How far along another length a place is, to the nearest point.

@@ -124,7 +124,8 @@ fn is_only_harder_or_softer(best: [F64], stroke: [F64], even_path: [Pair], peak:
 }
 
 pub fn is_a_moved_peak(best: [F64], stroke: [F64]) -> Bool {
-  (best_top, top) = (top_of(best), top_of(stroke))
+  best_top = top_of(best) else return false
+  top = top_of(stroke) else return false
   var moved: List<F64> = [stroke[top]]
   for (best_room, room, way) in [
     (best_top, top, -1),
@@ -144,9 +145,9 @@ pub fn is_a_moved_peak(best: [F64], stroke: [F64]) -> Bool {
     and 6.0 * left.sum(gap => gap.abs()) < gaps.sum(gap => gap.abs())
 }
 
-fn top_of(forces: [F64]) -> Int {
-  highest = forces.max_by(force => force) else panic("a curve has points")
-  forces.find_where(force => force == highest) else panic("the highest is among them")
+fn top_of(forces: [F64]) -> Int? {
+  peak = peak_of(forces)
+  forces.find_where(force => force == peak)
 }
 
 fn is_one_stretch_at_its_effort(best: [F64], stroke: [F64], even_path: [Pair], peak: F64) -> Bool {
