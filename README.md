@@ -104,11 +104,15 @@ It prints `0 departures, and a path of 15 pairs`. `Session(best)` leaves them ou
 
 It has these limits:
 - **A blip above that percent can't be told from the catch, nor a very soft finish from rest.**
+- **A soft finish can give the opposite advice.** At 10%, a last quarter at 0.3 of the best's force
+  also shows as quicker, late, and high in the body swing and the finish. On a smooth arch, that can
+  happen at 5%.
+- **One knock during a rest can count as a steady stroke,** since it's cut down to a drive of its own.
 - The higher the percent, the more of the real slopes is taken for rest, and more still in a stroke
   with a higher peak. So a harder stretch at the peak may also show as a quicker drive, and as force
-  at the catch and the finish. On made-up strokes, that showed at 20% and not at 10%.
-- A drive is cut at whole samples, so on a coarse curve the same shape at another speed may show a
-  departure. On made-up strokes, that showed from 5% up, and only with fewer than about 100 samples.
+  at the catch and the finish. Even at 2%, a leg drive that's 25% harder can be high in the catch too.
+- A drive is cut at whole samples, so the same shape at another speed may show a departure. So may
+  two recordings of one steep stroke, even at 2% and with 120 samples.
 
 ## The interface
 A curve is the force during one drive: 1 to 16,384 evenly spaced `i16` samples. Cut it from the catch

@@ -155,3 +155,23 @@ test "a higher peak makes more of the slopes idle, which shows at a high percent
     "force high in the finish, 85 to 100, by 7.20",
   ]
 }
+
+test "a long harder stretch can show in the catch at a low percent" {
+  var stroke = best_at(100)
+  for i in 15..50 { stroke[i] += 1000 }
+  expect in_words(trimmed(stroke)) == [
+    "force high in the catch, 10 to 15, by 5.48",
+    "force high in the leg drive, 15 to 50, by 26.64",
+  ]
+}
+
+test "a soft finish can give the opposite advice" {
+  found = trimmed(best_at(100)[..75] + best_at(30)[75..], 10).departures.map(d => d.difference)
+  expect found.has(:quicker) and found.has(:during(:body, :late))
+  expect found.has(:during(:body, :force_high)) and found.has(:during(:finish, :force_high))
+}
+
+test "a knock during a rest can count as a steady stroke" {
+  judge = Best(best_at(100), Options { ..at_2_percent, technique: Technique {} })
+  expect judge.compare(padded(50, [3000], 49)).effort?.pressure == :steady
+}
