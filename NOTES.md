@@ -1,7 +1,11 @@
 # Notes
 
 ## Open questions
-None.
+1. **Should a moved peak win where it's the very same curve as one harder or softer stretch?** A
+   triangle whose peak moves from 30% to 18%, at 117% strength, is the best's own curve for 70% of the
+   drive and harder in the rest. Rule 4 calls that force, and rule 5 timing. It's timing, since that
+   was asked for at any strength. With about 1% of noise, or rest around the curves, it can still be
+   force within a few percent of that one strength, as README.md says.
 
 ## Rules that must always hold
 1. I get exactly the cost and the alignment that a plain row-by-row version gives, ties included.
@@ -11,8 +15,9 @@ None.
    strokes agree. README.md gives the limits, where the curves can't tell force from timing, or from
    effort.
 5. A stroke that's evenly harder shows force alone, one that's evenly slower isn't reported as bad
-   force, and a peak that really comes early or late shows as timing. README.md gives the limits.
-   Judged by technique, the first shows as effort instead, and a light stroke has no departures.
+   force, and a peak that really comes early or late shows as timing at any strength, even a sharp one
+   whose longer side is a multiple of the best's. README.md gives the limits. Judged by technique,
+   the first shows as effort instead, and a light stroke has no departures.
 6. A difference is only called recurring if enough strokes really had it, each counted once.
 7. A curve that can't be compared is refused with a reason, and leaves my session as it was.
 8. A session gives me just what `compare` would, whatever strokes came before.
@@ -27,6 +32,9 @@ None.
     more idle samples at either end, within the limit on its length, change nothing but its path.
 14. Judged by technique, a zone is never force high unless the stroke, scaled to an effort of 100, is
     above the best at some point compared there. The same goes for force low.
+15. Judged by technique, a stroke that's the best's shape but for one harder or softer stretch has the
+    effort of the rest of its drive. If it's judged, it shows that fault, and no bad force elsewhere.
+    README.md gives the limits.
 
 ## Other rules
 - Negative forces are accepted, since a sensor can read below zero near the catch. They show in their

@@ -66,11 +66,12 @@ It prints `3 steady strokes, at 75% effort`, and then just `force low in the bod
   option off. It counts in `session.strokes`, but has no say in any habit or its share.
 
 It has these limits, as well as those under "How strokes are compared":
-- **A change of force over about half of the drive can't be told from a change of effort.** The rest
-  of the drive may then show as the opposite fault. Strictly it's half of the zones that count, which
-  is about 40% of the drive for a broad arch, and less for a narrow one.
-- Timing is found as with the option off. So in a steady stroke, which is softer all over, a long dip
-  or bump may also show as timing.
+- **A change of force over about half of the drive can't be told from a change of effort.** Strictly,
+  it has to touch fewer than half of the zones that count. For a broad arch that's 7 zones, so 30% of
+  the drive anywhere, or 35% if it starts where a zone does. It's less for a narrow arch. Beyond that
+  the effort is wrong, so the fault can be missed, and the rest can show as the opposite fault.
+- Timing is found as with the option off. If a stroke is warped when it shouldn't be, its effort can
+  be wrong too.
 - If the best has no zone whose mean force is above zero, every stroke's effort is 100, and a change
   of effort shows as force.
 
@@ -157,23 +158,41 @@ used if it fits better than the unwarped stroke, scaled by its median ratio to t
 were chosen on made-up strokes, so try them on your own.
 
 On a slope, weak and late can be the very same curve, and one rule settles it. **If a stroke agrees
-with the best over more than half of the drive, and is only harder or only softer in the rest, that's
-force.** Agreeing means being within 3% of the best's peak, at the same share of the drive. Harder or
-softer means that the mean over some twentieth of the drive is off by more than 2% of that peak.
+with the best over most of the drive, and is only harder or only softer in the rest, that's force,
+unless its peak has moved.** A stroke can meet that in two ways, with `technique` on or off. Amounts
+are in percent of the best's peak, at the same share of the drive.
 
-The rule has its limits:
-- Real timing that only ever lowers the force, or only raises it, is reported as force. A rise that's
-  late, but has caught up before half of the drive is over, shows as force low.
-- If a stroke differs over half of the drive or more, or is harder in one place and softer in
-  another, the penalty decides, and a long change of force on a slope may show as timing. That
-  includes a stroke that's also evenly harder or softer, and a sensor whose noise is near those
-  percentages. Samples are joined by straight lines, so a stretch reaches to the unchanged sample on
-  each side, which matters on a coarse curve.
-- A `warp_penalty` of 0 asks for free warping, and turns the rule off.
+| | As it was rowed | Scaled to an effort of 100 |
+|-|-|-|
+| It agrees if | over half of its points are within 3% | at most 8 of its 20 zones are over 2% harder |
+| It's only harder if | some zone is over 2% harder, and none is that much softer | what's softer adds up to at most a third of what's harder, or an eighth if it's harder at an end |
+| Its peak has moved if | that's over 3% of the drive away, and stretching each side of it leaves under a sixth of the difference, and at most 2% on average | it's harder at an end, and its peak's height is off by over 2% |
+
+Softer is the same the other way round. A stroke is harder at an end if it's over 1% harder in the
+first or last two zones where the best pulls, or beyond them.
+
+Any other stroke is left to the penalty. **There, a fault can be missed or show as timing, and force
+can show in the wrong place, or the wrong way.** That goes for:
+- A stretch over half of the drive, or over about 35% of it if the stroke is also evenly harder or
+  softer, or differs the other way elsewhere. Samples are joined by straight lines, so a stretch
+  reaches to the unchanged sample on each side, which matters on a coarse curve.
+- In such a stroke, a stretch that reaches an end and also raises or lowers the peak.
+- Two faults of about the same size, one harder and one softer, or a fault in a stroke that's also
+  early or late.
+- **A noisy sensor.** On made-up steady strokes of 100 samples, a harder leg drive gave force in
+  another phase in hardly any with noise of 0.5% of the peak, one in eight at 1%, and most at 2%. It
+  was missed in one in fourteen at 1%, and one in six at 2%.
+- Any stroke with a `warp_penalty` of 0, which asks for free warping, and turns the rule off.
+
+Real timing that only ever lowers the force, or only raises it, is reported as force. So a rise
+that's late, but soon catches up, shows as force low. A peak that has moved can do that at the one
+strength that lays its longer side on the best's, if the curves are noisy, the sides aren't evenly
+stretched, or there's rest around them.
 
 There are other limits too:
 - Drift reads low, since warping has a price. A smooth peak that's 5% late may show as 2.5%, which is
   within the tolerance. A lower `warp_penalty` shows more of it.
+- A sharp peak that has only moved may show force as well as timing, for the same reason.
 - Remove wild samples first, above all from the best stroke, whose highest sample is its peak. One
   that's over twice the real peak there can hide every stroke's timing. In another stroke, one that's
   many times the peak, either way, can hide that stroke's.
@@ -188,14 +207,14 @@ table's. On one core of a recent Xeon, with strokes of about 200 samples:
 
 | | AVX-512 | AVX2 | Row by row |
 |-|-|-|-|
-| A season of 200 sessions of 1,500 strokes | 0.5 s | 1.0 s | |
-| `session.add`, for each stroke | 1.7 µs | 3.4 µs | |
-| `align`, which always fills the whole table | 11 µs | 13 µs | 65 µs |
+| A season of 200 sessions of 1,500 strokes | 0.9 s | 1.5 s | |
+| `session.add`, for each stroke | 3 µs | 5 µs | |
+| `align`, which always fills the whole table | 13 µs | 19 µs | 90 µs |
 
-Judging by technique adds about a quarter to the time of `session.add`, and `idle_percent` a fifth.
+Judging by technique adds about a third to the time of `session.add`, and `idle_percent` a sixth.
 `best.compare` takes about a quarter longer than `session.add`, since a session keeps its working
 memory. That's about 18 KB for such strokes, and depends on the longest one, not on how many there
-are. A stroke that's nothing like the best, or any with a `warp_penalty` of 0, takes about 15 µs. Two
+are. A stroke that's nothing like the best, or any with a `warp_penalty` of 0, takes about 18 µs. Two
 curves of the greatest length take up to 0.2 s and 135 MB.
 
 To time your own machine, run `stet build bench/season.stet -o tmp/season && tmp/season`.
@@ -204,8 +223,9 @@ bench/main.stet times `align` and the longest curves.
 ## What's proved, and what's tested
 ### Proved, for every input
 The proofs take some formulas as given, so those are only tested: stretching a curve, its strength
-and scaling, the shape distance, and effort. They also say nothing of the compiler's vector
-instructions, time or memory.
+and scaling, the shape distance, effort, whether a peak has moved, and whether a stroke meets the
+rule for force at an effort of 100. They also say nothing of the compiler's vector instructions, time
+or memory.
 
 Alignment:
 - `align` gives exactly the cost and path of the row-by-row version in tests/plain.stet, ties
@@ -223,9 +243,8 @@ Comparing, where a curve is just its drive if idle samples are left out:
   tolerance. Each has the right name, covers the whole stretch that has its fault within one phase,
   and gives the largest amount there. No such stretch is missed or listed twice, and they come in the
   order of the drive.
-- If a stroke meets the rule for force above, and `warp_penalty` isn't 0, it isn't warped, and nothing
-  is early or late. The rule goes by the stretched curves and their 20 zones, at the strength that
-  was rowed. So it doesn't cover a stroke that's harder or softer all over, even by technique.
+- If a stroke is found to meet the rule for force above, and `warp_penalty` isn't 0, it isn't warped,
+  and nothing is early or late. The rule goes by the stretched curves and their 20 zones.
 - The median ratio that scales an unwarped stroke is exact. Finding it is only skipped if the warped
   stroke fits better than the unwarped one could at any strength, apart from the rounding of floats.
 
@@ -236,6 +255,8 @@ Judging by technique:
 - A light stroke has no departures, and keeps its zones. A steady or hard one has the departures of
   its scaled zones, by the rules above, and is never slower or quicker. Each of those zones is the
   mean difference between the points that were paired there, with the stroke at an effort of 100.
+- A zone is only reported as force high if the stroke, at an effort of 100, is above the best at some
+  pair of points that was compared there, and only as force low if it's below.
 - The option never changes the path, the drift, the extra time or the shape distance. A stroke that
   isn't light has the same early and late departures with it as without.
 
@@ -271,8 +292,13 @@ Sessions and refusals:
 - Strength isn't reported as timing, nor speed as force, and a dip is found in its own phase.
 - One harder or softer stretch meets the rule for force, and so shows no timing and just the force
   that a sample-for-sample mean gives. That's tried on generated shapes, stretches, units and speeds,
-  with `idle_percent` off.
-- A peak that has moved shows as timing, even if either curve has a tall sample.
+  with `idle_percent` off. It leaves out about one stroke in 10,000 that's the very same curve as a
+  peak that has moved.
+- By technique, a stretch of up to 28% of the drive that keeps off the ends, or leaves the top alone,
+  shows as just that at any effort, and the effort is that of the rest. A small difference the other
+  way doesn't move a clear stretch that keeps off the ends, with the option on or off.
+- A peak that has moved shows as timing, even if either curve has a tall sample. A sharp one does at
+  any strength.
 - A blip hardly changes a stroke's strength. A reading below zero, however deep, isn't taken for
   strength or for the peak.
 - By technique, the best's own shape shows no departure at another effort or speed, and a short

@@ -160,7 +160,7 @@ pub proof fn only_one_is_given(best: Best, stroke: [i16], a: Comparison, b: Comp
 }
 
 // The stroke agrees with the best over most of the drive, either as it was rowed or at an effort of
-// 100, and is only harder or only softer in the rest.
+// 100, and is only harder or only softer in the rest, and not because its peak has moved.
 pub spec fn Best.takes_as_force(self, stroke: [i16]) -> Bool {
   1 <= stroke.size <= alignment.max_samples
     and matching.is_force(

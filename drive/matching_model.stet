@@ -64,7 +64,7 @@ pub spec fn chosen(curves: Grid, best_peak: F64, warp_penalty: Percent) -> ([Pai
 }
 
 // The stroke agrees with the best over most of the drive, either as it was rowed or at an effort of
-// 100, and is only harder or only softer in the rest.
+// 100, and is only harder or only softer in the rest, and not because its peak has moved.
 pub spec fn is_force(curves: Grid, best_peak: F64, warp_penalty: Percent) -> Bool {
   opaque
 

@@ -63,6 +63,15 @@ test "a harder leg drive and a weak finish are each in their own place" {
     ]
 }
 
+test "a stretch that's too long, or runs from an end over the peak, is beyond the rule" {
+  var stroke = best_at(100)
+  (from, to) = each((15, 55), (5, 40))
+  for i in from..to { stroke[i] += 800 }
+  found = Best(best_at(100), by_technique).compare(at_effort(stroke, 75)).departures
+  expect found.any(d => d.difference == :during(:body, :early))
+  expect found.any(d => d.difference == :during(:body, :force_low))
+}
+
 test "paddling with a harder leg drive is still light" {
   comparison = Best(best_at(100), by_technique).compare(at_effort(harder_legs(), 35))
   expect_effort(comparison, 35)
