@@ -25,9 +25,7 @@ fn calls_it_force(
 ) -> Bool {
   proved require curves.is_bounded() and 1.0 <= best_peak <= 4e4
   proved require zones.are_along(unwarped, curves, 1.0, unwarped_path(curves.points), best_peak)
-  claim result == is_force(curves, best_peak, warp_penalty) by {
-    unfold is_force(curves, best_peak, warp_penalty)
-  }
+  claim result == is_force(curves, best_peak, warp_penalty)
 
   if warp_penalty == 0 { return false }
   if is_only_harder_or_softer(unwarped)

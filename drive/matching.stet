@@ -68,14 +68,11 @@ pub fn Workspace.find(
   (points, best_peak) = (curves.points, F64(peak))
   overall = strength.overall(curves, edit @best_totals, proof_only(best))
   proof overall_is_in_range(curves.best.held, curves.stroke.held, overall)
-  spec choice = chosen(curves, best_peak, warp_penalty)
-  proof unfold chosen(curves, best_peak, warp_penalty)
   proof if stroke == best { itself_differs_nowhere(curves, best_peak, warp_penalty) }
 
   unwarped = zones.measure_unwarped(curves, 1.0, best_peak)
   if calls_it_force(curves, unwarped, best_peak, warp_penalty) {
     distance = even_distance(curves, overall, best_peak, edit @keys)
-    prove choice.0 == unwarped_path(points) and identical(choice.1, distance)
     return Matching {
       path: grid.unwarped_sample_path(points, best.size, stroke.size),
       distance,
@@ -91,7 +88,6 @@ pub fn Workspace.find(
   if not surely_fits_better {
     distance = even_distance(curves, overall, best_peak, edit @keys)
     if distance <= warped_distance {
-      prove choice.0 == unwarped_path(points) and identical(choice.1, distance)
       return Matching {
         path: grid.unwarped_sample_path(points, best.size, stroke.size),
         distance,
@@ -100,7 +96,6 @@ pub fn Workspace.find(
     }
   }
 
-  prove choice.0 == runs.pairs_in(@levels.band.path.runs) and identical(choice.1, warped_distance)
   @is_warped = true
   measured = zones.measure(curves, 1.0, @levels.band.path, best_peak, edit @excess)
   Matching {

@@ -215,7 +215,6 @@ inline fn add_run(
       == (pairs_before[k] + pairs[k], drift_before[k] + pairs[k] * drift)
   } by {
     run_before_zone(done, run, points, k, run.size)
-    prove run.pairs()[..run.size] == run.pairs()
   }
 
   for k in 0..edge_lanes { pairs_before[k] += pairs[k] }

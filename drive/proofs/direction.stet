@@ -28,8 +28,6 @@ pub proof fn force_has_its_direction(
   prove identical(found.zones[zone], zones.zone_along(curves, gain, path, F64(best.peak), zone))
   prove every one in found.departures, fault: departures.Fault {
     if one.reports(zone, fault) { departures.has_fault(found.zones[zone], fault, tolerances) }
-  } by {
-    prove departures.is_real(one, found.zones, 0.0, tolerances)
   }
 
   zones.force_comes_from_a_pair(curves, gain, path, F64(best.peak), zone)

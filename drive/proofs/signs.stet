@@ -55,7 +55,6 @@ proof fn earlier_pairs_come_first(path: [Pair], points: PointCount, zone: Int) {
     (at < before_zone(path, points, zone).0) == (path[at].best * zone_count < zone * points)
   }
 
-  unfold before_zone(path, points, zone)
   if path.size > 0 {
     earlier_pairs_come_first(path[..path.size - 1], points, zone)
   }

@@ -36,9 +36,7 @@ spec fn has_excess(excess: [F64], curves: Grid, gain: F64, path: [Pair]) -> Bool
 proof fn starts_with_nothing(path: Path, points: PointCount) {
   spec nothing = pairs_in(path.runs[path.runs.size..])
   claim nothing.size == 0
-  claim every zone in 0..edge_lanes { before_zone(nothing, points, zone) == (0, 0) } by {
-    unfold before_zone(nothing, points, zone)
-  }
+  claim every zone in 0..edge_lanes { before_zone(nothing, points, zone) == (0, 0) }
 }
 
 proof fn run_is_next(path: Path, at: Int, points: PointCount) {
@@ -50,7 +48,6 @@ proof fn run_is_next(path: Path, at: Int, points: PointCount) {
     and later.size <= path.pairs
     and is_on_grid(later, points)
 
-  unfold pairs_in(path.runs[at..])
   prove path.runs[at..][1..] == path.runs[at + 1..]
 }
 
@@ -74,17 +71,6 @@ proof fn one_more_excess(
   }
 
   claim has_excess(excess, curves, gain, done + run.pairs())
-
-  longer = done + run.pairs()
-  prove every at in 0..longer.size {
-    identical(excess[at], excess_along(curves, gain, longer)[at])
-  } by {
-    if at < done.size {
-      prove longer[at] == done[at]
-    } else {
-      prove longer[at] == run.pairs()[at - done.size]
-    }
-  }
 }
 
 proof fn run_before_zone(done: [Pair], run: Run, points: PointCount, zone: Int, size: Int) {
@@ -104,15 +90,7 @@ proof fn run_before_zone(done: [Pair], run: Run, points: PointCount, zone: Int, 
       before_zone(done, points, zone).1 + added * (run.stroke - run.best),
     )
 
-  prove path == (done + run.pairs())[..done.size + size]
-  if size == 0 {
-    prove path == done
-  } else {
-    run_before_zone(done, run, points, zone, size - 1)
-    prove path[..path.size - 1] == done + run.pairs()[..size - 1]
-    unfold before_zone(path, points, zone)
-    cases run.best + size - 1 < first_point(points, zone)
-  }
+  if size > 0 { run_before_zone(done, run, points, zone, size - 1) }
 }
 
 proof fn unwarped_before_zone(points: PointCount, zone: Int, size: Int) {
@@ -123,11 +101,7 @@ proof fn unwarped_before_zone(points: PointCount, zone: Int, size: Int) {
 
   claim before_zone(path, points, zone) == (min(size, first_point(points, zone)), 0)
 
-  unfold before_zone(path, points, zone)
-  if size > 0 {
-    unwarped_before_zone(points, zone, size - 1)
-    prove path[..size - 1] == unwarped_path(points)[..size - 1]
-  }
+  if size > 0 { unwarped_before_zone(points, zone, size - 1) }
 }
 
 pub proof fn unwarped_zone(curves: Grid, gain: F64, best_peak: F64, zone: Int) {
@@ -146,7 +120,6 @@ pub proof fn unwarped_zone(curves: Grid, gain: F64, best_peak: F64, zone: Int) {
     drift: 0.0,
   })
 
-  prove 0 <= from < to <= curves.points by { cases zone }
   prove path[..curves.points] == path
   unwarped_before_zone(curves.points, zone, curves.points)
   unwarped_before_zone(curves.points, zone + 1, curves.points)
@@ -174,10 +147,4 @@ proof fn one_more_row(total: F64, row: [F64; lanes], values: [F64], from: Int, t
   require every k in 0..size { identical(row[k], values[from + done + k]) }
 
   claim is_added(with_row(total, row, size), values, from, to, done + lanes)
-
-  if size > 0 {
-    prove every k in 0..size + 1 {
-      identical(with_row(total, row, k), total_of(values, from, from + done + k))
-    }
-  }
 }
