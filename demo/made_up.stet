@@ -86,6 +86,6 @@ fn force_at(style: Style, at: Int) -> F64 {
   style.peak * (arch - hole)
 }
 
-fn rounded(force: F64) -> i16 {
+pub fn rounded(force: F64) -> i16 {
   i16(force.round().to_int() else panic("a made-up force isn't finite"))
 }

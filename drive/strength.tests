@@ -2,6 +2,7 @@ import random
 import ../demo/made_up { Style }
 import ../tests/odd_curves
 import ../tests/plain_compare
+import ../tests/shapes { with_added }
 
 test "the median is a sort's, whatever the guess" (seed: u32) {
   var rng = random.new(seed)
@@ -73,6 +74,6 @@ test "a blip anywhere in either curve hardly changes the strength" (seed: u32) {
   peak = curve.max() else panic("the curve has samples")
   (width, extra) = (rng.between(1, 3), i16(rng.between(-peak / 2, peak / 2)))
   from = rng.below(curve.size - width + 1)
-  for at in from..from + width { curve[at] += extra }
+  curve = with_added(curve, from, from + width, extra)
   expect (strength_of(pair[0], pair[1]) / without - 1.0).abs() < 0.025
 }

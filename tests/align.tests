@@ -1,8 +1,7 @@
 import random
 import rowing
 import ./plain
-
-type Curve = List<i16> where it.size >= 1
+import ./shapes { Curve }
 
 test "any two curves align as in the plain version" (best: Curve, stroke: Curve, penalty: u16) {
   expect rowing.align(best, stroke, penalty) == plain.align(best, stroke, penalty)

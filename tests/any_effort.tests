@@ -1,79 +1,52 @@
 // A fault is the same fault, in the same place, however hard the stroke was rowed.
 import random
-import rowing { Best, Comparison, Departure, Habit, Options, Pressure, Session, Technique }
-import ../demo/made_up
+import rowing { Best, Habit, Options, Pressure, Session, Technique }
+import ./helpers { by_technique, compared, expect_effort, in_words }
 import ./odd_curves
-import ./technique { best_at, by_technique }
-
-fn at_effort(curve: [i16], percent: Int) -> List<i16> {
-  made_up.scaled(curve, F64(percent) / 100.0)
-}
-
-// It rises for 10 samples, and falls for the last 10.
-fn steep() -> List<i16> { List.filled_by(100, i => i16(400 * min(min(i, 10), 99 - i))) }
+import ./shapes { at_effort, best_at, harder_legs, steep, with_added }
 
 fn weak_catch() -> List<i16> {
-  var stroke = steep()
-  for i in 0..10 { stroke[i] = max(stroke[i] - 1200, 0) }
-  stroke
-}
-
-fn harder_legs() -> List<i16> {
-  var stroke = best_at(100)
-  for i in 15..50 { stroke[i] += 800 }
-  stroke
-}
-
-fn expect_effort(comparison: Comparison, percent: Int) {
-  expect comparison.effort is some(effort) and (effort.percent - F64(percent)).abs() < 0.01
-}
-
-fn in_words(departures: [Departure]) -> List<Text> {
-  departures.map(d => "{d.difference}, {d.from} to {d.to}, by {d.amount.to_fixed(2)}")
+  with_added(steep(), 0, 10, -1200).map(force => max(force, 0))
 }
 
 test "a harder leg drive is just that at any effort, and leaves the effort alone" {
   (percent, pressure) = each((75, Pressure.steady), (95, Pressure.hard), (120, Pressure.hard))
-  comparison = Best(best_at(100), by_technique).compare(at_effort(harder_legs(), percent))
+  comparison = compared(at_effort(harder_legs(), percent), by_technique)
   expect_effort(comparison, percent)
   expect comparison.effort?.pressure == pressure
-  expect in_words(comparison.departures) == ["force high in the leg drive, 15 to 50, by 20.00"]
+  expect in_words(comparison) == ["force high in the leg drive, 15 to 50, by 20.00"]
 }
 
 test "a dip that's too small to report doesn't spread a harder leg drive" {
-  var stroke = harder_legs()
   (from, to, depth) = each((90, 95, i16(100)), (92, 93, i16(401)))
-  for i in from..to { stroke[i] -= depth }
+  stroke = with_added(harder_legs(), from, to, -depth)
   expected: List<Text> = ["force high in the leg drive, 15 to 50, by 20.00"]
-  expect in_words(Best(best_at(100)).compare(stroke).departures) == expected
+  expect in_words(compared(stroke)) == expected
 
-  steady = Best(best_at(100), by_technique).compare(at_effort(stroke, 75))
+  steady = compared(at_effort(stroke, 75), by_technique)
   expect_effort(steady, 75)
-  expect in_words(steady.departures) == expected
+  expect in_words(steady) == expected
 }
 
 test "a harder leg drive and a weak finish are each in their own place" {
-  var stroke = harder_legs()
-  for i in 80..90 { stroke[i] -= 400 }
+  stroke = with_added(harder_legs(), 80, 90, -400)
   percent = each(75, 100)
-  expect in_words(Best(best_at(100), by_technique).compare(at_effort(stroke, percent)).departures)
-    == [
-      "force high in the leg drive, 15 to 50, by 20.00",
-      "force low in the finish, 80 to 90, by 10.00",
-    ]
+  expect in_words(compared(at_effort(stroke, percent), by_technique)) == [
+    "force high in the leg drive, 15 to 50, by 20.00",
+    "force low in the finish, 80 to 90, by 10.00",
+  ]
 }
 
 test "a stretch that's too long, or runs from an end over the peak, is beyond the rule" {
-  var stroke = best_at(100)
   (from, to) = each((15, 55), (5, 40))
-  for i in from..to { stroke[i] += 800 }
-  found = Best(best_at(100), by_technique).compare(at_effort(stroke, 75)).departures
+  stroke = with_added(best_at(100), from, to, 800)
+  found = compared(at_effort(stroke, 75), by_technique).departures
   expect found.any(d => d.difference == :during(:body, :early))
   expect found.any(d => d.difference == :during(:body, :force_low))
 }
 
 test "paddling with a harder leg drive is still light" {
-  comparison = Best(best_at(100), by_technique).compare(at_effort(harder_legs(), 35))
+  comparison = compared(at_effort(harder_legs(), 35), by_technique)
   expect_effort(comparison, 35)
   expect comparison.effort?.pressure == :light and comparison.departures == []
 }
@@ -93,20 +66,20 @@ test "a weak catch is force low there at any effort, and high nowhere" {
   percent = each(40, 50, 60, 75, 90, 96, 100)
   comparison = Best(steep(), by_technique).compare(at_effort(weak_catch(), percent))
   expect_effort(comparison, percent)
-  expect in_words(comparison.departures) == ["force low in the catch, 0 to 10, by 30.00"]
+  expect in_words(comparison) == ["force low in the catch, 0 to 10, by 30.00"]
 }
 
 test "a weak finish in a steady stroke is force low there" {
   comparison = Best(steep(), by_technique).compare(at_effort(weak_catch().reversed(), 75))
   expect_effort(comparison, 75)
-  expect in_words(comparison.departures) == ["force low in the finish, 90 to 100, by 30.00"]
+  expect in_words(comparison) == ["force low in the finish, 90 to 100, by 30.00"]
 }
 
 test "a steep stroke that's late all through is only late, at any effort" {
   (rest, percent) = (List.filled(8, i16(0)), each(40, 50, 100))
   comparison = Best(steep() + rest, by_technique).compare(at_effort(rest + steep(), percent))
   expect_effort(comparison, percent)
-  expect in_words(comparison.departures) == [
+  expect in_words(comparison) == [
     "late in the catch, 0 to 15, by 7.48",
     "late in the leg drive, 15 to 50, by 7.48",
     "late in the body swing, 50 to 75, by 7.48",

@@ -2,8 +2,7 @@ import random
 import rowing { Best, Difference, Options, Pair, Tolerances, Zone }
 import ../demo/made_up { Style }
 import ./plain_compare
-
-type Curve = List<i16> where it.size >= 1
+import ./shapes { Curve }
 
 test "a stroke compared with itself differs nowhere" (rest: List<i16>, options: Options) {
   curve = rest + [i16(1)]

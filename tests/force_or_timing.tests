@@ -1,27 +1,19 @@
 // Whether a difference is reported as force or as timing.
 import math { pi }
 import random
-import rowing { Best, Fault, Habit, Options, Session, Technique }
-import ../demo/made_up { Style }
+import rowing { Best, Fault, Habit, Options, Technique }
+import ../demo/made_up { Style, rounded, scaled }
+import ./helpers { session_of }
 import ./plain_compare
-
-fn rounded(force: F64) -> i16 { i16(force.round().to_int() else panic("forces are finite")) }
+import ./shapes { with_added }
 
 // Rises by `rise` a sample, holds at 800, and falls by `fall` a sample.
 fn trapezoid(rise: Int = 10, fall: Int = 8) -> List<i16> {
   List.filled_by(200, i => i16(min(min(rise * i, 800), fall * (199 - i))))
 }
 
-fn with_added(take curve: List<i16>, from: Int, to: Int, extra: i16) -> List<i16> {
-  for i in from..to { curve[i] += extra }
-  curve
-}
-
-fn harder_legs() -> List<i16> { with_added(trapezoid(), 70, 100, 160) }
-
-fn times(curve: [i16], factor: F64) -> List<i16> {
-  curve.map(force => rounded(F64(force) * factor))
-}
+// It's harder at the end of the leg drive, over the top of the curve.
+fn harder_top() -> List<i16> { with_added(trapezoid(), 70, 100, 160) }
 
 // The same stroke, rowed evenly slower or quicker.
 fn resampled(curve: [i16], size: Size) -> List<i16> {
@@ -40,7 +32,7 @@ fn expect_departures(best: [i16], stroke: [i16], expected: [(Str, Int, Int, F64)
 
 test "a harder leg drive is just that, in any unit" {
   unit = each(1.0, 0.05, 30.0)
-  expect_departures(times(trapezoid(), unit), times(harder_legs(), unit), [
+  expect_departures(scaled(trapezoid(), unit), scaled(harder_top(), unit), [
     ("force high in the leg drive", 35, 50, 20.0),
   ])
 }
@@ -71,14 +63,14 @@ test "one tall sample in either curve is no departure" {
 }
 
 test "a harder leg drive in a slower stroke is just those two" {
-  expect_departures(trapezoid(), resampled(harder_legs(), 250), [
+  expect_departures(trapezoid(), resampled(harder_top(), 250), [
     ("slower drive", 0, 100, 25.0),
     ("force high in the leg drive", 35, 50, 20.0),
   ])
 }
 
 test "an evenly harder stroke is force alone" {
-  expect_departures(trapezoid(), times(trapezoid(), 1.5), [
+  expect_departures(trapezoid(), scaled(trapezoid(), 1.5), [
     ("force high in the catch", 5, 15, 15.3),
     ("force high in the leg drive", 15, 50, 50.0),
     ("force high in the body swing", 50, 75, 47.25),
@@ -93,9 +85,7 @@ test "a later peak is timing alone" {
 }
 
 test "a harder leg drive becomes one habit" {
-  var session = Session(Best(trapezoid()))
-  for _ in 0..10 { _ = session.add(harder_legs()) }
-  expect session.recurring()
+  expect session_of(Best(trapezoid()), List.filled(10, harder_top())).recurring()
     == [Habit { difference: :during(:legs, :force_high), strokes: 10, mean_amount: 20.0 }]
 }
 
@@ -182,7 +172,7 @@ test "any harder or softer stretch is force there, in any unit and at any speed"
   stroke = with_any_stretch(best, 96, 1.0, edit rng)
   unit = [0.1, 1.0, 15.0][rng.below(3)]
   for size in [200, 140 + rng.below(160)] {
-    (a, b) = (times(best, unit), resampled(times(stroke, unit), size))
+    (a, b) = (scaled(best, unit), resampled(scaled(stroke, unit), size))
     if not makes_a_moved_peak(a, b) { expect_force_alone(a, b) }
   }
 }
@@ -191,16 +181,16 @@ test "a short stretch is force in a stroke that's also evenly harder or softer" 
   var rng = random.new(seed)
   best = any_best(edit rng)
   stroke = with_any_stretch(best, 10, 0.25, edit rng)
-  expect_force_alone(best, times(stroke, 0.5 + 1.5 * rng.float()))
+  expect_force_alone(best, scaled(stroke, 0.5 + 1.5 * rng.float()))
 }
 
 test "a changed top is force in a stroke that's also evenly harder or softer" {
   stroke = each(
-    harder_legs(),
+    harder_top(),
     trapezoid().map(force => min(force, 640)),
     with_added(trapezoid(), 85, 86, 200),
   )
-  expect_force_alone(trapezoid(), times(stroke, each(0.5, 0.8, 0.9, 1.1, 1.25, 2.0)))
+  expect_force_alone(trapezoid(), scaled(stroke, each(0.5, 0.8, 0.9, 1.1, 1.25, 2.0)))
 }
 
 // One stretch of up to 28% of the drive that can't be a peak that has moved. It either keeps out of
@@ -224,11 +214,11 @@ fn with_a_clear_stretch(best: [i16], edit rng: random.Rng) -> List<i16> {
 fn expect_its_shape(best: [i16], shape: [i16], edit rng: random.Rng) {
   effort = 20.0 + 180.0 * rng.float()
   (best_size, size) = [(200, 200), (200, 399), (399, 200)][rng.below(3)]
-  judge = Best(resampled(times(best, 10.0), best_size), Options {
+  judge = Best(resampled(scaled(best, 10.0), best_size), Options {
     technique: Technique { light_below: 1 },
   })
 
-  comparison = judge.compare(resampled(times(shape, effort / 10.0), size))
+  comparison = judge.compare(resampled(scaled(shape, effort / 10.0), size))
   expect comparison.effort is some(found) and (found.percent - effort).abs() <= 0.5
   expect comparison.departures.filter(d => d.difference is :during(_, :early | :late)) == []
   longer = resampled(shape, max(best_size, size))
@@ -239,7 +229,7 @@ fn expect_its_shape(best: [i16], shape: [i16], edit rng: random.Rng) {
 
 test "a stretch that's no larger than noise leaves the effort alone too" {
   best = peaked(0.425, false)
-  shape = times(best[..80], 0.98) + best[80..]
+  shape = scaled(best[..80], 0.98) + best[80..]
   var rng = random.new(u64(each(0..10)))
   expect_its_shape(best, shape, edit rng)
 }
@@ -294,7 +284,7 @@ test "a peak that has moved is timing, at any strength and speed" {
   best = peaked(peak_at, is_smooth)
   stroke = resampled(peaked(peak_at + shift, is_smooth), each(160, 200, 250))
   expect faults(best, stroke).has(fault)
-  for strength in [0.6, 0.9, 1.1, 1.5] { expect faults(best, times(stroke, strength)).has(fault) }
+  for strength in [0.6, 0.9, 1.1, 1.5] { expect faults(best, scaled(stroke, strength)).has(fault) }
 }
 
 fn expect_timing(best: [i16], stroke: [i16], fault: Fault) {
@@ -311,7 +301,7 @@ fn expect_timing(best: [i16], stroke: [i16], fault: Fault) {
 
 // At 117%, its longer side is the best's own.
 test "a sharp peak that comes early is early in the leg drive, at every strength" {
-  (best, stroke) = (peaked(0.3, false), times(peaked(0.18, false), each(0.6, 1.0, 1.17, 1.2, 1.5)))
+  (best, stroke) = (peaked(0.3, false), scaled(peaked(0.18, false), each(0.6, 1.0, 1.17, 1.2, 1.5)))
   expect_timing(best, stroke, :early)
   options = Options { technique: each(none, Technique {}) }
   expect Best(best, options)
@@ -329,14 +319,14 @@ test "any sharp peak that has moved is timing, at any strength and speed" (seed:
   hardest = [moved / peak_at, (1.0 - moved) / (1.0 - peak_at)][rng.below(2)]
   strength = [hardest, 0.4 + 1.6 * rng.float()][rng.below(2)]
   stroke =
-    resampled(times(peaked(moved, false), strength), [200, 140 + rng.below(160)][rng.below(2)])
+    resampled(scaled(peaked(moved, false), strength), [200, 140 + rng.below(160)][rng.below(2)])
   expect_timing(peaked(peak_at, false), stroke, if shift > 0.0 { :late } else { :early })
 }
 
 test "a sharp peak that has moved is timing even if both curves start and end at rest" {
   rest = List.filled(each(15, 30, 45), i16(0))
   (peak_at, moved, fault) = each((0.3, 0.18, Fault.early), (0.7, 0.82, Fault.late))
-  stroke = times(peaked(moved, false), each(0.6, 0.8, 1.5))
+  stroke = scaled(peaked(moved, false), each(0.6, 0.8, 1.5))
   expect_timing(rest + peaked(peak_at, false) + rest, rest + stroke + rest, fault)
 }
 

@@ -2,20 +2,15 @@
 import random
 import rowing { Best, Comparison, Effort, Habit, IdlePercent, Options, Pair, Session, Technique }
 import ../demo/made_up { Style }
+import ./helpers { compared, in_words }
 import ./odd_curves { among_idle_samples }
-import ./technique { best_at, in_words, with_dip }
+import ./shapes { best_at, padded, with_added, with_dip }
 
 const at_2_percent = Options { idle_percent: 2 }
 
-fn padded(before: Size, drive: [i16], after: Size, force: i16 = 0) -> List<i16> {
-  List.filled(before, force) + drive + List.filled(after, force)
-}
-
 fn trimmed(stroke: [i16], idle_percent: IdlePercent = 2) -> Comparison {
-  Best(best_at(100), Options { idle_percent }).compare(stroke)
+  compared(stroke, Options { idle_percent })
 }
-
-fn untrimmed(stroke: [i16]) -> Comparison { Best(best_at(100)).compare(stroke) }
 
 test "idle samples around the best aren't a departure, and keep their numbers in the path" {
   comparison = trimmed(padded(10, best_at(100), 20))
@@ -28,7 +23,7 @@ test "idle samples around the best aren't a departure, and keep their numbers in
 }
 
 test "with the option off, idle samples still count" {
-  found = in_words(untrimmed(padded(10, best_at(100), 20)))
+  found = in_words(compared(padded(10, best_at(100), 20)))
   expect found[0] == "slower drive, 0 to 100, by 30.00" and found.size > 1
 }
 
@@ -43,14 +38,14 @@ test "a sample is left out at the percent, and not above it" {
   (force, percent) = each((i16(81), 2), (i16(80), 0))
   stroke = padded(10, best_at(100), 0, force)
   expect trimmed(stroke, percent).extra_time == 10.0
-  expect trimmed(stroke, percent) == untrimmed(stroke)
+  expect trimmed(stroke, percent) == compared(stroke)
 }
 
 test "a blip is taken for the catch" {
   stroke = padded(5, [500], 9) + best_at(100)
   comparison = trimmed(stroke)
   expect comparison.extra_time == 11.0
-  expect comparison == Comparison { ..untrimmed(stroke[4..]), path: comparison.path }
+  expect comparison == Comparison { ..compared(stroke[4..]), path: comparison.path }
 }
 
 test "a gap inside the drive is low force" {
@@ -70,7 +65,7 @@ test "a steady stroke's idle samples go by its own peak, and don't count toward 
 
 test "a stroke with no force is left whole" {
   stroke = List.filled(150, i16(0))
-  expect trimmed(stroke) == untrimmed(stroke) and trimmed(stroke).extra_time == 50.0
+  expect trimmed(stroke) == compared(stroke) and trimmed(stroke).extra_time == 50.0
 }
 
 test "idle samples count toward the limit on a curve's length" {
@@ -144,8 +139,7 @@ test "a very soft finish is taken for rest" {
 }
 
 test "a higher peak makes more of the slopes idle, which shows at a high percent" {
-  var stroke = best_at(100)
-  for i in 40..50 { stroke[i] += 1600 }
+  stroke = with_added(best_at(100), 40, 50, 1600)
   expect in_words(trimmed(stroke, each(0..=5)))
     == ["force high in the leg drive, 40 to 50, by 40.00"]
   expect in_words(trimmed(stroke, 20)) == [
@@ -157,8 +151,7 @@ test "a higher peak makes more of the slopes idle, which shows at a high percent
 }
 
 test "a long harder stretch can show in the catch at a low percent" {
-  var stroke = best_at(100)
-  for i in 15..50 { stroke[i] += 1000 }
+  stroke = with_added(best_at(100), 15, 50, 1000)
   expect in_words(trimmed(stroke)) == [
     "force high in the catch, 10 to 15, by 5.48",
     "force high in the leg drive, 15 to 50, by 26.64",

@@ -1,15 +1,15 @@
 import random
-import rowing { Best, Habit, Session }
+import rowing { Best, Session }
 import ../demo/made_up
 import ./odd_curves
+import ./plain_session { habits_of, worst_amounts }
+import ./shapes { Curve }
 
 fn expect_the_plain_answer(best: [i16], stroke: [i16], options: Options) {
   (fast, slow) = (Best(best, options).compare(stroke), compare(best, stroke, options))
   expect fast == slow
   expect is_identical(fast, slow)
 }
-
-type Curve = List<i16> where it.size >= 1
 
 test "any two curves compare as in the plain version" (
   rest: List<i16>,
@@ -41,31 +41,6 @@ test "a rower's strokes compare as in the plain version" (seed: u32) {
   expect_the_plain_answer(outing.best, outing.strokes[0], Options {})
   stroke = made_up.scaled(outing.strokes[0], 1.3 * rng.float())
   expect_the_plain_answer(outing.best, stroke, Options { technique: Technique {} })
-}
-
-// Each difference in the order that it was first seen, with each stroke's worst amount of it.
-pub fn worst_amounts(comparisons: [Comparison]) -> Map<Difference, List<F64>> {
-  var amounts = Map<Difference, List<F64>>()
-  for comparison in comparisons {
-    for difference, found in comparison.departures.group_by(one => one.difference) {
-      worst = found.map(one => one.amount).max() else panic("a group isn't empty")
-      amounts.get_or_insert(difference, []).push(worst)
-    }
-  }
-
-  amounts
-}
-
-pub fn habits_of(comparisons: [Comparison], min_percent: Int) -> List<Habit> {
-  var habits = List<Habit>()
-  for difference, amounts in worst_amounts(comparisons) {
-    if amounts.size >= 2 and 100 * amounts.size >= min_percent * comparisons.size {
-      mean_amount = amounts.sum() / F64(amounts.size)
-      habits.push(Habit { difference, strokes: amounts.size, mean_amount })
-    }
-  }
-
-  habits.sorted_by(habit => -habit.strokes)
 }
 
 test "a session's habits are those of its comparisons" (seed: u32, min_percent: rowing.Percent) {

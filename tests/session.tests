@@ -1,24 +1,22 @@
 import random
 import rowing { Best, Difference, Habit, Session }
 import ../demo/made_up
+import ./helpers { session_of }
 
 // On a flat curve, a stroke's differences can be worked out by hand.
 fn flat(force: i16, samples: Size = 100) -> List<i16> { List.filled(samples, force) }
 
-fn session_of(strokes: [List<i16>]) -> Session {
-  var session = Session(Best(flat(100)))
-  for stroke in strokes { _ = session.add(stroke) }
-  session
-}
+fn flat_best() -> Best { Best(flat(100)) }
 
 test "nothing recurs in no strokes, in one, or in copies of the best" {
-  expect session_of([]).recurring(0) == []
-  expect session_of([flat(50, 150)]).recurring(0) == []
-  expect session_of([flat(100), flat(100), flat(100)]).recurring(0) == []
+  expect session_of(flat_best(), []).recurring(0) == []
+  expect session_of(flat_best(), [flat(50, 150)]).recurring(0) == []
+  expect session_of(flat_best(), [flat(100), flat(100), flat(100)]).recurring(0) == []
 }
 
 test "a difference recurs once it's in enough of the strokes" {
-  var session = session_of([flat(100, 110), flat(100, 130)] + List.filled(6, flat(100)))
+  var session =
+    session_of(flat_best(), [flat(100, 110), flat(100, 130)] + List.filled(6, flat(100)))
   habit = Habit { difference: :slower, strokes: 2, mean_amount: 20.0 }
   expect session.recurring() == [habit]
   _ = session.add(flat(100))
@@ -27,23 +25,22 @@ test "a difference recurs once it's in enough of the strokes" {
 }
 
 test "the most frequent comes first, and then the first seen" {
-  sizes = [90, 90, 110, 110]
-  expect session_of(sizes.map(size => flat(100, size))).recurring().map(habit => habit.difference)
+  strokes = [90, 90, 110, 110].map(size => flat(100, size))
+  expect session_of(flat_best(), strokes).recurring().map(habit => habit.difference)
     == [:quicker, :slower]
-  expect session_of((sizes[..] + [110]).map(size => flat(100, size))).recurring()[0].difference
-    == :slower
+  expect session_of(flat_best(), strokes + [flat(100, 110)]).recurring()[0].difference == :slower
 }
 
 test "two dips in one phase count once, at the deeper one's depth" {
   var stroke = flat(100)
   stroke[20..25].fill(90)
   stroke[35..40].fill(80)
-  expect session_of([stroke, stroke]).recurring()
+  expect session_of(flat_best(), [stroke, stroke]).recurring()
     == [Habit { difference: :during(:legs, :force_low), strokes: 2, mean_amount: 20.0 }]
 }
 
 test "a refused stroke isn't counted" {
-  var session = session_of([flat(100, 110), flat(100, 110)])
+  var session = session_of(flat_best(), [flat(100, 110), flat(100, 110)])
   expect session.add([]) fails :empty
   expect session.strokes == 2 and session.recurring(100).size == 1
 }

@@ -2,25 +2,13 @@
 import random
 import rowing { Best, Comparison, Departure, Effort, Options, Phase, Technique, Zone }
 import ../demo/made_up { Style }
+import ./helpers { by_technique, compared, in_words }
 import ./odd_curves
-
-pub const by_technique = Options { technique: Technique {} }
-
-// Each sample of the best stroke is a multiple of 100, so any whole percent of it is exact.
-pub fn best_at(percent: Int) -> List<i16> {
-  List.filled_by(100, i => i16(min(min(i, 40), 99 - i) * percent))
-}
-
-pub fn with_dip(take stroke: List<i16>, depth: i16) -> List<i16> {
-  for i in 55..=64 { stroke[i] -= depth }
-  stroke
-}
+import ./shapes { best_at, with_added, with_dip }
 
 fn judged(stroke: [i16], technique: Technique = Technique {}) -> Comparison {
-  Best(best_at(100), Options { technique }).compare(stroke)
+  compared(stroke, Options { technique })
 }
-
-fn unjudged(stroke: [i16]) -> Comparison { Best(best_at(100)).compare(stroke) }
 
 // A curve of 100 samples that's level within each zone.
 fn in_zones(levels: [i16]) -> List<i16> { List.filled_by(100, i => levels.get(i / 5) else 0) }
@@ -31,7 +19,7 @@ fn effort_in_zones(best: [i16], stroke: [i16]) -> F64? {
 }
 
 test "with the option off, a stroke has no effort" {
-  expect unjudged(best_at(each(0, 75, 100))).effort is none
+  expect compared(best_at(each(0, 75, 100))).effort is none
 }
 
 test "the pressure goes by the effort" {
@@ -110,17 +98,13 @@ test "any best stroke has an effort of exactly 100, and differs nowhere from its
   expect comparison.departures == [] and comparison.zones == [Zone { force: 0.0, drift: 0.0 }; 20]
 }
 
-pub fn in_words(comparison: Comparison) -> List<Text> {
-  comparison.departures.map(d => "{d.difference}, {d.from} to {d.to}, by {d.amount.to_fixed(2)}")
-}
-
 test "a stroke that's evenly softer or harder has the best's technique" {
   comparison = judged(best_at(each(75, 120)))
   expect comparison.zones.all(zone => zone.force.abs() < 1e-9) and comparison.departures == []
 }
 
 test "with the option off, a softer stroke is still low in every phase" {
-  expect unjudged(best_at(75)).departures.map(found => found.difference)
+  expect compared(best_at(75)).departures.map(found => found.difference)
     == Phase.all.map(phase => rowing.Difference.during(phase, :force_low))
 }
 
@@ -133,7 +117,7 @@ test "a slower or quicker drive isn't a departure, but keeps its extra time" {
   slow = List.filled_by(199, i => i16(min(min(25 * i, 2000), 25 * (198 - i))))
   comparison = judged(slow)
   expect comparison.effort?.percent == 50.0 and comparison.departures == []
-  expect comparison.extra_time == 99.0 and unjudged(slow).extra_time == 99.0
+  expect comparison.extra_time == 99.0 and compared(slow).extra_time == 99.0
   expect Best(slow, by_technique).compare(best_at(100)).departures == []
 }
 
@@ -144,13 +128,13 @@ test "a late stroke is just as late by technique, and nothing else" {
   expect comparison.effort?.percent == 60.0
   expect in_words(comparison)
     == ["late in the catch, 0 to 15, by 8.08", "late in the leg drive, 15 to 45, by 8.08"]
-  expect comparison.departures == timing_of(unjudged(late))
+  expect comparison.departures == timing_of(compared(late))
 }
 
 test "a light stroke isn't judged, unless the limit is lowered" {
   paddled = with_dip(best_at(20), 160)
   effort = Effort { percent: 20.0, pressure: :light }
-  expect judged(paddled) == Comparison { ..unjudged(paddled), effort, departures: [] }
+  expect judged(paddled) == Comparison { ..compared(paddled), effort, departures: [] }
 
   comparison = judged(paddled, Technique { light_below: 20 })
   expect comparison.effort?.pressure == :steady
@@ -159,8 +143,8 @@ test "a light stroke isn't judged, unless the limit is lowered" {
 
 test "at an effort of 100, each zone is just as with the option off" {
   stroke = with_dip(best_at(100), each(i16(200), i16(201), i16(800)))
-  expect judged(stroke).zones == unjudged(stroke).zones
-  expect judged(stroke).departures == unjudged(stroke).departures
+  expect judged(stroke).zones == compared(stroke).zones
+  expect judged(stroke).departures == compared(stroke).departures
 }
 
 test "the best's own shape has no departure at any effort or speed" (seed: u32) {
@@ -184,8 +168,7 @@ test "the best's own shape has no departure at any effort or speed" (seed: u32) 
 test "a short stretch is force there alone, and by the same amount at any effort" (seed: u32) {
   var rng = random.new(seed)
   (from, percent, sign) = (rng.between(8, 10), rng.between(40, 200), [-1, 1][rng.below(2)])
-  var stroke = best_at(percent)
-  for i in 5 * from..5 * from + 10 { stroke[i] += i16(sign * 4 * percent) }
+  stroke = with_added(best_at(percent), 5 * from, 5 * from + 10, i16(sign * 4 * percent))
   for at, zone in judged(stroke).zones {
     expected = if from <= at < from + 2 { 10.0 * F64(sign) } else { 0.0 }
     expect (zone.force - expected).abs() < 1e-6 and zone.drift == 0.0

@@ -1,20 +1,17 @@
 // A session that's judged by technique.
 import random
-import rowing { Best, Habit, Options, Pressure, Session }
+import rowing { Best, Habit, Pressure, Session }
 import ../demo/made_up
-import ./plain_compare { habits_of, worst_amounts }
-import ./technique { best_at, by_technique, with_dip }
+import ./helpers { by_technique, session_of }
+import ./plain_session { habits_of, worst_amounts }
+import ./shapes { best_at, with_dip }
 
-fn session_of(strokes: [List<i16>], options: Options = by_technique) -> Session {
-  var session = Session(Best(best_at(100), options))
-  for stroke in strokes { _ = session.add(stroke) }
-  session
-}
+fn judge() -> Best { Best(best_at(100), by_technique) }
 
 // Clean steady strokes, paddling with a dip, a refused stroke, and then hard strokes with that dip.
 fn mixed_session() -> Session {
   var session =
-    session_of(List.filled(40, best_at(75)) + List.filled(50, with_dip(best_at(20), 160)))
+    session_of(judge(), List.filled(40, best_at(75)) + List.filled(50, with_dip(best_at(20), 160)))
   expect session.add([]) fails :empty
   for _ in 0..10 { _ = session.add(with_dip(best_at(100), 800)) }
   session
@@ -34,7 +31,7 @@ test "a session counts the strokes at each pressure, and gives their mean effort
   expect Pressure.all.map(pressure => session.strokes_at(pressure)) == [50, 40, 10]
   expect Pressure.all.filter_map(pressure => session.mean_effort(pressure)) == [20.0, 75.0, 100.0]
 
-  steady = session_of([best_at(60), best_at(70), best_at(83)])
+  steady = session_of(judge(), [best_at(60), best_at(70), best_at(83)])
   expect steady.mean_effort(:steady) == 71.0
   expect steady.mean_effort(:light) is none and steady.mean_effort(:hard) is none
 }
@@ -47,14 +44,14 @@ test "a habit can recur at one pressure alone" {
 }
 
 test "a habit needs two strokes at its own pressure" {
-  session = session_of([with_dip(best_at(75), 600), with_dip(best_at(100), 800)])
+  session = session_of(judge(), [with_dip(best_at(75), 600), with_dip(best_at(100), 800)])
   expect session.recurring().map(habit => habit.strokes) == [2]
   expect session.recurring(0, each(Pressure.all)) == []
 }
 
 test "with the option off, no stroke is at any pressure" {
   pressure = each(Pressure.all)
-  session = session_of(List.filled(10, with_dip(best_at(100), 800)), Options {})
+  session = session_of(Best(best_at(100)), List.filled(10, with_dip(best_at(100), 800)))
   expect session.recurring() == [dip] and session.recurring(0, pressure) == []
   expect session.strokes_at(pressure) == 0 and session.mean_effort(pressure) is none
   expect session.strokes_with(dip.difference, pressure) == 0
