@@ -1,5 +1,5 @@
 // The calls and the checks that several tests share.
-import rowing { Best, Comparison, Options, Session, Technique }
+import rowing { Best, Comparison, Fault, Options, Session, Technique }
 import ./shapes { best_at }
 
 pub const by_technique = Options { technique: Technique {} }
@@ -21,4 +21,13 @@ pub fn in_words(comparison: Comparison) -> List<Text> {
 
 pub fn expect_effort(comparison: Comparison, percent: Int) {
   expect comparison.effort is some(effort) and (effort.percent - F64(percent)).abs() < 0.01
+}
+
+pub fn faults(best: [i16], stroke: [i16]) -> Set<Fault> {
+  var found = Set<Fault>()
+  for departure in Best(best).compare(stroke).departures {
+    if departure.difference is :during(_, fault) { found.add(fault) }
+  }
+
+  found
 }

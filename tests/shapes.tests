@@ -1,5 +1,6 @@
 // The curves that several tests share, and ways to change them.
-import ../demo/made_up
+import math { pi }
+import ../demo/made_up { rounded }
 
 pub type Curve = List<i16> where it.size >= 1
 
@@ -14,6 +15,20 @@ pub fn harder_legs() -> List<i16> { with_added(best_at(100), 15, 50, 800) }
 
 // It rises for 10 samples, holds at 4,000, and falls for the last 10.
 pub fn steep() -> List<i16> { List.filled_by(100, i => i16(400 * min(min(i, 10), 99 - i))) }
+
+// Rises by `rise` a sample, holds at 800, and falls by `fall` a sample.
+pub fn trapezoid(rise: Int = 10, fall: Int = 8) -> List<i16> {
+  List.filled_by(200, i => i16(min(min(rise * i, 800), fall * (199 - i))))
+}
+
+// A triangle or a smooth arch, whose peak of 800 comes at a fraction of the drive.
+pub fn peaked(peak_at: F64, is_smooth: Bool) -> List<i16> {
+  List.filled_by(200, i => {
+    time = F64(i) / 199.0
+    height = min(time / peak_at, (1.0 - time) / (1.0 - peak_at))
+    rounded(800.0 * if is_smooth { (height * pi / 2.0).sin() } else { height })
+  })
+}
 
 // Changes the samples from `from` up to, but not including, `to`.
 pub fn with_added(take curve: List<i16>, from: Int, to: Int, extra: i16) -> List<i16> {
@@ -32,4 +47,13 @@ pub fn at_effort(curve: [i16], percent: Int) -> List<i16> {
 
 pub fn padded(before: Size, drive: [i16], after: Size, force: i16 = 0) -> List<i16> {
   List.filled(before, force) + drive + List.filled(after, force)
+}
+
+// The same stroke, rowed evenly slower or quicker.
+pub fn resampled(curve: [i16], size: Size) -> List<i16> {
+  List.filled_by(size, at => {
+    position = F64(at * (curve.size - 1)) / F64(size - 1)
+    i = min(at * (curve.size - 1) / (size - 1), curve.size - 2)
+    rounded(F64(curve[i]) + (position - F64(i)) * (F64(curve[i + 1]) - F64(curve[i])))
+  })
 }

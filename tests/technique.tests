@@ -2,9 +2,9 @@
 import random
 import rowing { Best, Comparison, Departure, Effort, Options, Phase, Technique, Zone }
 import ../demo/made_up { Style }
-import ./helpers { by_technique, compared, in_words }
+import ./helpers { by_technique, compared, expect_effort, in_words }
 import ./odd_curves
-import ./shapes { best_at, with_added, with_dip }
+import ./shapes { at_effort, best_at, harder_legs, with_added, with_dip }
 
 fn judged(stroke: [i16], technique: Technique = Technique {}) -> Comparison {
   compared(stroke, Options { technique })
@@ -141,10 +141,37 @@ test "a light stroke isn't judged, unless the limit is lowered" {
   expect in_words(comparison) == ["force low in the body swing, 55 to 65, by 20.00"]
 }
 
+test "paddling with a harder leg drive is still light" {
+  comparison = compared(at_effort(harder_legs(), 35), by_technique)
+  expect_effort(comparison, 35)
+  expect comparison.effort?.pressure == :light and comparison.departures == []
+}
+
 test "at an effort of 100, each zone is just as with the option off" {
   stroke = with_dip(best_at(100), each(i16(200), i16(201), i16(800)))
   expect judged(stroke).zones == compared(stroke).zones
   expect judged(stroke).departures == compared(stroke).departures
+}
+
+// Curves of one size, from 100 up, aren't stretched, so the path has just the points compared.
+test "a zone's force is the mean of what was compared there, at an effort of 100" (seed: u32) {
+  var rng = random.new(seed)
+  odd = odd_curves.any_case(200, edit rng)
+  size = max(100, max(odd.best.size, odd.stroke.size))
+  best = List.filled_by(size, i => odd.best[i * odd.best.size / size])
+  stroke = List.filled_by(size, i => odd.stroke[i * odd.stroke.size / size])
+  judge = Best(best, Options { ..odd.options, technique: Technique { light_below: 1 } })
+  comparison = judge.compare(stroke)
+  effort = comparison.effort else panic("the option is on")
+  if effort.pressure is :light { return }
+
+  for at, zone in comparison.zones {
+    gaps = comparison.path
+      .filter(pair => pair.best * 20 / size == at)
+      .map(pair => F64(stroke[pair.stroke]) * 100.0 / effort.percent - F64(best[pair.best]))
+    mean = 100.0 * gaps.sum() / F64(gaps.size * judge.peak)
+    expect (zone.force - mean).abs() <= 1e-6 * max(1.0, mean.abs())
+  }
 }
 
 test "the best's own shape has no departure at any effort or speed" (seed: u32) {

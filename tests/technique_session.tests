@@ -4,7 +4,7 @@ import rowing { Best, Habit, Pressure, Session }
 import ../demo/made_up
 import ./helpers { by_technique, session_of }
 import ./plain_session { habits_of, worst_amounts }
-import ./shapes { best_at, with_dip }
+import ./shapes { at_effort, best_at, harder_legs, with_dip }
 
 fn judge() -> Best { Best(best_at(100), by_technique) }
 
@@ -72,6 +72,17 @@ test "clean steady strokes have no habit, and those with a dip have just that" {
   expect clean.recurring(0) == []
   expect dipped.recurring().map(habit => (habit.difference, habit.strokes))
     == [(dip.difference, 300)]
+}
+
+test "a harder leg drive in steady strokes is their one habit" {
+  var session = Session(judge())
+  for percent in [75, 35] {
+    for _ in 0..10 { _ = session.add(at_effort(harder_legs(), percent)) }
+  }
+
+  expect Pressure.all.map(pressure => session.strokes_at(pressure)) == [10, 10, 0]
+  expect session.recurring()
+    == [Habit { difference: :during(:legs, :force_high), strokes: 10, mean_amount: 20.0 }]
 }
 
 // Strokes at every pressure, with faults of every kind.

@@ -1,28 +1,15 @@
-// Whether a difference is reported as force or as timing.
+// The rule for force: one harder or softer stretch is force there and nowhere else, whether the
+// rest of the stroke is at the best's effort or at another. The rule's limits come last.
 import math { pi }
 import random
-import rowing { Best, Fault, Habit, Options, Technique }
+import rowing { Best, Fault, Habit, Options, Pressure, Technique }
 import ../demo/made_up { Style, rounded, scaled }
-import ./helpers { session_of }
+import ./helpers { by_technique, compared, expect_effort, faults, in_words, session_of }
 import ./plain_compare
-import ./shapes { with_added }
-
-// Rises by `rise` a sample, holds at 800, and falls by `fall` a sample.
-fn trapezoid(rise: Int = 10, fall: Int = 8) -> List<i16> {
-  List.filled_by(200, i => i16(min(min(rise * i, 800), fall * (199 - i))))
-}
+import ./shapes { at_effort, best_at, harder_legs, peaked, resampled, steep, trapezoid, with_added }
 
 // It's harder at the end of the leg drive, over the top of the curve.
 fn harder_top() -> List<i16> { with_added(trapezoid(), 70, 100, 160) }
-
-// The same stroke, rowed evenly slower or quicker.
-fn resampled(curve: [i16], size: Size) -> List<i16> {
-  List.filled_by(size, at => {
-    position = F64(at * (curve.size - 1)) / F64(size - 1)
-    i = min(at * (curve.size - 1) / (size - 1), curve.size - 2)
-    rounded(F64(curve[i]) + (position - F64(i)) * (F64(curve[i + 1]) - F64(curve[i])))
-  })
-}
 
 fn expect_departures(best: [i16], stroke: [i16], expected: [(Str, Int, Int, F64)]) {
   found = Best(best).compare(stroke).departures
@@ -78,24 +65,9 @@ test "an evenly harder stroke is force alone" {
   ])
 }
 
-test "a later peak is timing alone" {
-  found = Best(trapezoid()).compare(trapezoid(8, 10)).departures.map(d => d.difference)
-  expect found.has(:during(:legs, :late)) and found.has(:during(:body, :late))
-  expect found.all(difference => difference is :during(_, :late))
-}
-
 test "a harder leg drive becomes one habit" {
   expect session_of(Best(trapezoid()), List.filled(10, harder_top())).recurring()
     == [Habit { difference: :during(:legs, :force_high), strokes: 10, mean_amount: 20.0 }]
-}
-
-// A triangle or a smooth arch, whose peak of 800 comes at a fraction of the drive.
-fn peaked(peak_at: F64, is_smooth: Bool) -> List<i16> {
-  List.filled_by(200, i => {
-    time = F64(i) / 199.0
-    height = min(time / peak_at, (1.0 - time) / (1.0 - peak_at))
-    rounded(800.0 * if is_smooth { (height * pi / 2.0).sin() } else { height })
-  })
 }
 
 fn any_best(edit rng: random.Rng) -> List<i16> {
@@ -193,6 +165,47 @@ test "a changed top is force in a stroke that's also evenly harder or softer" {
   expect_force_alone(trapezoid(), scaled(stroke, each(0.5, 0.8, 0.9, 1.1, 1.25, 2.0)))
 }
 
+test "one wild sample changes only its own zone" (seed: u32, wild: i16) {
+  var rng = random.new(seed)
+  best = any_best(edit rng)
+  var stroke = copy best
+  stroke[rng.below(200)] = wild
+  expect_force_alone(best, stroke)
+  expect_force_alone(stroke, best)
+}
+
+test "a sensor's noise doesn't turn a long harder stretch into timing" {
+  var rng = random.new(u64(each(0..20)))
+  best = made_up.noisy_curve(Style {}, edit rng)
+  stroke = with_added(made_up.noisy_curve(Style {}, edit rng), 120, 185, 160)
+  expect faults(best, stroke) == Set.of([Fault.force_high])
+}
+
+test "a harder leg drive is just that at any effort, and leaves the effort alone" {
+  (percent, pressure) = each((75, Pressure.steady), (95, Pressure.hard), (120, Pressure.hard))
+  comparison = compared(at_effort(harder_legs(), percent), by_technique)
+  expect_effort(comparison, percent)
+  expect comparison.effort?.pressure == pressure
+  expect in_words(comparison) == ["force high in the leg drive, 15 to 50, by 20.00"]
+}
+
+fn weak_catch() -> List<i16> {
+  with_added(steep(), 0, 10, -1200).map(force => max(force, 0))
+}
+
+test "a weak catch is force low there at any effort, and high nowhere" {
+  percent = each(40, 50, 60, 75, 90, 96, 100)
+  comparison = Best(steep(), by_technique).compare(at_effort(weak_catch(), percent))
+  expect_effort(comparison, percent)
+  expect in_words(comparison) == ["force low in the catch, 0 to 10, by 30.00"]
+}
+
+test "a weak finish in a steady stroke is force low there" {
+  comparison = Best(steep(), by_technique).compare(at_effort(weak_catch().reversed(), 75))
+  expect_effort(comparison, 75)
+  expect in_words(comparison) == ["force low in the finish, 90 to 100, by 30.00"]
+}
+
 // One stretch of up to 28% of the drive that can't be a peak that has moved. It either keeps out of
 // the first and last tenths, or leaves the top of the curve alone.
 fn with_a_clear_stretch(best: [i16], edit rng: random.Rng) -> List<i16> {
@@ -243,6 +256,26 @@ test "any stretch shows as just that at any effort and speed, and leaves the eff
   expect_its_shape(best, shape, edit rng)
 }
 
+test "a dip that's too small to report doesn't spread a harder leg drive" {
+  (from, to, depth) = each((90, 95, i16(100)), (92, 93, i16(401)))
+  stroke = with_added(harder_legs(), from, to, -depth)
+  expected: List<Text> = ["force high in the leg drive, 15 to 50, by 20.00"]
+  expect in_words(compared(stroke)) == expected
+
+  steady = compared(at_effort(stroke, 75), by_technique)
+  expect_effort(steady, 75)
+  expect in_words(steady) == expected
+}
+
+test "a harder leg drive and a weak finish are each in their own place" {
+  stroke = with_added(harder_legs(), 80, 90, -400)
+  percent = each(75, 100)
+  expect in_words(compared(at_effort(stroke, percent), by_technique)) == [
+    "force high in the leg drive, 15 to 50, by 20.00",
+    "force low in the finish, 80 to 90, by 10.00",
+  ]
+}
+
 test "a difference the other way that's too small to report moves no fault" (seed: u32) {
   var rng = random.new(seed)
   best = any_best(edit rng)
@@ -259,88 +292,6 @@ test "a difference the other way that's too small to report moves no fault" (see
   expect_its_shape(best, shape, edit rng)
 }
 
-test "one wild sample changes only its own zone" (seed: u32, wild: i16) {
-  var rng = random.new(seed)
-  best = any_best(edit rng)
-  var stroke = copy best
-  stroke[rng.below(200)] = wild
-  expect_force_alone(best, stroke)
-  expect_force_alone(stroke, best)
-}
-
-fn faults(best: [i16], stroke: [i16]) -> Set<Fault> {
-  var found = Set<Fault>()
-  for departure in Best(best).compare(stroke).departures {
-    if departure.difference is :during(_, fault) { found.add(fault) }
-  }
-
-  found
-}
-
-// The longer side of such a stroke is a multiple of the best's, which mustn't pass for strength.
-test "a peak that has moved is timing, at any strength and speed" {
-  (peak_at, is_smooth) = (each(0.3, 0.45, 0.6), each(false, true))
-  (shift, fault) = each((0.12, Fault.late), (-0.12, Fault.early))
-  best = peaked(peak_at, is_smooth)
-  stroke = resampled(peaked(peak_at + shift, is_smooth), each(160, 200, 250))
-  expect faults(best, stroke).has(fault)
-  for strength in [0.6, 0.9, 1.1, 1.5] { expect faults(best, scaled(stroke, strength)).has(fault) }
-}
-
-fn expect_timing(best: [i16], stroke: [i16], fault: Fault) {
-  for technique in [none, Technique { light_below: 1 }] {
-    found = Best(best, Options { technique }).compare(stroke).departures
-    expect found.any(d => d.difference is :during(_, other) and other == fault)
-    expect found.all(
-      d => d.difference is not :during(_, other)
-        or other is :force_high | :force_low
-        or other == fault
-    )
-  }
-}
-
-// At 117%, its longer side is the best's own.
-test "a sharp peak that comes early is early in the leg drive, at every strength" {
-  (best, stroke) = (peaked(0.3, false), scaled(peaked(0.18, false), each(0.6, 1.0, 1.17, 1.2, 1.5)))
-  expect_timing(best, stroke, :early)
-  options = Options { technique: each(none, Technique {}) }
-  expect Best(best, options)
-    .compare(stroke).departures
-    .any(d => d.difference == :during(:legs, :early))
-}
-
-test "any sharp peak that has moved is timing, at any strength and speed" (seed: u32) {
-  var rng = random.new(seed)
-  (peak_at, shift) =
-    (0.3 + 0.4 * rng.float(), [-1.0, 1.0][rng.below(2)] * (0.06 + 0.12 * rng.float()))
-  moved = peak_at + shift
-
-  // The hardest strengths are those that lay one side of the stroke on the best's.
-  hardest = [moved / peak_at, (1.0 - moved) / (1.0 - peak_at)][rng.below(2)]
-  strength = [hardest, 0.4 + 1.6 * rng.float()][rng.below(2)]
-  stroke =
-    resampled(scaled(peaked(moved, false), strength), [200, 140 + rng.below(160)][rng.below(2)])
-  expect_timing(peaked(peak_at, false), stroke, if shift > 0.0 { :late } else { :early })
-}
-
-test "a sharp peak that has moved is timing even if both curves start and end at rest" {
-  rest = List.filled(each(15, 30, 45), i16(0))
-  (peak_at, moved, fault) = each((0.3, 0.18, Fault.early), (0.7, 0.82, Fault.late))
-  stroke = scaled(peaked(moved, false), each(0.6, 0.8, 1.5))
-  expect_timing(rest + peaked(peak_at, false) + rest, rest + stroke + rest, fault)
-}
-
-test "a late stroke with a changed top has bad force only there" {
-  (from, to, extra) = each((105, 106, i16(200)), (95, 125, i16(160)))
-  comparison = Best(trapezoid()).compare(with_added(trapezoid(8, 10), from, to, extra))
-  expect comparison.departures.any(d => d.difference == :during(:legs, :late))
-  expect comparison.departures.any(d => d.difference == :during(:body, :late))
-  for d in comparison.departures {
-    expect d.difference is :during(_, :late)
-      or (d.difference is :during(_, :force_high) and d.from >= 35 and d.to <= 55)
-  }
-}
-
 test "a change along a slope is force for up to half of the drive, and then timing" {
   (extra, force, timing) =
     each((i16(100), Fault.force_high, Fault.early), (i16(-100), Fault.force_low, Fault.late))
@@ -353,9 +304,10 @@ test "a slow rise that rejoins the best is low force" {
   expect faults(trapezoid(14, 8), trapezoid(10, 8)) == Set.of([Fault.force_low])
 }
 
-test "a sensor's noise doesn't turn a long harder stretch into timing" {
-  var rng = random.new(u64(each(0..20)))
-  best = made_up.noisy_curve(Style {}, edit rng)
-  stroke = with_added(made_up.noisy_curve(Style {}, edit rng), 120, 185, 160)
-  expect faults(best, stroke) == Set.of([Fault.force_high])
+test "a stretch that's too long, or runs from an end over the peak, is beyond the rule" {
+  (from, to) = each((15, 55), (5, 40))
+  stroke = with_added(best_at(100), from, to, 800)
+  found = compared(at_effort(stroke, 75), by_technique).departures
+  expect found.any(d => d.difference == :during(:body, :early))
+  expect found.any(d => d.difference == :during(:body, :force_low))
 }
