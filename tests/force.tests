@@ -2,7 +2,7 @@
 // rest of the stroke is at the best's effort or at another. The rule's limits come last.
 import math { pi }
 import random
-import rowing { Best, Fault, Habit, Options, Pressure, Technique }
+import rowing { Best, Fault, Habit, Options, Pressure, Technique, Tolerances }
 import ../demo/made_up { Style, rounded, scaled }
 import ./helpers { by_technique, compared, expect_effort, faults, in_words, session_of }
 import ./plain_compare
@@ -189,6 +189,27 @@ test "a harder leg drive is just that at any effort, and leaves the effort alone
   expect in_words(comparison) == ["force high in the leg drive, 15 to 50, by 20.00"]
 }
 
+test "a softer leg drive in a steady stroke is just that" {
+  comparison = compared(at_effort(with_added(best_at(100), 25, 50, -800), 75), by_technique)
+  expect_effort(comparison, 75)
+  expect in_words(comparison) == ["force low in the leg drive, 25 to 50, by 20.00"]
+}
+
+test "with technique off, a softer stroke with a harder leg drive is force alone" {
+  expect in_words(compared(at_effort(harder_legs(), 70))) == [
+    "force low in the catch, 5 to 15, by 9.00",
+    "force low in the leg drive, 25 to 50, by 16.00",
+    "force low in the body swing, 50 to 75, by 30.00",
+    "force low in the finish, 75 to 95, by 16.50",
+  ]
+}
+
+test "a catch that reads below zero is force low there, and leaves the effort alone" {
+  comparison = compared(with_added(best_at(50), 0, 5, -400), by_technique)
+  expect_effort(comparison, 50)
+  expect in_words(comparison) == ["force low in the catch, 0 to 5, by 20.00"]
+}
+
 fn weak_catch() -> List<i16> {
   with_added(steep(), 0, 10, -1200).map(force => max(force, 0))
 }
@@ -267,6 +288,17 @@ test "a dip that's too small to report doesn't spread a harder leg drive" {
   expect in_words(steady) == expected
 }
 
+test "a lower tolerance shows a small dip too, and changes nothing else" {
+  stroke = at_effort(with_added(harder_legs(), 85, 90, -160), 75)
+  usual = compared(stroke, by_technique)
+  expect_effort(usual, 75)
+  expect in_words(usual) == ["force high in the leg drive, 15 to 50, by 20.00"]
+
+  strict = compared(stroke, Options { ..by_technique, tolerances: Tolerances { force: 3.0 } })
+  expect_effort(strict, 75)
+  expect in_words(strict) == in_words(usual) + ["force low in the finish, 85 to 90, by 4.00"]
+}
+
 test "a harder leg drive and a weak finish are each in their own place" {
   stroke = with_added(harder_legs(), 80, 90, -400)
   percent = each(75, 100)
@@ -310,4 +342,16 @@ test "a stretch that's too long, or runs from an end over the peak, is beyond th
   found = compared(at_effort(stroke, 75), by_technique).departures
   expect found.any(d => d.difference == :during(:body, :early))
   expect found.any(d => d.difference == :during(:body, :force_low))
+}
+
+test "the rule holds at the highest warp penalty, and is off at 0" {
+  stroke = at_effort(harder_legs(), 75)
+  highest = compared(stroke, Options { ..by_technique, warp_penalty: 100 })
+  expect_effort(highest, 75)
+  expect in_words(highest) == ["force high in the leg drive, 15 to 50, by 20.00"]
+
+  free = compared(stroke, Options { ..by_technique, warp_penalty: 0 })
+  expect_effort(free, 90)
+  expect free.departures.any(d => d.difference == :during(:body, :early))
+  expect free.departures.all(d => d.difference is :during(_, :early))
 }

@@ -2,9 +2,9 @@
 import random
 import rowing { Best, Comparison, Effort, Habit, IdlePercent, Options, Pair, Session, Technique }
 import ../demo/made_up { Style }
-import ./helpers { compared, in_words }
+import ./helpers { compared, expect_effort, in_words }
 import ./odd_curves { among_idle_samples }
-import ./shapes { best_at, padded, with_added, with_dip }
+import ./shapes { at_effort, best_at, padded, steep, with_added, with_dip }
 
 const at_2_percent = Options { idle_percent: 2 }
 
@@ -61,6 +61,14 @@ test "a steady stroke's idle samples go by its own peak, and don't count toward 
   expect comparison.effort == Effort { percent: 50.0, pressure: :steady }
   expect comparison.departures == [] and comparison.extra_time == 0.0
   expect judge.compare(padded(10, best_at(50), 30, 41)).extra_time == 40.0
+}
+
+test "a steady stroke's dip is placed within its drive, and is as deep as at full effort" {
+  judge = Best(steep(), Options { ..at_2_percent, technique: Technique {} })
+  comparison = judge.compare(padded(12, at_effort(with_dip(steep(), 800), 50), 30))
+  expect_effort(comparison, 50)
+  expect comparison.extra_time == 0.0 and comparison.path.size == 142
+  expect in_words(comparison) == ["force low in the body swing, 55 to 65, by 20.00"]
 }
 
 test "a stroke with no force is left whole" {

@@ -1,6 +1,6 @@
 // Judging a stroke's technique apart from its effort.
 import random
-import rowing { Best, Comparison, Departure, Effort, Options, Phase, Technique, Zone }
+import rowing { Best, Comparison, Departure, Effort, Options, Pair, Phase, Technique, Zone }
 import ../demo/made_up { Style }
 import ./helpers { by_technique, compared, expect_effort, in_words }
 import ./odd_curves
@@ -119,6 +119,14 @@ test "a slower or quicker drive isn't a departure, but keeps its extra time" {
   expect comparison.effort?.percent == 50.0 and comparison.departures == []
   expect comparison.extra_time == 99.0 and compared(slow).extra_time == 99.0
   expect Best(slow, by_technique).compare(best_at(100)).departures == []
+}
+
+test "a best stroke of one sample is paired with each of the stroke's" {
+  comparison = Best([500], by_technique).compare([400, 400, 400])
+  expect_effort(comparison, 80)
+  expect comparison.extra_time == 200.0 and comparison.shape_distance == 0.0
+  expect comparison.departures == []
+  expect comparison.path == List.filled_by(3, i => Pair { best: 0, stroke: i })
 }
 
 test "a late stroke is just as late by technique, and nothing else" {
