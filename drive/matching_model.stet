@@ -75,9 +75,10 @@ pub spec fn is_force(curves: Grid, best_peak: F64, warp_penalty: Percent) -> Boo
   is_softer = any zone in unwarped { zone.force < -2.0 }
   as_rowed = 2 * count_apart(curves, 3.0 * best_peak, curves.points) < curves.points
     and is_harder != is_softer
-    and not has_only_moved(curves)
+    and not is_a_moved_peak(curves)
   warp_penalty > 0
-    and (as_rowed or is_one_stretch(levels, unwarped, curves.stroke.held / curves.best.held))
+    and (as_rowed
+      or is_force_at_full_effort(levels, unwarped, curves.stroke.held / curves.best.held))
 }
 
 spec fn count_apart(curves: Grid, limit: F64, end: Int) -> Int {
