@@ -8,7 +8,9 @@ import ../dtw/scratch { make_room }
 import ../dtw/warp { Warp }
 import ../dtw/warping
 import ./bound
-import ./grid { Curve, Grid, PointCount, Room, Sampling, padding, unwarped_path }
+import ./grid { Grid, PointCount, Room, padding, unwarped_path }
+import ./grid_curve { Curve }
+import ./sample_paths { Sampling, sample_path, unwarped_sample_path }
 import ./strength { Totals }
 import ./technique { Judgement, Technique }
 import ./zones { Zone, zone_count }
@@ -74,7 +76,7 @@ pub fn Workspace.find(
   if calls_it_force(curves, unwarped, best_peak, warp_penalty) {
     distance = even_distance(curves, overall, best_peak, edit @keys)
     return Matching {
-      path: grid.unwarped_sample_path(points, best.size, stroke.size),
+      path: unwarped_sample_path(points, best.size, stroke.size),
       distance,
       zones: unwarped,
     }
@@ -89,7 +91,7 @@ pub fn Workspace.find(
     distance = even_distance(curves, overall, best_peak, edit @keys)
     if distance <= warped_distance {
       return Matching {
-        path: grid.unwarped_sample_path(points, best.size, stroke.size),
+        path: unwarped_sample_path(points, best.size, stroke.size),
         distance,
         zones: unwarped,
       }
@@ -99,7 +101,7 @@ pub fn Workspace.find(
   @is_warped = true
   measured = zones.measure(curves, 1.0, @levels.band.path, best_peak, edit @excess)
   Matching {
-    path: grid.sample_path(@levels.band.path, points, best.size, stroke.size),
+    path: sample_path(@levels.band.path, points, best.size, stroke.size),
     distance: warped_distance,
     zones: measured,
   }

@@ -3,6 +3,7 @@ import masks
 import ../dtw/alignment { max_samples }
 import ../dtw/scratch { make_room }
 import ./grid { Grid, min_points, padding }
+import ./grid_curve { curve_of, rough_error }
 
 part proofs/median
 
@@ -35,8 +36,8 @@ inline fn rough_overall(curves: Grid) -> F64? {
   if by_peak == 0.0 { return 1.0 }
 
   rough = curves.stroke.rough_total / curves.best.rough_total
-  low = between_one_and(rough * (1.0 - grid.rough_error), by_peak)
-  if low == between_one_and(rough * (1.0 + grid.rough_error), by_peak) { low } else { none }
+  low = between_one_and(rough * (1.0 - rough_error), by_peak)
+  if low == between_one_and(rough * (1.0 + rough_error), by_peak) { low } else { none }
 }
 
 inline fn exact_overall(curves: Grid, best_total: F64) -> F64 {
@@ -62,12 +63,12 @@ pub spec fn Totals.are_for(self, best: [i16]) -> Bool {
     points = min_points + at
     total == 0.0
       or (1 <= best.size <= points <= max_samples
-        and identical(total, grid.curve_of(best, points).total(points)))
+        and identical(total, curve_of(best, points).total(points)))
   }
 }
 
 pub spec fn is_stretched_from(curves: Grid, best: [i16]) -> Bool {
-  1 <= best.size <= curves.points and identical(curves.best, grid.curve_of(best, curves.points))
+  1 <= best.size <= curves.points and identical(curves.best, curve_of(best, curves.points))
 }
 
 fn Totals.get(edit self, curves: Grid, best: ProofOnly<List<i16>>) -> F64 {

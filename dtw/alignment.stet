@@ -4,6 +4,8 @@
 // this limit every cost fits a 32-bit vector lane.
 pub const max_samples = 16_384
 
+pub type SampleCount = Int where 1 <= it <= max_samples
+
 // Matches a sample of the best stroke with a sample of another, by their indexes.
 pub data Pair { best: Int, stroke: Int }
 

@@ -10,7 +10,7 @@
 //   was exact, and each way in that it turned down really is no better.
 // proofs/band_checks.stet proves that those are enough.
 import masks
-import ./alignment { max_samples }
+import ./alignment { SampleCount, max_samples }
 import ./runs { Path, Point, Run, RunSize, cheapest_runs, longest_run, straight_steps }
 import ./scratch { make_room }
 import ./warp { Step, Warp, before }
@@ -28,8 +28,6 @@ pub type Penalty = u16 where it <= max_level
 
 // A curve has this many spare levels at each end, for the lanes that are outside the table.
 pub const margin = wide
-
-type SampleCount = Int where 1 <= it <= max_samples
 
 // Cell (i, j) is in row (i + j) / 2 and column j - i + lanes, and two columns share a lane. So a
 // row has two diagonals, an even one and an odd one, and a step that advances both curves stays in

@@ -6,7 +6,7 @@
 // What's kept of the whole table is two bits for each cell, which say how the cheapest path got
 // there.
 import masks
-import ./alignment { max_samples }
+import ./alignment { SampleCount, max_samples }
 import ./warp { Step, Warp }
 
 part proofs/diagonals
@@ -17,8 +17,6 @@ const lanes = 16
 const unreachable: u32 = 0xffff_0000
 
 expect (2 * max_samples - 1) * 2 * 0xffff < unreachable
-
-type SampleCount = Int where 1 <= it <= max_samples
 
 // The steps into a block of cells, with a bit for each lane.
 type Choices { prefers_both: u16, prefers_best: u16 }

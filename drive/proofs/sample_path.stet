@@ -1,5 +1,5 @@
 // Why fixed-point positions find the nearest samples, and why those cover both curves.
-part of grid
+part of sample_paths
 
 spec fn Spacing.fits(self, size: SampleCount, points: PointCount) -> Bool {
   intervals = points - 1

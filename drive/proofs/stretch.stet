@@ -1,5 +1,5 @@
 // Why stretching finds the right samples for each point.
-part of grid
+part of stretching
 
 spec fn Spread.is_for(self, size: SampleCount, step: Fraction) -> Bool {
   every k in 0..lanes {
@@ -72,11 +72,7 @@ proof fn rounds_down(size: SampleCount, intervals: Int, step: Fraction, point: I
   claim sample << 32 <= point * step < ((sample + 1) << 32) - 8192
 }
 
-spec fn is_a_height(height: F64, forces: [F64]) -> Bool {
-  height == 0.0 or any force in forces { force.abs() == height }
-}
-
-spec fn are_bounded(forces: [F64], points: PointCount) -> Bool {
+pub spec fn are_bounded(forces: [F64], points: PointCount) -> Bool {
   forces.size == points + padding
     and (every force in forces { force.abs() <= 4e4 })
     and (every at in points..points + padding { forces[at] == 0.0 })
@@ -147,7 +143,7 @@ proof fn force_is_not_lost(samples: [i16], points: PointCount, first: Int) {
   prove 0 <= point < points and stretched(samples, points)[point].abs() >= 1e-5
 }
 
-proof fn forces_are_bounded(samples: [i16], points: PointCount) {
+pub proof fn forces_are_bounded(samples: [i16], points: PointCount) {
   spec forces = stretched(samples, points)
 
   require 1 <= samples.size <= points

@@ -15,7 +15,7 @@ test "stretching keeps the samples, and joins them with straight lines" {
 
 test "a curve that already has enough samples isn't changed" {
   samples = List.filled_by(137, i => i16(i * i % 1000))
-  var room = Room {}
+  var room = grid.Room {}
   room.fill(samples, samples[..20])
   expect room.best[..137] == samples.map(force => F64(force))
 }
@@ -25,20 +25,4 @@ test "stretching rounds just as division does" (size: SampleCount, points: Point
   samples = List.filled_by(min(size, points), _ => i16(rng.between(-32_768, 32_767)))
   expect forces_of(samples, points)
     == plain_compare.stretch(samples, points) + List.filled(padding, 0.0)
-}
-
-test "each point of a path goes to its nearest sample" {
-  level = List.filled(101, i16(0))
-  (even, _) = runs.cheapest(level, level, 1)
-  expect unwarped_sample_path(101, 3, 5) == sample_path(even, 101, 3, 5)
-  expect sample_path(even, 101, 3, 5).map(pair => (pair.best, pair.stroke))
-    == [(0, 0), (0, 1), (1, 1), (1, 2), (1, 3), (2, 3), (2, 4)]
-}
-
-test "the nearest sample is the one that division gives" (size: SampleCount, points: PointCount) {
-  (samples, intervals) = (min(size, points), points - 1)
-  spacing = Spacing(samples, points)
-  for point in 0..points {
-    expect spacing.position(point) >> 32 == (point * (samples - 1) + intervals / 2) / intervals
-  }
 }
