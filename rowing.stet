@@ -11,6 +11,7 @@ must only panic explicitly
 import ./drive/comparison
 import ./drive/departures
 import ./drive/idle
+import ./drive/percent
 import ./drive/session
 import ./drive/technique
 import ./drive/zones
@@ -19,7 +20,7 @@ import ./dtw/curve
 import ./dtw/warp { Warp }
 import ./dtw/warping
 
-pub type Percent = comparison.Percent
+pub type Percent = percent.Percent
 
 pub const max_samples = alignment.max_samples
 

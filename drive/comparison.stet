@@ -5,12 +5,11 @@ import ./departures { Departure, Tolerances }
 import ./grid
 import ./idle { IdlePercent, Margins }
 import ./matching { Matching, Workspace }
+import ./percent { Percent }
 import ./technique { Effort, Judgement, Technique }
 import ./zones { Zone, zone_count }
 
 part proofs/direction, proofs/padding, proofs/timing
-
-pub type Percent = matching.Percent
 
 pub data Options {
   tolerances: Tolerances = Tolerances {},

@@ -10,6 +10,7 @@ import ../dtw/warping
 import ./bound
 import ./grid { Grid, PointCount, Room, padding, unwarped_path }
 import ./grid_curve { Curve }
+import ./percent { Percent }
 import ./sample_paths { Sampling, sample_path, unwarped_sample_path }
 import ./strength { Totals }
 import ./technique { Judgement, Technique }
@@ -19,8 +20,6 @@ part force_or_timing, matching_model, proofs/itself, proofs/scales
 
 // What the taller curve's height is scaled to before it's aligned.
 const shape_height = F64(max_level)
-
-pub type Percent = Int where 0 <= it <= 100
 
 // `distance` is the path's cost for each point, in percent of the best's peak, once the stroke has
 // been scaled to the best's strength. `path` is in the samples of the two strokes.

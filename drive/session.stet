@@ -1,9 +1,10 @@
 // Finds the differences that recur over a session.
 import ../dtw/alignment { covers }
 import ../dtw/curve { CurveError }
-import ./comparison { Best, Comparison, Percent }
+import ./comparison { Best, Comparison }
 import ./departures { Departure, Difference, Fault, Phase }
 import ./matching { Workspace }
+import ./percent { Percent }
 import ./technique { Pressure }
 
 // A difference that recurs. `mean_amount` is over the strokes that had it, each at its worst.
