@@ -1,16 +1,16 @@
 // A quick lower bound on what a stroke costs with no warping, at any strength. A warped path that
 // costs less than this fits better, and then there's no need to find the median.
 import ../dtw/alignment { max_samples }
-import ../dtw/band { Level, max_level }
+import ../dtw/band { Notch, max_notch }
 
 pub const lanes = 16
 
-// Two curves before they were rounded to levels, and what the stroke is multiplied by. They're
-// exact fractions: a level is `unit`, and the multiplier is times / over.
+// Two curves before they were rounded to notches, and what the stroke is multiplied by. They're
+// exact fractions: a notch is `unit`, and the multiplier is times / over.
 pub spec data Unrounded { best: List<Int>, stroke: List<Int>, unit: Int, times: Int, over: Int }
 
-// Rounding moves a force by half a level, and twice that is allowed for.
-pub spec fn Unrounded.rounds_to(self, best: [Level], stroke: [Level]) -> Bool {
+// Rounding moves a force by half a notch, and twice that is allowed for.
+pub spec fn Unrounded.rounds_to(self, best: [Notch], stroke: [Notch]) -> Bool {
   @unit > 0
     and @times >= 0
     and @over > 0
@@ -23,7 +23,7 @@ pub spec fn Unrounded.rounds_to(self, best: [Level], stroke: [Level]) -> Bool {
     }
 }
 
-// The unwarped cost of the points before `end`, where a level is unit * over.
+// The unwarped cost of the points before `end`, where a notch is unit * over.
 pub spec fn Unrounded.cost(self, end: Int) -> Int {
   require end <= @best.size, end <= @stroke.size
   decreases max(end, 0)
@@ -37,7 +37,7 @@ pub spec fn Unrounded.cost(self, end: Int) -> Int {
 // the stroke's own weighted sum isn't negative, leaving it out only lowers that, and what's left
 // doesn't depend on the multiplier. So points where the stroke is higher count for it, the others
 // against it, and the heavier side is weighted down until they balance.
-pub simd fn least_unwarped_cost(best: [Level], stroke: [Level]) -> Int {
+pub simd fn least_unwarped_cost(best: [Notch], stroke: [Notch]) -> Int {
   require best.size % lanes == 0, best.size <= max_samples, stroke.size == best.size
   claim every exact: Unrounded {
     if exact.rounds_to(best, stroke) { result * exact.unit * exact.over <= exact.cost(best.size) }
@@ -70,35 +70,35 @@ pub simd fn least_unwarped_cost(best: [Level], stroke: [Level]) -> Int {
   bound
 }
 
-type Total = Int where -max_level * max_samples <= it <= max_level * max_samples
+type Total = Int where -max_notch * max_samples <= it <= max_notch * max_samples
 
-// Adds up some levels where the stroke is higher than the best, and also everywhere.
-inline fn add_up(levels: [Level], best: [Level], stroke: [Level]) -> (Total, Total) {
-  require levels.size % lanes == 0, levels.size <= max_samples
-  require best.size == levels.size, stroke.size == levels.size
-  claim result.0 == total_for(levels, best, stroke, levels.size) and result.1 == levels.sum()
+// Adds up some notches where the stroke is higher than the best, and also everywhere.
+inline fn add_up(notches: [Notch], best: [Notch], stroke: [Notch]) -> (Total, Total) {
+  require notches.size % lanes == 0, notches.size <= max_samples
+  require best.size == notches.size, stroke.size == notches.size
+  claim result.0 == total_for(notches, best, stroke, notches.size) and result.1 == notches.sum()
 
   var high = [i32(0); lanes], all = [i32(0); lanes]
-  for block in 0..levels.size / lanes {
+  for block in 0..notches.size / lanes {
     invariant every k in 0..lanes {
-      -max_level * block <= high[k] <= max_level * block
-        and -max_level * block <= all[k] <= max_level * block
+      -max_notch * block <= high[k] <= max_notch * block
+        and -max_notch * block <= all[k] <= max_notch * block
     }
 
-    invariant high.sum() == total_for(levels, best, stroke, lanes * block)
-    invariant all.sum() == levels[..lanes * block].sum()
+    invariant high.sum() == total_for(notches, best, stroke, lanes * block)
+    invariant all.sum() == notches[..lanes * block].sum()
 
     at = lanes * block
     var here = [i32(0); lanes], highs = [i32(0); lanes]
-    for k in 0..lanes { here[k] = levels[at + k] }
+    for k in 0..lanes { here[k] = notches[at + k] }
     for k in 0..lanes {
       highs[k] = if i32(stroke[at + k]) > i32(best[at + k]) { here[k] } else { 0 }
     }
 
     prove every k in 0..lanes + 1 {
-      total_for(levels, best, stroke, at + k)
-          == total_for(levels, best, stroke, at) + highs[..k].sum()
-        and levels[..at + k].sum() == levels[..at].sum() + here[..k].sum()
+      total_for(notches, best, stroke, at + k)
+          == total_for(notches, best, stroke, at) + highs[..k].sum()
+        and notches[..at + k].sum() == notches[..at].sum() + here[..k].sum()
     }
 
     add_row(edit high, highs)
@@ -110,7 +110,7 @@ inline fn add_up(levels: [Level], best: [Level], stroke: [Level]) -> (Total, Tot
 
 inline fn add_row(edit totals: [i32; lanes], row: [i32; lanes]) {
   proved require every k in 0..lanes {
-    -1 << 24 <= totals[k] <= 1 << 24 and -max_level <= row[k] <= max_level
+    -1 << 24 <= totals[k] <= 1 << 24 and -max_notch <= row[k] <= max_notch
   }
 
   claim totals.sum() == (old totals).sum() + row.sum()
@@ -121,7 +121,7 @@ inline fn add_row(edit totals: [i32; lanes], row: [i32; lanes]) {
 
 inline fn lane_total(row: [i32; lanes]) -> Total {
   proved require every k in 0..lanes {
-    -max_level * max_samples / lanes <= row[k] <= max_level * max_samples / lanes
+    -max_notch * max_samples / lanes <= row[k] <= max_notch * max_samples / lanes
   }
 
   claim result == row.sum()
@@ -132,22 +132,22 @@ inline fn lane_total(row: [i32; lanes]) -> Total {
   total
 }
 
-spec fn total_for(levels: [Level], best: [Level], stroke: [Level], end: Int) -> Int {
-  require end <= levels.size, end <= best.size, end <= stroke.size
+spec fn total_for(notches: [Notch], best: [Notch], stroke: [Notch], end: Int) -> Int {
+  require end <= notches.size, end <= best.size, end <= stroke.size
   decreases max(end, 0)
 
   if end <= 0 { return 0 }
-  total_for(levels, best, stroke, end - 1)
-    + if stroke[end - 1] > best[end - 1] { levels[end - 1] } else { 0 }
+  total_for(notches, best, stroke, end - 1)
+    + if stroke[end - 1] > best[end - 1] { notches[end - 1] } else { 0 }
 }
 
 spec data Weights { up: Int, down: Int, whole: Int }
 
-spec fn Weights.total(self, levels: [Level], best: [Level], stroke: [Level], end: Int) -> Int {
-  require 0 <= end <= levels.size, end <= best.size, end <= stroke.size
+spec fn Weights.total(self, notches: [Notch], best: [Notch], stroke: [Notch], end: Int) -> Int {
+  require 0 <= end <= notches.size, end <= best.size, end <= stroke.size
 
-  high = total_for(levels, best, stroke, end)
-  @up * high - @down * (levels[..end].sum() - high)
+  high = total_for(notches, best, stroke, end)
+  @up * high - @down * (notches[..end].sum() - high)
 }
 
 proof fn weighted_is_less(value: Int, weight: Int, whole: Int) {
@@ -160,20 +160,20 @@ proof fn point_is_bounded(
   exact: Unrounded,
   best: Int,
   stroke: Int,
-  best_level: Int,
-  stroke_level: Int,
+  best_notch: Int,
+  stroke_notch: Int,
   weight: Int,
   whole: Int,
 ) {
   spec (unit, times, over) = (exact.unit, exact.times, exact.over)
 
   require -whole <= weight <= whole, times >= 0, over > 0
-  require (best - unit * best_level).abs() <= unit, (stroke - unit * stroke_level).abs() <= unit
+  require (best - unit * best_notch).abs() <= unit, (stroke - unit * stroke_notch).abs() <= unit
 
-  claim times * unit * (weight * stroke_level - whole) - over * unit * (weight * best_level + whole)
+  claim times * unit * (weight * stroke_notch - whole) - over * unit * (weight * best_notch + whole)
     <= whole * (times * stroke - over * best).abs()
 
-  (best_error, stroke_error) = (best - unit * best_level, unit * stroke_level - stroke)
+  (best_error, stroke_error) = (best - unit * best_notch, unit * stroke_notch - stroke)
   weighted_is_less(times * stroke - over * best, weight, whole)
   weighted_is_less(best_error, weight, whole)
   weighted_is_less(stroke_error, weight, whole)
@@ -183,8 +183,8 @@ proof fn point_is_bounded(
 
 proof fn points_are_bounded(
   exact: Unrounded,
-  best: [Level],
-  stroke: [Level],
+  best: [Notch],
+  stroke: [Notch],
   weights: Weights,
   end: Int,
 ) {
@@ -218,8 +218,8 @@ proof fn points_are_bounded(
 
 proof fn is_a_bound(
   exact: Unrounded,
-  best: [Level],
-  stroke: [Level],
+  best: [Notch],
+  stroke: [Notch],
   weights: Weights,
   bound: Int,
 ) {

@@ -2,7 +2,7 @@
 // difference is timing and how much is force. The curves are on the same grid.
 import masks
 import ../dtw/alignment { Pair, covers, max_samples }
-import ../dtw/band { Band, Level, Penalty, margin, max_level }
+import ../dtw/band { Band, Notch, Penalty, margin, max_notch }
 import ../dtw/runs
 import ../dtw/scratch { make_room }
 import ../dtw/warp { Warp }
@@ -19,7 +19,7 @@ import ./zones { Zone, zone_count }
 part force_or_timing, matching_model, proofs/itself, proofs/scales
 
 // What the taller curve's height is scaled to before it's aligned.
-const shape_height = F64(max_level)
+const shape_height = F64(max_notch)
 
 // `distance` is the path's cost for each point, in percent of the best's peak, once the stroke has
 // been scaled to the best's strength. `path` is in the samples of the two strokes.
@@ -31,7 +31,7 @@ pub data Matching { path: List<Pair>, distance: F64, zones: [Zone; zone_count] }
 pub data Workspace {
   forces: Room = Room {},
   best_totals: Totals = Totals {},
-  levels: Levels = Levels {},
+  notches: Notches = Notches {},
   keys: List<i16> = [],
   excess: List<F64> = [],
   // Whether the last stroke's path is the one in the band.
@@ -82,7 +82,7 @@ pub fn Workspace.find(
   }
 
   scales = Scales(curves.best.height, curves.best.peak, curves.stroke.height, overall, warp_penalty)
-  (cost, surely_fits_better) = @levels.align(curves, scales)
+  (cost, surely_fits_better) = @notches.align(curves, scales)
   warped_distance = scales.distance(cost, points)
 
   // The warped path is only used if it fits better. That's often clear without finding the median.
@@ -98,9 +98,9 @@ pub fn Workspace.find(
   }
 
   @is_warped = true
-  measured = zones.measure(curves, 1.0, @levels.band.path, best_peak, edit @excess)
+  measured = zones.measure(curves, 1.0, @notches.band.path, best_peak, edit @excess)
   Matching {
-    path: sample_path(@levels.band.path, points, best.size, stroke.size),
+    path: sample_path(@notches.band.path, points, best.size, stroke.size),
     distance: warped_distance,
     zones: measured,
   }
@@ -131,13 +131,13 @@ pub fn Workspace.judge(
   claim every at in 0..zone_count { identical(result.zones[at].drift, as_rowed[at].drift) }
 
   curves = @forces.grid(best, stroke)
-  shortfall = measure_again(curves, 0.0, @is_warped, @levels.band.path, F64(peak), edit @excess)
+  shortfall = measure_again(curves, 0.0, @is_warped, @notches.band.path, F64(peak), edit @excess)
   effort = limits.effort(zones.best_levels(shortfall), as_rowed)
   if effort.pressure is :light { return Judgement { effort, zones: as_rowed } }
 
   gain = 100.0 / effort.percent
   prove if effort.percent == 100.0 { identical(gain, 1.0) }
-  scaled = measure_again(curves, gain, @is_warped, @levels.band.path, F64(peak), edit @excess)
+  scaled = measure_again(curves, gain, @is_warped, @notches.band.path, F64(peak), edit @excess)
   Judgement { effort, zones: scaled }
 }
 
@@ -162,11 +162,11 @@ fn measure_again(
 }
 
 // The two curves as they're aligned.
-pub data Levels { best: List<Level> = [], stroke: List<Level> = [], band: Band = Band {} }
+pub data Notches { best: List<Notch> = [], stroke: List<Notch> = [], band: Band = Band {} }
 
 // Leaves the cheapest path in the band. Returns its cost, and whether that's below the bound for
 // the unwarped path.
-inline fn Levels.align(edit self, curves: Grid, scales: Scales) -> (Int, Bool) {
+inline fn Notches.align(edit self, curves: Grid, scales: Scales) -> (Int, Bool) {
   proved require scales.fit(curves.best.height, curves.stroke.height)
   spec model = warp_of(curves, scales)
   spec last = curves.points - 1
@@ -179,12 +179,12 @@ inline fn Levels.align(edit self, curves: Grid, scales: Scales) -> (Int, Bool) {
   scale_into(edit @stroke, curves.stroke, points, scales.stroke)
   prove band.inner_warp(@best, @stroke, points, scales.penalty) == model
 
-  cost = warping.align_levels(@best, @stroke, points, scales.penalty, edit @band)
+  cost = warping.align_notches(@best, @stroke, points, scales.penalty, edit @band)
   proof runs.runs_are_the_cheapest_path(model, last, last)
 
   end = margin + points.round_up(bound.lanes)
-  prove @best[margin..end] == levels_of(curves.best, scales.best, end - margin)
-  prove @stroke[margin..end] == levels_of(curves.stroke, scales.stroke, end - margin)
+  prove @best[margin..end] == notches_of(curves.best, scales.best, end - margin)
+  prove @stroke[margin..end] == notches_of(curves.stroke, scales.stroke, end - margin)
   (cost, cost < bound.least_unwarped_cost(@best[margin..end], @stroke[margin..end]))
 }
 
@@ -221,7 +221,7 @@ inline fn rounded_penalty(exact: F64) -> Penalty {
   claim never panics
 
   prove 0.0 <= exact.round() <= shape_height + 0.7
-  Penalty(u16(exact.round().to_int(0, max_level) else never))
+  Penalty(u16(exact.round().to_int(0, max_notch) else never))
 }
 
 inline fn Scales.distance(self, cost: Int, points: PointCount) -> F64 {
@@ -270,30 +270,30 @@ simd fn closer_distance(curves: Grid, overall: F64, median: F64) -> F64 {
 }
 
 // Multiplies each force by the scale, and rounds a half away from zero.
-simd fn scale_into(edit levels: List<Level>, curve: Curve, points: PointCount, scale: F64) {
+simd fn scale_into(edit notches: List<Notch>, curve: Curve, points: PointCount, scale: F64) {
   require curve.forces.size >= points + padding
 
   // This checks every force at once, so the conversion below has nothing to clamp.
   require scale >= 0.0, curve.height * scale < shape_height + 0.5
-  claim levels.size >= points + 2 * margin
+  claim notches.size >= points + 2 * margin
   claim every at in 0..points.round_up(padding) {
-    levels[margin + at] == level_of(curve.forces[at], scale)
+    notches[margin + at] == notch_of(curve.forces[at], scale)
   }
 
-  make_room(edit levels, points + 2 * margin, 0)
+  make_room(edit notches, points + 2 * margin, 0)
   for block in 0..points.ceil_div(padding) {
     // Counting whole halves first leaves the rounding to narrow lanes.
     at = padding * block
     var halves = [Halves(0); padding]
     for k in 0..padding {
       doubled = curve.forces[at + k] * (2.0 * scale)
-      halves[k] = Halves(doubled.to_int_clamped(-2 * max_level, 2 * max_level))
+      halves[k] = Halves(doubled.to_int_clamped(-2 * max_notch, 2 * max_notch))
     }
 
     for k in 0..padding {
-      levels[margin + at + k] = (halves[k] + 1 + (halves[k] >> 15)) >> 1
+      notches[margin + at + k] = (halves[k] + 1 + (halves[k] >> 15)) >> 1
     }
   }
 }
 
-type Halves = i16 where -2 * max_level <= it <= 2 * max_level
+type Halves = i16 where -2 * max_notch <= it <= 2 * max_notch

@@ -1,10 +1,10 @@
 import random
 import ../tests/odd_curves
 
-fn scaled(curve: Curve, points: PointCount, scale: F64) -> List<Level> {
-  var levels = List<Level>()
-  scale_into(edit levels, curve, points, scale)
-  levels
+fn scaled(curve: Curve, points: PointCount, scale: F64) -> List<Notch> {
+  var notches = List<Notch>()
+  scale_into(edit notches, curve, points, scale)
+  notches
 }
 
 test "scaling rounds as `round` does" {
@@ -21,7 +21,7 @@ test "scaling rounds as `round` does" {
     is_whole: false,
   }
 
-  expect scaled(curve, 100, 1.0)[margin..margin + forces.size].map(level => F64(level))
+  expect scaled(curve, 100, 1.0)[margin..margin + forces.size].map(notch => F64(notch))
     == forces.map(force => force.round())
 }
 

@@ -37,7 +37,7 @@ pub spec fn judgement_of(
 // The workspace still has this path over a grid.
 pub spec fn Workspace.holds_path(self, path: [Pair], points: PointCount) -> Bool {
   if @is_warped {
-    @levels.band.path.spans(points) and path == runs.pairs_in(@levels.band.path.runs)
+    @notches.band.path.spans(points) and path == runs.pairs_in(@notches.band.path.runs)
   } else {
     path == unwarped_path(points)
   }
@@ -96,26 +96,26 @@ spec fn even_distance_of(curves: Grid, overall: F64, best_peak: F64) -> F64 {
   closer_distance(curves, overall, median else overall)
 }
 
-spec fn level_of(force: F64, scale: F64) -> Level {
+spec fn notch_of(force: F64, scale: F64) -> Notch {
   opaque
 
-  // This is well within the whole level that bound.stet allows for.
+  // This is well within the whole notch that bound.stet allows for.
   claim if force.abs() <= 4e4
       and 0.0 <= scale <= 1e22
       and (force * scale).abs() <= shape_height + 0.5 {
     (F64(result) - force * scale).abs() <= 0.51
   }
 
-  halves = (force * (2.0 * scale)).to_int_clamped(-2 * max_level, 2 * max_level)
-  Level(i16(if halves < 0 { (halves - 1) / 2 } else { (halves + 1) / 2 }))
+  halves = (force * (2.0 * scale)).to_int_clamped(-2 * max_notch, 2 * max_notch)
+  Notch(i16(if halves < 0 { (halves - 1) / 2 } else { (halves + 1) / 2 }))
 }
 
-spec fn levels_of(curve: Curve, scale: F64, size: Int) -> [Level] {
+spec fn notches_of(curve: Curve, scale: F64, size: Int) -> [Notch] {
   require 0 <= size <= curve.forces.size
   claim result.size == size
-  claim every at in 0..size { result[at] == level_of(curve.forces[at], scale) }
+  claim every at in 0..size { result[at] == notch_of(curve.forces[at], scale) }
 
-  curve.forces[..size].map(force => level_of(force, scale))
+  curve.forces[..size].map(force => notch_of(force, scale))
 }
 
 spec fn warp_of(curves: Grid, scales: Scales) -> Warp {
@@ -124,8 +124,8 @@ spec fn warp_of(curves: Grid, scales: Scales) -> Warp {
   claim result.best.size == curves.points and result.stroke.size == curves.points
 
   Warp {
-    best: levels_of(curves.best, scales.best, curves.points),
-    stroke: levels_of(curves.stroke, scales.stroke, curves.points),
+    best: notches_of(curves.best, scales.best, curves.points),
+    stroke: notches_of(curves.stroke, scales.stroke, curves.points),
     penalty: scales.penalty,
   }
 }
@@ -135,7 +135,7 @@ spec fn bound_of(curves: Grid, scales: Scales) -> Int {
 
   size = curves.points.ceil_div(bound.lanes) * bound.lanes
   bound.least_unwarped_cost(
-    levels_of(curves.best, scales.best, size),
-    levels_of(curves.stroke, scales.stroke, size),
+    notches_of(curves.best, scales.best, size),
+    notches_of(curves.stroke, scales.stroke, size),
   )
 }

@@ -21,12 +21,13 @@ part proofs/band_checks, proofs/band_fill, proofs/band_trace
 pub const narrow = 32
 pub const wide = 64
 
-// These limits let a difference and a penalty share a lane.
-pub const max_level = 10_000
-pub type Level = i16 where -max_level <= it <= max_level
-pub type Penalty = u16 where it <= max_level
+// The band aligns forces that have been scaled, and rounded to whole notches. These limits let a
+// difference and a penalty share a lane.
+pub const max_notch = 10_000
+pub type Notch = i16 where -max_notch <= it <= max_notch
+pub type Penalty = u16 where it <= max_notch
 
-// A curve has this many spare levels at each end, for the lanes that are outside the table.
+// A curve has this many spare notches at each end, for the lanes that are outside the table.
 pub const margin = wide
 
 // Cell (i, j) is in row (i + j) / 2 and column j - i + lanes, and two columns share a lane. So a
@@ -37,12 +38,12 @@ pub const margin = wide
 pub data Band {
   choices: List<u32> = [],
   // Across the lanes j rises and i falls, so the best stroke is reversed to read both forward.
-  backward: List<Level> = [],
+  backward: List<Notch> = [],
   path: Path = Path {},
 }
 
 // The two curves, without their margins.
-pub spec fn inner_warp(best: [Level], stroke: [Level], size: Int, penalty: u16) -> Warp {
+pub spec fn inner_warp(best: [Notch], stroke: [Notch], size: Int, penalty: u16) -> Warp {
   require 0 <= size, best.size >= margin + size, stroke.size >= margin + size
 
   Warp { best: best[margin..margin + size], stroke: stroke[margin..margin + size], penalty }
@@ -51,8 +52,8 @@ pub spec fn inner_warp(best: [Level], stroke: [Level], size: Int, penalty: u16) 
 // Finds the path and returns its cost, or none if the cheapest path may be outside the band.
 pub simd fn Band.align<lanes>(
   edit self,
-  best: [Level],
-  stroke: [Level],
+  best: [Notch],
+  stroke: [Notch],
   size: SampleCount,
   penalty: Penalty,
 ) -> Int? {
@@ -70,7 +71,7 @@ pub simd fn Band.align<lanes>(
       @backward[k] == best[margin + middle + size - 1 - k]
     }
 
-    var row = [Level(0); lanes]
+    var row = [Notch(0); lanes]
     for k in 0..lanes { row[k] = best[margin + middle + size - 1 - at - k] }
     for k in 0..lanes { @backward[at + k] = row[k] }
   }
@@ -97,8 +98,8 @@ const rows_per_rebase = 32
 
 // Returns the last cell's cost. A proof also gets every cell's.
 inline fn fill<lanes>(
-  backward: [Level],
-  forward: [Level],
+  backward: [Notch],
+  forward: [Notch],
   size: SampleCount,
   penalty: Penalty,
   edit choices: [u32],
@@ -138,7 +139,7 @@ inline fn fill<lanes>(
     for row in first_row..min(size, first_row + rows_per_rebase) {
       invariant rows == row
 
-      var here = [Level(0); lanes], on_even = [Level(0); lanes], on_odd = [Level(0); lanes]
+      var here = [Notch(0); lanes], on_even = [Notch(0); lanes], on_odd = [Notch(0); lanes]
       for k in 0..lanes { here[k] = backward[size - 1 - row + k] }
       for k in 0..lanes { on_even[k] = forward[row + k] }
       for k in 0..lanes { on_odd[k] = forward[row + k + 1] }
@@ -251,8 +252,8 @@ inline fn Diagonal.advance(
   edit self,
   other: Diagonal<lanes>,
   is_even: Bool,
-  best: [Level; lanes],
-  stroke: [Level; lanes],
+  best: [Notch; lanes],
+  stroke: [Notch; lanes],
   penalty: Penalty,
 ) -> Picks {
   proved require (lanes == narrow or lanes == wide)
@@ -294,8 +295,8 @@ inline fn Diagonal.advance(
 // if it leads out of the table.
 inline fn trace_back<lanes>(
   choices: [u32],
-  best: [Level],
-  stroke: [Level],
+  best: [Notch],
+  stroke: [Notch],
   size: SampleCount,
   penalty: Penalty,
   edit path: Path,
@@ -319,7 +320,7 @@ inline fn trace_back<lanes>(
     invariant column == at_j - at_i + lanes and 2 * row <= at_i + at_j <= 2 * row + 1
     invariant 0 <= warps <= pairs and warps == 2 * (pairs - size + 1) + at_i + at_j
     invariant pairs == path.runs.sum(run => run.size)
-    invariant every k in 0..16 { totals[k] <= 4 * max_level * pairs }
+    invariant every k in 0..16 { totals[k] <= 4 * max_notch * pairs }
     invariant map.cost(model, size - 1, size - 1)
       == map.cost(model, at_i, at_j) + totals.sum() + warps * penalty
     invariant if map.agree(model, size - 1, size - 1) {
@@ -402,11 +403,11 @@ inline fn last_run<lanes>(choices: [u32], size: SampleCount, row: Int, column: I
 }
 
 // Adds the differences of the first `count` pairs to the totals.
-inline fn add_gaps(edit totals: [u32; 16], best: [Level], stroke: [Level], count: RunSize) {
+inline fn add_gaps(edit totals: [u32; 16], best: [Notch], stroke: [Notch], count: RunSize) {
   require best.size == longest_run, stroke.size == longest_run
-  proved require every k in 0..16 { totals[k] <= 8 * max_level * max_samples }
+  proved require every k in 0..16 { totals[k] <= 8 * max_notch * max_samples }
   claim totals.sum() == (old totals).sum() + gaps_within(best, stroke, count)
-  claim every k in 0..16 { totals[k] <= (old totals)[k] + 4 * max_level }
+  claim every k in 0..16 { totals[k] <= (old totals)[k] + 4 * max_notch }
 
   var gaps = [u16(0); longest_run]
   for k in 0..longest_run { gaps[k] = (best[k] - stroke[k]).abs() }

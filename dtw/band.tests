@@ -6,9 +6,9 @@ type Found { cost: Int, path: List<Run> }
 
 fn in_band(lanes: Int, best: [i16], stroke: [i16], penalty: Penalty) -> Found? {
   var band = Band {}
-  spare = List.filled(margin, Level(0))
-  a = spare + best.map(force => Level(force)) + spare
-  b = spare + stroke.map(force => Level(force)) + spare
+  spare = List.filled(margin, Notch(0))
+  a = spare + best.map(force => Notch(force)) + spare
+  b = spare + stroke.map(force => Notch(force)) + spare
   cost = try if lanes == wide {
     band.align<wide>(a, b, best.size, penalty)
   } else {
@@ -64,17 +64,17 @@ test "a path may run along the band's edge, but no further" {
 }
 
 test "costs that outgrow a lane are refused, and not understated" {
-  (high, low) = (List.filled(20, i16(max_level)), List.filled(20, i16(-max_level)))
-  expect in_band(each(narrow, wide), high, low, max_level) is none
+  (high, low) = (List.filled(20, i16(max_notch)), List.filled(20, i16(-max_notch)))
+  expect in_band(each(narrow, wide), high, low, max_notch) is none
 }
 
 test "any answer is the plain version's" (seed: u32, penalty: Penalty) {
-  var rng = random.new(seed), level = 0
+  var rng = random.new(seed), notch = 0
   lanes = [narrow, wide][rng.below(2)]
   (size, shift, leap) = (rng.between(1, 150), rng.below(lanes + 8), [20, 400, 4000][rng.below(3)])
   walk = List.filled_by(size + shift, _ => {
-    level = (level + rng.between(-leap, leap)).clamp(-max_level, max_level)
-    i16(level)
+    notch = (notch + rng.between(-leap, leap)).clamp(-max_notch, max_notch)
+    i16(notch)
   })
 
   _ = is_plain_if_answered(lanes, walk[..size], walk[shift..], penalty)

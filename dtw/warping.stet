@@ -1,6 +1,6 @@
 // Dynamic time warping: fills the table, and then follows the cheapest path back through it.
 import ./alignment { Alignment, Pair, max_samples }
-import ./band { Band, Level, Penalty, margin }
+import ./band { Band, Notch, Penalty, margin }
 import ./diagonals
 import ./runs
 import ./warp { Warp }
@@ -33,9 +33,9 @@ pub fn align(best: [i16], stroke: [i16], warp_penalty: u16) -> Alignment {
 // Gives the same alignment for two curves of one size that are laid out for band.stet. It returns
 // the cost, and leaves the path in the band. The whole table is only filled if neither width is
 // enough.
-pub fn align_levels(
-  best: [Level],
-  stroke: [Level],
+pub fn align_notches(
+  best: [Notch],
+  stroke: [Notch],
   size: Size,
   warp_penalty: Penalty,
   edit middle: Band,

@@ -26,7 +26,8 @@ test "a reading far below zero in a softer stroke doesn't hide its lateness" {
 
 type Depth = i16 where it <= 0
 
-// Ten steps of warping each way cost 25% of the peak each. A deep reading makes the levels coarser.
+// Ten steps of warping each way cost 25% of the peak each. A deep reading makes the notches
+// coarser.
 test "warping is priced by the peak, however far below zero the strokes read" (depth: Depth) {
   block = List.filled(40, i16(2000))
   best = [depth] + List.filled(19, i16(0)) + block + List.filled(41, i16(0))

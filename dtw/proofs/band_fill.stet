@@ -18,8 +18,8 @@ spec fn is_warped(costs: [u16], warped: [u16], penalty: Int) -> Bool {
 
 spec fn is_laid_out(
   model: Warp,
-  backward: [Level],
-  forward: [Level],
+  backward: [Notch],
+  forward: [Notch],
   size: Int,
   lanes: Int,
 ) -> Bool {
@@ -73,8 +73,8 @@ spec fn is_advanced(
   between: [u16],
   costs: [u16],
   is_even: Bool,
-  best: [Level],
-  stroke: [Level],
+  best: [Notch],
+  stroke: [Notch],
   penalty: Int,
   picks: Picks,
 ) -> Bool {
@@ -138,8 +138,8 @@ proof fn diagonal_follows(
   low_between: [u16],
   costs: [u16],
   base: Int,
-  best: [Level],
-  stroke: [Level],
+  best: [Notch],
+  stroke: [Notch],
   picks: Picks,
 ) {
   require is_advanced(

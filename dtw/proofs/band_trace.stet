@@ -83,7 +83,7 @@ proof fn latest_warp(warps: u32, best_warps: u32) {
   claim (best_warps > stroke_warps) == has_bit(best_warps, latest) by bits
 }
 
-spec fn gaps_within(best: [Level], stroke: [Level], count: Int) -> Int {
+spec fn gaps_within(best: [Notch], stroke: [Notch], count: Int) -> Int {
   require count <= best.size, count <= stroke.size
   decreases max(count, 0)
 
@@ -100,8 +100,8 @@ spec fn straight_cost(model: Warp, i: Int, j: Int, count: Int) -> Int {
 }
 
 proof fn gaps_are_the_models(
-  best: [Level],
-  stroke: [Level],
+  best: [Notch],
+  stroke: [Notch],
   size: SampleCount,
   penalty: Penalty,
   i: Int,
