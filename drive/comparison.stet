@@ -4,9 +4,11 @@ import ../dtw/curve { CurveError }
 import ./departures { Departure, Tolerances }
 import ./grid
 import ./idle { IdlePercent, Margins }
-import ./matching { Matching, Workspace }
+import ./judging { Judgement }
+import ./matching { Matcher, Matching }
+import ./pairing { Pairing }
 import ./percent { Percent }
-import ./technique { Effort, Judgement, Technique }
+import ./technique { Effort, Technique }
 import ./zones { Zone, zone_count }
 
 part proofs/direction, proofs/padding, proofs/timing
@@ -127,7 +129,7 @@ spec fn Best.judgement_for(self, drive: [i16], limits: Technique) -> Judgement? 
     return none
   }
 
-  matching.judgement_of(curves, path, F64(@peak), limits)
+  judging.judgement_of(curves, path, F64(@peak), limits)
 }
 
 spec fn Comparison.is_by_technique(
@@ -177,7 +179,13 @@ pub spec fn Comparison.is_force_alone(self, best: Best, stroke: [i16]) -> Bool {
   curves = grid.grid_of(best.drive(), best.drive_in(stroke))
   (every found in @departures { found.difference is not :during(_, :early | :late) })
     and (@effort?.pressure is some(:steady | :hard)
-      or zones.are_along(@zones, curves, 1.0, grid.unwarped_path(curves.points), F64(best.peak)))
+      or zones.are_along(
+        @zones,
+        curves,
+        zones.as_rowed,
+        grid.unwarped_path(curves.points),
+        F64(best.peak),
+      ))
 }
 
 // The stroke has to have the same unit of force and the same sample rate as the best one.
@@ -203,10 +211,19 @@ pub fn Best.compare(self, stroke: [i16]) -> Comparison fails CurveError {
   @compare_in(edit workspace, stroke)
 }
 
+// The lists that a comparison works in. A session keeps them, to save making and clearing them for
+// each stroke. No answer depends on what an earlier stroke left in them.
+internal data Workspace {
+  forces: grid.Room = grid.Room {},
+  matcher: Matcher = Matcher {},
+  pairs: Pairing = Pairing {},
+  for_zones: List<F64> = [],
+}
+
 internal fn Best.compare_in(self, edit workspace: Workspace, stroke: [i16]) -> Comparison {
   require 1 <= stroke.size <= alignment.max_samples
-  proved require workspace.best_totals.are_for(@drive())
-  claim workspace.best_totals.are_for(@drive())
+  proved require workspace.matcher.best_totals.are_for(@drive())
+  claim workspace.matcher.best_totals.are_for(@drive())
   claim covers(result.path, @samples.size, stroke.size)
   claim @gives(stroke, result)
   claim if stroke == @samples { result.departures.is_empty() }
@@ -215,7 +232,19 @@ internal fn Best.compare_in(self, edit workspace: Workspace, stroke: [i16]) -> C
 
   margins = idle.margins(stroke, @options.idle_percent)
   drive = margins.drive(stroke)
-  var matched = workspace.find(@drive(), drive, @peak, @options.warp_penalty)
+  workspace.forces.fill(@drive(), drive)
+  curves = workspace.forces.grid(@drive(), drive)
+  edit pairs = workspace.pairs
+  edit room = workspace.for_zones
+  var matched = workspace.matcher.find(
+    curves,
+    @drive(),
+    drive,
+    @peak,
+    @options.warp_penalty,
+    edit pairs,
+    edit room,
+  )
   spec drive_path = matched.path
   proof idle.whole_path_covers(drive_path, @margins, margins, @drive().size, drive.size)
   if @options.idle_percent is not none {
@@ -234,8 +263,7 @@ internal fn Best.compare_in(self, edit workspace: Workspace, stroke: [i16]) -> C
   prove @gives_for_drive(@drive_in(stroke), drive_path, as_rowed)
   prove @gives_as_rowed(stroke, as_rowed)
   limits = @options.technique else return as_rowed
-  judged =
-    workspace.judge(@drive(), drive, @peak, as_rowed.zones, limits, proof_only(@grid_path(drive)))
+  judged = judging.judge(curves, pairs, F64(@peak), as_rowed.zones, limits, edit room)
   as_rowed.by_technique(judged, @options.tolerances)
 }
 

@@ -57,15 +57,22 @@ fn calls_it_force(
   unwarped: [Zone; zone_count],
   best_peak: F64,
   warp_penalty: Percent,
+  edit room: List<F64>,
 ) -> Bool {
   proved require curves.is_bounded() and 1.0 <= best_peak <= 4e4
-  proved require zones.are_along(unwarped, curves, 1.0, unwarped_path(curves.points), best_peak)
+  proved require zones.are_along(
+    unwarped,
+    curves,
+    zones.as_rowed,
+    unwarped_path(curves.points),
+    best_peak,
+  )
   claim result == is_force(curves, best_peak, warp_penalty)
 
   if warp_penalty == 0 { return false }
   if is_force_as_rowed(curves, unwarped, best_peak) { return true }
 
-  levels = zones.best_levels(zones.measure_unwarped(curves, 0.0, best_peak))
+  levels = Pairing { is_warped: false }.best_levels(curves, best_peak, edit room)
   is_force_at_full_effort(levels, unwarped, curves.stroke.held / curves.best.held)
 }
 

@@ -1,5 +1,6 @@
 // Decides which points of two strokes are the same moment of the drive, and so how much of their
-// difference is timing and how much is force. The curves are on the same grid.
+// difference is timing and how much is force. It measures the stroke as it was rowed, and leaves
+// technique to judging.stet.
 import masks
 import ../dtw/alignment { Pair, covers, max_samples }
 import ../dtw/band { Band, Notch, Penalty, margin, max_notch }
@@ -8,12 +9,13 @@ import ../dtw/scratch { make_room }
 import ../dtw/warp { Warp }
 import ../dtw/warping
 import ./bound
-import ./grid { Grid, PointCount, Room, padding, unwarped_path }
+import ./grid { Grid, PointCount, padding, unwarped_path }
 import ./grid_curve { Curve }
+import ./pairing { Pairing }
 import ./percent { Percent }
 import ./sample_paths { Sampling, sample_path, unwarped_sample_path }
 import ./strength { Totals }
-import ./technique { Judgement, Technique }
+import ./technique
 import ./zones { Zone, zone_count }
 
 part force_or_timing, matching_model, proofs/itself, proofs/scales
@@ -25,60 +27,55 @@ const shape_height = F64(max_notch)
 // been scaled to the best's strength. `path` is in the samples of the two strokes.
 pub data Matching { path: List<Pair>, distance: F64, zones: [Zone; zone_count] }
 
-// The lists that matching needs along the way. A session keeps them, to save making and clearing
-// them for each stroke. No answer depends on what an earlier stroke left in them, as long as
-// they're only used with one best stroke.
-pub data Workspace {
-  forces: Room = Room {},
+// The lists that matching needs along the way. They can only be used with one best stroke, since
+// its totals are kept.
+pub data Matcher {
   best_totals: Totals = Totals {},
   notches: Notches = Notches {},
   keys: List<i16> = [],
-  excess: List<F64> = [],
-  // Whether the last stroke's path is the one in the band.
-  is_warped: Bool = false,
 }
 
-// warp_penalty is in percent of the best's peak.
-pub fn Workspace.find(
+// `curves` is the grid of the two strokes, and warp_penalty is in percent of the best's peak.
+// Besides the matching, this gives the points that it compared, in `pairs`. `room` is for measuring
+// zones.
+pub fn Matcher.find(
   edit self,
+  curves: Grid,
   best: [i16],
   stroke: [i16],
   peak: i16,
   warp_penalty: Percent,
+  edit pairs: Pairing,
+  edit room: List<F64>,
 ) -> Matching {
   require 1 <= best.size <= max_samples, 1 <= stroke.size <= max_samples
   proved require peak > 0 and best.has(peak) and @best_totals.are_for(best)
-  claim @best_totals.are_for(best) and @forces.holds(best, stroke)
-  claim @holds_path(
-    chosen(grid.grid_of(best, stroke), F64(peak), warp_penalty).0,
-    grid.point_count(best.size, stroke.size),
-  )
+  proved require identical(curves, grid.grid_of(best, stroke))
+  proved require curves.is_bounded() and curves.best.height > 0.0
+  claim @best_totals.are_for(best)
+  claim pairs.spans(curves.points)
+  claim pairs.path(curves.points) == chosen(curves, F64(peak), warp_penalty).0
   claim covers(result.path, best.size, stroke.size)
   claim is_matching_of(result, best, stroke, peak, warp_penalty)
   claim if stroke == best {
     every zone in result.zones { zone.force == 0.0 and zone.drift == 0.0 }
   }
 
-  claim if is_force(grid.grid_of(best, stroke), F64(peak), warp_penalty) {
+  claim if is_force(curves, F64(peak), warp_penalty) {
     every zone in result.zones { zone.drift == 0.0 }
   }
 
-  @is_warped = false
-  @forces.fill(best, stroke)
-  curves = @forces.grid(best, stroke)
   (points, best_peak) = (curves.points, F64(peak))
   overall = strength.overall(curves, edit @best_totals, proof_only(best))
   proof overall_is_in_range(curves.best.held, curves.stroke.held, overall)
   proof if stroke == best { itself_differs_nowhere(curves, best_peak, warp_penalty) }
 
-  unwarped = zones.measure_unwarped(curves, 1.0, best_peak)
-  if calls_it_force(curves, unwarped, best_peak, warp_penalty) {
+  pairs.is_warped = false
+  unwarped = zones.measure_unwarped(curves, zones.as_rowed, best_peak)
+  if calls_it_force(curves, unwarped, best_peak, warp_penalty, edit room) {
     distance = even_distance(curves, overall, best_peak, edit @keys)
-    return Matching {
-      path: unwarped_sample_path(points, best.size, stroke.size),
-      distance,
-      zones: unwarped,
-    }
+    path = unwarped_sample_path(points, best.size, stroke.size)
+    return Matching { path, distance, zones: unwarped }
   }
 
   scales = Scales(curves.best.height, curves.best.peak, curves.stroke.height, overall, warp_penalty)
@@ -89,76 +86,16 @@ pub fn Workspace.find(
   if not surely_fits_better {
     distance = even_distance(curves, overall, best_peak, edit @keys)
     if distance <= warped_distance {
-      return Matching {
-        path: unwarped_sample_path(points, best.size, stroke.size),
-        distance,
-        zones: unwarped,
-      }
+      path = unwarped_sample_path(points, best.size, stroke.size)
+      return Matching { path, distance, zones: unwarped }
     }
   }
 
-  @is_warped = true
-  measured = zones.measure(curves, 1.0, @notches.band.path, best_peak, edit @excess)
-  Matching {
-    path: sample_path(@notches.band.path, points, best.size, stroke.size),
-    distance: warped_distance,
-    zones: measured,
-  }
-}
-
-// Finds the effort of the stroke that was just matched, and measures it at an effort of 100 along
-// the same path. A light stroke keeps the zones that it has.
-pub fn Workspace.judge(
-  edit self,
-  best: [i16],
-  stroke: [i16],
-  peak: i16,
-  as_rowed: [Zone; zone_count],
-  limits: Technique,
-  path: ProofOnly<List<Pair>>,
-) -> Judgement {
-  spec model = grid.grid_of(best, stroke)
-
-  require 1 <= best.size <= max_samples, 1 <= stroke.size <= max_samples
-  proved require @forces.holds(best, stroke) and @holds_path(path, model.points)
-  proved require zones.are_along(as_rowed, model, 1.0, path, F64(peak))
-  claim identical(@best_totals, old @best_totals)
-  claim identical(result, judgement_of(model, path, F64(peak), limits))
-  claim if every zone in as_rowed { zone.force == 0.0 } {
-    result.effort.percent == 100.0 and identical(result.zones, as_rowed)
-  }
-
-  claim every at in 0..zone_count { identical(result.zones[at].drift, as_rowed[at].drift) }
-
-  curves = @forces.grid(best, stroke)
-  shortfall = measure_again(curves, 0.0, @is_warped, @notches.band.path, F64(peak), edit @excess)
-  effort = limits.effort(zones.best_levels(shortfall), as_rowed)
-  if effort.pressure is :light { return Judgement { effort, zones: as_rowed } }
-
-  gain = 100.0 / effort.percent
-  prove if effort.percent == 100.0 { identical(gain, 1.0) }
-  scaled = measure_again(curves, gain, @is_warped, @notches.band.path, F64(peak), edit @excess)
-  Judgement { effort, zones: scaled }
-}
-
-fn measure_again(
-  curves: Grid,
-  gain: F64,
-  is_warped: Bool,
-  warped: runs.Path,
-  best_peak: F64,
-  edit room: List<F64>,
-) -> [Zone; zone_count] {
-  proved require not is_warped or warped.spans(curves.points)
-  spec path = if is_warped { runs.pairs_in(warped.runs) } else { unwarped_path(curves.points) }
-  claim zones.is_on_grid(path, curves.points)
-  claim identical(result, zones.all_along(curves, gain, path, best_peak))
-
-  if is_warped {
-    zones.measure(curves, gain, warped, best_peak, edit room)
-  } else {
-    zones.measure_unwarped(curves, gain, best_peak)
-  }
+  pairs.is_warped = true
+  swap(edit pairs.warped, edit @notches.band.path)
+  measured = zones.measure(curves, zones.as_rowed, pairs.warped, best_peak, edit room)
+  path = sample_path(pairs.warped, points, best.size, stroke.size)
+  Matching { path, distance: warped_distance, zones: measured }
 }
 
 // The two curves as they're aligned.

@@ -16,31 +16,7 @@ pub spec fn is_matching_of(
   (path, distance) = chosen(curves, F64(peak), warp_penalty)
   found.path == sampling.path(path)
     and identical(found.distance, distance)
-    and zones.are_along(found.zones, curves, 1.0, path, F64(peak))
-}
-
-// What's found by technique along a path.
-pub spec fn judgement_of(
-  curves: Grid,
-  path: [Pair],
-  best_peak: F64,
-  limits: Technique,
-) -> Judgement {
-  require zones.is_on_grid(path, curves.points)
-
-  as_rowed = zones.all_along(curves, 1.0, path, best_peak)
-  effort = limits.effort(zones.best_levels(zones.all_along(curves, 0.0, path, best_peak)), as_rowed)
-  gain = if effort.pressure is :light { 1.0 } else { 100.0 / effort.percent }
-  Judgement { effort, zones: zones.all_along(curves, gain, path, best_peak) }
-}
-
-// The workspace still has this path over a grid.
-pub spec fn Workspace.holds_path(self, path: [Pair], points: PointCount) -> Bool {
-  if @is_warped {
-    @notches.band.path.spans(points) and path == runs.pairs_in(@notches.band.path.runs)
-  } else {
-    path == unwarped_path(points)
-  }
+    and zones.are_along(found.zones, curves, zones.as_rowed, path, F64(peak))
 }
 
 // The path over the grid, and its distance.
@@ -69,8 +45,8 @@ pub spec fn is_force(curves: Grid, best_peak: F64, warp_penalty: Percent) -> Boo
   opaque
 
   even = unwarped_path(curves.points)
-  unwarped = zones.all_along(curves, 1.0, even, best_peak)
-  levels = zones.best_levels(zones.all_along(curves, 0.0, even, best_peak))
+  unwarped = zones.all_along(curves, zones.as_rowed, even, best_peak)
+  levels = pairing.best_levels_along(curves, even, best_peak)
   is_harder = any zone in unwarped { zone.force > 2.0 }
   is_softer = any zone in unwarped { zone.force < -2.0 }
   as_rowed = 2 * count_apart(curves, 3.0 * best_peak, curves.points) < curves.points

@@ -1,9 +1,8 @@
 // Finds the differences that recur over a session.
 import ../dtw/alignment { covers }
 import ../dtw/curve { CurveError }
-import ./comparison { Best, Comparison }
+import ./comparison { Best, Comparison, Workspace }
 import ./departures { Departure, Difference, Fault, Phase }
-import ./matching { Workspace }
 import ./percent { Percent }
 import ./technique { Pressure }
 
@@ -50,7 +49,7 @@ pub type Session {
   by_pressure: [AtPressure; 3],
   workspace: Workspace,
 }
-  claim @workspace.best_totals.are_for(@best.drive())
+  claim @workspace.matcher.best_totals.are_for(@best.drive())
   claim @judged.strokes == @strokes - @by_pressure[Int(Pressure.light)].group.strokes
   claim every tally in @by_pressure[Int(Pressure.light)].group.tallies { tally.strokes == 0 }
 

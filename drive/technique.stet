@@ -12,9 +12,6 @@ pub data Technique { light_below: LightLimit = 40, hard_from: HardLimit = 85 }
 // How hard a stroke was rowed. The best stroke's `percent` is 100.
 pub data Effort { percent: F64, pressure: Pressure }
 
-// A stroke's effort, and the zones that it's judged by.
-pub data Judgement { effort: Effort, zones: [Zone; zone_count] }
-
 pub fn Technique.effort(self, levels: [F64; zone_count], measured: [Zone; zone_count]) -> Effort {
   claim result.percent >= 0.0 and @is_pressure_of(result)
   claim if every zone in measured { zone.force == 0.0 } { result.percent == 100.0 }

@@ -8,6 +8,9 @@ part proofs/signs, proofs/zones
 
 pub const zone_count = 20
 
+// A stroke's forces are multiplied by a gain as they're measured. This one leaves them alone.
+pub const as_rowed = 1.0
+
 // Zones are positions in the best stroke. Both numbers are means over the zone's aligned pairs.
 pub data Zone {
   // How much harder the stroke pulled, in percent of the best stroke's peak. Negative is weaker.
@@ -114,8 +117,7 @@ const edge_lanes = 32
 // A number of pairs, or their total drift.
 type Total = i32 where -2 * max_samples * max_samples <= it <= 2 * max_samples * max_samples
 
-// The curves are on the same grid, and the path covers them, so no zone is empty. The stroke's
-// forces are multiplied by the gain, which is 1 to measure it as it was rowed.
+// The curves are on the same grid, and the path covers them, so no zone is empty.
 pub simd fn measure(
   curves: Grid,
   gain: F64,
@@ -243,14 +245,6 @@ pub simd fn measure_unwarped(curves: Grid, gain: F64, best_peak: F64) -> [Zone; 
   }
 
   measured
-}
-
-// The best's mean force over each zone's pairs, in percent of its peak. It's how far a stroke falls
-// short there if it's measured with a gain of 0.
-pub inline fn best_levels(shortfall: [Zone; zone_count]) -> [F64; zone_count] {
-  var levels = [0.0; zone_count]
-  for k in 0..zone_count { levels[k] = -shortfall[k].force }
-  levels
 }
 
 inline fn first_points(points: PointCount) -> [Total; edge_lanes] {

@@ -9,7 +9,7 @@ proof fn itself_differs_nowhere(curves: Grid, best_peak: F64, warp_penalty: Perc
 
   claim path == unwarped_path(curves.points)
   claim every at in 0..zone_count {
-    zones.zone_along(curves, 1.0, path, best_peak, at) == Zone { force: 0.0, drift: 0.0 }
+    zones.zone_along(curves, zones.as_rowed, path, best_peak, at) == Zone { force: 0.0, drift: 0.0 }
   }
 
   (height, peak) = (curves.best.height, curves.best.peak)
@@ -37,11 +37,11 @@ proof fn no_zone_differs(curves: Grid, best_peak: F64) {
   require curves.is_bounded(), identical(curves.best, curves.stroke), 1.0 <= best_peak <= 4e4
 
   claim every at in 0..zone_count {
-    zones.zone_along(curves, 1.0, path, best_peak, at) == Zone { force: 0.0, drift: 0.0 }
+    zones.zone_along(curves, zones.as_rowed, path, best_peak, at) == Zone { force: 0.0, drift: 0.0 }
   } by {
-    excess = zones.excess_along(curves, 1.0, path)
+    excess = zones.excess_along(curves, zones.as_rowed, path)
     (from, to) = (zones.first_point(curves.points, at), zones.first_point(curves.points, at + 1))
-    zones.unwarped_zone(curves, 1.0, best_peak, at)
+    zones.unwarped_zone(curves, zones.as_rowed, best_peak, at)
     prove every point in 0..curves.points { excess[point] == 0.0 } by {
       force = curves.best.forces[point]
       prove identical(1.0 * force, force)
