@@ -11,7 +11,7 @@ import ./percent { Percent }
 import ./technique { Effort, Technique }
 import ./zones { Zone, zone_count }
 
-part proofs/direction, proofs/padding, proofs/timing
+part comparison_model, proofs/direction, proofs/padding, proofs/timing
 
 pub data Options {
   tolerances: Tolerances = Tolerances {},
@@ -68,126 +68,6 @@ pub fn Best.new(samples: [i16], options: Options = Options {}) -> Best fails Cur
   Best { samples, peak, options, margins: idle.margins(samples, options.idle_percent) }
 }
 
-// The best's idle samples are left out like any stroke's, or it would differ from itself.
-internal inline fn Best.drive(self) -> [i16] { @margins.drive(@samples) }
-
-// The part of a stroke that's judged.
-pub spec fn Best.drive_in(self, stroke: [i16]) -> [i16] {
-  require 1 <= stroke.size <= alignment.max_samples
-  claim 1 <= result.size <= stroke.size
-  claim if @options.idle_percent is none { result == stroke and @drive() == @samples }
-
-  idle.margins(stroke, @options.idle_percent).drive(stroke)
-}
-
-// The one comparison of a stroke with the best. It doesn't depend on any earlier stroke.
-pub spec fn Best.gives(self, stroke: [i16], found: Comparison) -> Bool {
-  limits = @options.technique else return @gives_as_rowed(stroke, found)
-  any as_rowed: Comparison {
-    @gives_as_rowed(stroke, as_rowed)
-      and @judgement_for(@drive_in(stroke), limits) is some(judged)
-      and found.is_by_technique(as_rowed, judged, @options.tolerances)
-  }
-}
-
-// What it is with the option for technique off.
-pub spec fn Best.gives_as_rowed(self, stroke: [i16], found: Comparison) -> Bool {
-  1 <= stroke.size <= alignment.max_samples and any path: List<Pair> {
-    @gives_for_drive(@drive_in(stroke), path, found)
-      and idle.is_in_range(path)
-      and found.path
-        == idle.whole_path_of(path, @margins, idle.margins(stroke, @options.idle_percent))
-  }
-}
-
-// All of that but the comparison's own path. `path` is the one over the two drives.
-spec fn Best.gives_for_drive(self, drive: [i16], path: List<Pair>, found: Comparison) -> Bool {
-  require 1 <= drive.size <= alignment.max_samples
-
-  matched = Matching { path, distance: found.shape_distance, zones: found.zones }
-  matching.is_matching_of(matched, @drive(), drive, @peak, @options.warp_penalty)
-    and identical(found.extra_time, 100.0 * F64(drive.size - @drive().size) / F64(@drive().size))
-    and identical(
-      found.departures,
-      departures.find(found.zones, found.extra_time, @options.tolerances),
-    )
-    and found.effort is none
-}
-
-// The pairs of points that are compared, once both drives are stretched to one grid.
-pub spec fn Best.grid_path(self, drive: [i16]) -> [Pair] {
-  require 1 <= drive.size <= alignment.max_samples
-
-  matching.chosen(grid.grid_of(@drive(), drive), F64(@peak), @options.warp_penalty).0
-}
-
-spec fn Best.judgement_for(self, drive: [i16], limits: Technique) -> Judgement? {
-  require 1 <= drive.size <= alignment.max_samples
-
-  (curves, path) = (grid.grid_of(@drive(), drive), @grid_path(drive))
-  if not zones.is_on_grid(path, curves.points) or not covers(path, curves.points, curves.points) {
-    return none
-  }
-
-  judging.judgement_of(curves, path, F64(@peak), limits)
-}
-
-spec fn Comparison.is_by_technique(
-  self,
-  as_rowed: Comparison,
-  judged: Judgement,
-  tolerances: Tolerances,
-) -> Bool {
-  identical(self, Comparison {
-    ..as_rowed,
-    effort: judged.effort,
-    zones: judged.zones,
-    departures: @departures,
-  }) and @has_its_departures(tolerances)
-}
-
-// A light stroke has no departures, and a steady or hard one has those of its zones alone.
-pub spec fn Comparison.has_its_departures(self, tolerances: Tolerances) -> Bool {
-  match @effort?.pressure {
-    none => identical(@departures, departures.find(@zones, @extra_time, tolerances))
-    some(:light) => @departures.size == 0
-    some(:steady | :hard) => identical(@departures, departures.find(@zones, 0.0, tolerances))
-  }
-}
-
-pub proof fn only_one_is_given(best: Best, stroke: [i16], a: Comparison, b: Comparison) {
-  require best.gives(stroke, a), best.gives(stroke, b)
-  claim identical(a, b)
-}
-
-// The stroke agrees with the best over most of the drive, either as it was rowed or at an effort of
-// 100, and is only harder or only softer in the rest, and not because its peak has moved.
-pub spec fn Best.takes_as_force(self, stroke: [i16]) -> Bool {
-  1 <= stroke.size <= alignment.max_samples
-    and matching.is_force(
-      grid.grid_of(@drive(), @drive_in(stroke)),
-      F64(@peak),
-      @options.warp_penalty,
-    )
-}
-
-// Nothing is early or late. Unless it's been scaled to an effort of 100, each zone's force is the
-// plain mean of its own points.
-pub spec fn Comparison.is_force_alone(self, best: Best, stroke: [i16]) -> Bool {
-  require 1 <= stroke.size <= alignment.max_samples
-
-  curves = grid.grid_of(best.drive(), best.drive_in(stroke))
-  (every found in @departures { found.difference is not :during(_, :early | :late) })
-    and (@effort?.pressure is some(:steady | :hard)
-      or zones.are_along(
-        @zones,
-        curves,
-        zones.as_rowed,
-        grid.unwarped_path(curves.points),
-        F64(best.peak),
-      ))
-}
-
 // The stroke has to have the same unit of force and the same sample rate as the best one.
 pub fn Best.compare(self, stroke: [i16]) -> Comparison fails CurveError {
   claim never panics
@@ -197,7 +77,6 @@ pub fn Best.compare(self, stroke: [i16]) -> Comparison fails CurveError {
   claim if succeeds { @gives(stroke, result) }
   claim if stroke == @samples { succeeds and result.departures.is_empty() }
   claim if succeeds and @takes_as_force(stroke) { result.is_force_alone(self, stroke) }
-  claim if succeeds { result.has_its_departures(@options.tolerances) }
   claim if succeeds { (result.effort is none) == (@options.technique is none) }
   claim if succeeds and result.effort is some(effort) and @options.technique is some(limits) {
     effort.percent >= 0.0
@@ -260,12 +139,15 @@ internal fn Best.compare_in(self, edit workspace: Workspace, stroke: [i16]) -> C
     zones: matched.zones,
   }
 
-  prove @gives_for_drive(@drive_in(stroke), drive_path, as_rowed)
-  prove @gives_as_rowed(stroke, as_rowed)
+  prove as_rowed.measures_the_drives(self, @drive_in(stroke), drive_path)
+  prove as_rowed.is_as_rowed(self, stroke)
   limits = @options.technique else return as_rowed
   judged = judging.judge(curves, pairs, F64(@peak), as_rowed.zones, limits, edit room)
   as_rowed.by_technique(judged, @options.tolerances)
 }
+
+// The best's idle samples are left out like any stroke's, or it would differ from itself.
+internal inline fn Best.drive(self) -> [i16] { @margins.drive(@samples) }
 
 fn Comparison.by_technique(take self, judged: Judgement, tolerances: Tolerances) -> Comparison {
   claim result.is_by_technique(old self, judged, tolerances)

@@ -230,21 +230,6 @@ pub fn Session.recurring(
 }
 
 fn Group.recurring(self, min_percent: Percent) -> List<Habit> {
-  claim every habit in result {
-    habit.strokes == @strokes_with(habit.difference)
-      and habit.strokes >= 2
-      and habit.strokes * 100 >= min_percent * @strokes
-  }
-
-  claim every difference: Difference {
-    if @strokes_with(difference) >= 2
-        and @strokes_with(difference) * 100 >= min_percent * @strokes {
-      result.any(habit => habit.difference == difference)
-    }
-  }
-
-  claim every at in 1..result.size { result[at - 1].strokes >= result[at].strokes }
-
   var habits = List<Habit>()
   for slot, tally in @tallies {
     if tally.strokes >= 2 and tally.strokes * 100 >= min_percent * @strokes {
