@@ -218,7 +218,7 @@ are. A stroke that's nothing like the best, or any with a `warp_penalty` of 0, t
 curves of the greatest length take up to 0.2 s and 135 MB.
 
 To time your own machine, run `stet build bench/season.stet -o tmp/season && tmp/season`.
-bench/main.stet times `align` and the longest curves.
+bench/align.stet times `align` and the longest curves.
 
 ## What's proved, and what's tested
 ### Proved, for every input

@@ -3,8 +3,8 @@
 set -e
 mkdir -p tmp
 
-stet build bench/main.stet -o tmp/bench
-tmp/bench
+stet build checks/full_size.stet -o tmp/full_size
+tmp/full_size
 
-stet build bench/main.stet --no-avx512 -o tmp/bench-narrow
-tmp/bench-narrow
+stet build checks/full_size.stet --no-avx512 -o tmp/full_size-narrow
+tmp/full_size-narrow

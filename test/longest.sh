@@ -3,8 +3,8 @@
 set -e
 mkdir -p tmp
 
-stet build bench/longest.stet -o tmp/longest
+stet build checks/longest.stet -o tmp/longest
 tmp/longest
 
-stet build bench/longest.stet --no-avx512 -o tmp/longest-narrow
+stet build checks/longest.stet --no-avx512 -o tmp/longest-narrow
 tmp/longest-narrow

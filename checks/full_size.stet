@@ -1,46 +1,29 @@
-// Runs the package at full size, checks it against the plain version, and prints the times.
+// Checks the package on many more strokes than the tests can, and on the longest curves, against
+// the plain versions or an answer that's known.
 import random
 import rowing
 import ../demo/made_up
 import ../tests/odd_curves
 import ../tests/plain
-import ../tests/plain_compare
+import ./checking { check, check_strokes }
 
-type Wrong { what: Text }
-
-Wrong is Shown {
-  fn text(self) -> Text { @what }
-}
-
-fn check(is_right: Bool, what: Str) {
-  if not is_right { fail Wrong { what } }
-}
-
-fn time_alignments(best: [i16], strokes: [List<i16>]) {
-  start = Clock.monotonic()
+fn align_a_session(best: [i16], strokes: [List<i16>]) {
   fast = strokes.map(stroke => rowing.align(best, stroke, 100))
-  middle = Clock.monotonic()
   slow = strokes.map(stroke => plain.align(best, stroke, 100))
-  end = Clock.monotonic()
-  Console.print("{strokes.size} alignments: {middle - start}, and {end - middle} row by row")
   check(fast == slow, "a session's alignments differ from the plain ones")
 }
 
-fn time_session(best: [i16], strokes: [List<i16>]) {
-  start = Clock.monotonic()
+fn find_its_habits(best: [i16], strokes: [List<i16>]) {
   var session = rowing.Session(rowing.Best(best))
   for stroke in strokes { _ = session.add(stroke) }
   habits = session.recurring().map(habit => habit.difference)
-  Console.print("a session of {strokes.size} strokes: {Clock.monotonic() - start}")
   check(habits == [:during(:body, :force_low), :slower], "the session's habits were {habits}")
 }
 
 fn compare_the_longest() {
   longest = made_up.curve(made_up.Style { samples: rowing.max_samples })
   best = rowing.Best(longest)
-  start = Clock.monotonic()
   check(best.compare(longest).departures == [], "the longest stroke departs from itself")
-  Console.print("comparing strokes of {longest.size} samples: {Clock.monotonic() - start}")
   found = best.compare(made_up.curve()).departures.map(departure => departure.difference)
   check(found == [:quicker], "a short stroke differs from the longest by {found}")
 
@@ -53,9 +36,7 @@ fn compare_the_longest() {
 // The plain version would need 2 GB here, so these curves have an answer that's known.
 fn align_the_longest() {
   size = rowing.max_samples
-  start = Clock.monotonic()
   alignment = rowing.align(List.filled(size, i16(32_767)), List.filled(size, i16(-32_768)), 65_535)
-  Console.print("aligning curves of {size} samples: {Clock.monotonic() - start}")
   check(alignment.cost == size * 65_535, "the longest curves have the wrong cost")
   check(alignment.path.all(pair => pair.best == pair.stroke), "the longest curves were warped")
 }
@@ -74,10 +55,7 @@ fn align_every_small_size(levels: Int, edit rng: random.Rng) {
 }
 
 fn check_comparison(best: [i16], stroke: [i16], options: rowing.Options) {
-  fast = rowing.Best(best, options).compare(stroke)
-  if not plain_compare.is_identical(fast, plain_compare.compare(best, stroke, options)) {
-    fail Wrong { what: "{best} and {stroke} with {options} differ from the plain version" }
-  }
+  check_strokes(best, options, [("{best} and {stroke} with {options}", stroke)])
 }
 
 fn compare_like_the_plain_version(rounds: Int, edit rng: random.Rng) {
@@ -114,8 +92,8 @@ fn main() {
 
   best = made_up.noisy_curve(made_up.Style {}, edit rng)
   strokes = made_up.session(5000, edit rng)
-  time_alignments(best, strokes)
-  time_session(best, strokes)
+  align_a_session(best, strokes)
+  find_its_habits(best, strokes)
   align_the_longest()
   compare_the_longest()
 }
