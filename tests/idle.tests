@@ -134,7 +134,7 @@ test "a clean stroke that's recorded early is no longer late" {
   expect Best(made_up.curve(), at_2_percent).compare(stroke).departures == []
 }
 
-test "the README's recording has no departure" {
+test "a coarse recording with a sensor's noise around it has no departure" {
   best = Best([0, 300, 600, 780, 800, 720, 580, 400, 200, 0], at_2_percent)
   found = best.compare([4, -3, 9, 0, 300, 600, 780, 800, 720, 580, 400, 200, 0, 6, -2])
   expect found.departures == [] and found.path.size == 15
