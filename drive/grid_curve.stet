@@ -84,7 +84,6 @@ inline fn extent_of(forces: [F64], points: PointCount) -> Extent {
 
   var heights = [0.0; lanes], peaks = [0.0; lanes], totals = [0.0; lanes]
   for at in 0..points by lanes {
-    invariant every k in 0..lanes { is_a_height(heights[k], forces) }
     invariant every k in 0..lanes { 0.0 <= peaks[k] <= heights[k] }
     invariant every point in 0..min(at, points) {
       not (forces[point].abs() > heights[point % lanes])

@@ -87,11 +87,7 @@ pub fn whole_path(path: [Pair], best: Margins, stroke: Margins) -> List<Pair> {
   whole.reserve_exact(stroke.before + best.before + path.size + best.after + stroke.after)
   for at in 0..stroke.before { whole.push(Pair { best: 0, stroke: at }) }
 
-  for at in 0..best.before {
-    invariant whole == expected[..stroke.before + at]
-
-    whole.push(Pair { best: at, stroke: stroke.before })
-  }
+  for at in 0..best.before { whole.push(Pair { best: at, stroke: stroke.before }) }
 
   for at, pair in path {
     invariant whole == expected[..stroke.before + best.before + at]

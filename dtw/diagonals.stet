@@ -70,7 +70,6 @@ pub simd fn fill(best: [i16], stroke: [i16], warp_penalty: u16) -> Table {
   for diagonal in 1..diagonal_count {
     invariant holds(older, model, diagonal - 2) and holds(previous, model, diagonal - 1)
     invariant current[0] == unreachable
-    invariant has_steps(choices, blocks_per_diagonal, model, diagonal)
 
     start = first_row(diagonal, stroke_size)
     end = min(best_size, diagonal + 1)

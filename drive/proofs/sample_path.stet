@@ -15,12 +15,12 @@ proof fn is_nearest(spacing: Spacing, size: SampleCount, points: PointCount, poi
   intervals = points - 1
   exact = point * (size - 1) + intervals / 2
   position = point * spacing.step + spacing.half
-  excess = spacing.step * intervals - ((size - 1) << 32)
-  scaling_keeps_order(excess, max_samples, point)
 
   // The position is over by too little to reach the next sample.
   prove 0 <= position * intervals - (exact << 32) < 1 << 32
   sample = exact / intervals
+
+  // So it's at or after this sample, and before the next one.
   scaling_keeps_order(position, sample << 32, intervals)
   scaling_keeps_order(position, (sample + 1) << 32, intervals)
 }
@@ -133,10 +133,6 @@ proof fn one_more_run(sampling: Sampling, earlier: [Pair], kept: Int, runs: [Run
   if kept < earlier.size {
     longer = earlier + [added[0]]
     same_after_joining(longer, earlier, added[1..])
-    prove longer + added[1..] == earlier + added
-    prove earlier + added[1..] == earlier[..kept] + added
-  } else {
-    prove earlier[..kept] == earlier
   }
 
   if sampling.is_fine() {

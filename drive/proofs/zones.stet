@@ -47,8 +47,6 @@ proof fn run_is_next(path: Path, at: Int, points: PointCount) {
   claim later == earlier + path.runs[at].pairs()
     and later.size <= path.pairs
     and is_on_grid(later, points)
-
-  prove path.runs[at..][1..] == path.runs[at + 1..]
 }
 
 proof fn one_more_excess(
@@ -120,12 +118,10 @@ pub proof fn unwarped_zone(curves: Grid, gain: F64, best_peak: F64, zone: Int) {
     drift: 0.0,
   })
 
-  prove path[..curves.points] == path
   unwarped_before_zone(curves.points, zone, curves.points)
   unwarped_before_zone(curves.points, zone + 1, curves.points)
   prove F64(to - from) * F64(curves.points - 1) >= 1.0
   prove identical(100.0 * F64(0) / (F64(to - from) * F64(curves.points - 1)), 0.0)
-  unfold zone_along(curves, gain, path, best_peak, zone)
 }
 
 // A total has the first `done` of the values from..to.

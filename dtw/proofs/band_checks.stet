@@ -59,11 +59,8 @@ proof fn the_choice_is_first(
   (diagonal, lane) = (i + j, (j - i + map.lanes) / 2)
   picks = map.picks(diagonal)
   prove filled.has_diagonal(diagonal, map.lanes, picks, model)
-  (older, between, costs) =
-    (filled.diagonals[diagonal], filled.diagonals[diagonal + 1], filled.diagonals[diagonal + 2])
   prove chosen == picks.step(lane)
   prove cell_in(diagonal, lane, map.lanes) == (i, j)
-  unfold follows(model, diagonal, older, between, costs, picks)
 }
 
 proof fn a_path_pays_for_its_detour(model: Warp, i: Int, j: Int) {
@@ -112,11 +109,9 @@ proof fn is_exact(filled: Filled, map: Signposts, model: Warp, i: Int, j: Int) {
   the_choice_is_first(filled, map, model, i, j, chosen)
   prove kept <= real and model.cost(i, j) <= real
   if kept == real and is_hopeful(model, map.lanes, i, j, real) {
-    prove filled.cost(map.lanes, from_i, from_j) == map.cost(model, from_i, from_j)
     (right_i, right_j) = before(right, i, j)
     is_not_overstated(filled, map, model, right_i, right_j)
     the_choice_is_first(filled, map, model, i, j, right)
-    prove chosen == right
   }
 }
 
