@@ -140,7 +140,7 @@ internal fn Best.compare_in(self, edit workspace: Workspace, stroke: [i16]) -> C
   }
 
   prove as_rowed.measures_the_drives(self, @drive_in(stroke), drive_path)
-  prove as_rowed.is_as_rowed(self, stroke)
+  prove @gives_as_rowed(stroke, as_rowed)
   limits = @options.technique else return as_rowed
   judged = judging.judge(curves, pairs, F64(@peak), as_rowed.zones, limits, edit room)
   as_rowed.by_technique(judged, @options.tolerances)

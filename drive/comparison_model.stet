@@ -1,4 +1,8 @@
-// What a comparison has to be, in the terms that the claims of comparison.stet use.
+// What a comparison has to be, in the terms that the claims of comparison.stet use. It's built
+// up in three layers:
+// - Comparison.measures_the_drives matches the two drives, and finds the departures.
+// - Best.gives_as_rowed adds the idle samples back into the path.
+// - Best.gives then judges that by technique, if the option is on. It's the whole answer.
 part of comparison
 
 // The part of a stroke that's judged.
@@ -12,21 +16,21 @@ pub spec fn Best.drive_in(self, stroke: [i16]) -> [i16] {
 
 // The one comparison of a stroke with the best. It doesn't depend on any earlier stroke.
 pub spec fn Best.gives(self, stroke: [i16], found: Comparison) -> Bool {
-  limits = @options.technique else return found.is_as_rowed(self, stroke)
+  limits = @options.technique else return @gives_as_rowed(stroke, found)
   any as_rowed: Comparison {
-    as_rowed.is_as_rowed(self, stroke)
+    @gives_as_rowed(stroke, as_rowed)
       and @judgement_for(@drive_in(stroke), limits) is some(judged)
       and found.is_by_technique(as_rowed, judged, @options.tolerances)
   }
 }
 
-// It's the stroke's comparison with the option for technique off.
-pub spec fn Comparison.is_as_rowed(self, best: Best, stroke: [i16]) -> Bool {
+// What it is with the option for technique off.
+pub spec fn Best.gives_as_rowed(self, stroke: [i16], found: Comparison) -> Bool {
   1 <= stroke.size <= alignment.max_samples and any path: List<Pair> {
-    @measures_the_drives(best, best.drive_in(stroke), path)
+    found.measures_the_drives(self, @drive_in(stroke), path)
       and idle.is_in_range(path)
-      and @path
-        == idle.whole_path_of(path, best.margins, idle.margins(stroke, best.options.idle_percent))
+      and found.path
+        == idle.whole_path_of(path, @margins, idle.margins(stroke, @options.idle_percent))
   }
 }
 

@@ -17,7 +17,7 @@ pub proof fn padding_changes_only_the_path(
   idle.padding_keeps_the_drive(stroke, longer, start, best.options.idle_percent else never)
   prove best.drive_in(longer) == best.drive_in(stroke)
   prove every x: Comparison, y: Comparison {
-    if x.is_as_rowed(best, stroke) and y.is_as_rowed(best, longer) {
+    if best.gives_as_rowed(stroke, x) and best.gives_as_rowed(longer, y) {
       identical(y, Comparison { ..x, path: y.path })
     }
   }

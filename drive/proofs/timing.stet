@@ -3,7 +3,7 @@ part of comparison
 
 // `on` is what a best stroke gives by technique, and `off` is what it gives without the option.
 pub proof fn technique_keeps_timing(best: Best, stroke: [i16], off: Comparison, on: Comparison) {
-  require off.is_as_rowed(best, stroke), best.gives(stroke, on)
+  require best.gives_as_rowed(stroke, off), best.gives(stroke, on)
 
   claim on.path == off.path
     and identical(on.shape_distance, off.shape_distance)
